@@ -1,0 +1,26 @@
+fn letters(text: Str) -> List<Text> { split(text).map(word => word.letters) }
+
+expect letters("Don't go, well-known friend!") == ["Don't", "go", "well", "known", "friend"]
+
+expect letters("’Tis the dogs’ 1,000th, at 3:30.")
+  == ["Tis", "the", "dogs", "1,000th", "at", "3:30"]
+
+expect letters("cafe\u{301} 🥂 Привет") == ["cafe\u{301}", "Привет"]
+expect letters(each("", " \n", "… 🥂 —")).is_empty()
+
+test "an indent and an opening quote go with the word after them" {
+  written = split("He said, “go.”\n  Then left").map(word => word.written())
+  expect written == ["He ", "said, ", "“go.”\n", "  Then ", "left"]
+}
+
+test "any text is put back together exactly" (start: Text, end: Text) {
+  text = "{start}a{end}"
+  expect split(text).map(word => word.written()).join("") == text
+  expect split(text).all(word => not word.letters.is_empty())
+}
+
+expect passes_for("dont", "Don’t") and passes_for("CAFE", "café") and passes_for("1000", "1,000")
+expect passes_for(each("freind", "frend", "friiend", "friedn"), "friend")
+expect not passes_for(each("friends", "frien", "riend", "fiends", ""), "friend")
+expect not passes_for("those", "these") and not passes_for("form", "from")
+expect not passes_for("10500", "15000")
