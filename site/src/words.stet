@@ -20,6 +20,7 @@ pub fn split(text: Str) -> List<Word> {
   if gap_size(text) == text.size { return words }
   while not rest.is_empty() {
     invariant restored(words) + rest.bytes == text.bytes
+
     start = gap_size(rest)
     end = start + letters_size(rest[start..])
     next = end + trailer_size(rest[end..])
