@@ -2,20 +2,21 @@
 //
 // A *place* is a gap between words, so place 3 is just before word 3. A *route* has the speaker's
 // place before he begins, and then his place after each word that he says.
-import ./passage { Passage }
+import ./passage { Passage, Span }
 
-// `is_edge` says, for each place, whether a line begins or ends there.
-pub data Script { sounds: List<Text>, is_edge: List<Bool>, start: Size }
-  where is_edge.size == sounds.size + 1 and start <= sounds.size
+// `is_edge` says, for each place, whether a line begins or ends there. `span` is what he set out
+// to recite, though he may stray from it.
+pub data Script { sounds: List<Text>, is_edge: List<Bool>, span: Span }
+  where is_edge.size == sounds.size + 1 and span.end <= sounds.size
 
-pub fn Script.new(text: Passage, start: Size) -> Script {
+pub fn Script.new(text: Passage, span: Span) -> Script {
   var is_edge = List.filled(text.size() + 1, false)
   for line in text.lines() {
     is_edge[line.start] = true
     is_edge[line.end] = true
   }
 
-  Script { sounds: text.sounds(), is_edge, start }
+  Script { sounds: text.sounds(), is_edge, span }
 }
 
 // That's enough to say the longest passage twice over.
@@ -24,12 +25,13 @@ pub const max_said = 2 * passage.max_words
 // Skipping lines is so cheap that all the skips in a recital cost less than one wrong word. So a
 // reading never blames a word where a skipped line would explain it.
 pub const line_skip = 1
-pub const stop_in_mid_line = 2
+const stop_in_mid_line = 2
+const overrun = 4_000
 pub const mistake = 10_000
 
-// It takes two right words to show any other jump ahead, and three to show a jump back.
+// Any other jump takes two or three right words to show, so one stray word isn't taken for a jump.
 const jump_ahead = 12_000
-const jump_back = 22_000
+const jump_back = 19_000
 const ragged_end = 2_000
 
 // No real reading costs this much.
@@ -38,11 +40,12 @@ pub const impossible = 1_000_000_000
 pub fn Script.places(self) -> Int { @is_edge.size }
 
 pub fn Script.start_cost(self, place: Int) -> Int {
-  if place == @start { 0 } else { impossible }
+  if place == @span.start { 0 } else { impossible }
 }
 
 pub fn Script.stop_cost(self, place: Int) -> Int {
-  if @is_edge[place] { 0 } else { stop_in_mid_line }
+  unfinished = if @is_edge[place] { 0 } else { stop_in_mid_line }
+  unfinished + if place > @span.end { overrun } else { 0 }
 }
 
 // People are likelier to leave and land between lines.
