@@ -1,0 +1,69 @@
+// The speaker's record with one word, and how far that word has faded.
+import json { Json }
+
+pub type Stage = shown | initial | blank
+pub Stage is Json
+
+// How a word went in one attempt. It's `cued` if he got it from its initial, and `recalled` if he
+// got it from nothing.
+pub type Outcome = untried | read | cued | recalled | hinted | missed
+
+// `wait` is how many good attempts it takes to fade further, or for a blank, to be known by heart.
+// A word is shaky from when he last needed help with it until he recalls it from nothing.
+pub data Memory { stage: Stage = :shown, wait: u8, slips: Size = 0, is_shaky: Bool = false }
+pub Memory is Json
+
+const longest_wait = 3
+
+// Neighbors begin to fade on different readings, so that the text thins out gradually.
+pub fn Memory.new(position: Size) -> Memory {
+  Memory { wait: u8(longest_wait - position % longest_wait) }
+}
+
+pub fn Memory.is_by_heart(self) -> Bool { @stage == :blank and @wait == 0 }
+
+pub const deepest = 3
+
+// How far the word has faded, from 0 when it's shown to `deepest` when it's known by heart.
+pub fn Memory.depth(self) -> Int {
+  if @is_by_heart() { deepest } else { Int(@stage) }
+}
+
+pub fn Memory.after(self, outcome: Outcome) -> Memory {
+  claim if outcome == :hinted { result.stage == @stage }
+  claim if outcome is :hinted | :missed | :untried { result.depth() <= @depth() }
+
+  // A word that he missed never stays out of sight, and one that he knows never comes back.
+  claim if outcome == :missed { result.stage != :blank }
+  claim if outcome is :read | :cued | :recalled { result.depth() >= @depth() }
+
+  // Recalling a word always brings it closer to being known.
+  claim if outcome == :recalled and not @is_by_heart() {
+    result.depth() > @depth() or result.wait < @wait
+  }
+
+  match outcome {
+    :untried => self
+    :read | :cued => @advanced()
+    :recalled if @slips == 0 and @stage != :blank => Memory { stage: :blank, wait: 1 }
+    :recalled => Memory { ..@advanced(), is_shaky: false }
+    :hinted => @slipped(@stage)
+    :missed => @slipped(if @stage == :blank { :initial } else { :shown })
+  }
+}
+
+fn Memory.advanced(self) -> Memory {
+  if @wait > 1 { return Memory { ..self, wait: @wait - 1 } }
+  match @stage {
+    :shown => Memory { ..self, stage: :initial, wait: pace(@slips) }
+    :initial => Memory { ..self, stage: :blank, wait: pace(@slips) }
+    :blank => Memory { ..self, wait: 0 }
+  }
+}
+
+fn Memory.slipped(self, stage: Stage) -> Memory {
+  Memory { stage, wait: pace(@slips + 1), slips: @slips + 1, is_shaky: true }
+}
+
+// A word that has given trouble stays longer at every stage.
+fn pace(slips: Size) -> u8 { u8(min(1 + slips, longest_wait)) }
