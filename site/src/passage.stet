@@ -20,6 +20,7 @@ pub data Span { start: Size, end: Size } where start <= end
 
 pub fn Span.size(self) -> Int { @end - @start }
 pub fn Span.has(self, at: Int) -> Bool { @start <= at < @end }
+pub fn Span.positions(self) -> List<Int> { List.filled_by(@size(), i => @start + i) }
 
 pub type Refusal = no_words | too_long(count: Int)
 

@@ -1,0 +1,86 @@
+// A passage, and all that's known of how well the speaker has it. This is what's saved.
+import json { Json }
+import ./memory { Memory, Outcome }
+import ./passage { Passage, Span }
+import ./turn { Turn }
+
+// The turns are saved with the rest, so that a reload doesn't forget a hint.
+pub type Study {
+  pub title: Text,
+  pub readonly passage: Passage,
+  pub readonly memories: List<Memory>,
+  pub readonly turns: List<Turn>,
+}
+  claim @memories.size == @passage.words.size and @turns.size == @passage.words.size
+
+pub Study is Json
+
+pub fn Study.new(title: Str, take text: Passage) -> Study {
+  memories = List.filled_by(text.size(), at => Memory(at))
+  turns = List.filled(text.size(), Turn {})
+  Study { title, passage: text, memories, turns }
+}
+
+pub fn Study.is_blank(self, at: Int) -> Bool {
+  @memories[at].stage != :shown and not @turns[at].is_filled
+}
+
+// The words of a span that he has still to type in this round.
+pub fn Study.blanks(self, span: Span) -> List<Int> { span.positions().filter(at => @is_blank(at)) }
+
+pub fn Study.visible(self, at: Int) -> Text {
+  claim if not @is_blank(at) { result == @passage.words[at].letters }
+
+  @turns[at].visible(@memories[at].stage, @passage.words[at].letters)
+}
+
+pub fn Study.outcome(self, at: Int) -> Outcome { @turns[at].outcome(@memories[at].stage) }
+
+// It's only 100 when every word is known by heart.
+pub fn Study.percent_faded(self, span: Span) -> Int {
+  100 * @memories[span.start..span.end].sum(it => it.depth()) / (memory.deepest * span.size())
+}
+
+pub fn Study.fill(edit self, at: Int) {
+  claim keeps_hints(old self, self)
+
+  @turns[at].is_filled = true
+}
+
+pub fn Study.stumble(edit self, at: Int) {
+  claim keeps_hints(old self, self)
+
+  @turns[at].has_erred = true
+}
+
+pub fn Study.hint(edit self, at: Int) {
+  claim @turns[at].help != :unaided and keeps_hints(old self, self)
+
+  @turns[at].help = if @turns[at].help == :unaided { :one_letter } else { :whole_word }
+}
+
+pub fn Study.finish_round(edit self, span: Span) {
+  require span.end <= @memories.size
+
+  // A word that needed a hint doesn't fade further on that attempt.
+  claim every at, before in old @memories {
+    if (old @turns)[at].help != :unaided { @memories[at].depth() <= before.depth() }
+  }
+
+  // Each word fades by its own record, and by nothing else.
+  claim every at, before in old @memories {
+    @memories[at] == if span.has(at) { before.after((old self).outcome(at)) } else { before }
+  }
+
+  @memories = List.filled_by(@memories.size, at => {
+    @memories[at].after(if span.has(at) { @outcome(at) } else { :untried })
+  })
+
+  @turns[span.start..span.end].fill(Turn {})
+}
+
+// In the middle of an attempt, nothing fades and no hint is forgotten.
+pub spec fn keeps_hints(before: Study, after: Study) -> Bool {
+  after.memories == before.memories
+    and every at, it in before.turns { it.help == :unaided or after.turns[at].help != :unaided }
+}

@@ -1,0 +1,37 @@
+import ./memory { Outcome }
+import ./passage { Passage }
+
+// Fades every third word, types a key at a time, and returns how those words went and what's left.
+fn typing(pasted: Str, keys: Str) -> (List<Outcome>, Text) {
+  var learning = Study("", Passage(pasted)), typist = Typist {}
+  whole = learning.passage.whole()
+  learning.finish_round(whole)
+  blanks = learning.blanks(whole)
+  for key in keys.chars { typist.enter(edit learning, whole, "{typist.text}{key}") }
+  (blanks.map(at => learning.outcome(at)), typist.text)
+}
+
+const verse = "one two three,\nfour five six\nseven eight don't"
+
+test "he can type just the missing words, or all of them" {
+  keys = each("Three six dont ", "one two three, — four five-six seven eight don't! ")
+  expect typing(verse, keys) == ([:cued, :cued, :cued], "")
+}
+
+test "a word isn't judged until it's finished" {
+  expect typing(verse, "three six don'") == ([:cued, :cued, :untried], "don'")
+}
+
+test "typing on past a skipped line doesn't count against the words after it" {
+  typed = typing(verse, "one two three seven eight don't ")
+  expect typed == ([:cued, :missed, :untried], "seven eight don't ")
+}
+
+test "a word on show that's the same as the blank doesn't put him out of step" {
+  keys = each("the time ", "the more the less my time ")
+  expect typing("the more the less my time", keys) == ([:cued, :cued], "")
+}
+
+test "a word that he has already passed is wrong for the next blank" {
+  expect typing(verse, "three two ") == ([:cued, :missed, :untried], "two ")
+}
