@@ -1,0 +1,57 @@
+import router
+import ../samples { Sample }
+import ../shelf
+import ./passage_form { PassageForm }
+
+pub view Home(is_passage_missing: Bool) {
+  <title>"A Passage by Heart"</title>
+  <main>
+    if is_passage_missing {
+      <p class="alert warning" role="alert">"That passage isn’t saved in this browser."</p>
+    }
+    <div class="welcome">
+      <header>
+        <h1>"A Passage " <em>"by Heart"</em></h1>
+        <p class="pitch">
+          "Type the missing words as your speech fades away, each at its own pace. "
+          "Then recite it, mend the places where you jump to the wrong line, "
+          "and stand up with one small card."
+        </p>
+      </header>
+      <NewPassage/>
+    </div>
+  </main>
+}
+
+view NewPassage() {
+  var title = ""
+  var pasted = ""
+
+  <section class="paper stack" aria-label="New passage">
+    <PassageForm
+      title={edit @title}
+      pasted={edit @pasted}
+      action_label="Start learning"
+      on.save={router.push("?passage={shelf.add(@title, value)}")}
+    >
+      <small class="muted">"It never leaves this browser."</small>
+    </PassageForm>
+    // Once there's text, a sample would only overwrite it.
+    if @pasted.is_blank() or Sample.all.any(sample => sample.body == @pasted) {
+      <div class="row samples">
+        <small class="muted">"Or try"</small>
+        for sample in Sample.all {
+          <button
+            class="small"
+            on.click={
+              @title = sample.title
+              @pasted = sample.body
+            }
+          >
+            {sample.title}
+          </button>
+        }
+      </div>
+    }
+  </section>
+}

@@ -1,0 +1,65 @@
+import test_tabs { BrowserTab, css, wait }
+import ../helpers { open_with, status }
+
+with test_tabs
+
+const verse = "One two three,\nfour five six."
+const field = "The missing word"
+
+// What can be seen of each word, once the fading is over.
+fn face(tab: BrowserTab) -> Text {
+  wait(1s)
+  tab.texts(css(".word")).join("|")
+}
+
+test "words fade to initials and then to blanks, and typing brings them back" {
+  tab = open_with(verse)
+  expect status(tab) == "Read it aloud, and then let it fade."
+  tab.click("Fade it")
+  expect face(tab) == "One|two|t|four|five|s" and tab.is_focused(field)
+  expect status(tab) == "2 words to go. Type just the missing ones, or all of it."
+  tab.type(field, "three six")
+  tab.press("enter")
+  expect face(tab) == "One|two|three|four|five|six"
+  expect status(tab) == "2 of 2 on your own. Well done!"
+  tab.press("enter")
+  expect face(tab) == "One|t||four|f|"
+}
+
+test "a hinted word doesn't fade, even after a reload" {
+  tab = open_with(verse)
+  tab.click("Fade it")
+  tab.click("Hint")
+  tab.reload()
+  expect face(tab) == "One|two|th|four|five|s"
+  tab.type(field, "three six ")
+  expect status(tab) == "1 of 2 on your own. The rest won’t fade this time."
+  tab.click("Fade it")
+  expect face(tab) == "One|t|t|four|f|"
+}
+
+test "a wrong word waits to be changed, and comes back in the next round" {
+  tab = open_with(verse)
+  tab.click("Fade it")
+  tab.type(field, "ten ")
+  expect status(tab) == "It isn’t “ten”. Change it, or take a hint." and tab.value(field) == "ten "
+  tab.press("escape")
+  expect tab.value(field) == ""
+  tab.type(field, "three six ")
+  tab.click("Fade it")
+  expect face(tab) == "One|t|three|four|f|"
+}
+
+test "Enter in an empty field costs nothing, and the down arrow hints" {
+  tab = open_with(verse)
+  for _ in 0..3 { tab.press_in(field, "enter") }
+  expect face(tab) == "One|two|t|four|five|s" and tab.count(css(".missed")) == 0
+  tab.press("down")
+  expect face(tab) == "One|two|th|four|five|s"
+}
+
+test "a double click fades once, and takes no hint" {
+  tab = open_with(verse)
+  tab.double_click("Fade it")
+  expect face(tab) == "One|two|t|four|five|s"
+}
