@@ -10,7 +10,9 @@ pub type Study {
   pub readonly passage: Passage,
   pub readonly memories: List<Memory>,
   pub readonly turns: List<Turn>,
+  pub readonly chosen: Span,
 }
+  claim @chosen.start < @chosen.end <= @passage.words.size
   claim @memories.size == @passage.words.size and @turns.size == @passage.words.size
 
 pub Study is Json
@@ -18,7 +20,15 @@ pub Study is Json
 pub fn Study.new(title: Str, take text: Passage) -> Study {
   memories = List.filled_by(text.size(), at => Memory(at))
   turns = List.filled(text.size(), Turn {})
-  Study { title, passage: text, memories, turns }
+  Study { title, chosen: text.whole(), passage: text, memories, turns }
+}
+
+// Picks the stretch to work on.
+pub fn Study.choose(edit self, span: Span) {
+  require span.start < span.end <= @passage.words.size
+  claim keeps_hints(old self, self)
+
+  @chosen = span
 }
 
 pub fn Study.is_blank(self, at: Int) -> Bool {

@@ -63,3 +63,19 @@ test "a double click fades once, and takes no hint" {
   tab.double_click("Fade it")
   expect face(tab) == "One|two|t|four|five|s"
 }
+
+test "a part can be practiced by itself, and the figures follow" {
+  tab = open_with("{"la ".repeat(18)}\n\n{verse}")
+  tab.click(css(".part:nth-child(3)"))
+  tab.click("Fade it")
+  tab.type(field, "three six ")
+  tab.click("Fade it")
+  expect face(tab) == "One|t||four|f|"
+  expect tab.texts(css(".part"))
+    == ["Whole passage 8% faded", "Part 1 0% faded", "Part 2 33% faded"]
+  expect tab.count(css(".part:nth-child(3) .depth-2")) == 2
+  tab.type(field, "tw")
+  tab.click(css(".part:nth-child(1)"))
+  expect tab.texts(css(".legend li")) == ["20 showing", "2 initials", "2 blank", "0 by heart"]
+  expect tab.value(field) == ""
+}

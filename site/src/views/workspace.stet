@@ -1,8 +1,11 @@
 import icons { Icon }
 import ../study { Study }
+import ./part_picker { PartPicker }
 import ./practice { Practice }
 
 pub view Workspace(id: Str, learning: Study) {
+  live span = learning.chosen
+
   <title>"{learning.title} · A Passage by Heart"</title>
   <main>
     <header>
@@ -11,6 +14,11 @@ pub view Workspace(id: Str, learning: Study) {
       </a>
       <h1>{learning.title}</h1>
     </header>
-    <Practice id={id} learning={learning} span={learning.passage.whole()}/>
+    <div class="beside-parts">
+      <PartPicker id={id} learning={learning}/>
+      <div>
+        <Practice key={"{@span.start}-{@span.end}"} id={id} learning={learning} span={@span}/>
+      </div>
+    </div>
   </main>
 }
