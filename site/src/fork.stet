@@ -1,0 +1,71 @@
+// A place where the speaker left the passage's own path.
+import json { Json }
+import ./passage { Passage, Span }
+import ./words
+
+// He should have gone on with the word `at`. He went to the word `lure` instead, or he stopped.
+pub data Fork { at: Size, lure: Size? }
+pub Fork is Json
+
+pub type Kind = stopped | similar_phrases | skipped_lines(Int) | skipped_words(Int) | went_back
+
+// How many words the two places have in common, just before them and just after.
+pub data Echo { before: Int = 0, after: Int = 0 }
+
+const shortest_echo = 2
+const words_in_lead = 9
+const words_in_answer = 3
+
+pub fn Fork.kind(self, text: Passage) -> Kind {
+  lure = @lure else return :stopped
+  if @echo(text) != Echo {} { return :similar_phrases }
+  if lure < @at { return :went_back }
+  if text.line_around(@at).start == @at and text.line_around(lure).start == lure {
+    return :skipped_lines(text.line_number(lure) - text.line_number(@at))
+  }
+
+  :skipped_words(lure - @at)
+}
+
+// A single word in common is mostly chance, and doesn't count.
+pub fn Fork.echo(self, text: Passage) -> Echo {
+  lure = @lure else return Echo {}
+  reach = (lure - @at).abs()
+  var before = 0, after = 0
+  while before < reach and are_alike(text, @at - before - 1, lure - before - 1) { before += 1 }
+  while after < reach and are_alike(text, @at + after, lure + after) { after += 1 }
+  if before + after >= shortest_echo { Echo { before, after } } else { Echo {} }
+}
+
+fn are_alike(text: Passage, a: Int, b: Int) -> Bool {
+  first = text.words.get(a) else return false
+  second = text.words.get(b) else return false
+  words.sound(first.letters) == words.sound(second.letters)
+}
+
+// One of the two ways through a fork. Its `lead` and its `answer` both reach past the words that
+// it `shares` with the other, so that each way can be told from the other.
+pub data Branch { lead: Span, answer: Span, shares: Span }
+
+pub fn Fork.right_way(self, text: Passage) -> Branch { branch_at(text, @at, @echo(text)) }
+
+pub fn Fork.other_way(self, text: Passage) -> Branch? { branch_at(text, try @lure, @echo(text)) }
+
+fn branch_at(text: Passage, at: Int, echo: Echo) -> Branch {
+  shares = Span { start: at - echo.before, end: at + echo.after }
+  first_line = text.line_around(max(shares.start - 1, 0))
+  last_line = text.line_around(min(shares.end, text.size() - 1))
+  Branch {
+    lead: Span { start: max(first_line.start, shares.start - words_in_lead), end: at },
+    answer: Span { start: at, end: min(last_line.end, shares.end + words_in_answer) },
+    shares,
+  }
+}
+
+// He may carry on past the words that were asked for.
+pub fn Branch.is_answered_by(self, text: Passage, typed: Str) -> Bool {
+  given = words.split(typed)
+  given.size >= @answer.size() and @answer.positions().all(at => {
+    words.passes_for(given[at - @answer.start].letters, text.words[at].letters)
+  })
+}

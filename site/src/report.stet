@@ -1,0 +1,112 @@
+// Says how a recital went: a verdict on each word, and the forks where he lost his way.
+import ./fork { Fork }
+import ./marks { Marking }
+import ./passage { Passage, Span }
+import ./script { Script }
+import ./words { Word }
+
+// A word is `dropped` from a line that he otherwise said, and `skipped` if he never came to it.
+pub type Verdict = right | wrong(instead: Text) | dropped | skipped
+
+// `verdicts` covers the whole passage. `extras` has the words that he added, by their place.
+pub data Report {
+  span: Span,
+  verdicts: List<Verdict>,
+  extras: Map<Int, List<Text>>,
+  forks: List<Fork>,
+  stopped_at: Int,
+}
+
+pub data TooLong {}
+
+// Leaving out fewer words than this, and no whole line, is a slip and not a lost place.
+const shortest_skip = 4
+
+pub fn Report.new(text: Passage, span: Span, recital: Str) -> Report fails TooLong {
+  said = words.split(recital)
+  if said.size > script.max_said { fail TooLong {} }
+  marking = marks.mark_recital(Script(text, span), said.map(word => words.sound(word.letters)))
+  moves = find_moves(marking.route, span)
+  Report {
+    span,
+    verdicts: find_verdicts(
+      text,
+      said,
+      marking,
+      moves.filter_map(it => dropped_by(it, text, span)),
+    ),
+    extras: find_extras(said, marking.route),
+    forks: find_forks(text, span, moves.filter(it => dropped_by(it, text, span) is none)),
+    stopped_at: marking.route[said.size],
+  }
+}
+
+pub fn Report.count(self, is_counted: fn(Verdict) -> Bool) -> Int {
+  @verdicts[@span.start..@span.end].count(is_counted)
+}
+
+// Whether he came up to a word, and went on with it as he should.
+pub fn Report.crosses(self, at: Int) -> Bool {
+  has_arrived = at == 0 or (@span.has(at - 1) and @verdicts[at - 1] != :skipped)
+  has_arrived and @span.has(at) and @verdicts[at] == :right and not @forks.any(it => it.at == at)
+}
+
+// Each time that he didn't go on with the next word, including a stop before the end.
+fn find_moves(route: [Int], span: Span) -> List<Fork> {
+  var moves = List<Fork>(), place = span.start
+  for k in 0..route.size - 1 {
+    at = marks.word_meant(route, k) else continue
+    if at != place { moves.push(Fork { at: place, lure: at }) }
+    place = at + 1
+  }
+
+  if place < span.end { moves.push(Fork { at: place, lure: none }) }
+  moves
+}
+
+// The words that a move passes over, if it's only a slip.
+fn dropped_by(move: Fork, text: Passage, span: Span) -> Span? {
+  end = move.lure else span.end
+  if not (0 < end - move.at < shortest_skip) or move.kind(text) == :similar_phrases { return none }
+  if text.lines().any(line => move.at <= line.start and line.end <= end) { return none }
+  Span { start: move.at, end }
+}
+
+fn find_verdicts(text: Passage, said: [Word], marking: Marking, dropped: [Span]) -> List<Verdict> {
+  List.filled_by(text.size(), at => match marking.marks[at] {
+    :right => Verdict.right
+    :wrong(k) if words.passes_for(said[k].letters, text.words[at].letters) => :right
+    :wrong(k) => :wrong(said[k].letters)
+    :unsaid => if dropped.any(span => span.has(at)) { :dropped } else { :skipped }
+  })
+}
+
+fn find_extras(said: [Word], route: [Int]) -> Map<Int, List<Text>> {
+  var extras = Map<Int, List<Text>>()
+  for k, word in said {
+    if marks.word_meant(route, k) is none { extras.get_or_insert(route[k], []).push(word.letters) }
+  }
+
+  extras
+}
+
+// Starting a line again isn't a fork, and nor is finding his way back to a place that he left.
+fn find_forks(text: Passage, span: Span, moves: [Fork]) -> List<Fork> {
+  var forks = List<Fork>(), left = List<Int>()
+  for move in moves {
+    if left.find_where(place => returns_to(move, place, text)) is some(i) {
+      left[i] = move.at
+    } else if move.kind(text) == :similar_phrases or not returns_to(move, move.at - 1, text) {
+      left.push(move.at)
+      if span.has(move.at) and not forks.has(move) { forks.push(move) }
+    }
+  }
+
+  // If he had already reached the end, and only went back for something, he didn't stop early.
+  forks.filter(it => it.lure is not none or not left.has(span.end))
+}
+
+fn returns_to(move: Fork, place: Int, text: Passage) -> Bool {
+  lure = move.lure else return false
+  lure <= place and text.line_number(lure) == text.line_number(place)
+}

@@ -1,0 +1,108 @@
+import ./fork { Kind }
+import ./samples { Sample }
+
+const rhyme =
+  "One, two, buckle my shoe;\nThree, four, shut the door;\nFive, six, pick up sticks;\nDone."
+
+const first = "one two buckle my shoe"
+const second = "three four shut the door"
+const third = "five six pick up sticks"
+
+fn report_on(pasted: Str, recital: Str) -> Report {
+  text = Passage(pasted)
+  Report(text, text.whole(), recital)
+}
+
+table sign(verdict: Verdict) -> Text {
+  :right    => "+"
+  :wrong(_) => "x"
+  :dropped  => "_"
+  :skipped  => "."
+}
+
+fn findings(pasted: Str, recital: Str) -> (Text, List<(Int, Kind)>) {
+  text = Passage(pasted)
+  found = report_on(pasted, recital)
+  (found.verdicts.map(sign).join(""), found.forks.map(it => (it.at, it.kind(text))))
+}
+
+test "a skipped line is one fork" {
+  expect findings(rhyme, "{first} {third} done") == ("+++++.....++++++", [(5, :skipped_lines(1))])
+  expect findings(rhyme, "{third} done") == ("..........++++++", [(0, :skipped_lines(2))])
+  expect findings(rhyme, "one two {third} done") == ("++........++++++", [(2, :skipped_words(8))])
+}
+
+test "slips and typos aren't forks" {
+  recital = "one two bukcle my boot three four um er shut door five up sticks done"
+  expect findings(rhyme, recital) == ("++++x+++_++__+++", [])
+  expect report_on(rhyme, recital).extras.get(7) == ["um", "er"]
+}
+
+test "stopping early is a fork" {
+  expect findings(rhyme, "{first} {second} {third}") == ("+++++++++++++++.", [(15, :stopped)])
+  expect findings(rhyme, "") == ("................", [(0, :stopped)])
+}
+
+test "going back for a line that he missed isn't another fork" {
+  recital = each(
+    "{first} {third} {second} done",
+    "{first} five six pick {second} {third} done",
+    "{first} {third} done {second}",
+  )
+
+  expect findings(rhyme, recital) == ("+".repeat(16), [(5, :skipped_lines(1))])
+}
+
+test "going round again is a fork, but starting a line again isn't" {
+  expect findings(rhyme, "{first} {second} {first} {second} {third} done").1 == [(10, :went_back)]
+  expect findings(rhyme, "{first} three four shut {second} {third} done").1.is_empty()
+}
+
+test "a jump between similar phrases is found where they part" {
+  text = Passage(Sample.toast.body)
+  recital = "Good evening I'm Theo Nora's little brother When we were small she was the one who "
+    + "drove all night with a pot of soup That one was free"
+  [jump] = Report(text, text.parts()[0], recital).forks else panic("there should be one fork")
+  other = jump.other_way(text) else panic("he didn't stop")
+  expect jump.kind(text) == :similar_phrases and text.quote(other.shares) == "she was the one who"
+  expect text.quote(jump.right_way(text).lead) == "When we were small, she was the one who"
+  expect text.quote(jump.right_way(text).answer) == "checked under my"
+  expect text.quote(other.lead) == "When I left home, she was the one who"
+  expect other.is_answered_by(text, "Drove all night with")
+  expect not other.is_answered_by(text, "drove all")
+}
+
+test "skipping any line of a sample leaves every other word right" {
+  text = Passage(each(Sample.toast, Sample.poem, Sample.speech).body)
+  for line in text.lines() {
+    recital = text.lines().filter(it => it != line).map(it => text.quote(it)).join(" ")
+    found = Report(text, text.whole(), recital)
+    lost = text.whole().positions().filter(at => found.verdicts[at] != :right)
+    expect found.count(it => it == :skipped) == line.size() and found.forks.size == 1
+    expect lost.map(at => words.sound(text.words[at].letters))
+      == text.sounds()[line.start..line.end]
+  }
+}
+
+type Token = Int where 0 <= it <= 4
+type Tokens = List<Token> where it.size <= 40
+
+fn spell(tokens: Tokens) -> Text { tokens.map(n => ["a", "b", "c", "d", "\n"][n]).join(" ") }
+
+test "every fork of any recital has something to drill" (
+  pasted: Tokens,
+  recital: Tokens,
+  part: u8,
+) {
+  text = Passage("a {spell(pasted)}")
+  span = text.lines()[part % text.lines().size]
+  for found in Report(text, each(span, text.whole()), spell(recital)).forks {
+    way = found.right_way(text)
+    expect way.answer.size() > 0 and way.is_answered_by(text, text.quote(way.answer))
+    expect found.lure != found.at and found.other_way(text)?.answer.size() != 0
+  }
+}
+
+test "one last word isn't enough to show a jump from the middle of a line" {
+  expect findings(rhyme, "{first} {second} five six pick done").0 == "+++++++++++++x.."
+}
