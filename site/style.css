@@ -16,10 +16,10 @@
   --lift: 0 1px 2px #3a261212, 0 10px 28px -14px #3a261240;
 }
 
-body { background: var(--desk) }
+html, body { background: var(--desk) }
 main { max-width: 70rem; margin-inline: auto; padding: 1.25rem clamp(1rem, 4vw, 2.5rem) 3rem }
 h1, h2, h3, p { margin: 0 }
-h1, h2 { font-weight: 500; letter-spacing: -0.01em }
+h1, h2 { font-family: var(--font-heading); font-weight: 500; letter-spacing: -0.01em }
 h2 { font-size: 1.45rem }
 
 .paper {

@@ -1,6 +1,6 @@
 // Finds the cheapest route through a script. A *row* has the least cost of reaching each place with
 // a given number of words said.
-import ./script { Script }
+import ./script { Script, said_before }
 
 part proofs/align
 
@@ -31,30 +31,30 @@ fn fill_rows(text: Script, said: [Text]) -> List<List<Int>> {
   for k, sound in said {
     invariant are_rows(text, said[..k], rows)
 
-    rows.push(next_row(text, rows[k], sound))
+    rows.push(next_row(text, rows[k], said_before(said, k), sound))
   }
 
   rows
 }
 
-fn next_row(text: Script, row: [Int], sound: Str) -> List<Int> {
+fn next_row(text: Script, row: [Int], last: Str, sound: Str) -> List<Int> {
   require row.size == text.places()
-  claim result.size == row.size and follows(text, row, sound, result)
+  claim result.size == row.size and follows(text, row, last, sound, result)
 
-  sources = best_sources(text, row)
+  sources = best_sources(text, row, last)
   List.filled_by(row.size, to => {
-    stayed = row[to] + text.step_cost(to, to, sound)
+    stayed = row[to] + text.step_cost(to, to, last, sound)
     from = sources[max(to - 1, 0)]
-    min(stayed, row[from] + text.step_cost(from, to, sound))
+    min(stayed, row[from] + text.step_cost(from, to, last, sound))
   })
 }
 
 // For each place, the best one to travel there from. A jump's cost doesn't depend on its length, so
 // it's enough to try the best place to leave from for each kind of move.
-fn best_sources(text: Script, row: [Int]) -> List<Int> {
+fn best_sources(text: Script, row: [Int], last: Str) -> List<Int> {
   require row.size == text.places()
   claim result.size == row.size
-  claim every to, best in result { is_best_source(text, row, best, to) }
+  claim every to, best in result { is_best_source(text, row, last, best, to) }
 
   to_jump = running_least(List.filled_by(row.size, at => row[at] + text.raggedness(at)))
   to_skip = running_least(
@@ -64,22 +64,26 @@ fn best_sources(text: Script, row: [Int]) -> List<Int> {
   var sources = List<Int>()
   for to in 0..row.size {
     invariant sources.size == to
-    invariant every at, best in sources { is_best_source(text, row, best, at) }
+    invariant every at, best in sources { is_best_source(text, row, last, best, at) }
 
     previous = max(to - 1, 0)
-    near = cheaper_source(text, row, to, previous, to)
-    far = cheaper_source(text, row, to_jump[previous], to_jump[row.size - 1], to)
-    either = cheaper_source(text, row, near, far, to)
-    best = cheaper_source(text, row, either, to_skip[previous], to)
-    prove is_best_source(text, row, best, to)
+    near = cheaper_source(text, row, last, to, previous, to)
+    far = cheaper_source(text, row, last, to_jump[previous], to_jump[row.size - 1], to)
+    either = cheaper_source(text, row, last, near, far, to)
+    best = cheaper_source(text, row, last, either, to_skip[previous], to)
+    prove is_best_source(text, row, last, best, to)
     sources.push(best)
   }
 
   sources
 }
 
-fn cheaper_source(text: Script, row: [Int], a: Int, b: Int, to: Int) -> Int {
-  if row[a] + text.travel_cost(a, to) <= row[b] + text.travel_cost(b, to) { a } else { b }
+fn cheaper_source(text: Script, row: [Int], last: Str, a: Int, b: Int, to: Int) -> Int {
+  if row[a] + text.travel_cost(a, to, last) <= row[b] + text.travel_cost(b, to, last) {
+    a
+  } else {
+    b
+  }
 }
 
 // For each position, where the least cost up to there is.
@@ -135,7 +139,7 @@ fn trace_back(text: Script, said: [Text], rows: [List<Int>], stop: Int) -> List<
     invariant text.is_route(said, route) and route[said.size] == stop
     invariant every later in k + 1..said.size { explains(text, said, rows, route, later) }
 
-    route[k] = step_back(text, rows[k], route[k + 1], said[k])
+    route[k] = step_back(text, rows[k], route[k + 1], said_before(said, k), said[k])
   }
 
   route
@@ -143,19 +147,20 @@ fn trace_back(text: Script, said: [Text], rows: [List<Int>], stop: Int) -> List<
 
 // A tie goes to the longest move. That puts a jump between two similar phrases as late as it can
 // be, which is where they part ways.
-fn step_back(text: Script, row: [Int], to: Int, sound: Str) -> Int {
+fn step_back(text: Script, row: [Int], to: Int, last: Str, sound: Str) -> Int {
   require row.size == text.places() and 0 <= to < row.size
   claim 0 <= result < row.size
   claim every from in 0..row.size {
-    row[result] + text.step_cost(result, to, sound) <= row[from] + text.step_cost(from, to, sound)
+    row[result] + text.step_cost(result, to, last, sound)
+      <= row[from] + text.step_cost(from, to, last, sound)
   }
 
-  var best = 0, least = row[0] + text.step_cost(0, to, sound)
+  var best = 0, least = row[0] + text.step_cost(0, to, last, sound)
   for from in 0..row.size {
-    invariant 0 <= best < row.size and least == row[best] + text.step_cost(best, to, sound)
-    invariant every at in 0..from { least <= row[at] + text.step_cost(at, to, sound) }
+    invariant 0 <= best < row.size and least == row[best] + text.step_cost(best, to, last, sound)
+    invariant every at in 0..from { least <= row[at] + text.step_cost(at, to, last, sound) }
 
-    cost = row[from] + text.step_cost(from, to, sound)
+    cost = row[from] + text.step_cost(from, to, last, sound)
     is_longer = (to - 1 - from).abs() > (to - 1 - best).abs()
     if cost < least or (cost == least and is_longer) { (best, least) = (from, cost) }
   }

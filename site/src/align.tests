@@ -23,3 +23,7 @@ test "a jump between two choruses comes at the end of the chorus" {
 test "a line is read as the one in the part that he's reciting, and not as a later copy" {
   expect route("a\nb\nc\nd\nc", "a c", span: Span { start: 0, end: 3 }) == [0, 1, 3]
 }
+
+test "lines that differ by one word before a shared phrase give a jump, and not a wrong word" {
+  expect route("six she was tall\nten she was wise", "six she was wise") == [0, 1, 2, 3, 8]
+}

@@ -55,9 +55,15 @@ fn branch_at(text: Passage, at: Int, echo: Echo) -> Branch {
   shares = Span { start: at - echo.before, end: at + echo.after }
   first_line = text.line_around(max(shares.start - 1, 0))
   last_line = text.line_around(min(shares.end, text.size() - 1))
+
+  // An answer doesn't stop just one word short of the end of its line.
+  enough = shares.end + words_in_answer
   Branch {
     lead: Span { start: max(first_line.start, shares.start - words_in_lead), end: at },
-    answer: Span { start: at, end: min(last_line.end, shares.end + words_in_answer) },
+    answer: Span {
+      start: at,
+      end: if last_line.end <= enough + 1 { last_line.end } else { enough },
+    },
     shares,
   }
 }

@@ -34,6 +34,9 @@ const jump_ahead = 12_000
 const jump_back = 19_000
 const ragged_end = 2_000
 
+// Sliding into a similar phrase is a better reading than a skipped line and a wrong word.
+const slide_ahead = 5_000
+
 // No real reading costs this much.
 pub const impossible = 1_000_000_000
 
@@ -53,21 +56,26 @@ pub fn Script.raggedness(self, place: Int) -> Int {
   if @is_edge[place] { 0 } else { ragged_end }
 }
 
-// The cost of going from one place to another without saying anything.
-pub fn Script.travel_cost(self, from: Int, to: Int) -> Int {
+// The cost of going from one place to another without saying anything, just after he said `last`.
+pub fn Script.travel_cost(self, from: Int, to: Int, last: Str) -> Int {
   if to == from { return 0 }
   if to < from { return jump_back + @raggedness(from) + @raggedness(to) }
   if @is_edge[from] and @is_edge[to] { return line_skip }
-  if to == from + 1 { return mistake }
-  jump_ahead + @raggedness(from) + @raggedness(to)
+  leap = if @sounds[to - 1] == last { slide_ahead } else { jump_ahead }
+  jump = leap + @raggedness(from) + @raggedness(to)
+  if to == from + 1 { min(jump, mistake) } else { jump }
 }
 
 // The cost of saying one word. It stands for the word just before his new place, or else it's an
 // extra word, if he hasn't moved or there's no word there.
-pub fn Script.step_cost(self, from: Int, to: Int, sound: Str) -> Int {
+pub fn Script.step_cost(self, from: Int, to: Int, last: Str, sound: Str) -> Int {
   if to == from { return mistake }
-  if to == 0 { return @travel_cost(from, 0) + mistake }
-  @travel_cost(from, to - 1) + if @sounds[to - 1] == sound { 0 } else { mistake }
+  if to == 0 { return @travel_cost(from, 0, last) + mistake }
+  @travel_cost(from, to - 1, last) + if @sounds[to - 1] == sound { 0 } else { mistake }
+}
+
+pub fn said_before(said: [Text], k: Int) -> Str {
+  if k > 0 { said[k - 1] } else { "" }
 }
 
 pub spec fn Script.is_route(self, said: [Text], route: [Int]) -> Bool {
@@ -79,7 +87,8 @@ pub spec fn Script.cost_so_far(self, said: [Text], route: [Int], count: Int) -> 
   require @is_route(said, route) and 0 <= count <= said.size
 
   if count == 0 { return @start_cost(route[0]) }
-  @cost_so_far(said, route, count - 1) + @step_cost(route[count - 1], route[count], said[count - 1])
+  @cost_so_far(said, route, count - 1)
+    + @step_cost(route[count - 1], route[count], said_before(said, count - 1), said[count - 1])
 }
 
 pub spec fn Script.cost(self, said: [Text], route: [Int]) -> Int {

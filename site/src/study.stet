@@ -2,15 +2,19 @@
 import json { Json }
 import ./memory { Memory, Outcome }
 import ./passage { Passage, Span }
+import ./report { Report, Verdict }
 import ./turn { Turn }
 
-// The turns are saved with the rest, so that a reload doesn't forget a hint.
+// `prompted` has the words that he has been given during the recital that's in `draft`.
+// They and the turns are saved with the rest, so that a reload doesn't forget a hint.
 pub type Study {
   pub title: Text,
   pub readonly passage: Passage,
   pub readonly memories: List<Memory>,
   pub readonly turns: List<Turn>,
   pub readonly chosen: Span,
+  pub draft: Text = "",
+  pub readonly prompted: List<Int> = [],
 }
   claim @chosen.start < @chosen.end <= @passage.words.size
   claim @memories.size == @passage.words.size and @turns.size == @passage.words.size
@@ -89,8 +93,54 @@ pub fn Study.finish_round(edit self, span: Span) {
   @turns[span.start..span.end].fill(Turn {})
 }
 
+pub fn Study.prompt(edit self, at: Int) {
+  claim @prompted.has(at) and keeps_hints(old self, self)
+
+  if not @prompted.has(at) { @prompted.push(at) }
+}
+
+// A skipped word tells nothing about whether he knows it, since the fault was at the join.
+table recital_outcome(verdict: Verdict, was_prompted: Bool) -> Outcome {
+  :wrong(_) or :dropped | _     => :missed
+  _                     | true  => :hinted
+  :right                | false => :recalled
+  :skipped              | false => :untried
+}
+
+pub fn Study.finish_recital(edit self, heard: Report) {
+  require heard.verdicts.size == @memories.size
+
+  // A word that needed a hint doesn't fade further on that attempt.
+  claim every at, before in old @memories {
+    if (old @prompted).has(at) { @memories[at].depth() <= before.depth() }
+  }
+
+  // Only a word that he said fades, and neither saying a word nor skipping it sets it back.
+  claim every at, before in old @memories {
+    is_blameless = heard.verdicts[at] is :right | :skipped and not (old @prompted).has(at)
+    (heard.verdicts[at] == :right or @memories[at].depth() <= before.depth())
+      and (not is_blameless or @memories[at].depth() >= before.depth())
+  }
+
+  claim every at, before in old @turns { @turns[at].help == before.help }
+
+  @memories = List.filled_by(@memories.size, at => {
+    outcome = recital_outcome(heard.verdicts[at], @prompted.has(at))
+    @memories[at].after(if heard.span.has(at) { outcome } else { :untried })
+  })
+
+  // The blanks have changed, so a round that was under way there starts again, but with its hints.
+  @turns = List.filled_by(@turns.size, at => {
+    Turn { ..@turns[at], is_filled: @turns[at].is_filled and not heard.span.has(at) }
+  })
+
+  @draft = ""
+  @prompted = []
+}
+
 // In the middle of an attempt, nothing fades and no hint is forgotten.
 pub spec fn keeps_hints(before: Study, after: Study) -> Bool {
   after.memories == before.memories
+    and (every at in before.prompted { after.prompted.has(at) })
     and every at, it in before.turns { it.help == :unaided or after.turns[at].help != :unaided }
 }

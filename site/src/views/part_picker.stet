@@ -24,7 +24,10 @@ view Part(id: Str, label: Str, learning: Study, span: Span) {
   <button
     class="plain part"
     aria-pressed={span == learning.chosen}
-    on.click={shelf.change(id, it => it.choose(span))}
+    on.click={
+      shelf.change(id, it => it.choose(span))
+      Window.focus("entry")
+    }
   >
     <span class="caption">
       <b>{label}</b>" "<small class="muted">"{learning.percent_faded(span)}% faded"</small>

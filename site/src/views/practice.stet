@@ -71,7 +71,6 @@ pub view Practice(id: Str, learning: Study, span: Span) {
         aria-label="The missing word"
         aria-invalid={if @typist.wrong_word is not none { "true" }}
         placeholder={if @current is none { "Press Enter" } else { "Type the marked word" }}
-        autofocus
         autocomplete="off"
         autocapitalize="off"
         spellcheck="false"

@@ -5,3 +5,5 @@ h1 { flex: 1; font-size: clamp(1.4rem, 4vw, 1.9rem); overflow-wrap: anywhere }
 @media (min-width: 56rem) {
   .beside-parts { grid-template-columns: 14.5rem minmax(0, 1fr) }
 }
+
+.activities { margin-bottom: 1.25rem }

@@ -1,0 +1,91 @@
+// A recital, in which he types the passage with nothing to look at.
+import icons { Icon }
+import ../passage { Span }
+import ../report { Report }
+import ../shelf
+import ../study { Study }
+import ../words
+import ./results { Results }
+
+pub view Recite(id: Str, learning: Study) {
+  var checked: (Report, List<Int>)? = none
+
+  fn finish(heard: Report) {
+    @checked = (heard, learning.prompted)
+    shelf.change(id, it => it.finish_recital(heard))
+  }
+
+  if @checked is some((heard, prompted)) {
+    <Results text={learning.passage} heard={heard} prompted={prompted}>
+      <button
+        on.click={
+          @checked = none
+          Window.focus("entry")
+        }
+      >
+        "Recite again"
+      </button>
+    </Results>
+  } else {
+    <Draft id={id} learning={learning} on.check={finish(value)}/>
+  }
+}
+
+view Draft(id: Str, learning: Study, on.check: Report) {
+  // The words that the prompter has given since he last typed.
+  var whisper: Span? = none
+  var notice = ""
+  live typed_count = words.split(learning.draft).size
+
+  fn listen() -> Report? {
+    Report(learning.passage, learning.chosen, learning.draft) catch _ {
+      @notice = "That’s far longer than the passage. Cut it down first."
+      return none
+    }
+  }
+
+  fn prompt() {
+    place = listen()?.stopped_at else return
+    at = @whisper?.end else place
+    if at < learning.chosen.end {
+      given = Span { start: min(place, at), end: at + 1 }
+      @whisper = given
+      @notice = "Psst… {learning.passage.quote(given)}"
+      shelf.change(id, it => it.prompt(at))
+    } else if @whisper is none {
+      @notice = "You’ve reached the end."
+    }
+
+    Window.focus("entry")
+  }
+
+  <form class="paper" on.submit={if listen() is some(heard) { on.check(heard) }}>
+    <hgroup>
+      <h2>"From memory"</h2>
+      <p>
+        "Type or dictate it. Punctuation doesn’t count. If you lose your place, carry on from anywhere."
+      </p>
+    </hgroup>
+    <textarea
+      id="entry"
+      class="verse"
+      dir="auto"
+      aria-label="Your recital"
+      autocomplete="off"
+      spellcheck="false"
+      value={learning.draft}
+      on.input={
+        @whisper = none
+        shelf.change(id, it => it.draft = copy value)
+      }
+    ></textarea>
+    <p role="status">{@notice}</p>
+    <footer>
+      <button class="primary" disabled={@typed_count == 0}>"Check my recital"</button>
+      <button type="button" on.click={prompt()}><Icon name={icons.lightbulb}/>"Prompt me"</button>
+      <small class="muted end">
+        "{@typed_count} of {learning.chosen.size().with_noun("word", "words")}"
+      </small>
+    </footer>
+  </form>
+}

@@ -1,0 +1,72 @@
+import test_tabs { css }
+import ../helpers { open_with, recite, rhyme, rhyme_with_a_skip, status, twins, twins_with_a_jump }
+
+with test_tabs
+
+test "the words after a skipped line are right, and fade" {
+  tab = open_with(rhyme)
+  recite(tab, rhyme_with_a_skip)
+  expect tab.texts(css("h2, h3")) == ["10 of 15 words right", "You skipped a line"]
+  expect tab.texts(css(".faults li")) == ["5 skipped"]
+  expect tab.texts(css("#marked mark")) == ["Three", "four", "shut", "the", "door"]
+  expect tab.texts(css(".phrase"))
+    == ["One, two, buckle my shoe;", "Three, four, shut", "Five, six, pick"]
+  expect tab.texts(css(".legend li")) == ["5 showing", "0 initials", "10 blank", "0 by heart"]
+}
+
+test "a jump shows the phrase that caused it" {
+  tab = open_with(twins)
+  recite(tab, twins_with_a_jump)
+  expect tab.texts(css("h3")) == ["You jumped between similar phrases"]
+  expect tab.texts(css(".fork mark")) == ["she was the one who"]
+  expect tab.texts(css(".right .phrase")) == ["hid my shoes."]
+  expect tab.texts(css(".astray .phrase")) == ["found them."]
+}
+
+test "each kind of slip is counted and marked" {
+  tab = open_with(rhyme)
+  recite(tab, "one two um er well buckle my boot three shut the door five six pick sticks")
+  expect tab.texts(css("h2, h3")) == ["12 of 15 words right"]
+  expect tab.texts(css(".faults li")) == ["1 wrong", "2 dropped", "3 extra"]
+  expect tab.texts(css("#marked del")) == ["um er well", "boot"]
+  expect tab.texts(css("#marked .wrong")) == ["shoe"]
+  expect tab.texts(css("#marked .dropped")) == ["four", "up"]
+}
+
+test "prompted words don't fade, even after a reload, but can in the next recital" {
+  tab = open_with(rhyme)
+  tab.click("Recite")
+  tab.type("Your recital", "one two buckle my shoe")
+  tab.click("Prompt me")
+  tab.click("Prompt me")
+  expect status(tab) == "Psst… Three, four," and tab.is_focused("Your recital")
+  tab.reload()
+  tab.click("Recite")
+  expect tab.value("Your recital") == "one two buckle my shoe" and tab.is_visible("5 of 15 words")
+  recite(tab, rhyme)
+  expect tab.texts(css("#marked .prompted")) == ["Three", "four"]
+  expect tab.texts(css(".legend li")) == ["2 showing", "0 initials", "13 blank", "0 by heart"]
+  recite(tab, rhyme)
+  expect tab.texts(css("h2")) == ["Word perfect!"]
+}
+
+test "there's no checking an empty recital, and no prompt after the end" {
+  tab = open_with(rhyme)
+  tab.click("Recite")
+  tab.type("Your recital", " … ")
+  expect tab.is_disabled("Check my recital")
+  tab.type("Your recital", rhyme)
+  tab.click("Prompt me")
+  expect status(tab) == "You’ve reached the end."
+  tab.paste("Your recital", " la".repeat(5001))
+  tab.click("Check my recital")
+  expect status(tab) == "That’s far longer than the passage. Cut it down first."
+}
+
+test "reciting one part doesn't count the others as skipped" {
+  tab = open_with("{twins}\n\n{rhyme}")
+  tab.click(css(".part:nth-child(3)"))
+  recite(tab, rhyme)
+  expect tab.texts(css("h2, h3")) == ["Word perfect!"]
+  expect tab.texts(css(".part small")) == ["29% faded", "0% faded", "66% faded"]
+}
