@@ -35,3 +35,7 @@ h2 { font-size: 1.45rem }
   white-space: pre-wrap;
   overflow-wrap: anywhere;
 }
+
+.invitation { display: grid; gap: 0.75rem; justify-items: center; padding-block: 3rem; text-align: center }
+.invitation > svg { width: 2rem; height: 2rem; color: var(--primary-text) }
+.invitation > p { max-width: 28rem; color: var(--muted-foreground) }

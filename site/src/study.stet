@@ -1,5 +1,7 @@
 // A passage, and all that's known of how well the speaker has it. This is what's saved.
 import json { Json }
+import ./fork { Fork }
+import ./joins { Join }
 import ./memory { Memory, Outcome }
 import ./passage { Passage, Span }
 import ./report { Report, Verdict }
@@ -15,6 +17,7 @@ pub type Study {
   pub readonly chosen: Span,
   pub draft: Text = "",
   pub readonly prompted: List<Int> = [],
+  pub readonly joins: List<Join> = [],
 }
   claim @chosen.start < @chosen.end <= @passage.words.size
   claim @memories.size == @passage.words.size and @turns.size == @passage.words.size
@@ -134,8 +137,16 @@ pub fn Study.finish_recital(edit self, heard: Report) {
     Turn { ..@turns[at], is_filled: @turns[at].is_filled and not heard.span.has(at) }
   })
 
+  @joins = joins.after_recital(@joins, @passage, heard, @prompted)
   @draft = ""
   @prompted = []
+}
+
+pub fn Study.drill(edit self, at: Fork, is_right: Bool) {
+  claim keeps_hints(old self, self)
+
+  i = @joins.find_where(join => join.fork == at) else return
+  @joins[i].streak = if is_right { min(@joins[i].streak + 1, joins.drills_needed) } else { 0 }
 }
 
 // In the middle of an attempt, nothing fades and no hint is forgotten.

@@ -14,7 +14,7 @@ pub fn headline(kind: Kind) -> Text {
   }
 }
 
-pub view ForkMap(text: Passage, at: Fork) {
+pub view ForkMap(text: Passage, at: Fork, was_taken: Bool = true) {
   right = at.right_way(text)
 
   <div class="fork">
@@ -26,7 +26,9 @@ pub view ForkMap(text: Passage, at: Fork) {
       </p>
       if at.other_way(text) is some(other) {
         <p class="way astray">
-          <small><Icon name={icons.x}/>"You went to"</small>
+          <small>
+            <Icon name={icons.x}/>if was_taken { "You went to" } else { "And not" }
+          </small>
           <Phrase text={text} span={other.answer} shared={other.shares}/>
         </p>
       }

@@ -7,7 +7,7 @@ import ../study { Study }
 import ../words
 import ./results { Results }
 
-pub view Recite(id: Str, learning: Study) {
+pub view Recite(id: Str, learning: Study, on.drill) {
   var checked: (Report, List<Int>)? = none
 
   fn finish(heard: Report) {
@@ -25,6 +25,9 @@ pub view Recite(id: Str, learning: Study) {
       >
         "Recite again"
       </button>
+      if not heard.forks.is_empty() {
+        <button class="primary" on.click={on.drill()}>"Drill the joins"</button>
+      }
     </Results>
   } else {
     <Draft id={id} learning={learning} on.check={finish(value)}/>

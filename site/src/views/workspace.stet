@@ -1,6 +1,7 @@
 import icons { Icon }
 import widgets/tabs
 import ../study { Study }
+import ./drill { Drills }
 import ./part_picker { PartPicker }
 import ./practice { Practice }
 import ./recite { Recite }
@@ -8,10 +9,12 @@ import ./recite { Recite }
 table Activity | label: Str {
   practice     | "Practice"
   recite       | "Recite"
+  joins        | "Joins"
 }
 
 pub view Workspace(id: Str, learning: Study) {
   var activity = Activity.practice
+  live undrilled = learning.joins.count(join => not join.is_drilled())
 
   // Each activity's field has this id. They don't take the focus by themselves, since that would
   // stop the arrow keys from moving along the tabs.
@@ -34,7 +37,12 @@ pub view Workspace(id: Str, learning: Study) {
       on.select={@activity = value}
       on.click={Window.focus("entry")}
     >
-      view label(tab) { {tab.label} }
+      view label(tab) {
+        {tab.label}
+        if tab == :joins and @undrilled > 0 {
+          " " <span class="badge primary">"{@undrilled}"</span>
+        }
+      }
     </tabs.Tabs>
     <tabs.Panel id="activity">
       part = "{learning.chosen.start}-{learning.chosen.end}"
@@ -43,8 +51,24 @@ pub view Workspace(id: Str, learning: Study) {
           <Practice key={part} id={id} learning={learning} span={learning.chosen}/>
         </BesideParts>
         :recite => <BesideParts id={id} learning={learning}>
-          <Recite key={part} id={id} learning={learning}/>
+          <Recite
+            key={part}
+            id={id}
+            learning={learning}
+            on.drill={
+              @activity = :joins
+              Window.focus("entry")
+            }
+          />
         </BesideParts>
+        :joins => <Drills
+          id={id}
+          learning={learning}
+          on.recite={
+            @activity = :recite
+            Window.focus("entry")
+          }
+        />
       }
     </tabs.Panel>
   </main>

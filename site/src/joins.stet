@@ -1,0 +1,50 @@
+// The forks that he has taken wrongly, and how far he has got with drilling each.
+import json { Json }
+import ./fork { Branch, Fork }
+import ./passage { Passage }
+import ./report { Report }
+
+pub const drills_needed = 3
+
+// `streak` counts right answers in a row.
+pub data Join { key fork: Fork, streak: Size = 0 }
+pub Join is Json
+
+pub type Answer = right | other_way | wrong
+
+pub fn Join.is_drilled(self) -> Bool { @streak >= drills_needed }
+
+// Similar phrases are drilled from both sides, so that he learns to tell them apart.
+pub fn Join.question(self, text: Passage) -> Fork {
+  lure = @fork.lure else return @fork
+  is_twins_turn = @streak == 1 and @fork.kind(text) == :similar_phrases
+  if is_twins_turn { Fork { at: lure, lure: @fork.at } } else { @fork }
+}
+
+pub fn judge(question: Fork, text: Passage, typed: Str) -> Answer {
+  if question.right_way(text).is_answered_by(text, typed) { return :right }
+  other: Branch = question.other_way(text) else return :wrong
+  if other.is_answered_by(text, typed) { :other_way } else { :wrong }
+}
+
+// The joins take turns, so that he seldom types an answer that he has only just seen.
+pub fn next_to_drill(all: [Join], last: Fork?) -> Join? {
+  start = (all.find_where(join => join.fork == last) else -1) + 1
+  all[start..].first_where(it => not it.is_drilled())
+    else all.first_where(it => not it.is_drilled())
+}
+
+// Drilling alone doesn't clear a join. It takes a recital that goes through it with no prompt.
+pub fn after_recital(all: [Join], text: Passage, heard: Report, prompted: [Int]) -> List<Join> {
+  // Every wrong turn gets its own practice, from the beginning.
+  claim every taken in heard.forks { result.has(Join { fork: taken }) }
+
+  var kept = all.filter(join => {
+    answer = join.fork.right_way(text).answer
+    is_cleared = heard.crosses(join.fork.at) and not prompted.any(at => answer.has(at))
+    not is_cleared and not heard.forks.has(join.fork)
+  })
+
+  kept.extend(heard.forks.map(taken => Join { fork: taken }))
+  kept.sorted_by(join => join.fork.at)
+}

@@ -1,0 +1,81 @@
+import test_tabs { BrowserTab, css }
+import ../helpers { open_with, recite, rhyme, rhyme_with_a_skip, status, twins, twins_with_a_jump }
+
+with test_tabs
+
+fn drilling(pasted: Str, recital: Str) -> BrowserTab {
+  tab = open_with(pasted)
+  recite(tab, recital)
+  tab.click("Drill the joins")
+  tab
+}
+
+// Returns the question and the page's reply, and moves on.
+fn answer(tab: BrowserTab, typed: Str) -> Text {
+  lead = tab.texts(css("form .verse")).join("")
+  expect tab.is_focused(css("input"))
+  tab.type(css("input"), typed)
+  tab.press("enter")
+  said = status(tab)
+  tab.press("enter")
+  "{lead} | {said}"
+}
+
+test "similar phrases are drilled from both sides, until he has three in a row" {
+  tab = drilling(twins, twins_with_a_jump)
+  expect tab.is_visible("Joins 1")
+  expect answer(tab, "hid my shoes") == "At six she was the one who | That’s the way."
+  expect answer(tab, "hid my shoes")
+    == "At ten she was the one who | That’s the wrong turn again. Look at where they part."
+  expect tab.count(css(".earned")) == 0
+  for typed in ["hid my shoes", "found them", "hid my shoes"] { _ = answer(tab, typed) }
+  expect tab.count(css(".earned")) == 3 and tab.is_visible("Every join is drilled")
+  expect not tab.is_visible("Joins 1")
+}
+
+test "joins take turns" {
+  tab = drilling(rhyme, "three four shut the door")
+  expect answer(tab, "one two buckle") == "At the very beginning | That’s the way."
+  expect answer(tab, "no idea at all")
+    == "Three, four, shut the door; | Here’s how it goes. Say it aloud once."
+  expect tab.texts(css("form .verse")) == ["At the very beginning"]
+  tab.type(css("input"), "one")
+  tab.click(css("li:last-child .join"))
+  expect tab.texts(css("form .verse")) == ["Three, four, shut the door;"]
+    and tab.value(css("input")) == ""
+}
+
+test "half an answer isn't judged, and giving up ends the streak" {
+  tab = drilling(rhyme, rhyme_with_a_skip)
+  _ = answer(tab, "three four shut")
+  tab.type("Type the next 3 words", "three four")
+  tab.press("enter")
+  expect tab.is_visible("1 more word") and tab.count(css(".earned")) == 1
+  tab.click("Show me")
+  expect tab.texts(css(".right .phrase")) == ["Three, four, shut"]
+    and tab.count(css(".earned")) == 0
+}
+
+test "the same wrong turn starts its drill again, and only an unprompted recital clears it" {
+  tab = drilling(rhyme, rhyme_with_a_skip)
+  _ = answer(tab, "three four shut")
+  recite(tab, rhyme_with_a_skip)
+  tab.click("Joins 1")
+  expect tab.count(css(".join")) == 1 and tab.count(css(".earned")) == 0
+  tab.click("Recite")
+  tab.type("Your recital", "one two buckle my shoe")
+  tab.click("Prompt me")
+  recite(tab, rhyme)
+  expect tab.is_visible("Joins 1")
+  recite(tab, rhyme)
+  tab.click("Joins")
+  expect tab.is_visible("No joins to drill")
+}
+
+test "starting from a join doesn't clear it" {
+  tab = open_with("{twins}\n\n{rhyme}")
+  recite(tab, twins)
+  tab.click(css(".part:nth-child(3)"))
+  recite(tab, rhyme)
+  expect tab.is_visible("Word perfect!") and tab.is_visible("Joins 1")
+}
