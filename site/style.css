@@ -39,3 +39,8 @@ h2 { font-size: 1.45rem }
 .invitation { display: grid; gap: 0.75rem; justify-items: center; padding-block: 3rem; text-align: center }
 .invitation > svg { width: 2rem; height: 2rem; color: var(--primary-text) }
 .invitation > p { max-width: 28rem; color: var(--muted-foreground) }
+
+@media print {
+  html, body { background: none }
+  .screen-only { display: none !important }
+}

@@ -1,5 +1,6 @@
 import router
 import site
+import widgets/toasts
 import ./shelf
 import ./views/home { Home }
 import ./views/workspace { Workspace }
@@ -15,4 +16,5 @@ view Page() {
   } else if not shelf.is_loading {
     <Home is_passage_missing={not id.is_empty()}/>
   }
+  <toasts.ToastList/>
 }

@@ -10,7 +10,14 @@ pub type Outcome = untried | read | cued | recalled | hinted | missed
 
 // `wait` is how many good attempts it takes to fade further, or for a blank, to be known by heart.
 // A word is shaky from when he last needed help with it until he recalls it from nothing.
-pub data Memory { stage: Stage = :shown, wait: u8, slips: Size = 0, is_shaky: Bool = false }
+pub data Memory {
+  stage: Stage = :shown,
+  wait: u8,
+  was_recalled: Bool = false,
+  slips: Size = 0,
+  is_shaky: Bool = false,
+}
+
 pub Memory is Json
 
 const longest_wait = 3
@@ -21,6 +28,9 @@ pub fn Memory.new(position: Size) -> Memory {
 }
 
 pub fn Memory.is_by_heart(self) -> Bool { @stage == :blank and @wait == 0 }
+
+// Whether he has neither recalled the word from nothing nor had trouble with it.
+pub fn Memory.is_untested(self) -> Bool { not @was_recalled and not @is_shaky }
 
 pub const deepest = 3
 
@@ -45,8 +55,12 @@ pub fn Memory.after(self, outcome: Outcome) -> Memory {
   match outcome {
     :untried => self
     :read | :cued => @advanced()
-    :recalled if @slips == 0 and @stage != :blank => Memory { stage: :blank, wait: 1 }
-    :recalled => Memory { ..@advanced(), is_shaky: false }
+    :recalled if @slips == 0 and @stage != :blank => Memory {
+      stage: :blank,
+      wait: 1,
+      was_recalled: true,
+    }
+    :recalled => Memory { ..@advanced(), was_recalled: true, is_shaky: false }
     :hinted => @slipped(@stage)
     :missed => @slipped(if @stage == :blank { :initial } else { :shown })
   }
@@ -62,7 +76,7 @@ fn Memory.advanced(self) -> Memory {
 }
 
 fn Memory.slipped(self, stage: Stage) -> Memory {
-  Memory { stage, wait: pace(@slips + 1), slips: @slips + 1, is_shaky: true }
+  Memory { ..self, stage, wait: pace(@slips + 1), slips: @slips + 1, is_shaky: true }
 }
 
 // A word that has given trouble stays longer at every stage.

@@ -7,7 +7,7 @@ import ./fade_strip { FadeLegend, FadeStrip }
 pub view PartPicker(id: Str, learning: Study) {
   live parts = learning.passage.parts()
 
-  <aside aria-label="Parts">
+  <aside class="screen-only" aria-label="Parts">
     <div class="parts">
       <Part id={id} label="Whole passage" learning={learning} span={learning.passage.whole()}/>
       for i, span in @parts if @parts.size > 1 key i {

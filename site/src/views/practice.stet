@@ -53,7 +53,7 @@ pub view Practice(id: Str, learning: Study, span: Span) {
     }
   </p>
   <form
-    class="paper dock"
+    class="paper dock screen-only"
     on.submit={if @current is none { finish_round() } else { enter("{@typist.text} ") }}
   >
     <p role="status" class.danger={@typist.wrong_word is not none}>

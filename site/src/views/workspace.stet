@@ -4,12 +4,14 @@ import ../study { Study }
 import ./drill { Drills }
 import ./part_picker { PartPicker }
 import ./practice { Practice }
+import ./prompt_card { PromptCard }
 import ./recite { Recite }
 
 table Activity | label: Str {
   practice     | "Practice"
   recite       | "Recite"
   joins        | "Joins"
+  card         | "Card"
 }
 
 pub view Workspace(id: Str, learning: Study) {
@@ -20,9 +22,14 @@ pub view Workspace(id: Str, learning: Study) {
   // stop the arrow keys from moving along the tabs.
   task start_typing { Window.focus("entry") }
 
+  fn open(next: Activity) {
+    @activity = next
+    Window.focus("entry")
+  }
+
   <title>"{learning.title} · A Passage by Heart"</title>
   <main>
-    <header>
+    <header class="screen-only">
       <a class="button ghost icon" href="?" aria-label="All passages">
         <Icon name={icons.arrow_left}/>
       </a>
@@ -30,7 +37,7 @@ pub view Workspace(id: Str, learning: Study) {
     </header>
     <tabs.Tabs
       id="activity"
-      class="activities"
+      class="activities screen-only"
       aria-label="Activities"
       items={Activity.all}
       selected={@activity}
@@ -51,24 +58,10 @@ pub view Workspace(id: Str, learning: Study) {
           <Practice key={part} id={id} learning={learning} span={learning.chosen}/>
         </BesideParts>
         :recite => <BesideParts id={id} learning={learning}>
-          <Recite
-            key={part}
-            id={id}
-            learning={learning}
-            on.drill={
-              @activity = :joins
-              Window.focus("entry")
-            }
-          />
+          <Recite key={part} id={id} learning={learning} on.drill={open(:joins)}/>
         </BesideParts>
-        :joins => <Drills
-          id={id}
-          learning={learning}
-          on.recite={
-            @activity = :recite
-            Window.focus("entry")
-          }
-        />
+        :joins => <Drills id={id} learning={learning} on.recite={open(:recite)}/>
+        :card => <PromptCard learning={learning} on.recite={open(:recite)}/>
       }
     </tabs.Panel>
   </main>

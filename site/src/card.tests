@@ -1,0 +1,27 @@
+import ./report { Report }
+
+test "a full card keeps the joins and the worst words, and counts the rest" {
+  var pasted = "", recital = ""
+  for n in 0..30 {
+    pasted.add("a{n} b{n} c{n} d{n} e{n}\n")
+    if n != 28 { recital.add("a{n} b{n} c{n} d{n} oops ") }
+  }
+
+  var learning = Study("", Passage(pasted))
+  (text, whole) = (Passage(pasted), learning.passage.whole())
+  learning.finish_recital(Report(text, whole, pasted.replace("e25", "oops")))
+  learning.finish_recital(Report(text, whole, recital))
+  made = Card(learning)
+  prompts = made.prompts().map(span => text.quote(span))
+
+  // The join takes 6 words and the worst word 4, then 17 more words take 68, and e27 takes 1.
+  expect prompts.size == 19 and made.left_off == 10
+  expect prompts[16..] == ["b16 c16 d16 e16", "b25 c25 d25 e25", "b27 c27 d27 e27 a28 b28 c28"]
+}
+
+test "a missed first word brings the opening of its line" {
+  text = Passage("one two three four\nand five six seven")
+  var learning = Study("", text)
+  learning.finish_recital(Report(text, text.whole(), "one two three four but five six seven"))
+  expect Card(learning).inks == [:absent, :cue, :cue, :cue, :needed, :needed, :needed, :absent]
+}

@@ -1,0 +1,41 @@
+import test_tabs { css }
+import ../helpers { open_with, recite, rhyme, twins, twins_with_a_jump }
+
+with test_tabs
+
+test "the card has his joins and missed words, and nothing else" {
+  tab = open_with("{twins}\n{rhyme}")
+  recite(tab, "{twins_with_a_jump} {rhyme.replace("pick", "lift")}")
+  tab.click("Card")
+  expect tab.texts(css(".index-card li"))
+    == ["At six she was the one who hid my shoes.", "… door; Five, six, pick …"]
+  expect tab.texts(css(".index-card b")) == ["hid", "my", "shoes.", "pick"]
+  expect tab.texts(css(".note")) == ["You haven’t yet tried 10 words from memory. Recite it"]
+  tab.click("Copy as text")
+  expect tab.copied()
+    == "Toast\n• At six she was the one who HID MY SHOES.\n• … door; Five, six, PICK …"
+}
+
+test "a hinted word goes on the card, and comes off when he recites it" {
+  tab = open_with(rhyme)
+  tab.click("Card")
+  expect tab.texts(css("h2")) == ["Nothing on your card yet"]
+  tab.click("Practice")
+  tab.click("Fade it")
+  tab.click("Hint")
+  tab.type("The missing word", "{rhyme.replace("\n", " ")} ")
+  tab.click("Fade it")
+  tab.click("Card")
+  expect tab.texts(css(".index-card li")) == ["One, two, buckle …"]
+  recite(tab, rhyme)
+  tab.click("Card")
+  expect tab.texts(css("h2, .note")) == ["You don’t need a card"]
+}
+
+test "only the card is printed" {
+  tab = open_with(twins)
+  recite(tab, twins_with_a_jump)
+  tab.click("Card")
+  tab.set_printing(true)
+  expect tab.texts(css("main")) == ["Toast At six she was the one who hid my shoes."]
+}
