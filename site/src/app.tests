@@ -1,4 +1,5 @@
-import test_tabs { css, open_tab, role }
+import test_tabs { css, open_tab, wait }
+import ./helpers { open_with, rhyme }
 
 with test_tabs
 
@@ -30,4 +31,37 @@ test "a sample can be opened, and is still there after a reload" {
 
 test "a link to a passage that isn't here says so" {
   expect open_tab("/?passage=gone").is_visible("That passage isn’t saved in this browser.")
+}
+
+test "saved passages are listed by title, each with its own progress" {
+  tab = open_with(rhyme)
+  tab.click("Fade it")
+  tab.click("All passages")
+  tab.click("A wedding toast")
+  tab.click("Start learning")
+  tab.back()
+  expect tab.texts(css("li a"))
+    == ["A wedding toast 92 words · 0% faded", "Toast 15 words · 11% faded"]
+  tab.click(css("li:last-child a"))
+  expect tab.texts(css("h1")) == ["Toast"] and tab.is_focused("The missing word")
+}
+
+test "a deleted passage can be brought back with its progress" {
+  tab = open_with(rhyme)
+  tab.click("Fade it")
+  tab.click("All passages")
+  tab.click("Delete Toast")
+  expect tab.count(css("li a")) == 0
+  tab.click("Undo")
+  tab.reload()
+  expect tab.texts(css("li a")) == ["Toast 15 words · 11% faded"]
+}
+
+test "the hard words in the demonstration do go last" {
+  tab = open_tab("/")
+  tab.type("Rounds of practice", "4")
+  wait(1s)
+  expect tab.texts(css("figure [role=img]")).join("") == "td"
+  tab.type("Rounds of practice", "6")
+  expect tab.texts(css("figure [role=img]")).join("") == ""
 }

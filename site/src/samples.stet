@@ -1,9 +1,9 @@
 // Passages to try the page with. Each has phrases that are easy to mistake for one another.
 
-pub table Sample | title: Str               | body: Str {
-  toast          | "A wedding toast"        | wedding_toast
-  poem           | "Stopping by Woods"      | snowy_evening
-  speech         | "The Gettysburg Address" | gettysburg
+pub table Sample | title: Str           | body: Str {
+  toast          | "A wedding toast"    | wedding_toast
+  poem           | "Stopping by Woods"  | snowy_evening
+  speech         | "Gettysburg Address" | gettysburg
 }
 
 const wedding_toast = """

@@ -1,6 +1,7 @@
 // The passages that are saved in this browser.
 import page
 import storage
+import widgets/toasts
 import ./passage { Passage, Span }
 import ./study { Study }
 
@@ -19,6 +20,14 @@ pub fn add(title: Str, text: Passage) -> Text {
 }
 
 pub fn change(id: Str, make_change: fn(edit Study)) { @saved.change(id, make_change) }
+
+pub action remove(id: Text) {
+  overlap if running
+
+  removed = copy (@saved.all.get(id) else return)
+  @saved.remove(id)
+  if await toasts.show_with_button("Deleted “{removed.title}”", "Undo") { @saved.set(id, removed) }
+}
 
 fn title_for(title: Str, text: Passage) -> Text {
   if not title.is_blank() { return title.trim() }

@@ -1,7 +1,9 @@
 import router
 import ../samples { Sample }
 import ../shelf
+import ./fade_demo { FadeDemo }
 import ./passage_form { PassageForm }
+import ./saved_passages { SavedPassages }
 
 pub view Home(is_passage_missing: Bool) {
   <title>"A Passage by Heart"</title>
@@ -17,8 +19,12 @@ pub view Home(is_passage_missing: Bool) {
           "Then recite it, mend the places where you jump to the wrong line, "
           "and stand up with one small card."
         </p>
+        <FadeDemo/>
       </header>
-      <NewPassage/>
+      <div class="stack">
+        if not shelf.studies.is_empty() { <SavedPassages/> }
+        <NewPassage/>
+      </div>
     </div>
   </main>
 }
