@@ -1,5 +1,6 @@
 import router
 import site
+import widgets/dialog
 import widgets/toasts
 import ./shelf
 import ./views/home { Home }
@@ -16,5 +17,6 @@ view Page() {
   } else if not shelf.is_loading {
     <Home is_passage_missing={not id.is_empty()}/>
   }
+  <dialog.ConfirmDialog/>
   <toasts.ToastList/>
 }

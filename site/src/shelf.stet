@@ -21,6 +21,10 @@ pub fn add(title: Str, text: Passage) -> Text {
 
 pub fn change(id: Str, make_change: fn(edit Study)) { @saved.change(id, make_change) }
 
+pub fn revise(id: Str, title: Str, text: Passage) {
+  @saved.change(id, it => it = it.revised(title_for(title, text), text))
+}
+
 pub action remove(id: Text) {
   overlap if running
 

@@ -5,6 +5,7 @@ import ./joins { Join }
 import ./memory { Memory, Outcome }
 import ./passage { Passage, Span }
 import ./report { Report, Verdict }
+import ./revision { Revision }
 import ./turn { Turn }
 
 // `prompted` has the words that he has been given during the recital that's in `draft`.
@@ -28,6 +29,24 @@ pub fn Study.new(title: Str, take text: Passage) -> Study {
   memories = List.filled_by(text.size(), at => Memory(at))
   turns = List.filled(text.size(), Turn {})
   Study { title, chosen: text.whole(), passage: text, memories, turns }
+}
+
+// The words that are still there keep their records, hints and joins. New ones start afresh.
+pub fn Study.revised(self, title: Str, text: Passage) -> Study {
+  claim result.passage == text
+
+  changes = Revision(@passage, text)
+  var next = Study(title, text)
+  for from, to in changes.moves {
+    next.memories[to] = @memories[from]
+    next.turns[to] = @turns[from]
+    if @prompted.has(from) { next.prompted.push(to) }
+  }
+
+  next.joins = @joins.filter_map(join => Join { ..join, fork: try changes.follow(join.fork) })
+  next.draft = @draft
+  if text.parts().has(@chosen) and @chosen.end <= text.size() { next.chosen = @chosen }
+  next
 }
 
 // Picks the stretch to work on.

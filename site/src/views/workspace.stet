@@ -2,6 +2,7 @@ import icons { Icon }
 import widgets/tabs
 import ../study { Study }
 import ./drill { Drills }
+import ./editor { Editor }
 import ./part_picker { PartPicker }
 import ./practice { Practice }
 import ./prompt_card { PromptCard }
@@ -16,6 +17,8 @@ table Activity | label: Str {
 
 pub view Workspace(id: Str, learning: Study) {
   var activity = Activity.practice
+  var is_editing = false
+  live pasted = learning.passage.text(learning.passage.whole())
   live undrilled = learning.joins.count(join => not join.is_drilled())
 
   // Each activity's field has this id. They don't take the focus by themselves, since that would
@@ -34,6 +37,7 @@ pub view Workspace(id: Str, learning: Study) {
         <Icon name={icons.arrow_left}/>
       </a>
       <h1>{learning.title}</h1>
+      <button class="ghost" on.click={@is_editing = true}><Icon name={icons.pencil}/>"Edit"</button>
     </header>
     <tabs.Tabs
       id="activity"
@@ -51,7 +55,8 @@ pub view Workspace(id: Str, learning: Study) {
         }
       }
     </tabs.Tabs>
-    <tabs.Panel id="activity">
+    // An activity holds positions in the text, so it starts over if that's edited.
+    <tabs.Panel id="activity" key={@pasted}>
       part = "{learning.chosen.start}-{learning.chosen.end}"
       match @activity {
         :practice => <BesideParts id={id} learning={learning}>
@@ -64,6 +69,9 @@ pub view Workspace(id: Str, learning: Study) {
         :card => <PromptCard learning={learning} on.recite={open(:recite)}/>
       }
     </tabs.Panel>
+    if @is_editing {
+      <Editor id={id} learning={learning} on.close={@is_editing = false}/>
+    }
   </main>
 }
 

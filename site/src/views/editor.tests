@@ -1,0 +1,61 @@
+import test_tabs { css, open_tab, wait }
+import ../helpers { open_with, recite, rhyme, rhyme_with_a_skip }
+
+with test_tabs
+
+const field = "Your speech or poem"
+
+test "an edit keeps the fading and the joins of the words that stay" {
+  tab = open_with(rhyme)
+  recite(tab, rhyme_with_a_skip)
+  tab.click("Edit")
+  expect tab.value(field) == rhyme
+  tab.type("Title", "Rhyme")
+  tab.type(field, "Listen now!\n{rhyme.replace("my", "your")}")
+  tab.click("Save")
+  expect tab.texts(css("h1, h2")) == ["Rhyme", "From memory"]
+  tab.click("Practice")
+  expect tab.texts(css(".word")).join("|") == "Listen|now||||your||Three|four|shut|the|door|||||"
+  tab.click("Card")
+  expect tab.texts(css(".index-card li")) == ["… buckle your shoe; Three, four, shut …"]
+}
+
+test "an edit doesn't wipe out a hint or a prompt" {
+  tab = open_with(rhyme)
+  tab.click("Fade it")
+  tab.click("Hint")
+  tab.click("Recite")
+  tab.click("Prompt me")
+  tab.click("Edit")
+  tab.type(field, "Now: {rhyme}")
+  tab.click("Save")
+  recite(tab, "now {rhyme}")
+  expect tab.texts(css("#marked .prompted")) == ["One"]
+  tab.click("Practice")
+  expect tab.texts(css(".hinted")) == ["b"]
+}
+
+test "Escape asks before it throws an edit away" {
+  tab = open_with(rhyme)
+  tab.click("Edit")
+  tab.type(field, "Something else")
+  tab.press("escape")
+  tab.click("Keep editing")
+  expect tab.value(field) == "Something else"
+  tab.click("Cancel")
+  tab.click("Discard")
+  tab.click("Edit")
+  expect tab.value(field) == rhyme
+}
+
+test "a drill ends when another tab cuts its line" {
+  tab = open_with(rhyme)
+  recite(tab, rhyme_with_a_skip)
+  tab.click("Drill the joins")
+  other = open_tab(tab.address())
+  other.click("Edit")
+  other.type(field, "One, two")
+  other.click("Save")
+  wait(1s)
+  expect tab.is_visible("No joins to drill")
+}
