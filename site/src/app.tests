@@ -1,5 +1,5 @@
 import test_tabs { css, open_tab, wait }
-import ./helpers { open_with, rhyme }
+import ./helpers { open_with, recite, rhyme, twins, twins_with_a_jump }
 
 with test_tabs
 
@@ -64,4 +64,20 @@ test "the hard words in the demonstration do go last" {
   expect tab.texts(css("figure [role=img]")).join("") == "td"
   tab.type("Rounds of practice", "6")
   expect tab.texts(css("figure [role=img]")).join("") == ""
+}
+
+test "every screen fits a phone" {
+  tab = open_with("{twins}\n\n{rhyme} {"Supercalifragilistic".repeat(3)}")
+  tab.resize(360, 740)
+  recite(tab, twins_with_a_jump)
+  for screen in ["Recite", "Joins 2", "Card", "Practice", "All passages"] {
+    tab.click(screen)
+    expect not tab.overflows_horizontally(css("html"))
+  }
+}
+
+test "nothing that he presses breaks the page" {
+  tab = open_with("{twins}\n\n{rhyme}")
+  recite(tab, twins_with_a_jump)
+  simulate(only: [], () => tab.run_random_steps(40))
 }

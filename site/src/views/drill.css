@@ -1,6 +1,7 @@
 .drills { display: grid; gap: 1.25rem; max-width: 50rem; margin-inline: auto }
 .question { display: grid; gap: 1rem; align-content: space-between; max-width: none; min-height: 19.5rem }
-.verse { white-space: normal }
+form h2 { font: 600 0.8rem var(--font-sans); letter-spacing: 0.08em; text-transform: uppercase; color: var(--primary-text) }
+.verse { font-size: clamp(1.35rem, 3vw, 1.75rem); line-height: 1.4; white-space: normal }
 label, input { max-width: none }
 input { height: 2.75rem; font: 1.2rem var(--font-heading) }
 

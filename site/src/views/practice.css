@@ -13,7 +13,7 @@
   scroll-margin: 4rem 0 13rem;
 }
 
-.dock { position: sticky; bottom: 0.75rem; display: grid; gap: 0.5rem; max-width: none; margin-top: 1rem; padding: 0.9rem 1.1rem }
+.dock { position: sticky; bottom: 0; display: grid; gap: 0.5rem; max-width: none; margin-top: 1rem; padding: 0.9rem 1.1rem }
 .controls { display: flex; gap: 0.5rem }
 .controls input { flex: 1; min-width: 0; max-width: none; font: 1.2rem var(--font-heading) }
 .controls > * { height: 2.75rem }

@@ -70,7 +70,7 @@ pub view Practice(id: Str, learning: Study, span: Span) {
         id="entry"
         aria-label="The missing word"
         aria-invalid={if @typist.wrong_word is not none { "true" }}
-        placeholder={if @current is none { "Press Enter" } else { "Type the marked word" }}
+        placeholder={if @current is none { "Press Enter" } else { "Missing word" }}
         autocomplete="off"
         autocapitalize="off"
         spellcheck="false"

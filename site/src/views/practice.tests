@@ -79,3 +79,21 @@ test "a part can be practiced by itself, and the figures follow" {
   expect tab.texts(css(".legend li")) == ["20 showing", "2 initials", "2 blank", "0 by heart"]
   expect tab.value(field) == ""
 }
+
+test "with every blank restored, the sheet has the pasted punctuation, indents and empty lines" {
+  tab = open_with("“Don’t—go,” <b> she\nsaid… 🥂\n\n     Café (now)!")
+  tab.click("Fade it")
+  tab.type(field, "b cafe ")
+  expect tab.texts(css("#sheet")) == ["“Don’t—go,” <b> she said… 🥂 Café (now)!"]
+  [first, _, _, _, said, cafe, _] = tab.bounding_boxes(css(".word")) else panic("seven words")
+  expect cafe.x > said.x + 15.0 and ((cafe.y - said.y) / (said.y - first.y)).round() == 2.0
+}
+
+test "the word that he's on stays in sight, above the field" {
+  tab = open_with("la la la\n".repeat(60))
+  tab.click("Fade it")
+  tab.paste(field, "la ".repeat(40))
+  wait(1s)
+  (blank, dock) = (tab.bounding_box(css("#current-blank")), tab.bounding_box(css(".dock")))
+  expect 0.0 < blank.y and blank.y + blank.height < dock.y < 800.0
+}

@@ -1,4 +1,4 @@
-.score { flex: 1 1 14rem }
+.score { flex: 1 1 20rem }
 h2 { font-size: 1.8rem; outline: none }
 .faults { --gap: 0.25rem 1rem; margin: 0.25rem 0 0; padding: 0; list-style: none }
 .faults li { margin: 0 }
