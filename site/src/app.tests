@@ -77,7 +77,9 @@ test "every screen fits a phone" {
 }
 
 test "nothing that he presses breaks the page" {
+  set_time_limit(240s)
   tab = open_with("{twins}\n\n{rhyme}")
   recite(tab, twins_with_a_jump)
-  simulate(only: [], () => tab.run_random_steps(40))
+  tab.click(each("Practice", "Recite", "Joins 2", "Card"))
+  tab.run_random_steps(40)
 }

@@ -106,3 +106,10 @@ test "every fork of any recital has something to drill" (
 test "one last word isn't enough to show a jump from the middle of a line" {
   expect findings(rhyme, "{first} {second} five six pick done").0 == "+++++++++++++x.."
 }
+
+test "a line that's skipped in the longest passage is found" {
+  set_time_limit(120s)
+  lines = List.filled_by(500, n => "line {n} of the poem\n")
+  found = report_on(lines.join(""), (lines[..300] + lines[301..]).join(""))
+  expect found.count(it => it == :right) == 2495 and found.forks == [Fork { at: 1500, lure: 1505 }]
+}

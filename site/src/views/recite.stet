@@ -87,7 +87,7 @@ view Draft(id: Str, learning: Study, on.check: Report) {
       <button class="primary" disabled={@typed_count == 0}>"Check my recital"</button>
       <button type="button" on.click={prompt()}><Icon name={icons.lightbulb}/>"Prompt me"</button>
       <small class="muted end">
-        "{@typed_count} of {learning.chosen.size().with_noun("word", "words")}"
+        "{@typed_count.with_commas()} of {learning.chosen.size().with_noun("word", "words")}"
       </small>
     </footer>
   </form>

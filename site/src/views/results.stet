@@ -21,7 +21,7 @@ pub view Results(text: Passage, heard: Report, prompted: [Int], children: view()
           if faults.is_empty() and heard.forks.is_empty() {
             "Word perfect!"
           } else {
-            "{right} of {heard.span.size().with_noun("word", "words")} right"
+            "{right.with_commas()} of {heard.span.size().with_noun("word", "words")} right"
           }
         </h2>
         <ul class="row faults">
