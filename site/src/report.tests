@@ -113,3 +113,9 @@ test "a line that's skipped in the longest passage is found" {
   found = report_on(lines.join(""), (lines[..300] + lines[301..]).join(""))
   expect found.count(it => it == :right) == 2495 and found.forks == [Fork { at: 1500, lure: 1505 }]
 }
+
+test "he hasn't crossed a join that he jumped to, or that he only came back for" {
+  expect report_on(rhyme, "{first} {third}").crosses(0)
+  expect not report_on(rhyme, "{first} {third}").crosses(10)
+  expect not report_on(rhyme, "{first} {third} {second}").crosses(5)
+}

@@ -33,3 +33,20 @@ test "a round on one part leaves the rest alone" {
   learning.finish_round(Span { start: 3, end: 6 })
   expect face(learning) == "one|two|three|four|five|s"
 }
+
+test "running on past the part that he's reciting leaves the rest alone" {
+  var learning = Study("", Passage("one two three\nfour five six"))
+  learning.finish_recital(
+    Report(learning.passage, Span { start: 0, end: 3 }, "one two three four five")
+  )
+  expect face(learning) == "|||four|five|six"
+}
+
+test "a word that he typed from its initial has to be typed again once a recital blanks it" {
+  var learning = Study("", Passage("one two three"))
+  whole = learning.passage.whole()
+  learning.finish_round(whole)
+  learning.fill(2)
+  learning.finish_recital(Report(learning.passage, whole, "one two three"))
+  expect learning.blanks(whole) == [0, 1, 2]
+}

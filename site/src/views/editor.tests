@@ -18,17 +18,22 @@ test "an edit keeps the fading and the joins of the words that stay" {
   expect tab.texts(css(".word")).join("|") == "Listen|now||||your||Three|four|shut|the|door|||||"
   tab.click("Card")
   expect tab.texts(css(".index-card li")) == ["… buckle your shoe; Three, four, shut …"]
+  tab.click("Joins 1")
+  tab.click("Show me")
+  expect tab.texts(css(".astray .phrase")) == ["Five, six, pick"]
 }
 
-test "an edit doesn't wipe out a hint or a prompt" {
+test "an edit doesn't wipe out a hint, a prompt or a recital that's under way" {
   tab = open_with(rhyme)
   tab.click("Fade it")
   tab.click("Hint")
   tab.click("Recite")
   tab.click("Prompt me")
+  tab.type("Your recital", "one two")
   tab.click("Edit")
   tab.type(field, "Now: {rhyme}")
   tab.click("Save")
+  expect tab.value("Your recital") == "one two"
   recite(tab, "now {rhyme}")
   expect tab.texts(css("#marked .prompted")) == ["One"]
   tab.click("Practice")

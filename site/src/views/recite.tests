@@ -45,9 +45,11 @@ test "prompted words don't fade, even after a reload, but can in the next recita
   expect tab.value("Your recital") == "one two buckle my shoe" and tab.is_visible("5 of 15 words")
   recite(tab, rhyme)
   expect tab.texts(css("#marked .prompted")) == ["Three", "four"]
+  expect tab.texts(css(".faults li")) == ["2 prompted"]
   expect tab.texts(css(".legend li")) == ["2 showing", "0 initials", "13 blank", "0 by heart"]
   recite(tab, rhyme)
   expect tab.texts(css("h2")) == ["Word perfect!"]
+  expect tab.texts(css(".legend li")) == ["2 showing", "0 initials", "0 blank", "13 by heart"]
 }
 
 test "there's no checking an empty recital, and no prompt after the end" {
