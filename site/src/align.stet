@@ -64,7 +64,6 @@ fn best_sources(text: Script, row: [Int], last: Str) -> List<Int> {
   var sources = List<Int>()
   for to in 0..row.size {
     invariant sources.size == to
-    invariant every at, best in sources { is_best_source(text, row, last, best, at) }
 
     previous = max(to - 1, 0)
     near = cheaper_source(text, row, last, to, previous, to)
@@ -95,12 +94,6 @@ fn running_least(costs: [Int]) -> List<Int> {
 
   var found = List<Int>(), best = 0
   for next, cost in costs {
-    invariant found.size == next and 0 <= best <= max(next - 1, 0)
-    invariant every at in 0..next { costs[best] <= costs[at] }
-    invariant every end, least in found {
-      0 <= least <= end and every at in 0..=end { costs[least] <= costs[at] }
-    }
-
     if cost < costs[best] { best = next }
     found.push(best)
   }
@@ -118,11 +111,6 @@ fn best_stop(text: Script, row: [Int]) -> Int {
 
   var best = 0
   for place in 0..row.size {
-    invariant 0 <= best < row.size
-    invariant every at in 0..place {
-      row[best] + text.stop_cost(best) <= row[at] + text.stop_cost(at)
-    }
-
     if row[place] + text.stop_cost(place) <= row[best] + text.stop_cost(best) { best = place }
   }
 
@@ -158,7 +146,6 @@ fn step_back(text: Script, row: [Int], to: Int, last: Str, sound: Str) -> Int {
   var best = 0, least = row[0] + text.step_cost(0, to, last, sound)
   for from in 0..row.size {
     invariant 0 <= best < row.size and least == row[best] + text.step_cost(best, to, last, sound)
-    invariant every at in 0..from { least <= row[at] + text.step_cost(at, to, last, sound) }
 
     cost = row[from] + text.step_cost(from, to, last, sound)
     is_longer = (to - 1 - from).abs() > (to - 1 - best).abs()

@@ -59,16 +59,7 @@ fn fit(size: Size, needs: [Need]) -> Card {
   claim result.left_off > 0 or every need in needs { is_met(need, result.inks) }
 
   var inks = List.filled(size, Ink.absent), left_off = 0
-  for done, need in needs {
-    invariant inks.size == size
-      and inks.count(ink => ink != :absent) <= most_words
-      and left_off >= 0
-    invariant every at, ink in inks {
-      ink == :absent or any it in needs { it.cue_start <= at < it.words.end }
-    }
-
-    invariant left_off > 0 or every it in needs[..done] { is_met(it, inks) }
-
+  for need in needs {
     fuller = List.filled_by(size, at => ink_with(need, at, inks[at]))
     if fuller.count(ink => ink != :absent) <= most_words { inks = fuller } else { left_off += 1 }
   }

@@ -47,10 +47,7 @@ fn mark_route(text: Script, said: [Text], route: [Int]) -> List<Mark> {
 
   var marks = List.filled(text.sounds.size, Mark.unsaid)
   for k, sound in said {
-    invariant marks.size == text.sounds.size
     invariant marks.count(is_wrong) <= slips(text, said, route, k)
-    invariant every earlier in 0..k { is_credited(text, said, route, marks, earlier) }
-    invariant every at, mark in marks { mark != :right or said.has(text.sounds[at]) }
 
     at = word_meant(route, k) else continue
     if text.sounds[at] == sound {

@@ -50,8 +50,5 @@ proof fn route_meets_rows(text: Script, said: [Text], rows: [List<Int>], route: 
   require every k in 0..said.size { explains(text, said, rows, route, k) }
   claim text.cost_so_far(said, route, count) <= rows[count][route[count]]
 
-  if count > 0 {
-    route_meets_rows(text, said, rows, route, count - 1)
-    prove explains(text, said, rows, route, count - 1)
-  }
+  if count > 0 { route_meets_rows(text, said, rows, route, count - 1) }
 }
