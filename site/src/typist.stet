@@ -1,5 +1,5 @@
 // Feeds what's typed in a round of practice into the blanks, a word at a time.
-import ./passage { Span }
+import ./passage { Passage, Span }
 import ./study { Study }
 import ./words
 
@@ -30,11 +30,17 @@ fn Typist.accept(edit self, edit learning: Study, span: Span, typed: Str) -> Boo
   matches =
     ahead.positions().filter(at => words.passes_for(typed, learning.passage.words[at].letters))
   nearest = matches.first() else {
-    learning.stumble(blank)
+    if not is_in_line(learning.passage, blank, typed) { learning.stumble(blank) }
     return false
   }
 
   @reached = nearest + 1
   if matches.has(blank) { learning.fill(blank) }
   true
+}
+
+// A word from elsewhere in the blank's own line shows that he's out of step, and isn't held against
+// the blank. That happens when he skips a line, and the start of the next one fills its blanks.
+fn is_in_line(text: Passage, blank: Int, typed: Str) -> Bool {
+  text.line_around(blank).positions().any(at => words.passes_for(typed, text.words[at].letters))
 }

@@ -1,5 +1,6 @@
 import ./memory { Outcome }
 import ./passage { Passage }
+import ./samples { Sample }
 
 // Fades every third word, types a key at a time, and returns how those words went and what's left.
 fn typing(pasted: Str, keys: Str) -> (List<Outcome>, Text) {
@@ -34,4 +35,21 @@ test "a word on show that's the same as the blank doesn't put him out of step" {
 
 test "a word that he has already passed is wrong for the next blank" {
   expect typing(verse, "three two ") == ([:cued, :missed, :untried], "two ")
+}
+
+test "a word that filled the skipped line's blank isn't then missed in its own line" {
+  alike = typing("We will go\nWe will go home again now", "we will go home ")
+  expect alike == ([:cued, :untried, :untried], "home ")
+}
+
+test "skipping any line of a sample, at any stage, counts against no later word" {
+  var learning = Study("", Passage(each(Sample.toast, Sample.poem).body))
+  (text, whole) = (copy learning.passage, learning.passage.whole())
+  for _ in 0..each(1, 2, 3) { learning.finish_round(whole) }
+  for line in text.lines() {
+    var tried = copy learning, typist = Typist {}
+    recital = text.lines().filter(it => it != line).map(it => text.quote(it)).join(" ")
+    typist.enter(edit tried, whole, "{recital} ")
+    expect not tried.turns[line.end..].any(it => it.has_erred)
+  }
 }
