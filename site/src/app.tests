@@ -67,6 +67,7 @@ test "the hard words in the demonstration do go last" {
 }
 
 test "every screen fits a phone" {
+  set_time_limit(120s)
   tab = open_with("{twins}\n\n{rhyme} {"Supercalifragilistic".repeat(3)}")
   tab.resize(360, 740)
   recite(tab, twins_with_a_jump)

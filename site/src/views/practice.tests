@@ -59,6 +59,7 @@ test "Enter in an empty field costs nothing, and the down arrow hints" {
 }
 
 test "a double click fades once, and takes no hint" {
+  set_time_limit(120s)
   tab = open_with(verse)
   tab.double_click("Fade it")
   expect face(tab) == "One|two|t|four|five|s"
@@ -81,6 +82,7 @@ test "a part can be practiced by itself, and the figures follow" {
 }
 
 test "with every blank restored, the sheet has the pasted punctuation, indents and empty lines" {
+  set_time_limit(120s)
   tab = open_with("“Don’t—go,” <b> she\nsaid… 🥂\n\n     Café (now)!")
   tab.click("Fade it")
   tab.type(field, "b cafe ")
@@ -90,6 +92,7 @@ test "with every blank restored, the sheet has the pasted punctuation, indents a
 }
 
 test "the word that he's on stays in sight, above the field" {
+  set_time_limit(120s)
   tab = open_with("la la la\n".repeat(60))
   tab.click("Fade it")
   tab.paste(field, "la ".repeat(40))

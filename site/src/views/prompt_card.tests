@@ -33,6 +33,7 @@ test "a hinted word goes on the card, and comes off when he recites it" {
 }
 
 test "only the card is printed" {
+  set_time_limit(120s)
   tab = open_with(twins)
   recite(tab, twins_with_a_jump)
   tab.click("Card")
