@@ -30,7 +30,7 @@ what their buttons call, and saving are only tested.
 **With every blank restored, the passage is exactly what was pasted.**
 - Proved: the words, with the spaces and punctuation around them, add up to the pasted text byte for
   byte (passage.stet), and a word that isn't a blank has all its letters (study.stet).
-- Only tested: that the page draws them so.
+- Only tested: which texts are accepted, and that the page draws them so.
 
 **Skipping a line never marks the correct words after it as wrong.**
 - Proved: take a recital that goes through the passage in order, skips any whole lines, and has some
@@ -42,7 +42,7 @@ what their buttons call, and saving are only tested.
   lines are alike; recitals that also drop words, jump in mid-line or go back; and turning the marks
   into the report and its joins.
 - Only tested: in Practice, a wrong word holds back whatever is typed after it, so that it isn't
-  tried in the wrong blanks.
+  tried in the wrong blanks. If it's from elsewhere in the blank's line, it doesn't count as a miss.
 
 **A word that needed a hint doesn't fade further on that attempt.**
 - Proved: a hint or a prompt is recorded; filling a blank, changing part or drilling doesn't forget
