@@ -1,5 +1,5 @@
 import test_tabs { BrowserTab, css, wait }
-import ../helpers { open_with, status }
+import ../helpers { open_with, recite, status }
 
 with test_tabs
 
@@ -99,4 +99,35 @@ test "the word that he's on stays in sight, above the field" {
   wait(1s)
   (blank, dock) = (tab.bounding_box(css("#current-blank")), tab.bounding_box(css(".dock")))
   expect 0.0 < blank.y and blank.y + blank.height < dock.y < 800.0
+}
+
+fn all_blanks(pasted: Str) -> BrowserTab {
+  tab = open_with(pasted)
+  recite(tab, pasted)
+  tab.click("Practice")
+  tab
+}
+
+test "a word fills its blanks however he punctuates it" {
+  (pasted, keys, count) = each(
+    ("He fixed the Wi-Fi today.", "he fixed the wifi today ", 6),
+    ("My coworker rang at 7:30.", "my co-worker rang at 7 30 ", 5),
+  )
+
+  tab = all_blanks(pasted)
+  tab.type(field, keys)
+  expect status(tab) == "{count} of {count} on your own. Well done!" and tab.value(field) == ""
+  tab.click("Fade it")
+  expect tab.texts(css(".legend li")) == ["0 showing", "0 initials", "0 blank", "{count} by heart"]
+}
+
+test "a hinted word doesn't fade when he closes it up with the next" {
+  tab = all_blanks("He fixed the Wi-Fi today.")
+  tab.type(field, "he fixed the ")
+  tab.click("Hint")
+  tab.type(field, "wifi today ")
+  expect tab.texts(css(".hinted")) == ["Wi"]
+  expect tab.texts(css(".recalled")) == ["He", "fixed", "the", "Fi", "today"]
+  tab.click("Fade it")
+  expect tab.texts(css(".legend li")) == ["0 showing", "0 initials", "1 blank", "5 by heart"]
 }

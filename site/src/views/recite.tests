@@ -72,3 +72,46 @@ test "reciting one part doesn't count the others as skipped" {
   expect tab.texts(css("h2, h3")) == ["Word perfect!"]
   expect tab.texts(css(".part small")) == ["29% faded", "0% faded", "66% faded"]
 }
+
+test "the same letters are right for a word and for an abbreviation, and need no card" {
+  tab = open_with("I am told she rang at 2 a.m. and I am not surprised.")
+  recite(tab, "i am told she rang at 2 am and i am not surprised")
+  expect tab.texts(css("h2, h3")) == ["Word perfect!"]
+  tab.click("Card")
+  expect tab.texts(css("h2, .note")) == ["You don’t need a card"]
+}
+
+test "a hyphen may be typed, left out or typed as a space, and the prompter keeps its place" {
+  start = "we are met on a great {each("battlefield", "battle field", "battle-field")}"
+  tab = open_with("We are met on a great battle-field of that war.")
+  recite(tab, "{start} of that war")
+  expect tab.texts(css("h2, h3")) == ["Word perfect!"]
+  tab.click("Recite again")
+  tab.type("Your recital", start)
+  tab.click("Prompt me")
+  expect status(tab) == "Psst… of"
+}
+
+test "a mark may be added to a word, and left out of a time" {
+  tab = open_with("My coworker rang at 7:30.")
+  recite(tab, each("my co-worker rang at 7 30", "my coworker rang at 730"))
+  expect tab.texts(css("h2, h3")) == ["Word perfect!"]
+}
+
+test "a word that he closes up is right after a skipped line" {
+  tab = open_with("Tom came to stay.\nHe ate all the biryani.\nWi-Fi fixed.")
+  recite(tab, "tom came to stay wifi fixed")
+  expect tab.texts(css(".faults li")) == ["5 skipped"]
+  expect tab.texts(css("h3")) == ["You skipped a line"]
+}
+
+test "other letters, and a space that stands for no mark, are still wrong" {
+  (pasted, recital, other_fault) = each(
+    ("He fixed the Wi-Fi today.", "he fixed the hifi today", "1 dropped"),
+    ("We were never apart.", "we were never a part", "1 extra"),
+  )
+
+  tab = open_with(pasted)
+  recite(tab, recital)
+  expect tab.texts(css(".faults li")) == ["1 wrong", other_fault]
+}
