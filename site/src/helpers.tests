@@ -24,3 +24,40 @@ pub fn recite(tab: BrowserTab, recital: Str) {
   tab.type("Your recital", recital)
   tab.click("Check my recital")
 }
+
+// Generated passages, each with a way to type it. There are so few letters that the same ones turn
+// up with different seams, as they do in "am" and "a.m.".
+pub table Letter | text: Str {
+  a              | "a"
+  m              | "m"
+  seven          | "7"
+}
+
+pub table Seam | text: Str {
+  space        | " "
+  closed       | ""
+  hyphen       | "-"
+  stop         | "."
+  colon        | ":"
+}
+
+pub data Piece { pasted: Seam, typed: Seam, letter: Letter }
+pub data Verse { first: Letter, rest: List<Piece>, is_skipped: Bool } where rest.size <= 7
+pub type Verses = List<Verse> where 1 <= it.size <= 6
+
+// The only fault is a space on one side, with nothing for it on the other.
+pub fn Piece.is_fault(self) -> Bool { (@pasted, @typed) is (:space, :closed) | (:closed, :space) }
+
+pub fn Verse.written(self, seam: fn(Piece) -> Seam) -> Text {
+  @first.text + @rest.map(piece => seam(piece).text + piece.letter.text).join("")
+}
+
+pub fn as_pasted(verses: [Verse]) -> Text {
+  verses.map(verse => verse.written(it => it.pasted)).join("\n")
+}
+
+pub fn typed_right(verses: [Verse]) -> Text {
+  verses
+    .map(verse => verse.written(it => if it.is_fault() { it.pasted } else { it.typed }))
+    .join(" ")
+}

@@ -1,4 +1,5 @@
 import ./fork { Kind }
+import ./helpers { Verses, as_pasted, typed_right }
 import ./samples { Sample }
 
 const rhyme =
@@ -118,4 +119,56 @@ test "he hasn't crossed a join that he jumped to, or that he only came back for"
   expect report_on(rhyme, "{first} {third}").crosses(0)
   expect not report_on(rhyme, "{first} {third}").crosses(10)
   expect not report_on(rhyme, "{first} {third} {second}").crosses(5)
+}
+
+test "all that he says is right, however he punctuates it and whichever lines he skips" (
+  verses: Verses,
+) {
+  said = verses.filter(it => not it.is_skipped)
+  text = Passage(as_pasted(verses))
+  found = Report(text, text.whole(), typed_right(said))
+  credited = text.whole().positions().filter(at => found.verdicts[at] == :right)
+  expect found.count(it => it is :wrong(_)) == 0 and found.extras.size == 0
+  expect credited.map(at => text.sounds()[at]).join("")
+    == said.map(it => it.written(_ => :closed)).join("")
+}
+
+test "the right letters are word perfect, unless a space stands for no mark" (verses: Verses) {
+  careless = verses.map(verse => verse.written(it => it.typed)).join(" ")
+  recital = each(typed_right(verses), careless)
+  found = report_on(as_pasted(verses), recital)
+  is_perfect =
+    found.count(it => it != :right) == 0 and found.extras.size == 0 and found.forks.is_empty()
+  expect is_perfect == (recital == typed_right(verses))
+}
+
+test "a drill takes the right answer however he punctuates it" (verses: Verses) {
+  text = Passage(as_pasted(verses))
+  for i, line in text.lines() {
+    way = Fork { at: line.start, lure: none }.right_way(text)
+    expect way.is_answered_by(text, typed_right(verses[i..i + 1]))
+  }
+}
+
+// The first of each is the one that's pasted.
+const spellings: List<List<Text>> = [
+  ["the"],
+  ["Wi-Fi", "wifi", "wi fi", "w.i.f.i."],
+  ["brother-in-law", "brotherinlaw", "brother inlaw"],
+  ["coworker\n", "co-worker"],
+  ["7:30", "7 30", "730", "7-30"],
+]
+
+test "any recital, however faulty, gets the report that the pasted spelling does" (
+  pasted: Tokens,
+  recital: Tokens,
+  choice: u8,
+) {
+  text = (pasted + [0, 1, 2, 3, 4]).map(n => spellings[n][0]).join(" ")
+  var respelled = ""
+  for k, n in recital {
+    respelled.add("{spellings[n][(k + choice) % spellings[n].size]} ")
+  }
+
+  expect report_on(text, respelled) == report_on(text, recital.map(n => spellings[n][0]).join(" "))
 }

@@ -1,3 +1,4 @@
+import ./helpers { Verses, as_pasted, typed_right }
 import ./memory { Outcome }
 import ./passage { Passage }
 import ./samples { Sample }
@@ -52,4 +53,17 @@ test "skipping any line of a sample, at any stage, counts against no later word"
     typist.enter(edit tried, whole, "{recital} ")
     expect not tried.turns[line.end..].any(it => it.has_erred)
   }
+}
+
+test "typing it all fills every blank with no miss, however he punctuates it" (verses: Verses) {
+  var learning = Study("", Passage(as_pasted(verses))), typist = Typist {}
+  whole = learning.passage.whole()
+  for _ in 0..each(1, 2, 3) { learning.finish_round(whole) }
+  for key in "{typed_right(verses)} ".chars {
+    typist.enter(edit learning, whole, "{typist.text}{key}")
+    expect typist.wrong_word is none
+  }
+
+  expect learning.blanks(whole).is_empty() and typist.text == ""
+  expect not learning.turns.any(it => it.has_erred)
 }

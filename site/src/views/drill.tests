@@ -81,7 +81,10 @@ test "starting from a join doesn't clear it" {
 }
 
 test "an answer can be checked however he punctuates it" {
-  tab = drilling("Tom came to stay.\nThe Wi-Fi worked.\nWe kept him.", "tom came to stay we kept him")
+  tab = drilling(
+    "Tom came to stay.\nThe Wi-Fi worked.\nWe kept him.",
+    "tom came to stay we kept him",
+  )
   for typed in ["the wifi worked", "the wi fi worked", "the wi-fi wor.ked"] {
     expect answer(tab, typed) == "Tom came to stay. | That’s the way."
   }
