@@ -1,6 +1,7 @@
 // A place where the speaker left the passage's own path.
 import json { Json }
 import ./passage { Passage, Span }
+import ./spelling { Spelling }
 import ./words
 
 // He should have gone on with the word `at`. He went to the word `lure` instead, or he stopped.
@@ -70,8 +71,23 @@ fn branch_at(text: Passage, at: Int, echo: Echo) -> Branch {
 
 // He may carry on past the words that were asked for.
 pub fn Branch.is_answered_by(self, text: Passage, typed: Str) -> Bool {
-  given = words.split(typed)
-  given.size >= @answer.size() and @answer.positions().all(at => {
-    words.passes_for(given[at - @answer.start].letters, text.words[at].letters)
-  })
+  (given, pasted) = (Spelling(words.split(typed)), Spelling(text.words))
+  spelling.fit_until(given, 0, pasted, @answer.start, it => it.words.end >= @answer.end)
+    is :spelled(_)
+}
+
+// How many more words it takes to answer. What he has typed counts as it does in the passage, where
+// "wifi" may be two words, and that's so even if it's from the wrong place.
+pub fn Branch.words_missing(self, pasted: Spelling, typed: Str) -> Int {
+  given = Spelling(words.split(typed))
+  everywhere = Span { start: 0, end: pasted.size() }.positions()
+  var k = 0, at = @answer.start
+  while k < given.size() and at < @answer.end {
+    found = everywhere.filter_map(place => spelling.fit(given, k, pasted, place).found())
+    nearest = found.min_by(it => (it.words.start - at).abs())
+    k += nearest?.said.size() else 1
+    at += nearest?.words.size() else 1
+  }
+
+  @answer.end - at
 }

@@ -1,6 +1,7 @@
 import ./fork { Kind }
 import ./helpers { Verses, as_pasted, typed_right }
 import ./samples { Sample }
+import ./spelling { Spelling }
 
 const rhyme =
   "One, two, buckle my shoe;\nThree, four, shut the door;\nFive, six, pick up sticks;\nDone."
@@ -146,7 +147,8 @@ test "a drill takes the right answer however he punctuates it" (verses: Verses) 
   text = Passage(as_pasted(verses))
   for i, line in text.lines() {
     way = Fork { at: line.start, lure: none }.right_way(text)
-    expect way.is_answered_by(text, typed_right(verses[i..i + 1]))
+    typed = typed_right(verses[i..i + 1])
+    expect way.is_answered_by(text, typed) and way.words_missing(Spelling(text.words), typed) <= 0
   }
 }
 

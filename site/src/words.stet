@@ -85,7 +85,11 @@ const shortest_forgiven = 5
 
 // Whether `typed` is the word `wanted`, allowing one slip of the fingers inside a longer word.
 pub fn passes_for(typed: Str, wanted: Str) -> Bool {
-  (given, right) = (sound(typed).char_list(), sound(wanted).char_list())
+  sounds_like(sound(typed).char_list(), sound(wanted).char_list())
+}
+
+// The same, for two words' sounds.
+pub fn sounds_like(given: [Char], right: [Char]) -> Bool {
   if given == right { return true }
   right.size >= shortest_forgiven and not right.any(c => c.is_digit()) and is_typo(given, right)
 }

@@ -4,8 +4,8 @@ import ../fork { Fork }
 import ../joins { Answer, Join }
 import ../passage { Passage }
 import ../shelf
+import ../spelling { Spelling }
 import ../study { Study }
-import ../words
 import ./fork_map { ForkMap, Lead, headline }
 
 pub view Drills(id: Str, learning: Study, on.recite) {
@@ -54,7 +54,8 @@ view Question(text: Passage, join: Join, on.answer: Answer, on.next) {
   var typed = ""
   var answered: Answer? = none
   live way = @asked.right_way(text)
-  live missing = @way.answer.size() - words.split(@typed).size
+  live pasted = Spelling(text.words)
+  live missing = @way.words_missing(@pasted, @typed)
 
   fn answer(result: Answer) {
     @answered = result

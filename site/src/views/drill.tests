@@ -89,3 +89,17 @@ test "an answer can be checked however he punctuates it" {
     expect answer(tab, typed) == "Tom came to stay. | That’s the way."
   }
 }
+
+test "the words that are missing are counted as the passage spells them" {
+  tab = drilling(
+    "Tom came to stay.\nMy coworker rang up.\nWi-Fi was down.",
+    "tom came to stay wi-fi was down",
+  )
+  for typed in ["my co-worker", "wifi", "no idea"] {
+    tab.type("Type the next 4 words", typed)
+    expect tab.is_visible("2 more words") and tab.is_disabled("Check")
+  }
+
+  expect answer(tab, "wifi was down")
+    == "Tom came to stay. | That’s the wrong turn again. Look at where they part."
+}

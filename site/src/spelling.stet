@@ -1,0 +1,124 @@
+// Says which words of the passage some typed words spell. The two needn't be cut in the same
+// places, since a hyphen, a full stop or a colon may be typed, left out, or typed as a space.
+import ./passage { Span }
+import ./words { Word }
+
+// What's between two letters. A `mark` is one of `marks` with nothing beside it, and any other
+// break between words counts as a `space`.
+type Gap = closed | mark | space
+
+const marks: List<Text> = [".", ":", "-", "\u{2010}", "\u{2011}", "\u{ad}"]
+
+// The sounds of some words, run together. `gaps` has the gap before each letter, and `starts` has
+// the first letter of each word. Both have one more entry, for the end.
+pub type Spelling { letters: List<Char>, gaps: List<Gap>, starts: List<Int> }
+
+pub fn Spelling.new(all: [Word]) -> Spelling {
+  var letters = List<Char>(), gaps: List<Gap> = [:space], starts: List<Int> = [0]
+  for word in all {
+    // A number such as "7:30" is one word, with its marks inside it.
+    for piece in word.letters.replace(":", ".").split('.') {
+      sound = words.sound(piece)
+      letters.extend(if sound.is_empty() { piece.char_list() } else { sound.char_list() })
+      gaps.grow_by(letters.size - gaps.size, :closed)
+      gaps.push(:mark)
+    }
+
+    if not marks.has(word.after) { gaps[letters.size] = :space }
+    starts.push(letters.size)
+  }
+
+  Spelling { letters, gaps, starts }
+}
+
+pub fn Spelling.size(self) -> Int { @starts.size - 1 }
+pub fn Spelling.word(self, at: Int) -> [Char] { @letters[@starts[at]..@starts[at + 1]] }
+
+// The typed words `said` stand for the passage's `words`.
+pub data Match { said: Span, words: Span }
+
+// What's typed is `unfinished` if it stops in the middle of a word, as "co-" and "7 " do.
+pub type Fit = spelled(Match) | unfinished | wrong
+
+pub fn Fit.found(self) -> Match? {
+  if self is :spelled(found) { found } else { none }
+}
+
+// Reads `typed` from its word `k`, and the passage from its word `at`, until both end a word
+// together.
+pub fn fit(typed: Spelling, k: Int, pasted: Spelling, at: Int) -> Fit {
+  var from = typed.starts[k]
+  for next in at..pasted.size() {
+    if typed.letters.get(from) != pasted.word(next)[0] { return :wrong }
+    from = typed.end_of_word(from, pasted, next) else {
+      return if typed.breaks_off(from, pasted, next) { :unfinished } else { :wrong }
+    }
+
+    if typed.word_starting(from) is some(end) {
+      return :spelled(Match {
+        said: Span { start: k, end },
+        words: Span { start: at, end: next + 1 },
+      })
+    }
+  }
+
+  :wrong
+}
+
+// Like `fit`, but it reads on until the match is long enough.
+pub fn fit_until(
+  typed: Spelling,
+  k: Int,
+  pasted: Spelling,
+  at: Int,
+  is_enough: fn(Match) -> Bool,
+) -> Fit {
+  var whole = Match { said: Span { start: k, end: k }, words: Span { start: at, end: at } }
+  while not is_enough(whole) {
+    next = fit(typed, whole.said.end, pasted, whole.words.end)
+    more = next.found() else return next
+    whole.said.end = more.said.end
+    whole.words.end = more.words.end
+  }
+
+  :spelled(whole)
+}
+
+fn Spelling.word_starting(self, letter: Int) -> Int? {
+  at = @starts.partition_point(start => start < letter)
+  if @starts[at] == letter { at } else { none }
+}
+
+// Where the passage's word `at` ends in what's typed, if it begins at the letter `from`. With a
+// typo, it may be a letter shorter or longer.
+fn Spelling.end_of_word(self, from: Int, pasted: Spelling, at: Int) -> Int? {
+  (wanted, next) = (pasted.word(at), pasted.starts[at + 1])
+  exact = from + wanted.size
+  for to in [exact, exact - 1, exact + 1] {
+    given = @letters.slice(from, to) else continue
+    if not words.sounds_like(given, wanted) or @has_stray_space(from, to, pasted, at) { continue }
+    can_run_on = @gaps[to] == :mark or pasted.gaps[next] == :mark
+    runs_on = can_run_on and @letters.get(to) == pasted.letters.get(next)
+    if runs_on or @word_starting(to) is not none { return to }
+  }
+
+  none
+}
+
+// Whether the letters from `from` on are the start of the passage's word `at`. Until he has typed a
+// space, they only have to be few enough.
+fn Spelling.breaks_off(self, from: Int, pasted: Spelling, at: Int) -> Bool {
+  (given, wanted) = (@letters[from..], pasted.word(at))
+  if @gaps[@letters.size] == :mark { return given.size <= wanted.size }
+  wanted.starts_with(given) and not @has_stray_space(from, @gaps.size, pasted, at)
+}
+
+// Whether he has typed a space inside the passage's word `at`, where that has no mark.
+fn Spelling.has_stray_space(self, from: Int, to: Int, pasted: Spelling, at: Int) -> Bool {
+  wanted = pasted.gaps[pasted.starts[at]..pasted.starts[at + 1]]
+  for i in 1..to - from {
+    if @gaps[from + i] == :space and wanted.get(i) != Gap.mark { return true }
+  }
+
+  false
+}
