@@ -67,3 +67,30 @@ test "typing it all fills every blank with no miss, however he punctuates it" (v
   expect learning.blanks(whole).is_empty() and typist.text == ""
   expect not learning.turns.any(it => it.has_erred)
 }
+
+test "a closed-up word fills a blank that's only a part of it" {
+  keys = each("wifi today ", "fi today ", "the wifi is down today ")
+  expect typing("The Wi-Fi is down today", keys) == ([:cued, :cued], "")
+}
+
+test "a part of a word that the passage hyphenates is taken as soon as the next begins" {
+  expect typing("He fixed Wi-Fi", "wi-f") == ([:cued], "f")
+}
+
+test "the start of a word waits for the rest, and is a miss if that's wrong" {
+  expect typing("Ask my coworker", "co-w") == ([:untried], "co-w")
+  expect typing("Ring at 7:30", "7 ") == ([:untried], "7 ")
+  expect typing("Ask my coworker", each("co ", "co-pilot ")).0 == [:missed]
+  expect typing("Ring at 7:30", "7 45 ") == ([:missed], "7 45 ")
+}
+
+test "a blank that's also the start of a word on show doesn't put him out of step" {
+  keys = each("7 30 or 7 on the dot ", "7 dot ")
+  expect typing("7:30 or 7 on the dot", keys) == ([:cued, :cued], "")
+  expect typing("7:30 or 7", "7 ") == ([:cued], "")
+}
+
+test "after a skipped line, a word from the blank's line is no miss however he punctuates it" {
+  keys = "we will go {each("wifi", "co-worker", "7 30")} "
+  expect typing("We will go\nWe will go Wi-Fi coworker 7:30", keys).0[1] == :untried
+}

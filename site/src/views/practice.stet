@@ -18,9 +18,9 @@ pub view Practice(id: Str, learning: Study, span: Span) {
     Window.scroll_into_view("current-blank")
   }
 
-  fn enter(typed: Str) {
+  fn enter(typed: Str, is_final: Bool) {
     var next = @typist
-    shelf.change(id, it => next.enter(edit it, span, typed))
+    shelf.change(id, it => next.enter(edit it, span, typed, is_final: is_final))
     @typist = next
   }
 
@@ -54,7 +54,9 @@ pub view Practice(id: Str, learning: Study, span: Span) {
   </p>
   <form
     class="paper dock screen-only"
-    on.submit={if @current is none { finish_round() } else { enter("{@typist.text} ") }}
+    on.submit={
+      if @current is none { finish_round() } else { enter("{@typist.text} ", is_final: true) }
+    }
   >
     <p role="status" class.danger={@typist.wrong_word is not none}>
       if @typist.wrong_word is some(typed) {
@@ -75,7 +77,7 @@ pub view Practice(id: Str, learning: Study, span: Span) {
         autocapitalize="off"
         spellcheck="false"
         value={@typist.text}
-        on.input={enter(value)}
+        on.input={enter(value, is_final: false)}
         on.keydown.down.prevent={if not event.repeat { hint() }}
         on.keydown.escape={clear_field()}
       />

@@ -131,3 +131,11 @@ test "a hinted word doesn't fade when he closes it up with the next" {
   tab.click("Fade it")
   expect tab.texts(css(".legend li")) == ["0 showing", "0 initials", "1 blank", "5 by heart"]
 }
+
+test "half a number waits for the rest, until he presses Enter" {
+  tab = all_blanks("7:30 sharp")
+  tab.type(field, "7 ")
+  expect status(tab) == "2 words to go. Type just the missing ones, or all of it."
+  tab.press("enter")
+  expect status(tab) == "It isn’t “7”. Change it, or take a hint."
+}
