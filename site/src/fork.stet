@@ -80,10 +80,9 @@ pub fn Branch.is_answered_by(self, text: Passage, typed: Str) -> Bool {
 // "wifi" may be two words, and that's so even if it's from the wrong place.
 pub fn Branch.words_missing(self, pasted: Spelling, typed: Str) -> Int {
   given = Spelling(words.split(typed))
-  everywhere = Span { start: 0, end: pasted.size() }.positions()
   var k = 0, at = @answer.start
   while k < given.size() and at < @answer.end {
-    found = everywhere.filter_map(place => spelling.fit(given, k, pasted, place).found())
+    found = pasted.positions().filter_map(place => spelling.fit(given, k, pasted, place).found())
     nearest = found.min_by(it => (it.words.start - at).abs())
     k += nearest?.said.size() else 1
     at += nearest?.words.size() else 1

@@ -2,6 +2,7 @@
 import ./fork { Fork }
 import ./marks { Marking }
 import ./passage { Passage, Span }
+import ./recital
 import ./script { Script }
 import ./words { Word }
 
@@ -22,8 +23,8 @@ pub data TooLong {}
 // Leaving out fewer words than this, and no whole line, is a slip and not a lost place.
 const shortest_skip = 4
 
-pub fn Report.new(text: Passage, span: Span, recital: Str) -> Report fails TooLong {
-  said = words.split(recital)
+pub fn Report.new(text: Passage, span: Span, typed: Str) -> Report fails TooLong {
+  said = recital.hear(text, typed)
   if said.size > script.max_said { fail TooLong {} }
   marking = marks.mark_recital(Script(text, span), said.map(word => words.sound(word.letters)))
   moves = find_moves(marking.route, span)

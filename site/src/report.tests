@@ -161,6 +161,19 @@ const spellings: List<List<Text>> = [
   ["7:30", "7 30", "730", "7-30"],
 ]
 
+// A word that's struck out is quoted as he typed it, which may be "730" or "7:30".
+fn report_by_sound(pasted: Str, recital: Str) -> Report {
+  var found = report_on(pasted, recital)
+  found.verdicts = found.verdicts.map(it => if it is :wrong(typed) {
+    Verdict.wrong(words.sound(typed))
+  } else {
+    it
+  })
+
+  for _, edit added in found.extras { added = added.map(it => words.sound(it)) }
+  found
+}
+
 test "any recital, however faulty, gets the report that the pasted spelling does" (
   pasted: Tokens,
   recital: Tokens,
@@ -172,5 +185,12 @@ test "any recital, however faulty, gets the report that the pasted spelling does
     respelled.add("{spellings[n][(k + choice) % spellings[n].size]} ")
   }
 
-  expect report_on(text, respelled) == report_on(text, recital.map(n => spellings[n][0]).join(" "))
+  expect report_by_sound(text, respelled)
+    == report_by_sound(text, recital.map(n => spellings[n][0]).join(" "))
+}
+
+test "a mark in one place doesn't excuse a space in another" {
+  pasted = "A well-known man is well known here"
+  expect findings(pasted, "a well known man is wellknown here").0 == "+++++x_+"
+  expect findings("At 7:30 we had 730 guests", "at 7:30 we had 7 30 guests").0 == "++++x+"
 }

@@ -33,9 +33,29 @@ pub fn Spelling.new(all: [Word]) -> Spelling {
 
 pub fn Spelling.size(self) -> Int { @starts.size - 1 }
 pub fn Spelling.word(self, at: Int) -> [Char] { @letters[@starts[at]..@starts[at + 1]] }
+pub fn Spelling.positions(self) -> List<Int> { Span { start: 0, end: @size() }.positions() }
+
+// Whether there's a mark inside the word, or just after it.
+pub fn Spelling.has_mark(self, at: Int) -> Bool {
+  @gaps[@starts[at] + 1..@starts[at + 1] + 1].has(:mark)
+}
+
+// Each span that has the same words as this one, whatever is between them.
+pub fn Spelling.repeats(self, span: Span) -> List<Span> {
+  var found = List<Span>()
+  for start in 0..=@size() - span.size() {
+    var same = 0
+    while same < span.size() and @word(start + same) == @word(span.start + same) { same += 1 }
+    if same == span.size() { found.push(Span { start, end: start + same }) }
+  }
+
+  found
+}
 
 // The typed words `said` stand for the passage's `words`.
 pub data Match { said: Span, words: Span }
+
+pub fn Match.is_respelled(self) -> Bool { @said.size() > 1 or @words.size() > 1 }
 
 // What's typed is `unfinished` if it stops in the middle of a word, as "co-" and "7 " do.
 pub type Fit = spelled(Match) | unfinished | wrong
