@@ -1,43 +1,64 @@
 // Finds the cheapest route through a script. A *row* has the least cost of reaching each place with
 // a given number of words said.
-import ./script { Script, said_before }
+import ./passage { Span }
+import ./recital { Said }
+import ./script { Script, plain_step, said_before }
+import ./spelling { Match }
 
 part proofs/align
 
-pub fn cheapest_route(text: Script, said: [Text]) -> List<Int> {
+pub fn cheapest_route(text: Script, said: [Said]) -> List<Match> {
+  require text.suits(said)
   claim text.is_route(said, result)
-  claim every other: List<Int> {
+  claim every other: List<Match> {
     if text.is_route(said, other) { text.cost(said, result) <= text.cost(said, other) }
   }
 
   rows = fill_rows(text, said)
   route = trace_back(text, said, rows, best_stop(text, rows[said.size]))
-  proof route_meets_rows(text, said, rows, route, said.size)
-  prove every other: List<Int> {
+  proof route_meets_rows(text, said, rows, route, route.size - 1)
+  prove every other: List<Match> {
     if text.is_route(said, other) {
-      rows[said.size][other[said.size]] <= text.cost_so_far(said, other, said.size)
+      rows[said.size][other[other.size - 1].words.end]
+        <= text.cost_so_far(said, other, other.size - 1)
     }
   } by {
-    if text.is_route(said, other) { no_route_beats_rows(text, said, rows, other, said.size) }
+    if text.is_route(said, other) { no_route_beats_rows(text, said, rows, other, other.size - 1) }
   }
 
   route
 }
 
-fn fill_rows(text: Script, said: [Text]) -> List<List<Int>> {
-  claim are_rows(text, said, result)
+fn fill_rows(text: Script, said: [Said]) -> List<List<Int>> {
+  proved require text.suits(said)
+  claim are_rows(text, said, result, said.size)
 
   var rows: List<List<Int>> = [List.filled_by(text.places(), place => text.start_cost(place))]
-  for k, sound in said {
-    invariant are_rows(text, said[..k], rows)
+  for k, word in said {
+    invariant are_rows(text, said, rows, k)
 
-    rows.push(next_row(text, rows[k], said_before(said, k), sound))
+    var row = next_row(text, rows[k], said_before(said, k), word.sound)
+    for it in word.respellings {
+      start = k + 1 - it.count
+      add_respelling(text, rows[start], said_before(said, start), it.spans, edit row)
+    }
+
+    rows.push(row)
   }
 
   rows
 }
 
-fn next_row(text: Script, row: [Int], last: Str, sound: Str) -> List<Int> {
+// Lets him reach the end of each span by saying it, from the row `before`.
+fn add_respelling(text: Script, before: [Int], last: Said, spans: [Span], edit row: List<Int>) {
+  sources = best_sources(text, before, last)
+  for span in spans {
+    from = sources[span.start]
+    row[span.end] = min(row[span.end], before[from] + text.travel_cost(from, span.start, last))
+  }
+}
+
+fn next_row(text: Script, row: [Int], last: Said, sound: Str) -> List<Int> {
   require row.size == text.places()
   claim result.size == row.size and follows(text, row, last, sound, result)
 
@@ -51,7 +72,7 @@ fn next_row(text: Script, row: [Int], last: Str, sound: Str) -> List<Int> {
 
 // For each place, the best one to travel there from. A jump's cost doesn't depend on its length, so
 // it's enough to try the best place to leave from for each kind of move.
-fn best_sources(text: Script, row: [Int], last: Str) -> List<Int> {
+fn best_sources(text: Script, row: [Int], last: Said) -> List<Int> {
   require row.size == text.places()
   claim result.size == row.size
   claim every to, best in result { is_best_source(text, row, last, best, to) }
@@ -77,7 +98,7 @@ fn best_sources(text: Script, row: [Int], last: Str) -> List<Int> {
   sources
 }
 
-fn cheaper_source(text: Script, row: [Int], last: Str, a: Int, b: Int, to: Int) -> Int {
+fn cheaper_source(text: Script, row: [Int], last: Said, a: Int, b: Int, to: Int) -> Int {
   if row[a] + text.travel_cost(a, to, last) <= row[b] + text.travel_cost(b, to, last) {
     a
   } else {
@@ -117,40 +138,64 @@ fn best_stop(text: Script, row: [Int]) -> Int {
   best
 }
 
-fn trace_back(text: Script, said: [Text], rows: [List<Int>], stop: Int) -> List<Int> {
-  proved require are_rows(text, said, rows) and 0 <= stop < text.places()
-  claim text.is_route(said, result) and result[said.size] == stop
-  claim every k in 0..said.size { explains(text, said, rows, result, k) }
+fn trace_back(text: Script, said: [Said], rows: [List<Int>], stop: Int) -> List<Match> {
+  proved require text.suits(said)
+    and are_rows(text, said, rows, said.size)
+    and 0 <= stop < text.places()
+  claim text.is_route(said, result) and result[result.size - 1].words.end == stop
+  claim every i in 1..result.size {
+    explains(text, said, rows, result[i - 1].words.end, result[i])
+  }
 
-  var route = List.filled(said.size + 1, stop)
-  for k in reverse 0..said.size {
-    invariant text.is_route(said, route) and route[said.size] == stop
-    invariant every later in k + 1..said.size { explains(text, said, rows, route, later) }
-
-    route[k] = step_back(text, rows[k], route[k + 1], said_before(said, k), said[k])
+  var route: List<Match> = [Match.empty(said.size, stop)]
+  while route[0].said.end > 0 {
+    (from, step) = step_back(text, said, rows, route[0].said.end, route[0].words.end)
+    route[0] = step
+    route.insert(0, Match.empty(step.said.start, from))
   }
 
   route
 }
 
-// A tie goes to the longest move. That puts a jump between two similar phrases as late as it can
-// be, which is where they part ways.
-fn step_back(text: Script, row: [Int], to: Int, last: Str, sound: Str) -> Int {
-  require row.size == text.places() and 0 <= to < row.size
-  claim 0 <= result < row.size
-  claim every from in 0..row.size {
-    row[result] + text.step_cost(result, to, last, sound)
-      <= row[from] + text.step_cost(from, to, last, sound)
+// The step that brought him to `to` with `end` words said, and the place that he took it from.
+fn step_back(text: Script, said: [Said], rows: [List<Int>], end: Int, to: Int) -> (Int, Match) {
+  proved require text.suits(said) and are_rows(text, said, rows, said.size)
+  proved require 0 < end <= said.size and 0 <= to < text.places()
+  claim 0 <= result.0 < text.places() and result.1.said.end == end and result.1.words.end == to
+  claim text.is_step(said, result.0, result.1) and explains(text, said, rows, result.0, result.1)
+
+  for it in said[end - 1].respellings {
+    for words in it.spans {
+      if words.end != to { continue }
+      start = end - it.count
+      last = said_before(said, start)
+      (from, cost) =
+        best_origin(rows[start], words.start, at => text.travel_cost(at, words.start, last))
+      if cost <= rows[end][to] { return (from, Match { said: Span { start, end }, words }) }
+    }
   }
 
-  var best = 0, least = row[0] + text.step_cost(0, to, last, sound)
-  for from in 0..row.size {
-    invariant 0 <= best < row.size and least == row[best] + text.step_cost(best, to, last, sound)
+  k = end - 1
+  last = said_before(said, k)
+  (from, _) = best_origin(rows[k], to - 1, at => text.step_cost(at, to, last, said[k].sound))
+  (from, plain_step(k, from, to))
+}
 
-    cost = row[from] + text.step_cost(from, to, last, sound)
-    is_longer = (to - 1 - from).abs() > (to - 1 - best).abs()
+// The best place to come from, and the cost by that way. A tie goes to the longest move. That puts
+// a jump between two similar phrases as late as it can be, which is where they part ways.
+fn best_origin(row: [Int], to: Int, cost_from: pure fn(Int) -> Int) -> (Int, Int) {
+  require row.size > 0
+  claim 0 <= result.0 < row.size and result.1 == row[result.0] + cost_from(result.0)
+  claim every from in 0..row.size { result.1 <= row[from] + cost_from(from) }
+
+  var best = 0, least = row[0] + cost_from(0)
+  for from in 0..row.size {
+    invariant 0 <= best < row.size and least == row[best] + cost_from(best)
+
+    cost = row[from] + cost_from(from)
+    is_longer = (to - from).abs() > (to - best).abs()
     if cost < least or (cost == least and is_longer) { (best, least) = (from, cost) }
   }
 
-  best
+  (best, least)
 }

@@ -2,7 +2,8 @@ import ./passage { Passage, Span }
 
 fn route(pasted: Str, recited: Str, span: Span? = none) -> List<Int> {
   text = Passage(pasted)
-  cheapest_route(Script(text, span else text.whole()), Passage(recited).sounds())
+  cheapest_route(Script(text, span else text.whole()), recital.hear(text, recited))
+    .map(step => Int(step.words.end))
 }
 
 const verse = "a b\nc d\ne f"

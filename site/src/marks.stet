@@ -1,57 +1,57 @@
 // Marks each word of the passage by what was said for it.
 import ./align
+import ./recital { Said }
 import ./script { Script }
+import ./spelling { Match }
 
 part proofs/marks
 
 // A wrong word holds the position, in the recital, of what was said instead.
 pub type Mark = unsaid | right | wrong(instead: Int)
 
-pub data Marking { route: List<Int>, marks: List<Mark> }
+pub data Marking { route: List<Match>, marks: List<Mark> }
 
-pub fn mark_recital(text: Script, said: [Text]) -> Marking {
-  require said.size <= script.max_said
+pub fn mark_recital(text: Script, said: [Said]) -> Marking {
+  require said.size <= script.max_said and text.suits(said)
   claim text.is_route(said, result.route) and result.marks.size == text.sounds.size
 
-  // Suppose that he really took the route `taken`. However many lines it skips, no more words are
-  // marked wrong, and no more of what he said goes without credit, than the slips that he made.
-  claim every taken: List<Int> {
+  // Suppose that he really took the route `taken`. However many lines it skips, and whichever
+  // respellings it uses, no more words are marked wrong, and no more of what he said goes without
+  // credit, than the slips that he made.
+  claim every taken: List<Match> {
     if text.is_route(said, taken) and only_skips_lines(text, taken) {
-      made = slips(text, said, taken, said.size)
-      result.marks.count(is_wrong) <= made and slips(text, said, result.route, said.size) <= made
+      made = slips(text, said, taken, taken.size - 1)
+      result.marks.count(is_wrong) <= made
+        and slips(text, said, result.route, result.route.size - 1) <= made
     }
   }
 
-  claim every k in 0..said.size { is_credited(text, said, result.route, result.marks, k) }
+  claim every i in 1..result.route.size { is_credited(text, said, result.marks, result.route[i]) }
 
   route = align.cheapest_route(text, said)
   proof skips_add_no_slips(text, said, route)
   Marking { marks: mark_route(text, said, route), route }
 }
 
-// Which word of the passage the recital's word `k` stands for, unless it's an extra one.
-pub fn word_meant(route: [Int], k: Int) -> Int? {
-  to = route[k + 1]
-  if to == route[k] or to <= 0 { none } else { to - 1 }
-}
-
 // A word that's said twice is right if it was right either time, so he can correct himself.
-fn mark_route(text: Script, said: [Text], route: [Int]) -> List<Mark> {
+fn mark_route(text: Script, said: [Said], route: [Match]) -> List<Mark> {
   proved require text.is_route(said, route)
   claim result.size == text.sounds.size
-  claim result.count(is_wrong) <= slips(text, said, route, said.size)
-  claim every k in 0..said.size { is_credited(text, said, route, result, k) }
+  claim result.count(is_wrong) <= slips(text, said, route, route.size - 1)
+  claim every i in 1..route.size { is_credited(text, said, result, route[i]) }
 
   // He's never given credit for a word that he didn't say.
-  claim every at, mark in result { mark != :right or said.has(text.sounds[at]) }
+  claim every at, mark in result { mark != :right or was_said(text, said, at) }
 
   var marks = List.filled(text.sounds.size, Mark.unsaid)
-  for k, sound in said {
-    invariant marks.count(is_wrong) <= slips(text, said, route, k)
+  for i in 1..route.size {
+    invariant marks.count(is_wrong) <= slips(text, said, route, i - 1)
 
-    at = word_meant(route, k) else continue
-    if text.sounds[at] == sound {
-      marks[at] = :right
+    step = route[i]
+    (k, at) = (step.said.start, step.words.start)
+    if step.words.size() == 0 { continue }
+    if step.is_respelled() or text.sounds[at] == said[k].sound {
+      for right in at..step.words.end { marks[right] = :right }
     } else if marks[at] != :right {
       marks[at] = :wrong(k)
     }
@@ -63,30 +63,36 @@ fn mark_route(text: Script, said: [Text], route: [Int]) -> List<Mark> {
 pub spec fn is_wrong(mark: Mark) -> Bool { mark is :wrong(_) }
 
 // The route begins at the start, and leaves nothing out on its way but whole lines.
-pub spec fn only_skips_lines(text: Script, route: [Int]) -> Bool {
-  route.first() == text.span.start and every k in 1..route.size {
-    (from, at) = (route[k - 1], route[k] - 1)
+pub spec fn only_skips_lines(text: Script, route: [Match]) -> Bool {
+  route.size > 0 and route[0].words.end == text.span.start and every i in 1..route.size {
+    (from, at) = (route[i - 1].words.end, route[i].words.start)
     are_edges = text.is_edge.get(from) == true and text.is_edge.get(at) == true
-    route[k] == from or at == from or (at > from and are_edges)
+    at == from or (at > from and are_edges)
   }
 }
 
 // A slip is a word that's extra, or that isn't the one it stands for.
-pub spec fn is_slip(text: Script, said: [Text], route: [Int], k: Int) -> Bool {
-  require text.is_route(said, route) and 0 <= k < said.size
-
-  route[k + 1] == route[k] or route[k + 1] == 0 or text.sounds[route[k + 1] - 1] != said[k]
+pub spec fn is_slip(text: Script, said: [Said], step: Match) -> Bool {
+  not step.is_respelled()
+    and (step.words.size() == 0 or text.sounds[step.words.start] != said[step.said.start].sound)
 }
 
-pub spec fn slips(text: Script, said: [Text], route: [Int], count: Int) -> Int {
-  require text.is_route(said, route) and 0 <= count <= said.size
+pub spec fn slips(text: Script, said: [Said], route: [Match], count: Int) -> Int {
+  require text.is_route(said, route) and 0 <= count < route.size
 
   if count == 0 { return 0 }
-  slips(text, said, route, count - 1) + if is_slip(text, said, route, count - 1) { 1 } else { 0 }
+  slips(text, said, route, count - 1) + if is_slip(text, said, route[count]) { 1 } else { 0 }
 }
 
-pub spec fn is_credited(text: Script, said: [Text], route: [Int], marks: [Mark], k: Int) -> Bool {
-  require text.is_route(said, route) and 0 <= k < said.size
+pub spec fn is_credited(text: Script, said: [Said], marks: [Mark], step: Match) -> Bool {
+  is_slip(text, said, step)
+    or every at in step.words.start..step.words.end { marks.get(at) == Mark.right }
+}
 
-  is_slip(text, said, route, k) or marks.get(route[k + 1] - 1) == Mark.right
+spec fn was_said(text: Script, said: [Said], at: Int) -> Bool {
+  any word in said {
+    word.sound == text.sounds[at] or any it in word.respellings {
+      any span in it.spans { span.has(at) }
+    }
+  }
 }

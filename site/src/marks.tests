@@ -7,7 +7,7 @@ fn script_of(pasted: Str) -> Script {
 
 // Has a + for each word that's right, an x for one that's wrong and a dot for one that's unsaid.
 fn marked(pasted: Str, recited: Str) -> Text {
-  marking = mark_recital(script_of(pasted), Passage(recited).sounds())
+  marking = mark_recital(script_of(pasted), recital.hear(Passage(pasted), recited))
   marking.marks
     .map(mark => match mark {
       :right => "+"
@@ -52,7 +52,7 @@ test "the right words spell the recital, however alike the lines are" (lines: Li
 
   text = script_of(pasted)
   var credited = List<Text>()
-  for at, mark in mark_recital(text, said).marks {
+  for at, mark in mark_recital(text, said.map(it => Said(it))).marks {
     expect mark is not :wrong(_)
     if mark == :right { credited.push(text.sounds[at]) }
   }

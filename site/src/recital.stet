@@ -3,20 +3,43 @@ import ./passage { Passage, Span }
 import ./spelling { Spelling }
 import ./words { Word }
 
+// A word of the recital. If its spelling is in doubt, it has `respellings` for the alignment to
+// choose from, and `ends` has the places in the passage where those end.
+pub data Said {
+  letters: Text,
+  sound: Text,
+  respellings: List<Respelling> = [],
+  ends: Set<Int> = Set(),
+}
+
+// The last `count` words that he said spell each of the passage's `spans`.
+pub data Respelling { count: Int, spans: List<Span> }
+
+pub fn Said.new(letters: Str) -> Said { Said { letters, sound: words.sound(letters) } }
+
+// The alignment asks this millions of times, and most words have no respellings.
+pub fn Said.ends_at(self, place: Int) -> Bool { not @respellings.is_empty() and @ends.has(place) }
+
 // The typed words `said` spell each of the passage's `spans`, but not word for word.
 data Stretch { said: Span, spans: List<Span> }
 
 // What can only be one thing is put as it was pasted, so it counts the same wherever he says it.
-pub fn hear(text: Passage, recital: Str) -> List<Word> {
+pub fn hear(text: Passage, recital: Str) -> List<Said> {
   found = words.split(recital)
   (typed, pasted) = (Spelling(found), Spelling(text.words))
   stretches = find_stretches(typed, pasted)
-  var said = found
+  var said = found.map(word => Said(word.letters))
   for stretch in reverse stretches {
+    given = stretch.said
     if is_certain(stretch, stretches, typed, pasted) {
-      (from, to) = (stretch.said, stretch.spans[0])
-      said.remove_range(from.start, from.end)
-      for word in reverse text.words[to.start..to.end] { said.insert(from.start, word) }
+      said.remove_range(given.start, given.end)
+      for at in reverse stretch.spans[0].positions() {
+        said.insert(given.start, Said(text.words[at].letters))
+      }
+    } else {
+      edit last = said[given.end - 1]
+      last.respellings.push(Respelling { count: given.size(), spans: stretch.spans })
+      for span in stretch.spans { _ = last.ends.add(span.end) }
     }
   }
 

@@ -2,9 +2,10 @@
 import ./fork { Fork }
 import ./marks { Marking }
 import ./passage { Passage, Span }
-import ./recital
+import ./recital { Said }
 import ./script { Script }
-import ./words { Word }
+import ./spelling { Match }
+import ./words
 
 // A word is `dropped` from a line that he otherwise said, and `skipped` if he never came to it.
 pub type Verdict = right | wrong(instead: Text) | dropped | skipped
@@ -26,7 +27,7 @@ const shortest_skip = 4
 pub fn Report.new(text: Passage, span: Span, typed: Str) -> Report fails TooLong {
   said = recital.hear(text, typed)
   if said.size > script.max_said { fail TooLong {} }
-  marking = marks.mark_recital(Script(text, span), said.map(word => words.sound(word.letters)))
+  marking = marks.mark_recital(Script(text, span), said)
   moves = find_moves(marking.route, span)
   Report {
     span,
@@ -38,7 +39,7 @@ pub fn Report.new(text: Passage, span: Span, typed: Str) -> Report fails TooLong
     ),
     extras: find_extras(said, marking.route),
     forks: find_forks(text, span, moves.filter(it => dropped_by(it, text, span) is none)),
-    stopped_at: marking.route[said.size],
+    stopped_at: marking.route[marking.route.size - 1].words.end,
   }
 }
 
@@ -53,12 +54,12 @@ pub fn Report.crosses(self, at: Int) -> Bool {
 }
 
 // Each time that he didn't go on with the next word, including a stop before the end.
-fn find_moves(route: [Int], span: Span) -> List<Fork> {
+fn find_moves(route: [Match], span: Span) -> List<Fork> {
   var moves = List<Fork>(), place = span.start
-  for k in 0..route.size - 1 {
-    at = marks.word_meant(route, k) else continue
-    if at != place { moves.push(Fork { at: place, lure: at }) }
-    place = at + 1
+  for step in route {
+    if step.words.size() == 0 { continue }
+    if step.words.start != place { moves.push(Fork { at: place, lure: step.words.start }) }
+    place = step.words.end
   }
 
   if place < span.end { moves.push(Fork { at: place, lure: none }) }
@@ -73,7 +74,7 @@ fn dropped_by(move: Fork, text: Passage, span: Span) -> Span? {
   Span { start: move.at, end }
 }
 
-fn find_verdicts(text: Passage, said: [Word], marking: Marking, dropped: [Span]) -> List<Verdict> {
+fn find_verdicts(text: Passage, said: [Said], marking: Marking, dropped: [Span]) -> List<Verdict> {
   List.filled_by(text.size(), at => match marking.marks[at] {
     :right => Verdict.right
     :wrong(k) if words.passes_for(said[k].letters, text.words[at].letters) => :right
@@ -82,10 +83,11 @@ fn find_verdicts(text: Passage, said: [Word], marking: Marking, dropped: [Span])
   })
 }
 
-fn find_extras(said: [Word], route: [Int]) -> Map<Int, List<Text>> {
+fn find_extras(said: [Said], route: [Match]) -> Map<Int, List<Text>> {
   var extras = Map<Int, List<Text>>()
-  for k, word in said {
-    if marks.word_meant(route, k) is none { extras.get_or_insert(route[k], []).push(word.letters) }
+  for i in 1..route.size {
+    if route[i].words.size() > 0 { continue }
+    extras.get_or_insert(route[i - 1].words.end, []).push(said[route[i].said.start].letters)
   }
 
   extras

@@ -194,3 +194,20 @@ test "a mark in one place doesn't excuse a space in another" {
   expect findings(pasted, "a well known man is wellknown here").0 == "+++++x_+"
   expect findings("At 7:30 we had 730 guests", "at 7:30 we had 7 30 guests").0 == "++++x+"
 }
+
+test "a jump between similar phrases is found after a word that could be read in two ways" {
+  pasted = "At six she rang at 2 a.m. crying.\nAt ten she rang at 2 a.m. laughing.\nI am glad."
+  recital = "at six she rang at 2 {each("a.m.", "a m", "am")} laughing i am glad"
+  expect findings(pasted, recital) == ("++++++++.........++++", [(8, :similar_phrases)])
+}
+
+test "a word that could be read in two ways is right beside a slip and a skipped line" {
+  pasted = "I am told.\nShe rang me.\n2 a.m. it was."
+  expect findings(pasted, "i am told two {each("a.m.", "am")} it was").0 == "+++...x++++"
+}
+
+test "a typo is forgiven however he punctuates the word" {
+  pasted = "My coworker saw the battle-field, and the battlefield saw her."
+  recital = "my co-wroker saw the battlefeild and the battlefeild saw her"
+  expect findings(pasted, recital) == ("+".repeat(11), [])
+}

@@ -1,8 +1,11 @@
 // What each way of reading a recital costs. The cheapest reading is the one that the page reports.
 //
-// A *place* is a gap between words, so place 3 is just before word 3. A *route* has the speaker's
-// place before he begins, and then his place after each word that he says.
+// A *place* is a gap between words, so place 3 is just before word 3. A *route* is a list of
+// *steps*, each of which matches the next of what he said with the words that it stands for, and
+// leaves him at their end. The first step is empty, and only has his place before he begins.
 import ./passage { Passage, Span }
+import ./recital { Said }
+import ./spelling { Match }
 
 // `is_edge` says, for each place, whether a line begins or ends there. `span` is what he set out
 // to recite, though he may stray from it.
@@ -57,42 +60,92 @@ pub fn Script.raggedness(self, place: Int) -> Int {
 }
 
 // The cost of going from one place to another without saying anything, just after he said `last`.
-pub fn Script.travel_cost(self, from: Int, to: Int, last: Str) -> Int {
+pub fn Script.travel_cost(self, from: Int, to: Int, last: Said) -> Int {
   if to == from { return 0 }
   if to < from { return jump_back + @raggedness(from) + @raggedness(to) }
   if @is_edge[from] and @is_edge[to] { return line_skip }
-  leap = if @sounds[to - 1] == last { slide_ahead } else { jump_ahead }
+  leap = if @sounds[to - 1] == last.sound or last.ends_at(to) { slide_ahead } else { jump_ahead }
   jump = leap + @raggedness(from) + @raggedness(to)
   if to == from + 1 { min(jump, mistake) } else { jump }
 }
 
 // The cost of saying one word. It stands for the word just before his new place, or else it's an
 // extra word, if he hasn't moved or there's no word there.
-pub fn Script.step_cost(self, from: Int, to: Int, last: Str, sound: Str) -> Int {
+pub fn Script.step_cost(self, from: Int, to: Int, last: Said, sound: Str) -> Int {
   if to == from { return mistake }
   if to == 0 { return @travel_cost(from, 0, last) + mistake }
   @travel_cost(from, to - 1, last) + if @sounds[to - 1] == sound { 0 } else { mistake }
 }
 
-pub fn said_before(said: [Text], k: Int) -> Str {
-  if k > 0 { said[k - 1] } else { "" }
+const silence = Said { letters: "", sound: "" }
+
+pub fn said_before(said: [Said], k: Int) -> read Said {
+  if k > 0 { said[k - 1] } else { silence }
 }
 
-pub spec fn Script.is_route(self, said: [Text], route: [Int]) -> Bool {
-  route.size == said.size + 1 and every place in route { 0 <= place < @places() }
+// The step in which he says just the word `k`, as `step_cost` reads it.
+pub fn plain_step(k: Int, from: Int, to: Int) -> Match {
+  start = if to == from or to == 0 { to } else { to - 1 }
+  Match { said: Span { start: k, end: k + 1 }, words: Span { start, end: to } }
 }
 
-// The cost of a route's first `count` words.
-pub spec fn Script.cost_so_far(self, said: [Text], route: [Int], count: Int) -> Int {
-  require @is_route(said, route) and 0 <= count <= said.size
+// Each respelling lies inside the recital and the passage, and isn't just one word for another.
+pub fn Script.suits(self, said: [Said]) -> Bool {
+  for k, word in said {
+    for it in word.respellings {
+      if not (1 <= it.count <= k + 1) { return false }
+      if not it.spans.all(
+        span => span.start < span.end < @places() and it.count + span.size() > 2
+      ) {
+        return false
+      }
+    }
+  }
 
-  if count == 0 { return @start_cost(route[0]) }
-  @cost_so_far(said, route, count - 1)
-    + @step_cost(route[count - 1], route[count], said_before(said, count - 1), said[count - 1])
+  true
 }
 
-pub spec fn Script.cost(self, said: [Text], route: [Int]) -> Int {
+pub spec fn Script.is_step(self, said: [Said], from: Int, step: Match) -> Bool {
+  step.said.start < step.said.end <= said.size
+    and step.words.end < @places()
+    and if step.is_respelled() {
+      any it in said[step.said.end - 1].respellings {
+        it.count == step.said.size() and it.spans.has(step.words)
+      }
+    } else {
+      (step.words.size() == 0) == (step.words.end == from or step.words.end == 0)
+    }
+}
+
+pub spec fn Script.is_route(self, said: [Said], route: [Match]) -> Bool {
+  route.size > 0
+    and route[0].said.end == 0
+    and route[0].words.size() == 0
+    and route[0].words.end < @places()
+    and route[route.size - 1].said.end == said.size
+    and every i in 1..route.size {
+      route[i].said.start == route[i - 1].said.end
+        and @is_step(said, route[i - 1].words.end, route[i])
+    }
+}
+
+// A respelling costs no more than the right words do.
+pub spec fn Script.cost_of(self, said: [Said], from: Int, step: Match) -> Int {
+  last = said_before(said, step.said.start)
+  if step.is_respelled() { return @travel_cost(from, step.words.start, last) }
+  @step_cost(from, step.words.end, last, said[step.said.start].sound)
+}
+
+// The cost of a route's first `count` steps.
+pub spec fn Script.cost_so_far(self, said: [Said], route: [Match], count: Int) -> Int {
+  require @is_route(said, route) and 0 <= count < route.size
+
+  if count == 0 { return @start_cost(route[0].words.end) }
+  @cost_so_far(said, route, count - 1) + @cost_of(said, route[count - 1].words.end, route[count])
+}
+
+pub spec fn Script.cost(self, said: [Said], route: [Match]) -> Int {
   require @is_route(said, route)
 
-  @cost_so_far(said, route, said.size) + @stop_cost(route[said.size])
+  @cost_so_far(said, route, route.size - 1) + @stop_cost(route[route.size - 1].words.end)
 }

@@ -55,6 +55,10 @@ pub fn Spelling.repeats(self, span: Span) -> List<Span> {
 // The typed words `said` stand for the passage's `words`.
 pub data Match { said: Span, words: Span }
 
+pub fn Match.empty(k: Int, at: Int) -> Match {
+  Match { said: Span { start: k, end: k }, words: Span { start: at, end: at } }
+}
+
 pub fn Match.is_respelled(self) -> Bool { @said.size() > 1 or @words.size() > 1 }
 
 // What's typed is `unfinished` if it stops in the middle of a word, as "co-" and "7 " do.
@@ -69,7 +73,7 @@ pub fn Fit.found(self) -> Match? {
 pub fn fit(typed: Spelling, k: Int, pasted: Spelling, at: Int) -> Fit {
   var from = typed.starts[k]
   for next in at..pasted.size() {
-    if typed.letters.get(from) != pasted.word(next)[0] { return :wrong }
+    if typed.letters.get(from) != pasted.letters[pasted.starts[next]] { return :wrong }
     from = typed.end_of_word(from, pasted, next) else {
       return if typed.breaks_off(from, pasted, next) { :unfinished } else { :wrong }
     }
@@ -93,7 +97,7 @@ pub fn fit_until(
   at: Int,
   is_enough: fn(Match) -> Bool,
 ) -> Fit {
-  var whole = Match { said: Span { start: k, end: k }, words: Span { start: at, end: at } }
+  var whole = Match.empty(k, at)
   while not is_enough(whole) {
     next = fit(typed, whole.said.end, pasted, whole.words.end)
     more = next.found() else return next

@@ -1,7 +1,7 @@
 // Why the route that's traced back through the rows is the cheapest of all.
 part of align
 
-spec fn follows(text: Script, row: [Int], last: Str, sound: Str, next: [Int]) -> Bool {
+spec fn follows(text: Script, row: [Int], last: Said, sound: Str, next: [Int]) -> Bool {
   every to in 0..next.size {
     (every from in 0..row.size {
       next[to] <= row[from] + text.step_cost(from, to, last, sound)
@@ -12,43 +12,128 @@ spec fn follows(text: Script, row: [Int], last: Str, sound: Str, next: [Int]) ->
   }
 }
 
-spec fn are_rows(text: Script, said: [Text], rows: [List<Int>]) -> Bool {
-  rows.size == said.size + 1
-    and (every row in rows { row.size == text.places() })
-    and (every place, cost in rows[0] { cost == text.start_cost(place) })
-    and (every k in 0..said.size {
-      follows(text, rows[k], said_before(said, k), said[k], rows[k + 1])
+// No step gets to `to`, with `end` words said, for less than `cost`.
+spec fn is_unbeaten(
+  text: Script,
+  said: [Said],
+  rows: [List<Int>],
+  end: Int,
+  to: Int,
+  cost: Int,
+) -> Bool {
+  (every from in 0..text.places() {
+    cost
+      <= rows[end - 1][from]
+        + text.step_cost(from, to, said_before(said, end - 1), said[end - 1].sound)
+  })
+    and (every it in said[end - 1].respellings {
+      bounds_spans(
+        text,
+        rows[end - it.count],
+        said_before(said, end - it.count),
+        it.spans,
+        to,
+        cost,
+      )
     })
 }
 
-spec fn is_best_source(text: Script, row: [Int], last: Str, best: Int, to: Int) -> Bool {
+// Some step gets there for `cost`.
+spec fn is_reached(
+  text: Script,
+  said: [Said],
+  rows: [List<Int>],
+  end: Int,
+  to: Int,
+  cost: Int,
+) -> Bool {
+  (any from in 0..text.places() {
+    cost
+      == rows[end - 1][from]
+        + text.step_cost(from, to, said_before(said, end - 1), said[end - 1].sound)
+  })
+    or (any it in said[end - 1].respellings {
+      meets_span(text, rows[end - it.count], said_before(said, end - it.count), it.spans, to, cost)
+    })
+}
+
+spec fn bounds_spans(
+  text: Script,
+  row: [Int],
+  last: Said,
+  spans: [Span],
+  to: Int,
+  cost: Int,
+) -> Bool {
+  every span in spans {
+    span.end != to
+      or every from in 0..row.size { cost <= row[from] + text.travel_cost(from, span.start, last) }
+  }
+}
+
+spec fn meets_span(
+  text: Script,
+  row: [Int],
+  last: Said,
+  spans: [Span],
+  to: Int,
+  cost: Int,
+) -> Bool {
+  any span in spans {
+    span.end == to
+      and any from in 0..row.size { cost == row[from] + text.travel_cost(from, span.start, last) }
+  }
+}
+
+spec fn are_rows(text: Script, said: [Said], rows: [List<Int>], count: Int) -> Bool {
+  rows.size == count + 1
+    and 0 <= count <= said.size
+    and (every row in rows { row.size == text.places() })
+    and (every place, cost in rows[0] { cost == text.start_cost(place) })
+    and (every end in 1..=count {
+      every to, cost in rows[end] {
+        is_unbeaten(text, said, rows, end, to, cost) and is_reached(text, said, rows, end, to, cost)
+      }
+    })
+}
+
+spec fn is_best_source(text: Script, row: [Int], last: Said, best: Int, to: Int) -> Bool {
   0 <= best < row.size and every from in 0..row.size {
     row[best] + text.travel_cost(best, to, last) <= row[from] + text.travel_cost(from, to, last)
   }
 }
 
-spec fn explains(text: Script, said: [Text], rows: [List<Int>], route: [Int], k: Int) -> Bool {
-  rows[k][route[k]] + text.step_cost(route[k], route[k + 1], said_before(said, k), said[k])
-    <= rows[k + 1][route[k + 1]]
+spec fn explains(text: Script, said: [Said], rows: [List<Int>], from: Int, step: Match) -> Bool {
+  rows[step.said.start][from] + text.cost_of(said, from, step) <= cost_after(rows, step)
 }
+
+spec fn cost_after(rows: [List<Int>], step: Match) -> Int { rows[step.said.end][step.words.end] }
 
 proof fn no_route_beats_rows(
   text: Script,
-  said: [Text],
+  said: [Said],
   rows: [List<Int>],
-  route: [Int],
+  route: [Match],
   count: Int,
 ) {
-  require are_rows(text, said, rows) and text.is_route(said, route) and 0 <= count <= said.size
-  claim rows[count][route[count]] <= text.cost_so_far(said, route, count)
+  require text.suits(said) and are_rows(text, said, rows, said.size)
+  require text.is_route(said, route) and 0 <= count < route.size
+  claim cost_after(rows, route[count]) <= text.cost_so_far(said, route, count)
 
   if count > 0 { no_route_beats_rows(text, said, rows, route, count - 1) }
 }
 
-proof fn route_meets_rows(text: Script, said: [Text], rows: [List<Int>], route: [Int], count: Int) {
-  require are_rows(text, said, rows) and text.is_route(said, route) and 0 <= count <= said.size
-  require every k in 0..said.size { explains(text, said, rows, route, k) }
-  claim text.cost_so_far(said, route, count) <= rows[count][route[count]]
+proof fn route_meets_rows(
+  text: Script,
+  said: [Said],
+  rows: [List<Int>],
+  route: [Match],
+  count: Int,
+) {
+  require text.suits(said) and are_rows(text, said, rows, said.size)
+  require text.is_route(said, route) and 0 <= count < route.size
+  require every i in 1..route.size { explains(text, said, rows, route[i - 1].words.end, route[i]) }
+  claim text.cost_so_far(said, route, count) <= cost_after(rows, route[count])
 
   if count > 0 { route_meets_rows(text, said, rows, route, count - 1) }
 }

@@ -2,33 +2,33 @@
 // cheapest route can't have more slips than one that only skips lines.
 part of marks
 
-proof fn skips_add_no_slips(text: Script, said: [Text], best: [Int]) {
+proof fn skips_add_no_slips(text: Script, said: [Said], best: [Match]) {
   require text.is_route(said, best) and said.size <= script.max_said
-  require every other: List<Int> {
+  require every other: List<Match> {
     if text.is_route(said, other) { text.cost(said, best) <= text.cost(said, other) }
   }
 
-  claim every taken: List<Int> {
+  claim every taken: List<Match> {
     if text.is_route(said, taken) and only_skips_lines(text, taken) {
-      slips(text, said, best, said.size) <= slips(text, said, taken, said.size)
+      slips(text, said, best, best.size - 1) <= slips(text, said, taken, taken.size - 1)
     }
   } by {
-    slips_are_dear(text, said, best, said.size)
-    skips_are_cheap(text, said, taken, said.size)
+    slips_are_dear(text, said, best, best.size - 1)
+    skips_are_cheap(text, said, taken, taken.size - 1)
   }
 }
 
-proof fn slips_are_dear(text: Script, said: [Text], route: [Int], count: Int) {
-  require text.is_route(said, route) and 0 <= count <= said.size
+proof fn slips_are_dear(text: Script, said: [Said], route: [Match], count: Int) {
+  require text.is_route(said, route) and 0 <= count < route.size
   claim text.cost_so_far(said, route, count) >= slips(text, said, route, count) * script.mistake
 
   if count > 0 { slips_are_dear(text, said, route, count - 1) }
 }
 
-proof fn skips_are_cheap(text: Script, said: [Text], route: [Int], count: Int) {
-  require text.is_route(said, route) and only_skips_lines(text, route) and 0 <= count <= said.size
+proof fn skips_are_cheap(text: Script, said: [Said], route: [Match], count: Int) {
+  require text.is_route(said, route) and only_skips_lines(text, route) and 0 <= count < route.size
   claim text.cost_so_far(said, route, count)
-    <= slips(text, said, route, count) * script.mistake + count * script.line_skip
+    <= slips(text, said, route, count) * script.mistake + route[count].said.end * script.line_skip
 
   if count > 0 { skips_are_cheap(text, said, route, count - 1) }
 }
