@@ -34,23 +34,64 @@ fn fill_rows(text: Script, said: [Said]) -> List<List<Int>> {
   claim are_rows(text, said, result, said.size)
 
   var rows: List<List<Int>> = [List.filled_by(text.places(), place => text.start_cost(place))]
-  for k, word in said {
+  for k in 0..said.size {
     invariant are_rows(text, said, rows, k)
 
-    var row = next_row(text, rows[k], said_before(said, k), word.sound)
-    for it in word.respellings {
-      start = k + 1 - it.count
-      add_respelling(text, rows[start], said_before(said, start), it.spans, edit row)
-    }
-
-    rows.push(row)
+    rows.push(row_after(text, said, rows, k + 1))
   }
 
   rows
 }
 
+// The row for `end` words said, from those before it.
+fn row_after(text: Script, said: [Said], rows: [List<Int>], end: Int) -> List<Int> {
+  proved require text.suits(said) and 0 < end <= said.size and rows.size == end
+  proved require every row in rows { row.size == text.places() }
+  claim result.size == text.places()
+  claim every to, cost in result { is_unbeaten(text, said, rows, end, to, cost) }
+  claim every to, cost in result { is_reached(text, said, rows, end, to, cost) }
+
+  word = said[end - 1]
+  var row = next_row(text, rows[end - 1], said_before(said, end - 1), word.sound)
+  spec plain = row
+  for i, it in word.respellings {
+    invariant row.size == text.places()
+    invariant every to, cost in row {
+      cost <= plain[to] and is_reached(text, said, rows, end, to, cost)
+    }
+
+    invariant every done in word.respellings[..i] {
+      every to, cost in row {
+        bounds_spans(
+          text,
+          rows[end - done.count],
+          said_before(said, end - done.count),
+          done.spans,
+          to,
+          cost,
+        )
+      }
+    }
+
+    start = end - it.count
+    add_respelling(text, rows[start], said_before(said, start), it.spans, edit row)
+  }
+
+  row
+}
+
 // Lets him reach the end of each span by saying it, from the row `before`.
 fn add_respelling(text: Script, before: [Int], last: Said, spans: [Span], edit row: List<Int>) {
+  require before.size == text.places() and row.size == before.size
+  claim row.size == before.size
+  claim every to, cost in row {
+    cost <= (old row)[to] and bounds_spans(text, before, last, spans, to, cost)
+  }
+
+  claim every to, cost in row {
+    cost == (old row)[to] or meets_span(text, before, last, spans, to, cost)
+  }
+
   sources = best_sources(text, before, last)
   for span in spans {
     from = sources[span.start]
@@ -164,11 +205,25 @@ fn step_back(text: Script, said: [Said], rows: [List<Int>], end: Int, to: Int) -
   claim 0 <= result.0 < text.places() and result.1.said.end == end and result.1.words.end == to
   claim text.is_step(said, result.0, result.1) and explains(text, said, rows, result.0, result.1)
 
-  for it in said[end - 1].respellings {
-    for words in it.spans {
+  prove is_reached(text, said, rows, end, to, rows[end][to])
+  for i, it in said[end - 1].respellings {
+    invariant every done in said[end - 1].respellings[..i] {
+      not meets_span(
+        text,
+        rows[end - done.count],
+        said_before(said, end - done.count),
+        done.spans,
+        to,
+        rows[end][to],
+      )
+    }
+
+    start = end - it.count
+    last = said_before(said, start)
+    for j, words in it.spans {
+      invariant not meets_span(text, rows[start], last, it.spans[..j], to, rows[end][to])
+
       if words.end != to { continue }
-      start = end - it.count
-      last = said_before(said, start)
       (from, cost) =
         best_origin(rows[start], words.start, at => text.travel_cost(at, words.start, last))
       if cost <= rows[end][to] { return (from, Match { said: Span { start, end }, words }) }

@@ -119,6 +119,7 @@ pub spec fn Script.is_step(self, said: [Said], from: Int, step: Match) -> Bool {
 
 pub spec fn Script.is_route(self, said: [Said], route: [Match]) -> Bool {
   route.size > 0
+    and said.size <= Size.max_items()
     and route[0].said.end == 0
     and route[0].words.size() == 0
     and route[0].words.end < @places()

@@ -109,6 +109,14 @@ spec fn explains(text: Script, said: [Said], rows: [List<Int>], from: Int, step:
 
 spec fn cost_after(rows: [List<Int>], step: Match) -> Int { rows[step.said.end][step.words.end] }
 
+proof fn no_step_beats_rows(text: Script, said: [Said], rows: [List<Int>], from: Int, step: Match) {
+  require text.suits(said) and are_rows(text, said, rows, said.size)
+  require 0 <= from < text.places() and text.is_step(said, from, step)
+  claim cost_after(rows, step) <= rows[step.said.start][from] + text.cost_of(said, from, step)
+
+  prove is_unbeaten(text, said, rows, step.said.end, step.words.end, cost_after(rows, step))
+}
+
 proof fn no_route_beats_rows(
   text: Script,
   said: [Said],
@@ -120,7 +128,10 @@ proof fn no_route_beats_rows(
   require text.is_route(said, route) and 0 <= count < route.size
   claim cost_after(rows, route[count]) <= text.cost_so_far(said, route, count)
 
-  if count > 0 { no_route_beats_rows(text, said, rows, route, count - 1) }
+  if count > 0 {
+    no_route_beats_rows(text, said, rows, route, count - 1)
+    no_step_beats_rows(text, said, rows, route[count - 1].words.end, route[count])
+  }
 }
 
 proof fn route_meets_rows(
