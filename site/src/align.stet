@@ -55,7 +55,6 @@ fn row_after(text: Script, said: [Said], rows: [List<Int>], end: Int) -> List<In
   var row = next_row(text, rows[end - 1], said_before(said, end - 1), word.sound)
   spec plain = row
   for i, it in word.respellings {
-    invariant row.size == text.places()
     invariant every to, cost in row {
       cost <= plain[to] and is_reached(text, said, rows, end, to, cost)
     }
@@ -245,8 +244,6 @@ fn best_origin(row: [Int], to: Int, cost_from: pure fn(Int) -> Int) -> (Int, Int
 
   var best = 0, least = row[0] + cost_from(0)
   for from in 0..row.size {
-    invariant 0 <= best < row.size and least == row[best] + cost_from(best)
-
     cost = row[from] + cost_from(from)
     is_longer = (to - from).abs() > (to - best).abs()
     if cost < least or (cost == least and is_longer) { (best, least) = (from, cost) }

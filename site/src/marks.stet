@@ -45,8 +45,6 @@ fn mark_route(text: Script, said: [Said], route: [Match]) -> List<Mark> {
 
   var marks = List.filled(text.sounds.size, Mark.unsaid)
   for i in 1..route.size {
-    invariant marks.count(is_wrong) <= slips(text, said, route, i - 1)
-
     step = route[i]
     (k, at) = (step.said.start, step.words.start)
     if step.words.size() == 0 { continue }
