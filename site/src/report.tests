@@ -211,3 +211,9 @@ test "a typo is forgiven however he punctuates the word" {
   recital = "my co-wroker saw the battlefeild and the battlefeild saw her"
   expect findings(pasted, recital) == ("+".repeat(11), [])
 }
+
+test "a line that he said exactly isn't taken for a typo of the one that he skipped" {
+  expect findings("They reign.\nThey re-sign.", "they re-sign")
+    == ("..+++", [(0, :skipped_lines(1))])
+  expect findings("m.mammm\nm\nm-m.m-m", "m m.mm:m").0 == "..+++++"
+}
