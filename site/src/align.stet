@@ -1,7 +1,7 @@
 // Finds the cheapest route through a script. A *row* has the least cost of reaching each place with
 // a given number of words said.
 import ./passage { Span }
-import ./recital { Said }
+import ./recital { Respelling, Said }
 import ./script { Script, plain_step, said_before }
 import ./spelling { Match }
 
@@ -61,40 +61,34 @@ fn row_after(text: Script, said: [Said], rows: [List<Int>], end: Int) -> List<In
 
     invariant every done in word.respellings[..i] {
       every to, cost in row {
-        bounds_spans(
-          text,
-          rows[end - done.count],
-          said_before(said, end - done.count),
-          done.spans,
-          to,
-          cost,
-        )
+        bounds(text, rows[end - done.count], said_before(said, end - done.count), done, to, cost)
       }
     }
 
     start = end - it.count
-    add_respelling(text, rows[start], said_before(said, start), it.spans, edit row)
+    add_respelling(text, rows[start], said_before(said, start), it, edit row)
   }
 
   row
 }
 
-// Lets him reach the end of each span by saying it, from the row `before`.
-fn add_respelling(text: Script, before: [Int], last: Said, spans: [Span], edit row: List<Int>) {
+// Lets him reach the end of each span that he has respelled, from the row `before`.
+fn add_respelling(text: Script, before: [Int], last: Said, it: Respelling, edit row: List<Int>) {
   require before.size == text.places() and row.size == before.size
   claim row.size == before.size
   claim every to, cost in row {
-    cost <= (old row)[to] and bounds_spans(text, before, last, spans, to, cost)
+    cost <= (old row)[to] and bounds(text, before, last, it, to, cost)
   }
 
   claim every to, cost in row {
-    cost == (old row)[to] or meets_span(text, before, last, spans, to, cost)
+    cost == (old row)[to] or meets(text, before, last, it, to, cost)
   }
 
   sources = best_sources(text, before, last)
-  for span in spans {
+  for span in it.spans {
     from = sources[span.start]
-    row[span.end] = min(row[span.end], before[from] + text.travel_cost(from, span.start, last))
+    row[span.end] =
+      min(row[span.end], before[from] + text.respelling_cost(from, span.start, last, it.has_typo))
   }
 }
 
@@ -207,11 +201,11 @@ fn step_back(text: Script, said: [Said], rows: [List<Int>], end: Int, to: Int) -
   prove is_reached(text, said, rows, end, to, rows[end][to])
   for i, it in said[end - 1].respellings {
     invariant every done in said[end - 1].respellings[..i] {
-      not meets_span(
+      not meets(
         text,
         rows[end - done.count],
         said_before(said, end - done.count),
-        done.spans,
+        done,
         to,
         rows[end][to],
       )
@@ -220,12 +214,21 @@ fn step_back(text: Script, said: [Said], rows: [List<Int>], end: Int, to: Int) -
     start = end - it.count
     last = said_before(said, start)
     for j, words in it.spans {
-      invariant not meets_span(text, rows[start], last, it.spans[..j], to, rows[end][to])
+      invariant every tried in it.spans[..j] {
+        tried.end != to or every from, cost in rows[start] {
+          cost + text.respelling_cost(from, tried.start, last, it.has_typo) > rows[end][to]
+        }
+      }
 
       if words.end != to { continue }
-      (from, cost) =
-        best_origin(rows[start], words.start, at => text.travel_cost(at, words.start, last))
-      if cost <= rows[end][to] { return (from, Match { said: Span { start, end }, words }) }
+      (from, cost) = best_origin(
+        rows[start],
+        words.start,
+        at => text.respelling_cost(at, words.start, last, it.has_typo),
+      )
+      if cost <= rows[end][to] {
+        return (from, Match { said: Span { start, end }, words, has_typo: it.has_typo })
+      }
     }
   }
 

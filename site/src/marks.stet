@@ -69,10 +69,10 @@ pub spec fn only_skips_lines(text: Script, route: [Match]) -> Bool {
   }
 }
 
-// A slip is a word that's extra, or that isn't the one it stands for.
+// A slip is a word that's extra, or that isn't exactly the one it stands for.
 pub spec fn is_slip(text: Script, said: [Said], step: Match) -> Bool {
-  not step.is_respelled()
-    and (step.words.size() == 0 or text.sounds[step.words.start] != said[step.said.start].sound)
+  if step.is_respelled() { return step.has_typo }
+  step.words.size() == 0 or text.sounds[step.words.start] != said[step.said.start].sound
 }
 
 pub spec fn slips(text: Script, said: [Said], route: [Match], count: Int) -> Int {

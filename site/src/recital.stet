@@ -13,7 +13,7 @@ pub data Said {
 }
 
 // The last `count` words that he said spell each of the passage's `spans`.
-pub data Respelling { count: Int, spans: List<Span> }
+pub data Respelling { count: Int, has_typo: Bool, spans: List<Span> }
 
 pub fn Said.new(letters: Str) -> Said { Said { letters, sound: words.sound(letters) } }
 
@@ -21,7 +21,7 @@ pub fn Said.new(letters: Str) -> Said { Said { letters, sound: words.sound(lette
 pub fn Said.ends_at(self, place: Int) -> Bool { not @respellings.is_empty() and @ends.has(place) }
 
 // The typed words `said` spell each of the passage's `spans`, but not word for word.
-data Stretch { said: Span, spans: List<Span> }
+data Stretch { said: Span, has_typo: Bool, spans: List<Span> }
 
 // What can only be one thing is put as it was pasted, so it counts the same wherever he says it.
 pub fn hear(text: Passage, recital: Str) -> List<Said> {
@@ -38,7 +38,12 @@ pub fn hear(text: Passage, recital: Str) -> List<Said> {
       }
     } else {
       edit last = said[given.end - 1]
-      last.respellings.push(Respelling { count: given.size(), spans: stretch.spans })
+      last.respellings.push(Respelling {
+        count: given.size(),
+        has_typo: stretch.has_typo,
+        spans: stretch.spans,
+      })
+
       for span in stretch.spans { _ = last.ends.add(span.end) }
     }
   }
@@ -50,17 +55,17 @@ pub fn hear(text: Passage, recital: Str) -> List<Said> {
 fn find_stretches(typed: Spelling, pasted: Spelling) -> List<Stretch> {
   everywhere = pasted.positions()
   marked = everywhere.filter(at => pasted.has_mark(at))
-  var found = Map<Span, List<Span>>()
+  var found = Map<(Span, Bool), List<Span>>()
   for k in 0..typed.size() {
     // It takes a mark on one side or the other to cut words differently.
     for at in if typed.has_mark(k) { everywhere } else { marked } {
       if spelling.fit(typed, k, pasted, at) is :spelled(it) and it.is_respelled() {
-        found.get_or_insert(it.said, []).push(it.words)
+        found.get_or_insert((it.said, it.has_typo), []).push(it.words)
       }
     }
   }
 
-  found.map((said, spans) => Stretch { said, spans })
+  found.map((key, spans) => Stretch { said: key.0, has_typo: key.1, spans })
 }
 
 // A stretch is in doubt if it overlaps another, or if it may be right as it's typed, like "am" in a
@@ -69,10 +74,9 @@ fn is_certain(stretch: Stretch, all: [Stretch], typed: Spelling, pasted: Spellin
   (said, meant) = (stretch.said, stretch.spans[0])
   everywhere = pasted.positions()
   if all.count(it => it.said.start < said.end and said.start < it.said.end) > 1 { return false }
-  if said.positions()
-      .all(k => everywhere.any(at => words.sounds_like(typed.word(k), pasted.word(at)))) {
-    return false
-  }
+  may_be_right_as_typed = said.positions().all(k => {
+    everywhere.any(at => words.sounds_like(typed.word(k), pasted.word(at)))
+  })
 
-  stretch.spans == pasted.repeats(meant)
+  not may_be_right_as_typed and stretch.spans == pasted.repeats(meant)
 }

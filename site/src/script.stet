@@ -77,6 +77,12 @@ pub fn Script.step_cost(self, from: Int, to: Int, last: Said, sound: Str) -> Int
   @travel_cost(from, to - 1, last) + if @sounds[to - 1] == sound { 0 } else { mistake }
 }
 
+// The cost of a respelling of the words from `start` on. A typo is a mistake here, as it is in any
+// other word, so a reading without one is preferred.
+pub fn Script.respelling_cost(self, from: Int, start: Int, last: Said, has_typo: Bool) -> Int {
+  @travel_cost(from, start, last) + if has_typo { mistake } else { 0 }
+}
+
 const silence = Said { letters: "", sound: "" }
 
 pub fn said_before(said: [Said], k: Int) -> read Said {
@@ -110,7 +116,7 @@ pub spec fn Script.is_step(self, said: [Said], from: Int, step: Match) -> Bool {
     and step.words.end < @places()
     and if step.is_respelled() {
       any it in said[step.said.end - 1].respellings {
-        it.count == step.said.size() and it.spans.has(step.words)
+        it.count == step.said.size() and it.has_typo == step.has_typo and it.spans.has(step.words)
       }
     } else {
       (step.words.size() == 0) == (step.words.end == from or step.words.end == 0)
@@ -130,10 +136,12 @@ pub spec fn Script.is_route(self, said: [Said], route: [Match]) -> Bool {
     }
 }
 
-// A respelling costs no more than the right words do.
 pub spec fn Script.cost_of(self, said: [Said], from: Int, step: Match) -> Int {
   last = said_before(said, step.said.start)
-  if step.is_respelled() { return @travel_cost(from, step.words.start, last) }
+  if step.is_respelled() {
+    return @respelling_cost(from, step.words.start, last, step.has_typo)
+  }
+
   @step_cost(from, step.words.end, last, said[step.said.start].sound)
 }
 

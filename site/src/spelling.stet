@@ -53,7 +53,7 @@ pub fn Spelling.repeats(self, span: Span) -> List<Span> {
 }
 
 // The typed words `said` stand for the passage's `words`.
-pub data Match { said: Span, words: Span }
+pub data Match { said: Span, words: Span, has_typo: Bool = false }
 
 pub fn Match.empty(k: Int, at: Int) -> Match {
   Match { said: Span { start: k, end: k }, words: Span { start: at, end: at } }
@@ -82,6 +82,8 @@ pub fn fit(typed: Spelling, k: Int, pasted: Spelling, at: Int) -> Fit {
       return :spelled(Match {
         said: Span { start: k, end },
         words: Span { start: at, end: next + 1 },
+        has_typo: typed.letters[typed.starts[k]..from]
+          != pasted.letters[pasted.starts[at]..pasted.starts[next + 1]],
       })
     }
   }
@@ -103,6 +105,7 @@ pub fn fit_until(
     more = next.found() else return next
     whole.said.end = more.said.end
     whole.words.end = more.words.end
+    whole.has_typo = whole.has_typo or more.has_typo
   }
 
   :spelled(whole)

@@ -27,14 +27,7 @@ spec fn is_unbeaten(
         + text.step_cost(from, to, said_before(said, end - 1), said[end - 1].sound)
   })
     and (every it in said[end - 1].respellings {
-      bounds_spans(
-        text,
-        rows[end - it.count],
-        said_before(said, end - it.count),
-        it.spans,
-        to,
-        cost,
-      )
+      bounds(text, rows[end - it.count], said_before(said, end - it.count), it, to, cost)
     })
 }
 
@@ -53,35 +46,24 @@ spec fn is_reached(
         + text.step_cost(from, to, said_before(said, end - 1), said[end - 1].sound)
   })
     or (any it in said[end - 1].respellings {
-      meets_span(text, rows[end - it.count], said_before(said, end - it.count), it.spans, to, cost)
+      meets(text, rows[end - it.count], said_before(said, end - it.count), it, to, cost)
     })
 }
 
-spec fn bounds_spans(
-  text: Script,
-  row: [Int],
-  last: Said,
-  spans: [Span],
-  to: Int,
-  cost: Int,
-) -> Bool {
-  every span in spans {
-    span.end != to
-      or every from in 0..row.size { cost <= row[from] + text.travel_cost(from, span.start, last) }
+// The same two facts, for the steps of one respelling, which are taken from `row`.
+spec fn bounds(text: Script, row: [Int], last: Said, it: Respelling, to: Int, cost: Int) -> Bool {
+  every span in it.spans {
+    span.end != to or every from in 0..row.size {
+      cost <= row[from] + text.respelling_cost(from, span.start, last, it.has_typo)
+    }
   }
 }
 
-spec fn meets_span(
-  text: Script,
-  row: [Int],
-  last: Said,
-  spans: [Span],
-  to: Int,
-  cost: Int,
-) -> Bool {
-  any span in spans {
-    span.end == to
-      and any from in 0..row.size { cost == row[from] + text.travel_cost(from, span.start, last) }
+spec fn meets(text: Script, row: [Int], last: Said, it: Respelling, to: Int, cost: Int) -> Bool {
+  any span in it.spans {
+    span.end == to and any from in 0..row.size {
+      cost == row[from] + text.respelling_cost(from, span.start, last, it.has_typo)
+    }
   }
 }
 
