@@ -64,10 +64,8 @@ fn Typist.accept(
 
   matches = fits.filter_map(it => it.found())
   nearest = matches.first() else {
-    if not is_in_line(given, k, pasted, learning.passage.line_around(blank)) {
-      learning.stumble(blank)
-    }
-
+    line = learning.passage.line_around(blank)
+    if not is_in_line(given, k, pasted, line, is_final) { learning.stumble(blank) }
     return :refused
   }
 
@@ -101,6 +99,10 @@ fn ends_round(given: Spelling, k: Int, pasted: Spelling, places: [Int], blanks: 
 
 // A word from elsewhere in the blank's own line shows that he's out of step, and isn't held against
 // the blank. That happens when he skips a line, and the start of the next one fills its blanks.
-fn is_in_line(given: Spelling, k: Int, pasted: Spelling, line: Span) -> Bool {
-  line.positions().any(at => spelling.fit(given, k, pasted, at) != :wrong)
+fn is_in_line(given: Spelling, k: Int, pasted: Spelling, line: Span, is_final: Bool) -> Bool {
+  line.positions().any(at => match spelling.fit(given, k, pasted, at) {
+    :spelled(_) => true
+    :unfinished => not is_final
+    :wrong => false
+  })
 }

@@ -138,4 +138,5 @@ test "half a number waits for the rest, until he presses Enter" {
   expect status(tab) == "2 words to go. Type just the missing ones, or all of it."
   tab.press("enter")
   expect status(tab) == "It isn’t “7”. Change it, or take a hint."
+  expect tab.count(css(".missed")) == 1
 }
