@@ -13,7 +13,18 @@ Paste in up to 2,500 words, in a language that has spaces between them, and work
 
 You can work on one part at a time, and edit the text without losing your progress. Capitals,
 accents and punctuation never count, and a small typo inside a word of five letters or more is
-forgiven.
+forgiven. A hyphen, a full stop or a colon is treated alike in Practice, Recite and Joins:
+
+- Where the passage has one between letters or digits, you may type it, leave it out, or type a space
+  for it. So "brother-in-law", "brotherinlaw" and "brother in law" are all right, as is "7 30" for
+  "7:30".
+- You may also type one inside a word that the passage closes up, as in "co-worker" for "coworker",
+  or in place of a space.
+- Such an answer counts as the pasted spelling does, for the marks, the prompter, the fading, the
+  joins and the card. "Wi-Fi" is still two words, each with its own blank and its own hints.
+- A space that stands for no mark does count, so "a part" isn't "apart". Nor is "two" "2".
+- In Practice, the start of a word, such as "co-" or "7 ", waits in the field for the rest. Enter has
+  it judged as it stands.
 
 It's written in Stet, whose pages are experimental, and it has only been tried in Chromium.
 
@@ -36,18 +47,23 @@ what their buttons call, and saving are only tested.
 - Proved: take a recital that goes through the passage in order, skips any whole lines, and has some
   number of wrong or extra words. No more words than that number are marked wrong, and no more of
   what was said goes without credit. So if skipping was the only fault, every word that was said is
-  marked right (marks.stet). This rests on a proof that the alignment is the cheapest of all
-  (align.stet), by the costs in script.stet.
-- Only tested: finding the lines, and which words sound the same; which word gets the mark where
-  lines are alike; recitals that also drop words, jump in mid-line or go back; and turning the marks
-  into the report and its joins.
+  marked right (marks.stet). That holds for any mix of the spellings that were found for his words,
+  such as "am" for both "am" and "a.m.". It rests on a proof that the alignment is the cheapest of
+  all (align.stet), by the costs in script.stet.
+- Only tested: finding those spellings, and putting the sure ones as they were pasted (spelling.stet
+  and recital.stet). So it's generated tests that show, for all three tabs, that typing or leaving
+  out a mark never spoils a right answer.
+- Only tested: finding the lines, which words sound the same, and forgiving typos; which word gets
+  the mark where lines are alike; recitals that also drop words, jump in mid-line or go back; and
+  turning the marks into the report and its joins.
 - Only tested: in Practice, a wrong word holds back whatever is typed after it, so that it isn't
   tried in the wrong blanks. If it's from elsewhere in the blank's line, it doesn't count as a miss.
 
 **A word that needed a hint doesn't fade further on that attempt.**
-- Proved: a hint or a prompt is recorded; filling a blank, changing part or drilling doesn't forget
-  it; and the word is no more faded when its round or recital ends (study.stet). A word that's
-  recalled from nothing does make progress, and a missed one never stays blank (memory.stet).
+- Proved: a hint or a prompt is recorded; typing in Practice (typist.stet), changing part or
+  drilling doesn't forget it; and the word is no more faded when its round or recital ends
+  (study.stet). A word that's recalled from nothing does make progress, and a missed one never stays
+  blank (memory.stet).
 - Only tested: that a hint outlasts a reload and an edit, and the exact pace of the fading.
 
 **The card is small, and has just what's needed.**
@@ -60,7 +76,15 @@ what their buttons call, and saving are only tested.
 - Some recitals can be read in two ways. One last word after a jump from mid-line, for instance, is
   usually taken for a wrong word.
 - The typo rule also lets a few real words pass, such as "though" for "through".
-- Checking a recital of the longest passage holds up the page for a second or two.
+- A dash, or a mark with other punctuation beside it, counts as a space. So "U.S.-led" may be typed
+  "us led" or "us-led", but not "usled".
+- A wrong word stands for one word, so "hifi" for "Wi-Fi" is one wrong and one dropped. Just after a
+  skipped line, and with only a word or two to follow, that can be read as stopping early.
+- Where the passage has the same letters in two ways, such as "am" and "a.m.", their place decides
+  which you meant. Said out of place, they count as you typed them.
+- The word count under a recital counts what you've typed, so there "wifi" is one word.
+- Checking a recital of the longest passage holds up the page for two or three seconds, and for
+  longer if most of its words can be read in two ways.
 
 ## Stet's parts
 
