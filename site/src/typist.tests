@@ -94,3 +94,8 @@ test "after a skipped line, a word from the blank's line is no miss however he p
   keys = "we will go {each("wifi", "co-worker", "7 30")} "
   expect typing("We will go\nWe will go Wi-Fi coworker 7:30", keys).0[1] == :untried
 }
+
+test "the reading that ends the round is the one that's taken, of several" {
+  typed = typing("7 a a-m 7\nm.7:7 m7\nm", "7 a a.m:7 m-7-7 m7 m ")
+  expect typed == ([:cued, :cued, :cued], "")
+}
