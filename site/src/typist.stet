@@ -58,11 +58,16 @@ fn Typist.accept(
   blank = blanks.first() else return :taken(k + 1)
   ahead = Span { start: @reached.clamp(span.start, blank), end: blank + 1 }.positions()
   fits = even_fits(given, k, pasted, ahead)
-  if fits.has(:unfinished) and not is_final and not ends_round(given, k, pasted, ahead, blanks) {
-    return :waiting
+  var matches = fits.filter_map(it => it.found())
+  if fits.has(:unfinished) and not is_final {
+    // Once he has typed the last blank, there's nothing more to wait for.
+    last = blanks[blanks.size - 1]
+    matches = ahead.filter_map(
+      at => spelling.fit_until(given, k, pasted, at, it => it.words.has(last)).found()
+    )
+    if matches.is_empty() { return :waiting }
   }
 
-  matches = fits.filter_map(it => it.found())
   nearest = matches.first() else {
     line = learning.passage.line_around(blank)
     if not is_in_line(given, k, pasted, line, is_final) { learning.stumble(blank) }
@@ -87,14 +92,6 @@ fn even_fits(given: Spelling, k: Int, pasted: Spelling, places: [Int]) -> List<F
     if furthest == end { return fits }
     end = furthest
   }
-}
-
-// Once he has typed the last blank, there's nothing more to wait for.
-fn ends_round(given: Spelling, k: Int, pasted: Spelling, places: [Int], blanks: [Int]) -> Bool {
-  last = blanks[blanks.size - 1]
-  places.any(
-    at => spelling.fit_until(given, k, pasted, at, it => it.words.has(last)) is :spelled(_)
-  )
 }
 
 // A word from elsewhere in the blank's own line shows that he's out of step, and isn't held against
