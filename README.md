@@ -83,7 +83,7 @@ what their buttons call, and saving are only tested.
 - Where the passage has the same letters in two ways, such as "am" and "a.m.", their place decides
   which you meant. Said out of place, they count as you typed them.
 - The word count under a recital counts what you've typed, so there "wifi" is one word.
-- Checking a recital of the longest passage holds up the page for two or three seconds, and for
+- Checking a recital of the longest passage holds up the page for a second or two, and for
   longer if most of its words can be read in two ways.
 
 ## Stet's parts

@@ -133,11 +133,8 @@ fn best_sources(text: Script, row: [Int], last: Said) -> List<Int> {
 }
 
 fn cheaper_source(text: Script, row: [Int], last: Said, a: Int, b: Int, to: Int) -> Int {
-  if row[a] + text.travel_cost(a, to, last) <= row[b] + text.travel_cost(b, to, last) {
-    a
-  } else {
-    b
-  }
+  cost = row[a] + text.travel_cost(a, to, last)
+  if cost <= row[b] or cost <= row[b] + text.travel_cost(b, to, last) { a } else { b }
 }
 
 // For each position, where the least cost up to there is.
@@ -242,11 +239,13 @@ fn step_back(text: Script, said: [Said], rows: [List<Int>], end: Int, to: Int) -
 // a jump between two similar phrases as late as it can be, which is where they part ways.
 fn best_origin(row: [Int], to: Int, cost_from: pure fn(Int) -> Int) -> (Int, Int) {
   require row.size > 0
+  proved require every from in 0..row.size { cost_from(from) >= 0 }
   claim 0 <= result.0 < row.size and result.1 == row[result.0] + cost_from(result.0)
   claim every from in 0..row.size { result.1 <= row[from] + cost_from(from) }
 
   var best = 0, least = row[0] + cost_from(0)
   for from in 0..row.size {
+    if row[from] > least { continue }
     cost = row[from] + cost_from(from)
     is_longer = (to - from).abs() > (to - best).abs()
     if cost < least or (cost == least and is_longer) { (best, least) = (from, cost) }
