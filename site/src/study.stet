@@ -62,7 +62,19 @@ pub fn Study.is_blank(self, at: Int) -> Bool {
 }
 
 // The words of a span that he has still to type in this round.
-pub fn Study.blanks(self, span: Span) -> List<Int> { span.positions().filter(at => @is_blank(at)) }
+pub fn Study.blanks(self, span: Span) -> List<Int> {
+  claim every at in result { span.has(at) and @is_blank(at) }
+  claim every at in span.start..span.end {
+    not @is_blank(at) or (result.has(at) and result[0] <= at)
+  }
+
+  var found = List<Int>()
+  for at in span.start..span.end {
+    if @is_blank(at) { found.push(at) }
+  }
+
+  found
+}
 
 pub fn Study.visible(self, at: Int) -> Text {
   claim if not @is_blank(at) { result == @passage.words[at].letters }

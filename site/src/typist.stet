@@ -2,11 +2,21 @@
 import ./passage { Span }
 import ./spelling { Fit, Spelling }
 import ./study { Study }
-import ./words
+import ./words { Word }
 
 // `text` is what's left in the field. He may type the words that show as well as the missing ones,
-// and `reached` is how far he has got with those.
-pub data Typist { text: Text = "", reached: Int = 0, wrong_word: Text? = none }
+// and `reached` is how far he has got with those. `taken` has the words that have left the field.
+pub data Typist {
+  text: Text = "",
+  reached: Int = 0,
+  taken: List<Word> = [],
+  wrong_word: Text? = none,
+}
+
+pub fn Typist.clear_field(edit self) {
+  @text = ""
+  @wrong_word = none
+}
 
 // A word counts once something follows it. A wrong one stays in the field and holds back the rest,
 // so that if he skips a line and types on, the words after it aren't tried in the wrong blanks.
@@ -20,6 +30,11 @@ pub fn Typist.enter(
 ) {
   claim study.keeps_hints(old learning, learning)
 
+  // Only the first blank that's left can be missed, so never a word that's filled or further on.
+  claim every at, before in (old learning).turns {
+    learning.turns[at].has_erred == before.has_erred or is_next_blank(learning, span, at)
+  }
+
   @wrong_word = none
   @text = typed.trim_start()
   var found = words.split(@text)
@@ -31,10 +46,12 @@ pub fn Typist.enter(
     match @accept(edit learning, span, given, k, pasted, is_final) {
       :taken(end) => {
         @text = copy @text[found[k..end].sum(word => word.written().size)..]
+        @taken.extend(found[k..end])
         k = end
       }
       :waiting => return
-      :refused => {
+      :refused(blank) => {
+        if @is_miss(learning, span, blank, found[k..], pasted, is_final) { learning.stumble(blank) }
         @wrong_word = found[k].letters
         return
       }
@@ -42,8 +59,14 @@ pub fn Typist.enter(
   }
 }
 
+pub spec fn is_next_blank(learning: Study, span: Span, at: Int) -> Bool {
+  span.has(at)
+    and learning.is_blank(at)
+    and every before in span.start..at { not learning.is_blank(before) }
+}
+
 // The typed words are `taken` up to `end`.
-type Reply = taken(end: Int) | waiting | refused
+type Reply = taken(end: Int) | waiting | refused(blank: Int)
 
 fn Typist.accept(
   edit self,
@@ -54,6 +77,12 @@ fn Typist.accept(
   pasted: Spelling,
   is_final: Bool,
 ) -> Reply {
+  claim every at, before in (old learning).turns {
+    learning.turns[at].has_erred == before.has_erred
+  }
+
+  claim if result is :refused(at) { is_next_blank(learning, span, at) }
+
   blanks = learning.blanks(span)
   blank = blanks.first() else return :taken(k + 1)
   ahead = Span { start: @reached.clamp(span.start, blank), end: blank + 1 }.positions()
@@ -68,12 +97,7 @@ fn Typist.accept(
     if matches.is_empty() { return :waiting }
   }
 
-  nearest = matches.first() else {
-    line = learning.passage.line_around(blank)
-    if not is_in_line(given, k, pasted, line, is_final) { learning.stumble(blank) }
-    return :refused
-  }
-
+  nearest = matches.first() else return :refused(blank)
   @reached = nearest.words.end
   for at in blanks {
     if matches.any(it => it.words.has(at)) { learning.fill(at) }
@@ -94,12 +118,90 @@ fn even_fits(given: Spelling, k: Int, pasted: Spelling, places: [Int]) -> List<F
   }
 }
 
+// Whether the words that are `held` in the field count as a new miss on the blank.
+fn Typist.is_miss(
+  self,
+  learning: Study,
+  span: Span,
+  blank: Int,
+  held: [Word],
+  pasted: Spelling,
+  is_final: Bool,
+) -> Bool {
+  not learning.turns[blank].has_erred
+    and not is_in_line(Spelling(held), pasted, learning.passage.line_around(blank), is_final)
+    and not has_gone_on(
+      learning,
+      span,
+      blank,
+      Spelling(@taken + held),
+      @taken.size,
+      pasted,
+      is_final,
+    )
+}
+
 // A word from elsewhere in the blank's own line shows that he's out of step, and isn't held against
 // the blank. That happens when he skips a line, and the start of the next one fills its blanks.
-fn is_in_line(given: Spelling, k: Int, pasted: Spelling, line: Span, is_final: Bool) -> Bool {
-  line.positions().any(at => match spelling.fit(given, k, pasted, at) {
+fn is_in_line(given: Spelling, pasted: Spelling, line: Span, is_final: Bool) -> Bool {
+  line.positions().any(at => match spelling.fit(given, 0, pasted, at) {
     :spelled(_) => true
     :unfinished => not is_final
     :wrong => false
   })
+}
+
+// After a skipped line, his words fill the blanks of that line and not their own. So he may have
+// typed `blank` already, and gone on. That's so if all his words, through the `refused` one, follow
+// the passage and leave out only words that show and lines after the blank's.
+fn has_gone_on(
+  learning: Study,
+  span: Span,
+  blank: Int,
+  given: Spelling,
+  refused: Int,
+  pasted: Spelling,
+  is_final: Bool,
+) -> Bool {
+  // All the words before the blank show, so he may type any of them. They're looked up by their
+  // first letter, since trying each would hold up the page in a long passage.
+  by_initial =
+    Span { start: span.start, end: blank + 1 }.positions().group_by(at => pasted.word(at)[0])
+
+  // For each typed word, the places where he may have been just before it.
+  var places = List.filled(refused + 1, List<Int>())
+  places[0].push(span.start)
+  for k in 0..places.size {
+    earliest = places[k].min() else continue
+    var candidates = next_words(learning, span, places[k].filter(at => at > blank))
+    if by_initial.get(given.word(k)[0]) is some(alike) {
+      candidates.extend(alike.filter(at => at >= earliest))
+    }
+
+    for at in candidates {
+      match spelling.fit(given, k, pasted, at) {
+        :spelled(it) if it.said.end > refused => return true
+        :spelled(it) => places[it.said.end].push(it.words.end)
+        :unfinished if not is_final => return true
+        else => {}
+      }
+    }
+  }
+
+  false
+}
+
+// The words that he may type next from any of `places`, if he's free to skip lines.
+fn next_words(learning: Study, span: Span, places: [Int]) -> List<Int> {
+  var found = List<Int>(), pending = Set.of(places)
+  for at in (places.min() else span.end)..span.end {
+    if pending.is_empty() { break }
+    if not pending.swap_remove(at) { continue }
+    found.push(at)
+    line = learning.passage.line_around(at)
+    if at == line.start { _ = pending.add(line.end) }
+    if not learning.is_blank(at) { _ = pending.add(at + 1) }
+  }
+
+  found
 }

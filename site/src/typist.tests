@@ -99,3 +99,71 @@ test "the reading that ends the round is the one that's taken, of several" {
   typed = typing("7 a a-m 7\nm.7:7 m7\nm", "7 a a.m:7 m-7-7 m7 m ")
   expect typed == ([:cued, :cued, :cued], "")
 }
+
+const echoing = "she you will I\none and who\none and\nlove will love we home"
+
+test "a line that filled the skipped line's blanks isn't missed when he goes on to the next" {
+  (keys, left) = each(
+    ("she you will I one and love will love we home ", "love will love we home "),
+    ("will and love ", "love "),
+  )
+
+  expect typing(echoing, keys) == ([:cued, :cued, :untried, :untried], left)
+}
+
+test "a wrong word is still a miss if no skipped line explains it" {
+  // To get to "we", he'd have had to pass over the blank before it.
+  keys = "{each("she you will I one and", "will and")} {each("oops", "we", "she")} "
+  expect typing(echoing, keys).0 == [:cued, :cued, :missed, :untried]
+}
+
+// Types `keys` one at a time, and returns the numbers of the lines that then have a miss.
+fn lines_missed(take learning: Study, keys: Str) -> List<Int> {
+  var typist = Typist {}
+  whole = learning.passage.whole()
+  for key in keys.chars { typist.enter(edit learning, whole, "{typist.text}{key}") }
+  missed = whole.positions().filter(at => learning.turns[at].has_erred)
+  missed.map(at => learning.passage.line_number(at))
+}
+
+fn faded(pasted: Str, rounds: Int) -> Study {
+  var learning = Study("", Passage(pasted))
+  for _ in 0..rounds { learning.finish_round(learning.passage.whole()) }
+  learning
+}
+
+test "a respelled word that a skipped line's blank cuts in two is no miss" {
+  expect lines_missed(faded("m\nmm:m\n7", 3), "m.mm 7 ").is_empty()
+  expect lines_missed(faded("7\nm\n7.7-m 7\nm7", 1), "7 7-7 m 7 m7 ").is_empty()
+}
+
+test "only a skipped line gets a miss, however he punctuates the rest" (verses: Verses) {
+  keys = "{typed_right(verses.filter(it => not it.is_skipped))} "
+  missed = lines_missed(faded(as_pasted(verses), each(1, 2, 3)), keys)
+  expect missed.all(number => verses[number - 1].is_skipped)
+}
+
+test "only a skipped line gets a miss, in every passage of four short lines" {
+  set_time_limit(120s)
+  shapes = ["a", "b", "a b", "b a a"]
+  (rounds, types_all) = (each(1, 2, 3), each(true, false))
+  for choice in 0..256 {
+    learning = faded([1, 4, 16, 64].map(unit => shapes[choice / unit % 4]).join("\n"), rounds)
+    text = learning.passage
+    for skipped in [[1, 1], [2, 2], [3, 3], [1, 2], [1, 3], [2, 3]] {
+      said = text.whole().positions().filter(at => not skipped.has(text.line_number(at)))
+      typed = said.filter(at => types_all or learning.is_blank(at))
+      keys = typed.map(at => "{text.words[at].letters} ").join("")
+      expect lines_missed(learning, keys).all(number => skipped.has(number))
+    }
+  }
+}
+
+test "a wrong word at the end of the longest passage is a miss" {
+  set_time_limit(120s)
+  lines = List.filled_by(500, n => "line {n} of the poem\n")
+  var learning = faded(lines.join(""), 1), typist = Typist {}
+  whole = learning.passage.whole()
+  typist.enter(edit learning, whole, "{lines[..499].join(" ")} oops ")
+  expect whole.positions().filter(at => learning.turns[at].has_erred) == [2495]
+}

@@ -31,7 +31,7 @@ pub view Practice(id: Str, learning: Study, span: Span) {
   }
 
   fn clear_field() {
-    @typist = Typist { reached: @typist.reached }
+    @typist.clear_field()
     Window.focus("entry")
   }
 

@@ -140,3 +140,14 @@ test "half a number waits for the rest, until he presses Enter" {
   expect status(tab) == "It isn’t “7”. Change it, or take a hint."
   expect tab.count(css(".missed")) == 1
 }
+
+test "a line that he typed after a skipped one isn't missed, even if he clears the field" {
+  tab = open_with("she you will I\none and who\none and\nlove will love we home")
+  tab.click("Fade it")
+  tab.type(field, "she you will I one and ")
+  if each(false, true) { tab.press("escape") }
+  tab.type(field, "love will love we home ")
+  expect tab.count(css(".missed")) == 0 and tab.value(field) == "love will love we home "
+  tab.type(field, "and love ")
+  expect status(tab) == "4 of 4 on your own. Well done!"
+}
