@@ -1,28 +1,50 @@
 // Follows words through an edit, by reading the new text as if it were a recital of the old.
 import ./align
 import ./fork { Fork }
+import ./pairing { Pairing }
 import ./passage { Passage }
 import ./recital { Said }
 import ./script { Script }
 
-// Maps the old position of each word that's kept to its new one.
-pub type Revision { pub readonly moves: Map<Int, Int> }
+// `moves` maps the old position of each word that's kept to its new one. `in_context` has those
+// that the alignment found, which leaves out a word that turned up by itself somewhere else.
+pub type Revision { pub readonly moves: Map<Int, Int>, in_context: Map<Int, Int> }
 
 pub fn Revision.new(before: Passage, after: Passage) -> Revision {
-  (original, said) = (Script(before, before.whole()), after.words.map(word => Said(word.letters)))
-  var moves = Map<Int, Int>()
-  for step in align.cheapest_route(original, said) {
-    if step.words.size() == 0 { continue }
-    (from, to) = (step.words.start, step.said.start)
-    if original.sounds[from] == said[to].sound and not moves.has(from) { moves[from] = to }
+  var pairs = Pairing(before.sounds(), after.sounds())
+
+  // If he has copied some words, the original is the one that's still among its neighbors.
+  for run in find_runs(before, after).sorted_by(it => -it.size) {
+    for i in 0..run.size { pairs.propose(run.from + i, run.to + i) }
   }
 
-  Revision { moves }
+  in_context = copy pairs.moves
+  pairs.pair_the_rest()
+  Revision { moves: pairs.moves, in_context }
+}
+
+// Some words that came through the edit together.
+data Run { from: Int, to: Int, size: Int }
+
+fn find_runs(before: Passage, after: Passage) -> List<Run> {
+  (original, said) = (Script(before, before.whole()), after.words.map(word => Said(word.letters)))
+  var runs = List<Run>()
+  for step in align.cheapest_route(original, said) {
+    (from, to) = (step.words.start, step.said.start)
+    if step.words.size() == 0 or original.sounds[from] != said[to].sound { continue }
+    if runs.last() is some(last) and (last.from + last.size, last.to + last.size) == (from, to) {
+      runs[runs.size - 1].size += 1
+    } else {
+      runs.push(Run { from, to, size: 1 })
+    }
+  }
+
+  runs
 }
 
 // A fork is gone if either of its words is.
 pub fn Revision.follow(self, taken: Fork) -> Fork? {
-  at = try @moves.get(taken.at)
+  at = try @in_context.get(taken.at)
   lure = taken.lure else return Fork { at, lure: none }
-  Fork { at, lure: try @moves.get(lure) }
+  Fork { at, lure: try @in_context.get(lure) }
 }

@@ -64,3 +64,14 @@ test "a drill ends when another tab cuts its line" {
   wait(1s)
   expect tab.is_visible("No joins to drill")
 }
+
+test "a hint outlasts an edit that cuts the words just before it" {
+  tab = open_with("One two pick up the sticks")
+  tab.click("Fade it")
+  tab.type("The missing word", "pick ")
+  tab.click("Hint")
+  tab.click("Edit")
+  tab.type(field, "One two pick sticks")
+  tab.click("Save")
+  expect tab.texts(css(".hinted")) == ["st"]
+}

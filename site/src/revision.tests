@@ -1,0 +1,47 @@
+import ./helpers { Verses, as_pasted }
+
+// Where each old word goes, or -1 if it's gone.
+fn moves(before: Str, after: Str) -> List<Int> {
+  changes = Revision(Passage(before), Passage(after))
+  Passage(before).whole().positions().map(at => changes.moves.get(at) else -1)
+}
+
+test "a last word is kept when the words before it are cut" {
+  expect moves("one two pick up the sticks", "one two pick sticks") == [0, 1, 2, -1, -1, 3]
+}
+
+test "words that change places are kept" {
+  expect moves("To Nora and Sam", "To Sam and Nora") == [0, 3, 2, 1]
+}
+
+test "a word that's left by itself isn't taken for the same word in a line that was cut" {
+  expect moves("you came\nwe all drink now to you", "we all drink you")
+    == [-1, -1, 0, 1, 2, -1, -1, 3]
+}
+
+test "a copy of a line doesn't take the place of the original" {
+  expect moves("a b c\nd e f\ng h i", "g h i\na b c\nd e f\ng h i") == [3, 4, 5, 6, 7, 8, 9, 10, 11]
+  expect moves("a b c\nd e f", "a b c\nd e f\na b c") == [0, 1, 2, 3, 4, 5]
+}
+
+test "a fork goes with its line, even if that line's first word turns up elsewhere" {
+  changes = Revision(Passage("a b c\nand d e\nf g h"), Passage("a b c\nf g and h"))
+  expect changes.follow(Fork { at: 3, lure: 6 }) is none
+  expect changes.follow(Fork { at: 6, lure: 0 }) == Fork { at: 3, lure: 0 }
+}
+
+test "every word stays in its place if only the punctuation changes" (verses: Verses) {
+  pasted = as_pasted(verses)
+  expect moves(pasted, pasted.replace("\n", "! ")) == Passage(pasted).whole().positions()
+}
+
+test "changing one word moves no other, however often they're repeated" (
+  verses: Verses,
+  choice: u8,
+) {
+  var edited = copy Passage(as_pasted(verses)).words
+  changed = choice % edited.size
+  edited[changed].letters = "new"
+  expect moves(as_pasted(verses), edited.map(word => word.written()).join(""))
+    == List.filled_by(edited.size, at => if at == changed { -1 } else { at })
+}
