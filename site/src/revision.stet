@@ -11,6 +11,9 @@ import ./script { Script }
 pub type Revision { pub readonly moves: Map<Int, Int>, in_context: Map<Int, Int> }
 
 pub fn Revision.new(before: Passage, after: Passage) -> Revision {
+  claim pairing.are_pairs(before.sounds(), after.sounds(), result.moves)
+  claim pairing.is_complete(before.sounds(), after.sounds(), result.moves)
+
   var pairs = Pairing(before.sounds(), after.sounds())
 
   // If he has copied some words, the original is the one that's still among its neighbors.

@@ -3,6 +3,7 @@ import json { Json }
 import ./fork { Fork }
 import ./joins { Join }
 import ./memory { Memory, Outcome }
+import ./pairing
 import ./passage { Passage, Span }
 import ./report { Report, Verdict }
 import ./revision { Revision }
@@ -33,7 +34,26 @@ pub fn Study.new(title: Str, take text: Passage) -> Study {
 
 // The words that are still there keep their records, hints and joins. New ones start afresh.
 pub fn Study.revised(self, title: Str, text: Passage) -> Study {
-  claim result.passage == text
+  spec before = @passage.sounds()
+  spec after = text.sounds()
+  spec moves = Revision(@passage, text).moves
+  claim result.passage == text and result.draft == @draft
+
+  // As many words as possible are paired with one that sounds the same, and each takes its record.
+  claim pairing.are_pairs(before, after, moves) and pairing.is_complete(before, after, moves)
+  claim every from, to in moves { has_same_record(self, from, result, to) }
+
+  // So wherever an edit puts a word that the passage had once, it doesn't lose a hint or a prompt.
+  claim every from, sound in before {
+    if after.has(sound) and (every at, other in before { at == from or other != sound }) {
+      any to, other in after { other == sound and has_same_record(self, from, result, to) }
+    }
+  }
+
+  claim every to, it in result.memories {
+    pairing.is_paired(moves, to)
+      or (it.stage == :shown and result.turns[to] == Turn {} and not result.prompted.has(to))
+  }
 
   changes = Revision(@passage, text)
   var next = Study(title, text)
@@ -185,4 +205,10 @@ pub spec fn keeps_hints(before: Study, after: Study) -> Bool {
   after.memories == before.memories
     and (every at in before.prompted { after.prompted.has(at) })
     and every at, it in before.turns { it.help == :unaided or after.turns[at].help != :unaided }
+}
+
+pub spec fn has_same_record(before: Study, from: Int, after: Study, to: Int) -> Bool {
+  after.memories.get(to) == before.memories.get(from)
+    and after.turns.get(to) == before.turns.get(from)
+    and after.prompted.has(to) == before.prompted.has(from)
 }
