@@ -15,12 +15,74 @@ pub type Ink = absent | cue | needed
 // `inks` has an entry for each word of the passage. `left_off` counts the needs that didn't fit.
 pub data Card { inks: List<Ink>, left_off: Int }
 
-data Need { cue_start: Size, words: Span } where cue_start <= words.start
+type Need { cue_start: Size, words: Span } where cue_start <= words.start
+  claim @words.end - @cue_start <= 2 * longest_phrase
+    and (@cue_start < @words.start or @words.start == 0)
 
-pub fn Card.new(learning: Study) -> Card { fit(learning.passage.size(), find_needs(learning)) }
+// The claims' numbers are README.md's, and not the constants above, so that they can't change
+// together.
+pub fn Card.new(learning: Study) -> Card {
+  spec text = learning.passage
+  claim result.inks.size == text.words.size and word_count(result.inks) <= 80
+
+  // It has every join and shaky word, unless it's nearly full and says that some were left off.
+  claim result.left_off >= 0
+  claim if result.left_off > 0 {
+    word_count(result.inks) > 64
+  } else {
+    (every join in learning.joins { shows(result.inks, parting_word(join.fork, text)) })
+      and every at, it in learning.memories { not it.is_shaky or shows(result.inks, at) }
+  }
+
+  // No number of shaky words can crowd out his first five joins.
+  claim every i, join in learning.joins {
+    i >= 5 or shows(result.inks, parting_word(join.fork, text))
+  }
+
+  // Nothing is on it but the words around a trouble spot, and those that he needs have a cue.
+  claim every at, ink in result.inks { ink == :absent or is_near_trouble(learning, at) }
+  claim are_cued(result.inks)
+
+  fit(learning.passage.size(), find_needs(learning))
+}
+
+pub spec fn word_count(inks: [Ink]) -> Int { inks.count(ink => ink != :absent) }
+
+pub spec fn shows(inks: [Ink], word: Int) -> Bool {
+  every at, ink in inks { at != word or ink == :needed }
+}
+
+pub spec fn are_cued(inks: [Ink]) -> Bool {
+  every at in 1..inks.size { inks[at] != :needed or inks[at - 1] != :absent }
+}
+
+// The first word that tells the right way from the one that he took, or else the passage's last.
+pub spec fn parting_word(taken: Fork, text: Passage) -> Int {
+  max(taken.at, min(taken.at + taken.echo(text).after, text.words.size - 1))
+}
+
+pub spec fn is_near_trouble(learning: Study, at: Int) -> Bool {
+  (any word, it in learning.memories { it.is_shaky and -3 <= at - word <= 2 })
+    or any join in learning.joins { -15 <= at - parting_word(join.fork, learning.passage) <= 3 }
+}
 
 // Losing his place is worse than losing a word, so the joins come first.
 fn find_needs(learning: Study) -> List<Need> {
+  claim result.size >= learning.joins.size
+  claim every i, join in learning.joins {
+    covers(result[i], parting_word(join.fork, learning.passage), learning.passage)
+  }
+
+  claim every at, it in learning.memories {
+    not it.is_shaky or any need in result { need.words.has(at) }
+  }
+
+  claim every need in result {
+    every at in need.cue_start..min(need.words.end, learning.memories.size) {
+      is_near_trouble(learning, at)
+    }
+  }
+
   text = learning.passage
   shaky = text.whole().positions().filter(at => learning.memories[at].is_shaky)
   worst_first = shaky.sorted_by(at => -learning.memories[at].slips)
@@ -30,6 +92,8 @@ fn find_needs(learning: Study) -> List<Need> {
 
 // A line's first word is often just "And" or "The", so it takes a few more to get him going.
 fn need_at_word(at: Int, text: Passage) -> Need {
+  claim covers(result, at, text) and at - 3 <= result.cue_start and result.words.end <= at + 3
+
   line = text.line_around(at)
   end = if at == line.start { min(at + words_in_cue, line.end) } else { at + 1 }
   Need { cue_start: max(at - words_in_cue, 0), words: Span { start: at, end } }
@@ -37,6 +101,11 @@ fn need_at_word(at: Int, text: Passage) -> Need {
 
 // The cue reaches back past a shared phrase, so that he can tell which of the two it's for.
 fn need_at_fork(at: Fork, text: Passage) -> Need {
+  spec word = parting_word(at, text)
+  claim covers(result, word, text)
+    and word - 15 <= result.cue_start
+    and min(result.words.end, text.words.size) <= word + 4
+
   way = at.right_way(text)
   words = Span {
     start: max(way.answer.start, way.answer.end - longest_phrase),
@@ -57,18 +126,36 @@ fn fit(size: Size, needs: [Need]) -> Card {
 
   // Nothing that he needs is left off without being counted.
   claim result.left_off > 0 or every need in needs { is_met(need, result.inks) }
+  claim result.left_off >= 0 and are_cued(result.inks)
+  claim result.left_off == 0 or word_count(result.inks) > most_words - 2 * longest_phrase
+  claim every i, need in needs { i >= 5 or is_met(need, result.inks) }
 
   var inks = List.filled(size, Ink.absent), left_off = 0
-  for need in needs {
-    fuller = List.filled_by(size, at => ink_with(need, at, inks[at]))
+  for i, need in needs {
+    invariant word_count(inks) <= i * 2 * longest_phrase
+
+    fuller = with_need(inks, need)
     if fuller.count(ink => ink != :absent) <= most_words { inks = fuller } else { left_off += 1 }
   }
 
   Card { inks, left_off }
 }
 
+spec fn covers(need: Need, word: Int, text: Passage) -> Bool {
+  word >= text.words.size or need.words.start <= word < need.words.end
+}
+
 spec fn is_met(need: Need, inks: [Ink]) -> Bool {
   every at, ink in inks { ink == :needed or not need.words.has(at) }
+}
+
+fn with_need(inks: [Ink], need: Need) -> List<Ink> {
+  claim result.size == inks.size and every at, ink in inks { result[at] == ink_with(need, at, ink) }
+  claim word_count(result) <= word_count(inks) + need.words.end - need.cue_start
+
+  var fuller: List<Ink> = inks
+  for at in need.cue_start..need.words.end { fuller[at] = ink_with(need, at, inks[at]) }
+  fuller
 }
 
 fn ink_with(need: Need, at: Int, ink: Ink) -> Ink {
@@ -78,8 +165,24 @@ fn ink_with(need: Need, at: Int, ink: Ink) -> Ink {
 
 // Each unbroken run of words on the card is one prompt.
 pub fn Card.prompts(self) -> List<Span> {
+  claim every at, ink in @inks {
+    (ink != :absent) == any span in result { span.has(at) }
+  }
+
+  claim every i in 1..result.size { result[i - 1].end < result[i].start }
+
   var prompts = List<Span>(), start = 0
-  for at in 0..=@inks.size {
+  for at in 0..@inks.size + 1 {
+    invariant 0 <= start <= at and (at <= @inks.size or start == at)
+    invariant every span in prompts { span.end < start }
+    invariant every i, ink in @inks {
+      if i < start {
+        (ink != :absent) == any span in prompts { span.has(i) }
+      } else {
+        i >= at or ink != :absent
+      }
+    }
+
     if at < @inks.size and @inks[at] != :absent { continue }
     if start < at { prompts.push(Span { start, end: at }) }
     start = at + 1

@@ -25,3 +25,25 @@ test "a missed first word brings the opening of its line" {
   learning.finish_recital(Report(text, text.whole(), "one two three four but five six seven"))
   expect Card(learning).inks == [:absent, :cue, :cue, :cue, :needed, :needed, :needed, :absent]
 }
+
+test "a card that's full of joins has 80 words at most, and no room for a word" {
+  lines = List.filled_by(31, n => "a{n} b{n} c{n} d{n} e{n}\n")
+  text = Passage(lines.join(""))
+  every_other = List.filled_by(16, n => lines[2 * n]).join("")
+  var learning = Study("", text)
+  learning.finish_recital(Report(text, text.whole(), every_other.replace("e30", "oops")))
+  made = Card(learning)
+
+  // Each of the 15 joins takes 6 words, so 13 of them fit.
+  expect made.prompts() == List.filled_by(13, n => Span { start: 10 * n + 2, end: 10 * n + 8 })
+  expect made.left_off == 3
+}
+
+test "a skipped line that begins like the next is prompted where the two part" {
+  text = Passage("go\na b c d e f g left now\na b c d e f g right\nend")
+  var learning = Study("", text)
+  learning.finish_recital(Report(text, text.whole(), "go a b c d e f g right end"))
+  made = Card(learning)
+  expect made.prompts().map(span => text.quote(span)) == ["go a b c d e f g left now"]
+  expect made.inks.find(:needed) == 2 and made.inks[8] == :needed
+}

@@ -30,6 +30,14 @@ pub fn Fork.kind(self, text: Passage) -> Kind {
 
 // A single word in common is mostly chance, and doesn't count.
 pub fn Fork.echo(self, text: Passage) -> Echo {
+  // The two ways are alike for just `after` words.
+  claim result.before >= 0 and result.after >= 0
+  claim result == Echo {}
+    or (@lure is some(other)
+      and (every i in 0..result.after { are_alike(text, @at + i, other + i) })
+      and (result.after == (other - @at).abs()
+        or not are_alike(text, @at + result.after, other + result.after)))
+
   lure = @lure else return Echo {}
   reach = (lure - @at).abs()
   var before = 0, after = 0
