@@ -38,13 +38,36 @@ pub fn next_to_drill(all: [Join], last: Fork?) -> Join? {
 pub fn after_recital(all: [Join], text: Passage, heard: Report, prompted: [Int]) -> List<Join> {
   // Every wrong turn gets its own practice, from the beginning.
   claim every taken in heard.forks { result.has(Join { fork: taken }) }
+  claim follow_recital(all, heard, result)
 
-  var kept = all.filter(join => {
+  var kept = List<Join>()
+  for i, join in all {
+    invariant every it in all[..i] {
+      has_fork(kept, it.fork) or heard.forks.has(it.fork) or got_through(heard, it.fork.at)
+    }
+
     answer = join.fork.right_way(text).answer
     is_cleared = heard.crosses(join.fork.at) and not prompted.any(at => answer.has(at))
-    not is_cleared and not heard.forks.has(join.fork)
-  })
+    if not is_cleared and not heard.forks.has(join.fork) { kept.push(join) }
+  }
 
   kept.extend(heard.forks.map(taken => Join { fork: taken }))
   kept.sorted_by(join => join.fork.at)
+}
+
+// Each fork becomes a join, nothing else does, and a join only goes once he has recited through it.
+pub spec fn follow_recital(before: [Join], heard: Report, after: [Join]) -> Bool {
+  (every taken in heard.forks { has_fork(after, taken) })
+    and (every join in after { heard.forks.has(join.fork) or has_fork(before, join.fork) })
+    and every join in before {
+      has_fork(after, join.fork) or got_through(heard, join.fork.at)
+    }
+}
+
+pub spec fn has_fork(all: [Join], taken: Fork) -> Bool {
+  any join in all { join.fork == taken }
+}
+
+pub spec fn got_through(heard: Report, at: Int) -> Bool {
+  heard.verdicts.get(at) is some(:right) and every taken in heard.forks { taken.at != at }
 }

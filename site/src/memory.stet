@@ -52,6 +52,8 @@ pub fn Memory.after(self, outcome: Outcome) -> Memory {
     result.depth() > @depth() or result.wait < @wait
   }
 
+  claim result.is_shaky == (outcome is :hinted | :missed or (@is_shaky and outcome != :recalled))
+
   match outcome {
     :untried => self
     :read | :cued => @advanced()

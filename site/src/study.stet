@@ -140,6 +140,12 @@ pub fn Study.finish_round(edit self, span: Span) {
     @memories[at] == if span.has(at) { before.after((old self).outcome(at)) } else { before }
   }
 
+  // A word that tripped him up is left shaky, for the card. Another part's round keeps its hints.
+  claim every at, before in old @turns {
+    has_tripped = before.has_erred or before.help != :unaided
+    if span.has(at) { @memories[at].is_shaky or not has_tripped } else { @turns[at] == before }
+  }
+
   @memories = List.filled_by(@memories.size, at => {
     @memories[at].after(if span.has(at) { @outcome(at) } else { :untried })
   })
@@ -178,6 +184,18 @@ pub fn Study.finish_recital(edit self, heard: Report) {
 
   claim every at, before in old @turns { @turns[at].help == before.help }
 
+  // What tripped him up is kept for the card, and nothing else is added.
+  claim every at, before in old @memories {
+    has_tripped = heard.verdicts[at] is :wrong(_) | :dropped or (old @prompted).has(at)
+    if has_tripped and heard.span.has(at) {
+      @memories[at].is_shaky
+    } else {
+      before.is_shaky or not @memories[at].is_shaky
+    }
+  }
+
+  claim joins.follow_recital(old @joins, heard, @joins)
+
   @memories = List.filled_by(@memories.size, at => {
     outcome = recital_outcome(heard.verdicts[at], @prompted.has(at))
     @memories[at].after(if heard.span.has(at) { outcome } else { :untried })
@@ -195,6 +213,8 @@ pub fn Study.finish_recital(edit self, heard: Report) {
 
 pub fn Study.drill(edit self, at: Fork, is_right: Bool) {
   claim keeps_hints(old self, self)
+  claim @joins.size == (old @joins).size
+    and every i, join in old @joins { @joins[i].fork == join.fork }
 
   i = @joins.find_where(join => join.fork == at) else return
   @joins[i].streak = if is_right { min(@joins[i].streak + 1, joins.drills_needed) } else { 0 }
