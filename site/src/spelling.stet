@@ -12,14 +12,30 @@ const marks: List<Text> = [".", ":", "-", "\u{2010}", "\u{2011}", "\u{ad}"]
 // The sounds of some words, run together. `gaps` has the gap before each letter, and `starts` has
 // the first letter of each word. Both have one more entry, for the end.
 pub type Spelling { letters: List<Char>, gaps: List<Gap>, starts: List<Int> }
+  claim @starts.size > 0 and @starts[0] == 0 and @starts[@starts.size - 1] == @letters.size
+  claim every later, start in @starts {
+    every earlier in 0..later { @starts[earlier] <= start }
+  }
+  claim every start in @starts { 0 <= start <= @letters.size }
 
 pub fn Spelling.new(all: [Word]) -> Spelling {
+  claim result.size() == all.size
+  claim every at, word in all { result.word(at) == pieces(word.letters).flat_map(it => it) }
+
   var letters = List<Char>(), gaps: List<Gap> = [:space], starts: List<Int> = [0]
-  for word in all {
-    // A number such as "7:30" is one word, with its marks inside it.
-    for piece in word.letters.replace(":", ".").split('.') {
-      sound = words.sound(piece)
-      letters.extend(if sound.is_empty() { piece.char_list() } else { sound.char_list() })
+  for next, word in all {
+    invariant starts.size == next + 1 and starts[next] == letters.size
+    invariant every at in 0..next {
+      0 <= starts[at] <= starts[at + 1] <= letters.size
+        and letters[starts[at]..starts[at + 1]] == pieces(all[at].letters).flat_map(it => it)
+    }
+
+    spec before = letters
+    parts = pieces(word.letters)
+    for i, piece in parts {
+      invariant letters == before + parts[..i].flat_map(it => it)
+
+      letters.extend(piece)
       gaps.grow_by(letters.size - gaps.size, :closed)
       gaps.push(:mark)
     }
@@ -29,6 +45,17 @@ pub fn Spelling.new(all: [Word]) -> Spelling {
   }
 
   Spelling { letters, gaps, starts }
+}
+
+// A number such as "7:30" is one word, with its marks inside it. These are the sounds between them.
+pub fn pieces(letters: Str) -> List<List<Char>> {
+  var found = List<List<Char>>()
+  for piece in letters.replace(":", ".").split('.') {
+    sound = words.sound(piece)
+    found.push(if sound.is_empty() { piece.char_list() } else { sound.char_list() })
+  }
+
+  found
 }
 
 pub fn Spelling.size(self) -> Int { @starts.size - 1 }
@@ -61,6 +88,36 @@ pub fn Match.empty(k: Int, at: Int) -> Match {
 
 pub fn Match.is_respelled(self) -> Bool { @said.size() > 1 or @words.size() > 1 }
 
+// The typed words have the letters of the passage's, and no others, but for a typo if it says so.
+pub spec fn is_spelling(typed: Spelling, pasted: Spelling, it: Match) -> Bool {
+  if it.said.end >= typed.starts.size or it.words.end >= pasted.starts.size { return false }
+  (from, to) = (typed.starts[it.said.start], typed.starts[it.said.end])
+  wanted = pasted.letters[pasted.starts[it.words.start]..pasted.starts[it.words.end]]
+  it.has_typo == (typed.letters[from..to] != wanted)
+    and divides(typed, from, to, pasted, it.words.start, it.words.end)
+}
+
+// The typed letters `from..to` can be cut up so that each part is close to one of the passage's
+// words.
+spec fn divides(
+  typed: Spelling,
+  from: Int,
+  to: Int,
+  pasted: Spelling,
+  start: Int,
+  end: Int,
+) -> Bool {
+  require 0 <= from and to <= typed.letters.size and 0 <= start <= end < pasted.starts.size
+  decreases end
+
+  if end == start { return from == to }
+  wanted = pasted.letters[pasted.starts[end - 1]..pasted.starts[end]]
+  any cut in from..=to {
+    words.is_close(typed.letters[cut..to], wanted)
+      and divides(typed, from, cut, pasted, start, end - 1)
+  }
+}
+
 // What's typed is `unfinished` if it stops in the middle of a word, as "co-" and "7 " do.
 pub type Fit = spelled(Match) | unfinished | wrong
 
@@ -71,8 +128,17 @@ pub fn Fit.found(self) -> Match? {
 // Reads `typed` from its word `k`, and the passage from its word `at`, until both end a word
 // together.
 pub fn fit(typed: Spelling, k: Int, pasted: Spelling, at: Int) -> Fit {
+  claim if result is :spelled(it) {
+    it.said.start == k and it.words.start == at and is_spelling(typed, pasted, it)
+  }
+
   var from = typed.starts[k]
   for next in at..pasted.size() {
+    invariant typed.starts[k] <= from <= typed.letters.size
+    invariant at < 0
+      or at > pasted.size()
+      or divides(typed, typed.starts[k], from, pasted, at, next)
+
     if typed.letters.get(from) != pasted.letters[pasted.starts[next]] { return :wrong }
     from = typed.end_of_word(from, pasted, next) else {
       return if typed.breaks_off(from, pasted, next) { :unfinished } else { :wrong }
@@ -119,6 +185,10 @@ fn Spelling.word_starting(self, letter: Int) -> Int? {
 // Where the passage's word `at` ends in what's typed, if it begins at the letter `from`. With a
 // typo, it may be a letter shorter or longer.
 fn Spelling.end_of_word(self, from: Int, pasted: Spelling, at: Int) -> Int? {
+  claim if result is some(end) {
+    0 <= from <= end <= @letters.size and words.is_close(@letters[from..end], pasted.word(at))
+  }
+
   (wanted, next) = (pasted.word(at), pasted.starts[at + 1])
   exact = from + wanted.size
   for to in [exact, exact - 1, exact + 1] {

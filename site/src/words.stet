@@ -90,8 +90,29 @@ pub fn passes_for(typed: Str, wanted: Str) -> Bool {
 
 // The same, for two words' sounds.
 pub fn sounds_like(given: [Char], right: [Char]) -> Bool {
+  claim if result { is_close(given, right) } else { given != right }
+
   if given == right { return true }
   right.size >= shortest_forgiven and not right.any(c => c.is_digit()) and is_typo(given, right)
+}
+
+// The same letters, or in a word of five or more, one that's added, dropped or swapped with the
+// next.
+pub spec fn is_close(given: [Char], right: [Char]) -> Bool {
+  opaque
+
+  given == right
+    or (right.size >= 5 and any i in 1..min(given.size, right.size) {
+      given[..i] == right[..i] and begins_with_slip(given[i..], right[i..])
+    })
+}
+
+pub spec fn begins_with_slip(given: [Char], right: [Char]) -> Bool {
+  require given.size > 0 and right.size > 0
+
+  given[1..] == right
+    or given == right[1..]
+    or (right.size > 1 and given == [right[1], right[0]] + right[2..])
 }
 
 // A changed letter or a changed end usually makes another word, as in "those" and "friends". So a
