@@ -1,6 +1,6 @@
 // Cuts a recital into the passage's own words, where he has punctuated them in another way.
 import ./passage { Passage, Span }
-import ./spelling { Spelling }
+import ./spelling { Match, Spelling }
 import ./words { Word }
 
 // A word of the recital. If its spelling is in doubt, it has `respellings` for the alignment to
@@ -25,27 +25,82 @@ data Stretch { said: Span, has_typo: Bool, spans: List<Span> }
 
 // What can only be one thing is put as it was pasted, so it counts the same wherever he says it.
 pub fn hear(text: Passage, recital: Str) -> List<Said> {
+  spec both = sides(text, recital)
+
+  // None of his words is lost, and none is made up.
+  claim is_heard_as(both, both.given.size, result)
+  claim every word in result {
+    word.sound == words.sound(word.letters) and was_typed(both, word.letters)
+  }
+
+  claim has_true_respellings(both, result)
+
+  // If he only uses the passage's own words, they're all left as he typed them.
+  claim if uses_own_words(both) { is_copy(result, both.given) }
+
   found = words.split(recital)
   (typed, pasted) = (Spelling(found), Spelling(text.words))
   stretches = find_stretches(typed, pasted)
-  var said = found.map(word => Said(word.letters))
-  for stretch in reverse stretches {
-    given = stretch.said
-    if is_certain(stretch, stretches, typed, pasted) {
-      said.remove_range(given.start, given.end)
-      for at in reverse stretch.spans[0].positions() {
-        said.insert(given.start, Said(text.words[at].letters))
-      }
-    } else {
-      edit last = said[given.end - 1]
-      last.respellings.push(Respelling {
-        count: given.size(),
-        has_typo: stretch.has_typo,
-        spans: stretch.spans,
-      })
-
-      for span in stretch.spans { _ = last.ends.add(span.end) }
+  var said = List<Said>(), k = 0
+  while k < found.size {
+    invariant 0 <= k <= found.size and is_heard_as(both, k, said)
+    invariant every word in said {
+      word.sound == words.sound(word.letters) and was_typed(both, word.letters)
     }
+
+    invariant has_true_respellings(both, said)
+    invariant if uses_own_words(both) { is_copy(said, found[..k]) }
+
+    // A stretch that's under way has been left as typed, since a certain one overlaps no other.
+    invariant every it in stretches {
+      if it.said.start < k < it.said.end { ends_with(said, found[it.said.start..k]) }
+    }
+
+    if stretches.first_where(it => it.said.start == k) is some(stretch)
+        and is_certain(stretch, stretches, typed, pasted) {
+      meant = stretch.spans[0]
+      said.append(as_pasted(text.words[meant.start..meant.end]))
+      k = stretch.said.end
+    } else {
+      said.push(as_typed(found[k], k, stretches))
+      k += 1
+    }
+  }
+
+  said
+}
+
+fn as_pasted(meant: [Word]) -> List<Said> {
+  claim is_copy(result, meant)
+  claim every word in result {
+    word.sound == words.sound(word.letters) and word.respellings.is_empty()
+  }
+
+  meant.map(word => Said(word.letters))
+}
+
+// The typed word `k`, with a respelling for each stretch that it ends. The shortest comes first.
+fn as_typed(word: Word, k: Int, stretches: [Stretch]) -> Said {
+  claim result.letters == word.letters and result.sound == words.sound(word.letters)
+  claim every it in result.respellings {
+    any stretch in stretches {
+      stretch.said.end == k + 1
+        and it.count == stretch.said.size()
+        and it.has_typo == stretch.has_typo
+        and it.spans == stretch.spans
+    }
+  }
+
+  var said = Said(word.letters)
+  for stretch in reverse stretches {
+    if stretch.said.end != k + 1 { continue }
+    said.respellings.push(Respelling {
+      count: stretch.said.size(),
+      has_typo: stretch.has_typo,
+      spans: stretch.spans,
+    })
+
+    for span in stretch.spans { _ = said.ends.add(span.end) }
   }
 
   said
@@ -53,6 +108,10 @@ pub fn hear(text: Passage, recital: Str) -> List<Said> {
 
 // They're in the order of their first words.
 fn find_stretches(typed: Spelling, pasted: Spelling) -> List<Stretch> {
+  claim every it in result {
+    it.said.end <= typed.size() and all_spelled(typed, pasted, it.said, it.has_typo, it.spans)
+  }
+
   everywhere = pasted.positions()
   marked = everywhere.filter(at => pasted.has_mark(at))
   var found = Map<(Span, Bool), List<Span>>()
@@ -71,12 +130,121 @@ fn find_stretches(typed: Spelling, pasted: Spelling) -> List<Stretch> {
 // A stretch is in doubt if it overlaps another, or if it may be right as it's typed, like "am" in a
 // passage with "I am" and "a.m.". So is "wellknown", if there's both "well-known" and "well known".
 fn is_certain(stretch: Stretch, all: [Stretch], typed: Spelling, pasted: Spelling) -> Bool {
+  proved require stretch.said.end <= typed.size()
+  claim if result {
+    not is_all_known(typed, pasted) and every it in all {
+      it == stretch or it.said.end <= stretch.said.start or stretch.said.end <= it.said.start
+    }
+  }
+
   (said, meant) = (stretch.said, stretch.spans[0])
   everywhere = pasted.positions()
-  if all.count(it => it.said.start < said.end and said.start < it.said.end) > 1 { return false }
+  if all.any(it => it.said.start < said.end and said.start < it.said.end and it != stretch) {
+    return false
+  }
+
   may_be_right_as_typed = said.positions().all(k => {
     everywhere.any(at => words.sounds_like(typed.word(k), pasted.word(at)))
   })
 
   not may_be_right_as_typed and stretch.spans == pasted.repeats(meant)
+}
+
+// The words that he has `given` and those that are `wanted`, with the spelling of each.
+pub spec data Sides { given: [Word], wanted: [Word], typed: Spelling, pasted: Spelling }
+
+pub spec fn sides(text: Passage, recital: Str) -> Sides {
+  given = words.split(recital)
+  Sides { given, wanted: text.words, typed: Spelling(given), pasted: Spelling(text.words) }
+}
+
+// `said` is the first `count` words that he gave, in order. Each is as he typed it, or else is part
+// of a stretch that's replaced by the passage's words which it spells.
+pub spec fn is_heard_as(both: Sides, count: Int, said: [Said]) -> Bool {
+  require 0 <= count <= both.given.size
+  decreases said.size
+
+  if said.is_empty() { return count == 0 }
+  (count > 0
+      and said[said.size - 1].letters == both.given[count - 1].letters
+      and is_heard_as(both, count - 1, said[..said.size - 1]))
+    or any it: Match {
+      is_true(both, it)
+        and it.said.end == count
+        and ends_with(said, both.wanted[it.words.start..it.words.end])
+        and is_heard_as(both, it.said.start, said[..said.size - it.words.size()])
+    }
+}
+
+// Each respelling is of words that he typed, and they do spell each of its spans.
+pub spec fn has_true_respellings(both: Sides, said: [Said]) -> Bool {
+  every k, word in said {
+    every it in word.respellings {
+      every span in it.spans {
+        is_respelling(both, said[..k + 1], it.count, it.has_typo, span)
+      }
+    }
+  }
+}
+
+pub spec fn is_respelling(
+  both: Sides,
+  said: [Said],
+  count: Int,
+  has_typo: Bool,
+  span: Span,
+) -> Bool {
+  any it: Match {
+    is_true(both, it)
+      and it.words == span
+      and it.said.size() == count
+      and it.has_typo == has_typo
+      and ends_with(said, both.given[it.said.start..it.said.end])
+  }
+}
+
+// He typed these very letters, or they're a word of the passage that he spelled in another way.
+pub spec fn was_typed(both: Sides, letters: Str) -> Bool {
+  (any word in both.given { word.letters == letters })
+    or any at, word in both.wanted { word.letters == letters and was_spelled(both, at) }
+}
+
+pub spec fn was_spelled(both: Sides, at: Int) -> Bool {
+  any it: Match { is_true(both, it) and it.words.has(at) }
+}
+
+pub spec fn is_true(both: Sides, it: Match) -> Bool {
+  it.said.end <= both.given.size
+    and it.words.start < it.words.end <= both.wanted.size
+    and spelling.is_spelling(both.typed, both.pasted, it)
+}
+
+pub spec fn uses_own_words(both: Sides) -> Bool { is_all_known(both.typed, both.pasted) }
+
+pub spec fn is_all_known(typed: Spelling, pasted: Spelling) -> Bool {
+  every k in 0..typed.size() {
+    any at in 0..pasted.size() { typed.word(k) == pasted.word(at) }
+  }
+}
+
+pub spec fn is_copy(said: [Said], of: [Word]) -> Bool {
+  said.size == of.size and ends_with(said, of)
+}
+
+pub spec fn ends_with(said: [Said], last: [Word]) -> Bool {
+  last.size <= said.size
+    and every i, word in last { said[said.size - last.size + i].letters == word.letters }
+}
+
+spec fn all_spelled(
+  typed: Spelling,
+  pasted: Spelling,
+  said: Span,
+  has_typo: Bool,
+  spans: [Span],
+) -> Bool {
+  every span in spans {
+    span.start < span.end
+      and spelling.is_spelling(typed, pasted, Match { said, words: span, has_typo })
+  }
 }

@@ -129,7 +129,10 @@ pub fn Fit.found(self) -> Match? {
 // together.
 pub fn fit(typed: Spelling, k: Int, pasted: Spelling, at: Int) -> Fit {
   claim if result is :spelled(it) {
-    it.said.start == k and it.words.start == at and is_spelling(typed, pasted, it)
+    it.said.start == k
+      and it.words.start == at
+      and it.words.end > at
+      and is_spelling(typed, pasted, it)
   }
 
   var from = typed.starts[k]
