@@ -21,9 +21,6 @@ pub data Report {
 
 pub data TooLong {}
 
-// Leaving out fewer words than this, and no whole line, is a slip and not a lost place.
-const shortest_skip = 4
-
 pub fn Report.new(text: Passage, span: Span, typed: Str) -> Report fails TooLong {
   said = recital.hear(text, typed)
   if said.size > script.max_said { fail TooLong {} }
@@ -69,7 +66,10 @@ fn find_moves(route: [Match], span: Span) -> List<Fork> {
 // The words that a move passes over, if it's only a slip.
 fn dropped_by(move: Fork, text: Passage, span: Span) -> Span? {
   end = move.lure else span.end
-  if not (0 < end - move.at < shortest_skip) or move.kind(text) == :similar_phrases { return none }
+  if not (0 < end - move.at < script.shortest_skip) or move.kind(text) == :similar_phrases {
+    return none
+  }
+
   if text.lines().any(line => move.at <= line.start and line.end <= end) { return none }
   Span { start: move.at, end }
 }

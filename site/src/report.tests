@@ -217,3 +217,8 @@ test "a line that he said exactly isn't taken for a typo of the one that he skip
     == ("..+++", [(0, :skipped_lines(1))])
   expect findings("m.mammm\nm\nm-m.m-m", "m m.mm:m").0 == "..+++++"
 }
+
+test "many skipped lines aren't taken for a dropped last word" {
+  pasted = "p q r s a\np\nx\nq\nx\nr\nx\ns\nx\na a"
+  expect findings(pasted, "p q r s a a").0 == ".....+.+.+.+.++"
+}

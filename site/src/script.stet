@@ -32,6 +32,12 @@ const stop_in_mid_line = 2
 const overrun = 4_000
 pub const mistake = 10_000
 
+// Leaving out fewer words than this, and no whole line, is a slip and not a lost place.
+pub const shortest_skip = 4
+
+// So stopping that close to the end blames the last words, and costs more than all the skips too.
+pub const stop_just_short = 1_300
+
 // Any other jump takes two or three right words to show, so one stray word isn't taken for a jump.
 const jump_ahead = 12_000
 const jump_back = 19_000
@@ -50,8 +56,13 @@ pub fn Script.start_cost(self, place: Int) -> Int {
 }
 
 pub fn Script.stop_cost(self, place: Int) -> Int {
+  if @is_just_short(place) { return stop_just_short }
   unfinished = if @is_edge[place] { 0 } else { stop_in_mid_line }
   unfinished + if place > @span.end { overrun } else { 0 }
+}
+
+pub fn Script.is_just_short(self, place: Int) -> Bool {
+  not @is_edge[place] and 0 < @span.end - place < shortest_skip
 }
 
 // People are likelier to leave and land between lines.
