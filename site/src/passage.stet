@@ -33,6 +33,12 @@ pub fn Passage.new(text: Str) -> Passage fails Refusal {
   // With every blank restored, the passage is exactly what was pasted.
   claim if succeeds { words.restored(result.words) == text.bytes }
 
+  // Every line that was pasted is a line, or for prose, several.
+  claim if succeeds {
+    result.is_edge(0)
+      and every at, word in result.words { not word.after.has('\n') or result.is_edge(at + 1) }
+  }
+
   found = words.split(text)
   if found.is_empty() { fail Refusal.no_words }
   if found.size > max_words { fail Refusal.too_long(found.size) }
@@ -40,12 +46,23 @@ pub fn Passage.new(text: Str) -> Passage fails Refusal {
 }
 
 fn find_line_starts(all: [Word]) -> List<Int> {
+  claim every at in 0..all.size {
+    result.has(at) or (at > 0 and not all[at - 1].after.has('\n'))
+  }
+
   var starts = List<Int>(), start = 0
   for last, word in all {
+    invariant every at in 0..min(last + 1, all.size) {
+      at == start or starts.has(at) or (at > 0 and not all[at - 1].after.has('\n'))
+    }
+
     if not word.after.has('\n') and last + 1 < all.size { continue }
     starts.push(start)
     if last - start >= longest_verse {
+      spec before = starts
       for at in start..last {
+        invariant every it in before { starts.has(it) }
+
         if ends_sentence(all[at]) { starts.push(at + 1) }
       }
     }
@@ -65,6 +82,20 @@ fn ends_sentence(word: Word) -> Bool {
 pub fn Passage.size(self) -> Int { @words.size }
 pub fn Passage.whole(self) -> Span { Span { start: 0, end: @words.size } }
 pub fn Passage.sounds(self) -> List<Text> { @words.map(word => words.sound(word.letters)) }
+
+// Whether a line begins or ends just before the word `place`.
+pub spec fn Passage.is_edge(self, place: Int) -> Bool {
+  place == @words.size or any start in @line_starts { start == place }
+}
+
+pub fn Passage.edges(self) -> List<Bool> {
+  claim result.size == @words.size + 1 and every place, it in result { it == @is_edge(place) }
+
+  var edges = List.filled(@words.size, false)
+  for start in @line_starts { edges[start] = true }
+  edges.push(true)
+  edges
+}
 
 // Lines are numbered from 1.
 pub fn Passage.line_number(self, at: Int) -> Int {

@@ -6,6 +6,7 @@
 import ./passage { Passage, Span }
 import ./recital { Said }
 import ./spelling { Match }
+import ./words
 
 // `is_edge` says, for each place, whether a line begins or ends there. `span` is what he set out
 // to recite, though he may stray from it.
@@ -13,13 +14,11 @@ pub data Script { sounds: List<Text>, is_edge: List<Bool>, span: Span }
   where is_edge.size == sounds.size + 1 and span.end <= sounds.size
 
 pub fn Script.new(text: Passage, span: Span) -> Script {
-  var is_edge = List.filled(text.size() + 1, false)
-  for line in text.lines() {
-    is_edge[line.start] = true
-    is_edge[line.end] = true
-  }
+  claim result.span == span and result.sounds.size == text.words.size
+  claim every at, word in text.words { result.sounds[at] == words.sound(word.letters) }
+  claim every place, it in result.is_edge { it == text.is_edge(place) }
 
-  Script { sounds: text.sounds(), is_edge, span }
+  Script { sounds: text.sounds(), is_edge: text.edges(), span }
 }
 
 // That's enough to say the longest passage twice over.
