@@ -1,5 +1,6 @@
 // Marks each word of the passage by what was said for it.
 import ./align
+import ./passage
 import ./recital { Said }
 import ./script { Script }
 import ./spelling { Match }
@@ -13,6 +14,7 @@ pub data Marking { route: List<Match>, marks: List<Mark> }
 
 pub fn mark_recital(text: Script, said: [Said]) -> Marking {
   require said.size <= script.max_said and text.suits(said)
+  require text.sounds.size <= passage.max_words
   claim text.is_route(said, result.route) and result.marks.size == text.sounds.size
 
   // Suppose that he really took the route `taken`. However many lines it skips, and whichever
@@ -26,10 +28,20 @@ pub fn mark_recital(text: Script, said: [Said]) -> Marking {
     }
   }
 
+  // If he said whole lines and nothing else, it's read with no other kind of jump.
+  claim every taken: List<Match> {
+    if is_whole_lines(text, said, taken) {
+      only_skips_lines(text, result.route)
+        and not text.is_just_short(result.route[result.route.size - 1].words.end)
+    }
+  }
+
   claim every i in 1..result.route.size { is_credited(text, said, result.marks, result.route[i]) }
+  claim every at, mark in result.marks { is_earned(text, said, result.route, at, mark) }
 
   route = align.cheapest_route(text, said)
   proof skips_add_no_slips(text, said, route)
+  proof whole_lines_are_read_so(text, said, route)
   Marking { marks: mark_route(text, said, route), route }
 }
 
@@ -41,7 +53,7 @@ fn mark_route(text: Script, said: [Said], route: [Match]) -> List<Mark> {
   claim every i in 1..route.size { is_credited(text, said, result, route[i]) }
 
   // He's never given credit for a word that he didn't say.
-  claim every at, mark in result { mark != :right or was_said(text, said, at) }
+  claim every at, mark in result { is_earned(text, said, route, at, mark) }
 
   var marks = List.filled(text.sounds.size, Mark.unsaid)
   for i in 1..route.size {
@@ -62,11 +74,23 @@ pub spec fn is_wrong(mark: Mark) -> Bool { mark is :wrong(_) }
 
 // The route begins at the start, and leaves nothing out on its way but whole lines.
 pub spec fn only_skips_lines(text: Script, route: [Match]) -> Bool {
-  route.size > 0 and route[0].words.end == text.span.start and every i in 1..route.size {
-    (from, at) = (route[i - 1].words.end, route[i].words.start)
-    are_edges = text.is_edge.get(from) == true and text.is_edge.get(at) == true
-    at == from or (at > from and are_edges)
-  }
+  route.size > 0
+    and route[0].words.end == text.span.start
+    and every i in 1..route.size { goes_on(text, route[i - 1].words.end, route[i].words.start) }
+}
+
+pub spec fn goes_on(text: Script, from: Int, at: Int) -> Bool {
+  at == from or (at > from and text.is_edge.get(from) == true and text.is_edge.get(at) == true)
+}
+
+// He says some of the span's lines, in order and with no slip, and stops at the end of one.
+pub spec fn is_whole_lines(text: Script, said: [Said], route: [Match]) -> Bool {
+  if not text.is_route(said, route) { return false }
+  stop = route[route.size - 1].words.end
+  only_skips_lines(text, route)
+    and slips(text, said, route, route.size - 1) == 0
+    and text.is_edge[stop]
+    and stop <= text.span.end
 }
 
 // A slip is a word that's extra, or that isn't exactly the one it stands for.
@@ -77,6 +101,7 @@ pub spec fn is_slip(text: Script, said: [Said], step: Match) -> Bool {
 
 pub spec fn slips(text: Script, said: [Said], route: [Match], count: Int) -> Int {
   require text.is_route(said, route) and 0 <= count < route.size
+  claim result >= 0
 
   if count == 0 { return 0 }
   slips(text, said, route, count - 1) + if is_slip(text, said, route[count]) { 1 } else { 0 }
@@ -87,10 +112,18 @@ pub spec fn is_credited(text: Script, said: [Said], marks: [Mark], step: Match) 
     or every at in step.words.start..step.words.end { marks.get(at) == Mark.right }
 }
 
-spec fn was_said(text: Script, said: [Said], at: Int) -> Bool {
-  any word in said {
-    word.sound == text.sounds[at] or any it in word.respellings {
-      any span in it.spans { span.has(at) }
-    }
+// A word only has a mark if a step of the route stands for it.
+pub spec fn is_earned(text: Script, said: [Said], route: [Match], at: Int, mark: Mark) -> Bool {
+  mark == :unsaid or any i in 1..route.size {
+    route[i].words.has(at) and mark == mark_for(text, said, route[i])
+  }
+}
+
+// A respelling is right even with a typo, since it's only found if that's forgiven.
+pub spec fn mark_for(text: Script, said: [Said], step: Match) -> Mark {
+  if step.is_respelled() or not is_slip(text, said, step) {
+    :right
+  } else {
+    :wrong(step.said.start)
   }
 }
