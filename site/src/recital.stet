@@ -23,24 +23,35 @@ pub fn Said.ends_at(self, place: Int) -> Bool { not @respellings.is_empty() and 
 // The typed words `said` spell each of the passage's `spans`, but not word for word.
 data Stretch { said: Span, has_typo: Bool, spans: List<Span> }
 
+// The words that he has `given` and those that are `wanted`, with the spelling of each.
+pub data Sides { given: List<Word>, wanted: [Word], typed: Spelling, pasted: Spelling }
+
+pub fn Sides.new(text: Passage, recital: Str) -> Sides {
+  claim result.given == words.split(recital) and result.typed == Spelling(result.given)
+  claim result.wanted == text.words and result.pasted == Spelling(text.words)
+
+  given = words.split(recital)
+  Sides { typed: Spelling(given), given, wanted: text.words, pasted: Spelling(text.words) }
+}
+
 // What can only be one thing is put as it was pasted, so it counts the same wherever he says it.
 pub fn hear(text: Passage, recital: Str) -> List<Said> {
-  spec both = sides(text, recital)
+  spec sides = Sides(text, recital)
 
   // None of his words is lost, and none is made up.
-  claim is_heard_as(both, both.given.size, result)
+  claim is_heard_as(sides, sides.given.size, result)
   claim every word in result {
-    word.sound == words.sound(word.letters) and was_typed(both, word.letters)
+    word.sound == words.sound(word.letters) and was_typed(sides, word.letters)
   }
 
-  claim has_true_respellings(both, result)
+  claim has_true_respellings(sides, result)
 
   // If he only uses the passage's own words, they're all left as he typed them.
-  claim if uses_own_words(both) { is_copy(result, both.given) }
+  claim if uses_own_words(sides) { is_copy(result, sides.given) }
 
-  found = words.split(recital)
-  (typed, pasted) = (Spelling(found), Spelling(text.words))
-  stretches = find_stretches(typed, pasted)
+  both = Sides(text, recital)
+  found = both.given
+  stretches = find_stretches(both.typed, both.pasted)
   var said = List<Said>(), k = 0
   while k < found.size {
     invariant 0 <= k <= found.size and is_heard_as(both, k, said)
@@ -57,7 +68,7 @@ pub fn hear(text: Passage, recital: Str) -> List<Said> {
     }
 
     if stretches.first_where(it => it.said.start == k) is some(stretch)
-        and is_certain(stretch, stretches, typed, pasted) {
+        and is_certain(stretch, stretches, both.typed, both.pasted) {
       meant = stretch.spans[0]
       said.append(as_pasted(text.words[meant.start..meant.end]))
       k = stretch.said.end
@@ -148,14 +159,6 @@ fn is_certain(stretch: Stretch, all: [Stretch], typed: Spelling, pasted: Spellin
   })
 
   not may_be_right_as_typed and stretch.spans == pasted.repeats(meant)
-}
-
-// The words that he has `given` and those that are `wanted`, with the spelling of each.
-pub spec data Sides { given: [Word], wanted: [Word], typed: Spelling, pasted: Spelling }
-
-pub spec fn sides(text: Passage, recital: Str) -> Sides {
-  given = words.split(recital)
-  Sides { given, wanted: text.words, typed: Spelling(given), pasted: Spelling(text.words) }
 }
 
 // `said` is the first `count` words that he gave, in order. Each is as he typed it, or else is part

@@ -1,11 +1,13 @@
 // Says how a recital went: a verdict on each word, and the forks where he lost his way.
 import ./fork { Fork }
-import ./marks { Marking }
+import ./marks { Mark, Marking }
 import ./passage { Passage, Span }
-import ./recital { Said }
+import ./recital { Said, Sides }
 import ./script { Script }
 import ./spelling { Match }
-import ./words
+import ./words { Word }
+
+part proofs/report
 
 // A word is `dropped` from a line that he otherwise said, and `skipped` if he never came to it.
 pub type Verdict = right | wrong(instead: Text) | dropped | skipped
@@ -22,20 +24,60 @@ pub data Report {
 pub data TooLong {}
 
 pub fn Report.new(text: Passage, span: Span, typed: Str) -> Report fails TooLong {
+  spec heard = recital.hear(text, typed)
+  spec lines = Script(text, span)
+  spec reading = marks.mark_recital(lines, heard).route
+  claim fails == (heard.size > 5000)
+  claim if succeeds {
+    result.span == span and result.verdicts.size == text.words.size
+  }
+
+  // The verdicts go by a reading of all that he said, and whatever matches in that is right.
+  claim if succeeds {
+    lines.is_route(heard, reading) and credits(lines, heard, reading, result.verdicts)
+  }
+
+  // Suppose that he really took the route `taken`. However many lines it skips, no more words are
+  // wrong, and no more of what he said goes without credit, than the slips that he made.
+  claim if succeeds {
+    every taken: List<Match> {
+      if lines.is_route(heard, taken) and marks.only_skips_lines(lines, taken) {
+        made = marks.slips(lines, heard, taken, taken.size - 1)
+        result.verdicts.count(is_wrong) <= made
+          and marks.slips(lines, heard, reading, reading.size - 1) <= made
+      }
+    }
+  }
+
+  // If skipping lines was his only fault, no word is wrong, dropped or extra.
+  claim if succeeds and text.is_edge(span.end) {
+    every taken: List<Match> {
+      if marks.is_whole_lines(lines, heard, taken) { result.is_blameless() }
+    }
+  }
+
+  // He's never given credit for a word that he didn't type.
+  claim if succeeds and Sides(text, typed) returns both {
+    every at, verdict in result.verdicts {
+      verdict != :right or was_said(both, heard, at, lines.sounds[at])
+    }
+  }
+
   said = recital.hear(text, typed)
   if said.size > script.max_said { fail TooLong {} }
-  marking = marks.mark_recital(Script(text, span), said)
-  moves = find_moves(marking.route, span)
+  original = Script(text, span)
+  marking = marks.mark_recital(original, said)
+  moves = find_moves(marking.route, original)
+  dropped = moves.filter_map(it => dropped_by(it, text, original))
+  verdicts = find_verdicts(text, said, marking, dropped)
+  proof extras_are_slips(original, said, marking.route)
+  prove if is_smooth(original, marking.route) { dropped.size == 0 }
+  proof credit_is_earned(Sides(text, typed), original, said, marking, verdicts)
   Report {
     span,
-    verdicts: find_verdicts(
-      text,
-      said,
-      marking,
-      moves.filter_map(it => dropped_by(it, text, span)),
-    ),
+    verdicts,
     extras: find_extras(said, marking.route),
-    forks: find_forks(text, span, moves.filter(it => dropped_by(it, text, span) is none)),
+    forks: find_forks(text, span, moves.filter(it => dropped_by(it, text, original) is none)),
     stopped_at: marking.route[marking.route.size - 1].words.end,
   }
 }
@@ -51,9 +93,18 @@ pub fn Report.crosses(self, at: Int) -> Bool {
 }
 
 // Each time that he didn't go on with the next word, including a stop before the end.
-fn find_moves(route: [Match], span: Span) -> List<Fork> {
+fn find_moves(route: [Match], original: Script) -> List<Fork> {
+  claim if is_smooth(original, route) {
+    every move in result { is_no_slip(move, original) }
+  }
+
+  span = original.span
   var moves = List<Fork>(), place = span.start
-  for step in route {
+  for i, step in route {
+    invariant if is_smooth(original, route) {
+      place == route[max(i - 1, 0)].words.end and every move in moves { is_no_slip(move, original) }
+    }
+
     if step.words.size() == 0 { continue }
     if step.words.start != place { moves.push(Fork { at: place, lure: step.words.start }) }
     place = step.words.end
@@ -64,26 +115,44 @@ fn find_moves(route: [Match], span: Span) -> List<Fork> {
 }
 
 // The words that a move passes over, if it's only a slip.
-fn dropped_by(move: Fork, text: Passage, span: Span) -> Span? {
-  end = move.lure else span.end
+fn dropped_by(move: Fork, text: Passage, original: Script) -> Span? {
+  claim if is_no_slip(move, original) { result is none }
+
+  end = move.lure else original.span.end
   if not (0 < end - move.at < script.shortest_skip) or move.kind(text) == :similar_phrases {
     return none
   }
 
-  if text.lines().any(line => move.at <= line.start and line.end <= end) { return none }
+  // There's a whole line between any two edges.
+  if original.is_edge[move.at..end + 1].count(it => it) > 1 { return none }
   Span { start: move.at, end }
 }
 
 fn find_verdicts(text: Passage, said: [Said], marking: Marking, dropped: [Span]) -> List<Verdict> {
-  List.filled_by(text.size(), at => match marking.marks[at] {
-    :right => Verdict.right
-    :wrong(k) if words.passes_for(said[k].letters, text.words[at].letters) => :right
-    :wrong(k) => :wrong(said[k].letters)
-    :unsaid => if dropped.any(span => span.has(at)) { :dropped } else { :skipped }
-  })
+  require marking.marks.size == text.words.size
+  claim result.size == marking.marks.size
+    and result.count(is_wrong) <= marking.marks.count(marks.is_wrong)
+  claim forgives_only_typos(text.words, said, marking.marks, result)
+  claim if dropped.size == 0 and marking.marks.count(marks.is_wrong) == 0 {
+    every verdict in result { verdict is :right | :skipped }
+  }
+
+  var verdicts = List<Verdict>()
+  for at, mark in marking.marks {
+    verdicts.push(match mark {
+      :right => Verdict.right
+      :wrong(k) if words.passes_for(said[k].letters, text.words[at].letters) => :right
+      :wrong(k) => :wrong(said[k].letters)
+      :unsaid => if dropped.any(span => span.has(at)) { :dropped } else { :skipped }
+    })
+  }
+
+  verdicts
 }
 
 fn find_extras(said: [Said], route: [Match]) -> Map<Int, List<Text>> {
+  claim if every i in 1..route.size { route[i].words.size() > 0 } { result.size == 0 }
+
   var extras = Map<Int, List<Text>>()
   for i in 1..route.size {
     if route[i].words.size() > 0 { continue }
@@ -112,4 +181,27 @@ fn find_forks(text: Passage, span: Span, moves: [Fork]) -> List<Fork> {
 fn returns_to(move: Fork, place: Int, text: Passage) -> Bool {
   lure = move.lure else return false
   lure <= place and text.line_number(lure) == text.line_number(place)
+}
+
+pub spec fn is_wrong(verdict: Verdict) -> Bool { verdict is :wrong(_) }
+
+pub spec fn Report.is_blameless(self) -> Bool {
+  @extras.size == 0 and every verdict in @verdicts { verdict is :right | :skipped }
+}
+
+pub spec fn credits(lines: Script, heard: [Said], route: [Match], verdicts: [Verdict]) -> Bool {
+  require lines.is_route(heard, route)
+
+  every i in 1..route.size {
+    marks.is_slip(lines, heard, route[i])
+      or every at in route[i].words.start..route[i].words.end { verdicts.get(at) is some(:right) }
+  }
+}
+
+// He typed a word that sounds like the passage's word `at`, or he spelled that in another way.
+pub spec fn was_said(both: Sides, heard: [Said], at: Int, sound: Str) -> Bool {
+  recital.was_spelled(both, at) or any word in heard {
+    recital.was_typed(both, word.letters)
+      and words.is_close(word.sound.chars.remaining(), sound.chars.remaining())
+  }
 }

@@ -1,0 +1,82 @@
+// Why a recital that only skips lines has no dropped or extra words, and why a right word was
+// typed.
+part of report
+
+// The route has no extra word, skips only whole lines, and doesn't stop just short of the end.
+spec fn is_smooth(lines: Script, route: [Match]) -> Bool {
+  if not marks.only_skips_lines(lines, route) { return false }
+  stop = route[route.size - 1].words.end
+  stop < lines.places()
+    and not lines.is_just_short(stop)
+    and lines.is_edge[lines.span.end]
+    and route[0].words.size() == 0
+    and every i in 1..route.size { route[i].words.size() > 0 }
+}
+
+spec fn is_no_slip(move: Fork, lines: Script) -> Bool {
+  end = move.lure else lines.span.end
+  end - move.at >= script.shortest_skip
+    or (lines.is_edge.get(move.at) == true and lines.is_edge.get(end) == true)
+}
+
+proof fn slips_are_counted(lines: Script, said: [Said], route: [Match], count: Int) {
+  require lines.is_route(said, route) and 0 <= count < route.size
+  claim marks.slips(lines, said, route, count) > 0
+    or every i in 1..count + 1 { not marks.is_slip(lines, said, route[i]) }
+
+  if count > 0 { slips_are_counted(lines, said, route, count - 1) }
+}
+
+proof fn extras_are_slips(lines: Script, said: [Said], route: [Match]) {
+  require lines.is_route(said, route) and lines.suits(said)
+  claim if marks.slips(lines, said, route, route.size - 1) == 0 {
+    every i in 1..route.size { route[i].words.size() > 0 }
+  }
+
+  slips_are_counted(lines, said, route, route.size - 1)
+}
+
+proof fn credit_is_earned(
+  both: Sides,
+  lines: Script,
+  said: [Said],
+  marking: Marking,
+  verdicts: [Verdict],
+) {
+  require lines.is_route(said, marking.route) and recital.has_true_respellings(both, said)
+  require lines.sounds.size == both.wanted.size and marking.marks.size == both.wanted.size
+  require every at, word in both.wanted { lines.sounds[at] == words.sound(word.letters) }
+  require every word in said {
+    word.sound == words.sound(word.letters) and recital.was_typed(both, word.letters)
+  }
+
+  require every at, mark in marking.marks { marks.is_earned(lines, said, marking.route, at, mark) }
+  require forgives_only_typos(both.wanted, said, marking.marks, verdicts)
+  claim every at, verdict in verdicts {
+    if verdict == :right { was_said(both, said, at, lines.sounds[at]) }
+  } by {
+    prove marks.is_earned(lines, said, marking.route, at, marking.marks[at])
+    prove every i in 1..marking.route.size {
+      if marking.route[i].words.has(at) and marking.route[i].is_respelled() {
+        recital.was_spelled(both, at)
+      }
+    }
+  }
+}
+
+spec fn forgives_only_typos(
+  wanted: [Word],
+  said: [Said],
+  given: [Mark],
+  verdicts: [Verdict],
+) -> Bool {
+  given.size == wanted.size and verdicts.size == given.size and every at, mark in given {
+    match mark {
+      :right => verdicts[at] == :right
+      :wrong(k) if 0 <= k < said.size and verdicts[at] == :right =>
+        words.passes_for(said[k].letters, wanted[at].letters)
+      :wrong(_) => true
+      :unsaid => verdicts[at] != :right
+    }
+  }
+}
