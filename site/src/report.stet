@@ -56,6 +56,16 @@ pub fn Report.new(text: Passage, span: Span, typed: Str) -> Report fails TooLong
     }
   }
 
+  // That doesn't rest on finding any spelling, if he typed the words of those lines as they're cut
+  // in the passage. `kept` has their positions.
+  claim if succeeds and text.is_edge(span.end) and Sides(text, typed) returns both {
+    every kept: List<Size> {
+      if types_whole_lines(both, lines, kept) {
+        result.is_blameless() and marks.slips(lines, heard, reading, reading.size - 1) == 0
+      }
+    }
+  }
+
   // He's never given credit for a word that he didn't type.
   claim if succeeds and Sides(text, typed) returns both {
     every at, verdict in result.verdicts {
@@ -72,6 +82,7 @@ pub fn Report.new(text: Passage, span: Span, typed: Str) -> Report fails TooLong
   verdicts = find_verdicts(text, said, marking, dropped)
   proof extras_are_slips(original, said, marking.route)
   prove if is_smooth(original, marking.route) { dropped.size == 0 }
+  proof typed_lines_are_a_route(Sides(text, typed), original, said)
   proof credit_is_earned(Sides(text, typed), original, said, marking, verdicts)
   Report {
     span,
@@ -196,6 +207,26 @@ pub spec fn credits(lines: Script, heard: [Said], route: [Match], verdicts: [Ver
     marks.is_slip(lines, heard, route[i])
       or every at in route[i].words.start..route[i].words.end { verdicts.get(at) is some(:right) }
   }
+}
+
+// He typed the words at `kept`, which are some of the span's lines, in order.
+pub spec fn types_whole_lines(both: Sides, lines: Script, kept: [Size]) -> Bool {
+  stop = place_after(lines, kept, kept.size)
+  kept.size == both.given.size
+    and stop <= lines.span.end
+    and lines.is_edge[stop]
+    and every k, at in kept {
+      at < lines.span.end
+        and marks.goes_on(lines, place_after(lines, kept, k), at)
+        and both.typed.word(k) == both.pasted.word(at)
+        and words.sound(both.given[k].letters) == lines.sounds[at]
+    }
+}
+
+pub spec fn place_after(lines: Script, kept: [Size], count: Int) -> Int {
+  require 0 <= count <= kept.size
+
+  if count == 0 { lines.span.start } else { kept[count - 1] + 1 }
 }
 
 // He typed a word that sounds like the passage's word `at`, or he spelled that in another way.

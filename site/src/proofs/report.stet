@@ -36,6 +36,61 @@ proof fn extras_are_slips(lines: Script, said: [Said], route: [Match]) {
   slips_are_counted(lines, said, route, route.size - 1)
 }
 
+proof fn typed_lines_are_a_route(both: Sides, lines: Script, said: [Said]) {
+  require both.typed.size() == both.given.size and both.pasted.size() == lines.sounds.size
+  require said.size <= script.max_said
+  require if recital.uses_own_words(both) { recital.is_copy(said, both.given) }
+  require every word in said { word.sound == words.sound(word.letters) }
+  claim every kept: List<Size> {
+    if types_whole_lines(both, lines, kept) {
+      any taken: List<Match> { marks.is_whole_lines(lines, said, taken) }
+    }
+  } by {
+    if types_whole_lines(both, lines, kept) {
+      prove recital.uses_own_words(both)
+      prove every k, at in kept { said[k].letters == both.given[k].letters }
+      word_for_word(lines, said, kept)
+    }
+  }
+}
+
+proof fn word_for_word(lines: Script, said: [Said], kept: [Size]) {
+  require kept.size == said.size and said.size <= script.max_said
+  require every k, at in kept {
+    at < lines.span.end
+      and marks.goes_on(lines, place_after(lines, kept, k), at)
+      and said[k].sound == lines.sounds[at]
+  }
+
+  require lines.is_edge.get(place_after(lines, kept, kept.size)) == true
+  claim any taken: List<Match> { marks.is_whole_lines(lines, said, taken) }
+
+  route = route_through(lines, kept, kept.size)
+  prove every i, step in route {
+    step.said.end == i and step.words.end == place_after(lines, kept, i)
+  }
+
+  prove lines.is_route(said, route)
+  prove every count in 0..route.size { marks.slips(lines, said, route, count) == 0 }
+  prove marks.is_whole_lines(lines, said, route)
+}
+
+// The route that takes one step for each of the first `count` words that are kept.
+spec fn route_through(lines: Script, kept: [Size], count: Int) -> [Match] {
+  require 0 <= count <= kept.size <= script.max_said and every at in kept { at < lines.span.end }
+  claim result.size == count + 1 and result[0] == Match.empty(0, lines.span.start)
+  claim every i in 1..result.size { result[i] == one_word(i - 1, kept[i - 1]) }
+
+  if count == 0 { return [Match.empty(0, lines.span.start)] }
+  route_through(lines, kept, count - 1) + [one_word(count - 1, kept[count - 1])]
+}
+
+spec fn one_word(k: Size, at: Size) -> Match {
+  require k < Size.max_items() and at < Size.max_items()
+
+  Match { said: Span { start: k, end: k + 1 }, words: Span { start: at, end: at + 1 } }
+}
+
 proof fn credit_is_earned(
   both: Sides,
   lines: Script,
