@@ -222,3 +222,12 @@ test "many skipped lines aren't taken for a dropped last word" {
   pasted = "p q r s a\np\nx\nq\nx\nr\nx\ns\nx\na a"
   expect findings(pasted, "p q r s a a").0 == ".....+.+.+.+.++"
 }
+
+test "each run of skipped lines is one fork, and there's no other" (verses: Verses) {
+  found = report_on(as_pasted(verses), typed_right(verses.filter(it => not it.is_skipped)))
+  starts = found.span.positions().filter(at => {
+    found.verdicts[at] == :skipped and (at == 0 or found.verdicts[at - 1] != :skipped)
+  })
+
+  expect found.forks.map(it => Int(it.at)) == starts
+}

@@ -167,3 +167,8 @@ test "a wrong word at the end of the longest passage is a miss" {
   typist.enter(edit learning, whole, "{lines[..499].join(" ")} oops ")
   expect whole.positions().filter(at => learning.turns[at].has_erred) == [2495]
 }
+
+test "a word that isn't in the passage is always a miss" (verses: Verses, choice: u8) {
+  (learning, said) = (faded(as_pasted(verses), 3), choice % verses.size)
+  expect lines_missed(learning, "{typed_right(verses[..said])} oops ") == [said + 1]
+}
