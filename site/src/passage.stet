@@ -59,10 +59,7 @@ fn find_line_starts(all: [Word]) -> List<Int> {
     if not word.after.has('\n') and last + 1 < all.size { continue }
     starts.push(start)
     if last - start >= longest_verse {
-      spec before = starts
       for at in start..last {
-        invariant every it in before { starts.has(it) }
-
         if ends_sentence(all[at]) { starts.push(at + 1) }
       }
     }

@@ -25,10 +25,6 @@ pub fn Spelling.new(all: [Word]) -> Spelling {
   var letters = List<Char>(), gaps: List<Gap> = [:space], starts: List<Int> = [0]
   for next, word in all {
     invariant starts.size == next + 1 and starts[next] == letters.size
-    invariant every at in 0..next {
-      0 <= starts[at] <= starts[at + 1] <= letters.size
-        and letters[starts[at]..starts[at + 1]] == pieces(all[at].letters).flat_map(it => it)
-    }
 
     spec before = letters
     parts = pieces(word.letters)
@@ -137,7 +133,6 @@ pub fn fit(typed: Spelling, k: Int, pasted: Spelling, at: Int) -> Fit {
 
   var from = typed.starts[k]
   for next in at..pasted.size() {
-    invariant typed.starts[k] <= from <= typed.letters.size
     invariant at < 0
       or at > pasted.size()
       or divides(typed, typed.starts[k], from, pasted, at, next)

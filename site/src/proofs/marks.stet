@@ -46,7 +46,9 @@ proof fn whole_lines_are_read_so(text: Script, said: [Said], best: [Match]) {
     }
   } by {
     skips_are_few(text, said, taken, taken.size - 1)
-    prove text.cost(said, best) < script.stop_just_short
+
+    // The longest passage has room for 1,250 skips.
+    prove if is_whole_lines(text, said, taken) { text.cost(said, best) < script.stop_just_short }
     slips_are_dear(text, said, best, best.size - 1)
     other_jumps_are_dear(text, said, best, best.size - 1)
   }

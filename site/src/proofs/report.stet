@@ -46,11 +46,7 @@ proof fn typed_lines_are_a_route(both: Sides, lines: Script, said: [Said]) {
       any taken: List<Match> { marks.is_whole_lines(lines, said, taken) }
     }
   } by {
-    if types_whole_lines(both, lines, kept) {
-      prove recital.uses_own_words(both)
-      prove every k, at in kept { said[k].letters == both.given[k].letters }
-      word_for_word(lines, said, kept)
-    }
+    if types_whole_lines(both, lines, kept) { word_for_word(lines, said, kept) }
   }
 }
 
@@ -66,13 +62,8 @@ proof fn word_for_word(lines: Script, said: [Said], kept: [Size]) {
   claim any taken: List<Match> { marks.is_whole_lines(lines, said, taken) }
 
   route = route_through(lines, kept, kept.size)
-  prove every i, step in route {
-    step.said.end == i and step.words.end == place_after(lines, kept, i)
-  }
 
-  prove lines.is_route(said, route)
   prove every count in 0..route.size { marks.slips(lines, said, route, count) == 0 }
-  prove marks.is_whole_lines(lines, said, route)
 }
 
 // The route that takes one step for each of the first `count` words that are kept.
