@@ -52,7 +52,10 @@ pub fn Study.revised(self, title: Str, text: Passage) -> Study {
 
   claim every to, it in result.memories {
     pairing.is_paired(moves, to)
-      or (it.stage == :shown and result.turns[to] == Turn {} and not result.prompted.has(to))
+      or (it == Memory(to)
+        and it.stage == :shown
+        and result.turns[to] == Turn {}
+        and not result.prompted.has(to))
   }
 
   changes = Revision(@passage, text)
@@ -184,13 +187,14 @@ pub fn Study.finish_recital(edit self, heard: Report) {
 
   claim every at, before in old @turns { @turns[at].help == before.help }
 
-  // What tripped him up is kept for the card, and nothing else is added.
+  // What tripped him up is kept for the card until he gets it right, and nothing else is added.
   claim every at, before in old @memories {
     has_tripped = heard.verdicts[at] is :wrong(_) | :dropped or (old @prompted).has(at)
     if has_tripped and heard.span.has(at) {
       @memories[at].is_shaky
     } else {
-      before.is_shaky or not @memories[at].is_shaky
+      @memories[at].is_shaky
+        == (before.is_shaky and not (heard.span.has(at) and heard.verdicts[at] == :right))
     }
   }
 

@@ -10,6 +10,8 @@ pub data Turn { help: Help = :unaided, has_erred: Bool = false, is_filled: Bool 
 pub Turn is Json
 
 pub fn Turn.outcome(self, stage: Stage) -> Outcome {
+  claim (result == :recalled) == (stage == :blank and self == Turn { is_filled: true })
+
   if @has_erred or @help == :whole_word { return :missed }
   if @help == :one_letter { return :hinted }
   match stage {
