@@ -44,37 +44,64 @@ what their buttons call, and saving are only tested.
 - Only tested: which texts are accepted, and that the page draws them so.
 
 **Skipping a line never marks the correct words after it as wrong.**
-- Proved: take a recital that goes through the passage in order, skips any whole lines, and has some
-  number of wrong or extra words. No more words than that number are marked wrong, and no more of
-  what was said goes without credit. So if skipping was the only fault, every word that was said is
-  marked right (marks.stet). That holds for any mix of the spellings that were found for his words,
-  such as "am" for both "am" and "a.m.". It rests on a proof that the alignment is the cheapest of
-  all (align.stet), by the costs in script.stet.
-- Only tested: finding those spellings, and putting the sure ones as they were pasted (spelling.stet
-  and recital.stet). So it's generated tests that show, for all three tabs, that typing or leaving
-  out a mark never spoils a right answer.
-- Only tested: finding the lines, which words sound the same, and forgiving typos; which word gets
-  the mark where lines are alike; recitals that also drop words, jump in mid-line or go back; and
-  turning the marks into the report and its joins.
-- Only tested: in Practice, a wrong word holds back whatever is typed after it, so that it isn't
-  tried in the wrong blanks. If it's from elsewhere in the blank's line, it doesn't count as a miss.
+- Proved, of the verdicts that Recite shows (report.stet): if you say whole lines in order, and skip
+  any others, every word that you said is marked right, and none is wrong, dropped or extra. If you
+  also say some number of wrong or extra words, no more than that number are marked wrong or go
+  without credit. A right or skipped word that had no prompt is never set back (study.stet).
+- That rests on proofs that each pasted line counts as a line (passage.stet), and that the alignment
+  is the cheapest of all (align.stet). It holds for whole lines that are cut into words as the
+  passage is, and for any mix of the other spellings that were found, such as "am" for "a.m.".
+- Only tested: that all such spellings are found. So it's generated tests that show, for all three
+  tabs, that typing or leaving out a mark never spoils a right answer.
+- Only tested: cutting text into words, prose into sentences, and lines into parts; which words
+  sound the same; which word gets the mark where lines are alike; which words count as dropped once
+  there's a slip; recitals that jump in mid-line or go back; and finding the joins.
+- Proved, in Practice: only the first blank that's left can get a miss (typist.stet).
+- Only tested, in Practice: when you skip lines and type the rest, only a skipped line gets a miss.
+  A wrong word holds back whatever is typed after it. It's no miss if it's from elsewhere in the
+  blank's line, or if skipped lines would mean that you've typed the blank already.
+
+**You get no credit for a word that you didn't say.**
+- Proved, in Recite: a word is only marked right if you typed it, or letters that spell it
+  (report.stet). Reading the recital loses none of your words and adds none. Each is kept in order,
+  as you typed it or as the passage's words that have its letters (recital.stet, spelling.stet).
+- All of that allows a typo, which is proved to be one letter added, dropped or swapped, in a word
+  of five or more (words.stet). A word that's put as it was pasted can be forgiven a typo for that,
+  and then another if it's said in the place of a word much like it.
+- Only tested: which typos are forgiven, that a space with no mark counts against you, and the
+  credit in Practice and Joins.
+- Checked at run time: that each respelling lies inside the recital and the passage.
 
 **A word that needed a hint doesn't fade further on that attempt.**
 - Proved: a hint or a prompt is recorded; typing in Practice (typist.stet), changing part or
   drilling doesn't forget it; and the word is no more faded when its round or recital ends
   (study.stet). A word that's recalled from nothing does make progress, and a missed one never stays
   blank (memory.stet).
-- Only tested: that a hint outlasts a reload and an edit, and the exact pace of the fading.
+- Proved: an edit pairs as many old words as it can with new ones that sound the same, wherever they
+  are, and each keeps its hint, its prompt and its fading. So a word loses those only if the edit
+  leaves fewer of that word. The other new words start afresh (study.stet).
+- Only tested: which copy of a repeated word is paired with which, that joins outlast an edit, that a
+  hint outlasts a reload, and the exact pace of the fading.
 
 **The card is small, and has just what's needed.**
-- Proved: given the trouble spots, the card has at most 80 words, has nothing but those spots and
-  their cues, and has all of them unless it reports that some were left off (card.stet).
-- Only tested: finding the trouble spots, and which of them get the room.
+- Proved: when a round or a recital ends, each word in it that was missed or hinted is a trouble
+  spot, until you recall it from nothing. So is each join in the report, and a later recital only
+  clears that if you get its word right, and don't go astray there (study.stet, memory.stet).
+- Proved: the card has at most 80 words. It has every trouble spot, unless it has over 64 words and
+  reports that some were left off, and it always has the first five joins. For a join, that means
+  the word where the two ways part. Each has the word before it as a cue. Nothing is on it beyond 3
+  words before a troublesome word and 2 after, or for a join, 15 before and 3 after (card.stet).
+- Only tested: which of the other spots get the room, the exact cues, and the number that's reported
+  as left off.
 
 ## Limits
 
 - Some recitals can be read in two ways. One last word after a jump from mid-line, for instance, is
   usually taken for a wrong word.
+- In Practice, a wrong word that a skipped line could explain is held back, but isn't a miss, even
+  if you did forget the blank. That goes by what you've typed since you opened the tab or the part.
+- An edit that cuts a word in one place and adds it in another counts as moving it, so it keeps its
+  fading. Changing "Wi-Fi" to "WiFi" makes a new word.
 - The typo rule also lets a few real words pass, such as "though" for "through".
 - A dash, or a mark with other punctuation beside it, counts as a space. So "U.S.-led" may be typed
   "us led" or "us-led", but not "usled".
