@@ -35,3 +35,7 @@ test "a word stays shaky until it's recalled from nothing" {
   hinted = Memory(2).after(:read).after(:hinted)
   expect hinted.is_shaky and hinted.after(:cued).is_shaky and not hinted.after(:recalled).is_shaky
 }
+
+test "needing help with a word that's on show doesn't make it fade sooner" {
+  expect depths(0, [each(Outcome.hinted, :missed), :read, :read, :read]) == [0, 0, 0, 1]
+}
