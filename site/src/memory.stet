@@ -39,9 +39,16 @@ pub fn Memory.depth(self) -> Int {
   if @is_by_heart() { deepest } else { Int(@stage) }
 }
 
+// It has faded further than `other`, or has less long to wait until it does.
+pub spec fn Memory.is_ahead_of(self, other: Memory) -> Bool {
+  Int(@stage) > Int(other.stage) or (@stage == other.stage and @wait < other.wait)
+}
+
 pub fn Memory.after(self, outcome: Outcome) -> Memory {
   claim if outcome == :hinted { result.stage == @stage }
-  claim if outcome is :hinted | :missed | :untried { result.depth() <= @depth() }
+  claim if outcome is :hinted | :missed | :untried {
+    result.depth() <= @depth() and not result.is_ahead_of(self)
+  }
 
   // A word that he missed never stays out of sight, and one that he knows never comes back.
   claim if outcome == :missed { result.stage != :blank }

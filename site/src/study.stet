@@ -135,7 +135,9 @@ pub fn Study.finish_round(edit self, span: Span) {
 
   // A word that needed a hint doesn't fade further on that attempt.
   claim every at, before in old @memories {
-    if (old @turns)[at].help != :unaided { @memories[at].depth() <= before.depth() }
+    if (old @turns)[at].help != :unaided {
+      @memories[at].depth() <= before.depth() and not @memories[at].is_ahead_of(before)
+    }
   }
 
   // Each word fades by its own record, and by nothing else.
@@ -175,7 +177,9 @@ pub fn Study.finish_recital(edit self, heard: Report) {
 
   // A word that needed a hint doesn't fade further on that attempt.
   claim every at, before in old @memories {
-    if (old @prompted).has(at) { @memories[at].depth() <= before.depth() }
+    if (old @prompted).has(at) {
+      @memories[at].depth() <= before.depth() and not @memories[at].is_ahead_of(before)
+    }
   }
 
   // Only a word that he said fades, and neither saying a word nor skipping it sets it back.
