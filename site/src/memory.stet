@@ -85,7 +85,8 @@ fn Memory.advanced(self) -> Memory {
 }
 
 fn Memory.slipped(self, stage: Stage) -> Memory {
-  Memory { ..self, stage, wait: pace(@slips + 1), slips: @slips + 1, is_shaky: true }
+  wait = if stage == @stage { max(@wait, pace(@slips + 1)) } else { pace(@slips + 1) }
+  Memory { ..self, stage, wait, slips: @slips + 1, is_shaky: true }
 }
 
 // A word that has given trouble stays longer at every stage.
