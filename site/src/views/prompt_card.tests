@@ -40,3 +40,26 @@ test "only the card is printed" {
   tab.set_printing(true)
   expect tab.texts(css("main")) == ["Toast At six she was the one who hid my shoes."]
 }
+
+test "a word that trips him up is on the card, even if he stops in the middle of the attempt" {
+  tab = open_with(rhyme)
+  recite(tab, rhyme)
+  tab.click("Practice")
+  tab.type("The missing word", "one two ")
+  match each("hint", "miss", "prompt") {
+    "hint" => tab.click("Hint")
+    "miss" => tab.type("The missing word", "tie ")
+    else => {
+      tab.click("Recite")
+      tab.type("Your recital", "one two")
+      tab.click("Prompt me")
+    }
+  }
+
+  tab.click("Card")
+  expect tab.texts(css("h2, .index-card li")) == ["Toast", "One, two, buckle …"]
+  recite(tab, rhyme)
+  recite(tab, rhyme)
+  tab.click("Card")
+  expect tab.texts(css("h2")) == ["You don’t need a card"]
+}
