@@ -119,13 +119,13 @@ pub fn Study.fill(edit self, at: Int) {
 }
 
 pub fn Study.stumble(edit self, at: Int) {
-  claim keeps_hints(old self, self)
+  claim @memories[at].is_shaky and keeps_hints(old self, self)
 
   @turns[at].has_erred = true
 }
 
 pub fn Study.hint(edit self, at: Int) {
-  claim @turns[at].help != :unaided and keeps_hints(old self, self)
+  claim @turns[at].help != :unaided and @memories[at].is_shaky and keeps_hints(old self, self)
 
   @turns[at].help = if @turns[at].help == :unaided { :one_letter } else { :whole_word }
 }
@@ -159,7 +159,7 @@ pub fn Study.finish_round(edit self, span: Span) {
 }
 
 pub fn Study.prompt(edit self, at: Int) {
-  claim @prompted.has(at) and keeps_hints(old self, self)
+  claim @prompted.has(at) and @memories[at].is_shaky and keeps_hints(old self, self)
 
   if not @prompted.has(at) { @prompted.push(at) }
 }
@@ -230,9 +230,24 @@ pub fn Study.drill(edit self, at: Fork, is_right: Bool) {
 
 // In the middle of an attempt, nothing fades and no hint is forgotten.
 pub spec fn keeps_hints(before: Study, after: Study) -> Bool {
-  after.memories == before.memories
+  notes_trouble(before, after)
     and (every at in before.prompted { after.prompted.has(at) })
     and every at, it in before.turns { it.help == :unaided or after.turns[at].help != :unaided }
+}
+
+// A word is shaky as soon as it trips him up, since he may take the card and never end the attempt.
+// Nothing else about its memory changes.
+pub spec fn notes_trouble(before: Study, after: Study) -> Bool {
+  after.memories.size == before.memories.size and every at, it in before.memories {
+    is_new_trouble = has_trouble(after, at) and not has_trouble(before, at)
+    (after.memories[at] == it and not is_new_trouble)
+      or (after.memories[at] == Memory { ..it, is_shaky: true } and has_trouble(after, at))
+  }
+}
+
+pub spec fn has_trouble(learning: Study, at: Int) -> Bool {
+  learning.prompted.has(at)
+    or (learning.turns.get(at) is some(it) and (it.has_erred or it.help != :unaided))
 }
 
 pub spec fn has_same_record(before: Study, from: Int, after: Study, to: Int) -> Bool {
