@@ -122,12 +122,14 @@ pub fn Study.stumble(edit self, at: Int) {
   claim @memories[at].is_shaky and keeps_hints(old self, self)
 
   @turns[at].has_erred = true
+  @memories[at].is_shaky = true
 }
 
 pub fn Study.hint(edit self, at: Int) {
   claim @turns[at].help != :unaided and @memories[at].is_shaky and keeps_hints(old self, self)
 
   @turns[at].help = if @turns[at].help == :unaided { :one_letter } else { :whole_word }
+  @memories[at].is_shaky = true
 }
 
 pub fn Study.finish_round(edit self, span: Span) {
@@ -162,6 +164,7 @@ pub fn Study.prompt(edit self, at: Int) {
   claim @prompted.has(at) and @memories[at].is_shaky and keeps_hints(old self, self)
 
   if not @prompted.has(at) { @prompted.push(at) }
+  @memories[at].is_shaky = true
 }
 
 // A skipped word tells nothing about whether he knows it, since the fault was at the join.

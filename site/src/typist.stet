@@ -128,7 +128,7 @@ fn Typist.is_miss(
   pasted: Spelling,
   is_final: Bool,
 ) -> Bool {
-  not learning.turns[blank].has_erred
+  not (learning.turns[blank].has_erred and learning.memories[blank].is_shaky)
     and not is_in_line(Spelling(held), pasted, learning.passage.line_around(blank), is_final)
     and not has_gone_on(
       learning,
