@@ -103,3 +103,14 @@ test "the words that are missing are counted as the passage spells them" {
   expect answer(tab, "wifi was down")
     == "Tom came to stay. | That’s the wrong turn again. Look at where they part."
 }
+
+test "a join between lines that begin alike stays until he gets the word where they part" {
+  vows = "I promise to love\nI promise to listen\nI promise to cherish\nCheers to you"
+  tab = drilling(vows, "i promise to love i promise to cherish cheers to you")
+  recite(tab, vows.replace("listen", each("cherish", "")))
+  tab.click("Joins 1")
+  expect tab.texts(css("form .verse")) == ["I promise to love"]
+  recite(tab, vows)
+  tab.click("Joins")
+  expect tab.is_visible("No joins to drill")
+}
