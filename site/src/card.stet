@@ -1,5 +1,5 @@
 // Picks the prompts for the card that he takes with him.
-import ./fork { Fork }
+import ./fork { Fork, parting_word }
 import ./passage { Passage, Span }
 import ./study { Study }
 
@@ -54,11 +54,6 @@ pub spec fn shows(inks: [Ink], word: Int) -> Bool {
 
 pub spec fn are_cued(inks: [Ink]) -> Bool {
   every at in 1..inks.size { inks[at] != :needed or inks[at - 1] != :absent }
-}
-
-// The first word that tells the right way from the one that he took, or else the passage's last.
-pub spec fn parting_word(taken: Fork, text: Passage) -> Int {
-  max(taken.at, min(taken.at + taken.echo(text).after, text.words.size - 1))
 }
 
 pub spec fn is_near_trouble(learning: Study, at: Int) -> Bool {

@@ -46,6 +46,11 @@ pub fn Fork.echo(self, text: Passage) -> Echo {
   if before + after >= shortest_echo { Echo { before, after } } else { Echo {} }
 }
 
+// The first word that tells the right way from the one that he took, or else the passage's last.
+pub spec fn parting_word(taken: Fork, text: Passage) -> Int {
+  max(taken.at, min(taken.at + taken.echo(text).after, text.words.size - 1))
+}
+
 fn are_alike(text: Passage, a: Int, b: Int) -> Bool {
   first = text.words.get(a) else return false
   second = text.words.get(b) else return false

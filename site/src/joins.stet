@@ -1,6 +1,6 @@
 // The forks that he has taken wrongly, and how far he has got with drilling each.
 import json { Json }
-import ./fork { Branch, Fork }
+import ./fork { Branch, Fork, parting_word }
 import ./passage { Passage }
 import ./report { Report }
 
@@ -38,12 +38,14 @@ pub fn next_to_drill(all: [Join], last: Fork?) -> Join? {
 pub fn after_recital(all: [Join], text: Passage, heard: Report, prompted: [Int]) -> List<Join> {
   // Every wrong turn gets its own practice, from the beginning.
   claim every taken in heard.forks { result.has(Join { fork: taken }) }
-  claim follow_recital(all, heard, result)
+  claim follow_recital(all, text, heard, prompted, result)
 
   var kept = List<Join>()
   for i, join in all {
     invariant every it in all[..i] {
-      has_fork(kept, it.fork) or heard.forks.has(it.fork) or got_through(heard, it.fork.at)
+      has_fork(kept, it.fork)
+        or heard.forks.has(it.fork)
+        or got_through(it.fork, text, heard, prompted)
     }
 
     answer = join.fork.right_way(text).answer
@@ -56,11 +58,17 @@ pub fn after_recital(all: [Join], text: Passage, heard: Report, prompted: [Int])
 }
 
 // Each fork becomes a join, nothing else does, and a join only goes once he has recited through it.
-pub spec fn follow_recital(before: [Join], heard: Report, after: [Join]) -> Bool {
+pub spec fn follow_recital(
+  before: [Join],
+  text: Passage,
+  heard: Report,
+  prompted: [Int],
+  after: [Join],
+) -> Bool {
   (every taken in heard.forks { has_fork(after, taken) })
     and (every join in after { heard.forks.has(join.fork) or has_fork(before, join.fork) })
     and every join in before {
-      has_fork(after, join.fork) or got_through(heard, join.fork.at)
+      has_fork(after, join.fork) or got_through(join.fork, text, heard, prompted)
     }
 }
 
@@ -68,6 +76,13 @@ pub spec fn has_fork(all: [Join], taken: Fork) -> Bool {
   any join in all { join.fork == taken }
 }
 
-pub spec fn got_through(heard: Report, at: Int) -> Bool {
-  heard.verdicts.get(at) is some(:right) and every taken in heard.forks { taken.at != at }
+// He took the right way by himself, both where it begins and where it parts from the other.
+pub spec fn got_through(it: Fork, text: Passage, heard: Report, prompted: [Int]) -> Bool {
+  got_word(it.at, heard, prompted) and got_word(parting_word(it, text), heard, prompted)
+}
+
+pub spec fn got_word(at: Int, heard: Report, prompted: [Int]) -> Bool {
+  heard.verdicts.get(at) is some(:right)
+    and not prompted.has(at)
+    and every taken in heard.forks { taken.at != at }
 }

@@ -205,7 +205,7 @@ pub fn Study.finish_recital(edit self, heard: Report) {
     }
   }
 
-  claim joins.follow_recital(old @joins, heard, @joins)
+  claim joins.follow_recital(old @joins, @passage, heard, old @prompted, @joins)
 
   @memories = List.filled_by(@memories.size, at => {
     outcome = recital_outcome(heard.verdicts[at], @prompted.has(at))
