@@ -36,6 +36,8 @@ pub fn next_to_drill(all: [Join], last: Fork?) -> Join? {
 
 // Drilling alone doesn't clear a join. It takes a recital that goes through it with no prompt.
 pub fn after_recital(all: [Join], text: Passage, heard: Report, prompted: [Int]) -> List<Join> {
+  require heard.verdicts.size == text.words.size
+
   // Every wrong turn gets its own practice, from the beginning.
   claim every taken in heard.forks { result.has(Join { fork: taken }) }
   claim follow_recital(all, text, heard, prompted, result)
@@ -48,8 +50,11 @@ pub fn after_recital(all: [Join], text: Passage, heard: Report, prompted: [Int])
         or got_through(it.fork, text, heard, prompted)
     }
 
-    answer = join.fork.right_way(text).answer
-    is_cleared = heard.crosses(join.fork.at) and not prompted.any(at => answer.has(at))
+    // Where two lines begin alike, he has only chosen between them after the words that they share.
+    way = join.fork.right_way(text)
+    is_cleared = heard.crosses(join.fork.at)
+      and heard.crosses(min(way.shares.end, text.size() - 1))
+      and not prompted.any(at => way.answer.has(at))
     if not is_cleared and not heard.forks.has(join.fork) { kept.push(join) }
   }
 
