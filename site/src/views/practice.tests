@@ -151,3 +151,13 @@ test "a line that he typed after a skipped one isn't missed, even if he clears t
   tab.type(field, "and love ")
   expect status(tab) == "4 of 4 on your own. Well done!"
 }
+
+test "a word that he leaves out is a miss, and comes back" {
+  tab = all_blanks("I am very happy to be here")
+  tab.type(field, "i am happy ")
+  tab.press("escape")
+  tab.type(field, "very happy to be here ")
+  expect status(tab) == "6 of 7 on your own. The rest won’t fade this time."
+  tab.click("Fade it")
+  expect face(tab) == "||v||||"
+}
