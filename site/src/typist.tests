@@ -172,3 +172,25 @@ test "a word that isn't in the passage is always a miss" (verses: Verses, choice
   (learning, said) = (faded(as_pasted(verses), 3), choice % verses.size)
   expect lines_missed(learning, "{typed_right(verses[..said])} oops ") == [said + 1]
 }
+
+type LineSize = Int where 1 <= it <= 6
+type LineSizes = List<LineSize> where 1 <= it.size <= 4
+
+// With no word twice, a skipped line can't have filled any blank but its own.
+test "where no word is repeated, a wrong word is a miss, unless it begins the line again" (
+  sizes: LineSizes,
+) {
+  lines = List.filled_by(sizes.size, n => List.filled_by(sizes[n], i => "w{n}{i}").join(" "))
+  learning = faded(lines.join("\n"), each(1, 2, 3))
+  (text, whole) = (copy learning.passage, learning.passage.whole())
+  for blank in learning.blanks(whole) {
+    for origin, guess in text.words {
+      var tried = copy learning, typist = Typist {}
+      keys = "{text.quote(Span { start: 0, end: blank })} {guess.letters} "
+      typist.enter(edit tried, whole, keys)
+      missed = whole.positions().filter(at => tried.turns[at].has_erred)
+      is_harmless = origin == blank or origin == text.line_around(blank).start
+      expect if is_harmless { missed.is_empty() } else { missed == [blank] }
+    }
+  }
+}
