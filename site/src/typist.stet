@@ -129,7 +129,7 @@ fn Typist.is_miss(
   is_final: Bool,
 ) -> Bool {
   not (learning.turns[blank].has_erred and learning.memories[blank].is_shaky)
-    and not is_in_line(Spelling(held), pasted, learning.passage.line_around(blank), is_final)
+    and not begins_in(Spelling(held), pasted, harmless_words(learning, blank), is_final)
     and not has_gone_on(
       learning,
       span,
@@ -141,10 +141,16 @@ fn Typist.is_miss(
     )
 }
 
-// A word from elsewhere in the blank's own line shows that he's out of step, and isn't held against
-// the blank. That happens when he skips a line, and the start of the next one fills its blanks.
-fn is_in_line(given: Spelling, pasted: Spelling, line: Span, is_final: Bool) -> Bool {
-  line.positions().any(at => match spelling.fit(given, 0, pasted, at) {
+// Starting the line again doesn't show that he forgot the blank. Nor does passing over one such as
+// "a", whose initial is all of it.
+fn harmless_words(learning: Study, blank: Int) -> Span {
+  line = learning.passage.line_around(blank)
+  if learning.visible(blank) == learning.passage.words[blank].letters { return line }
+  Span { start: line.start, end: line.start + 1 }
+}
+
+fn begins_in(given: Spelling, pasted: Spelling, span: Span, is_final: Bool) -> Bool {
+  span.positions().any(at => match spelling.fit(given, 0, pasted, at) {
     :spelled(_) => true
     :unfinished => not is_final
     :wrong => false
@@ -153,7 +159,8 @@ fn is_in_line(given: Spelling, pasted: Spelling, line: Span, is_final: Bool) -> 
 
 // After a skipped line, his words fill the blanks of that line and not their own. So he may have
 // typed `blank` already, and gone on. That's so if all his words, through the `refused` one, follow
-// the passage and leave out only words that show and lines after the blank's.
+// the passage and leave out only words that show and lines after the blank's. Once he may be past
+// the blank, the refused word can also be from anywhere in its line.
 fn has_gone_on(
   learning: Study,
   span: Span,
@@ -173,7 +180,12 @@ fn has_gone_on(
   places[0].push(span.start)
   for k in 0..places.size {
     earliest = places[k].min() else continue
-    var candidates = next_words(learning, span, places[k].filter(at => at > blank))
+    past_blank = places[k].filter(at => at > blank)
+    var candidates = next_words(learning, span, past_blank)
+    if k == refused and not past_blank.is_empty() {
+      candidates.extend(learning.passage.line_around(blank).positions())
+    }
+
     if by_initial.get(given.word(k)[0]) is some(alike) {
       candidates.extend(alike.filter(at => at >= earliest))
     }

@@ -1,6 +1,7 @@
 import ./helpers { Verses, as_pasted, typed_right }
 import ./memory { Outcome }
 import ./passage { Passage }
+import ./report { Report }
 import ./samples { Sample }
 
 // Fades every third word, types a key at a time, and returns how those words went and what's left.
@@ -139,13 +140,17 @@ test "a respelled word that a skipped line's blank cuts in two is no miss" {
 
 test "only a skipped line gets a miss, however he punctuates the rest" (verses: Verses) {
   keys = "{typed_right(verses.filter(it => not it.is_skipped))} "
-  missed = lines_missed(faded(as_pasted(verses), each(1, 2, 3)), keys)
-  expect missed.all(number => verses[number - 1].is_skipped)
+  var learning = faded(as_pasted(verses), each(1, 2, 3))
+  if each(false, true) {
+    learning.finish_recital(Report(learning.passage, learning.chosen, as_pasted(verses)))
+  }
+
+  expect lines_missed(learning, keys).all(number => verses[number - 1].is_skipped)
 }
 
 test "only a skipped line gets a miss, in every passage of four short lines" {
   set_time_limit(120s)
-  shapes = ["a", "b", "a b", "b a a"]
+  shapes = each(["a", "b", "a b", "b a a"], ["an", "be", "an be", "be an an"])
   (rounds, types_all) = (each(1, 2, 3), each(true, false))
   for choice in 0..256 {
     learning = faded([1, 4, 16, 64].map(unit => shapes[choice / unit % 4]).join("\n"), rounds)
@@ -171,6 +176,10 @@ test "a wrong word at the end of the longest passage is a miss" {
 test "a word that isn't in the passage is always a miss" (verses: Verses, choice: u8) {
   (learning, said) = (faded(as_pasted(verses), 3), choice % verses.size)
   expect lines_missed(learning, "{typed_right(verses[..said])} oops ") == [said + 1]
+}
+
+test "passing over a word of one letter is no miss while its initial shows" {
+  expect typing("This is a very big day", "day ") == ([:untried, :untried], "day ")
 }
 
 type LineSize = Int where 1 <= it <= 6
