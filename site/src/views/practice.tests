@@ -161,3 +161,13 @@ test "a word that he leaves out is a miss, and comes back" {
   tab.click("Fade it")
   expect face(tab) == "||v||||"
 }
+
+test "after a skipped line, typing the blank in front of the words that are held is no miss" {
+  tab = open_with("she you will I\none and who\none and\nlove will love we home")
+  tab.click("Fade it")
+  tab.type(field, "she you will I one and love will ")
+  for key in ["home", "a", "n", "d"] { tab.press(key) }
+  expect tab.value(field) == "andlove will "
+  tab.press("space")
+  expect tab.count(css(".missed")) == 0 and tab.value(field) == ""
+}
