@@ -203,3 +203,19 @@ test "where no word is repeated, a wrong word is a miss, unless it begins the li
     }
   }
 }
+
+test "changing the word that's held never adds a miss" (verses: Verses) {
+  var learning = faded(as_pasted(verses), each(1, 2, 3)), typist = Typist {}
+  whole = learning.passage.whole()
+  typist.enter(edit learning, whole, "{typed_right(verses.filter(it => not it.is_skipped))} ")
+  held = copy (typist.wrong_word else return)
+  (field, before) = (copy typist.text, copy learning.turns)
+  for at in 0..=held.size {
+    // A letter beside the mark in "7:30" would cut the word in two, and the first part may be
+    // right.
+    changed = "{field[..at]}xx{field[at..]}"
+    if words.split(changed).size != words.split(field).size { continue }
+    typist.enter(edit learning, whole, changed)
+    expect learning.turns == before
+  }
+}
