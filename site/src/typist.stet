@@ -35,6 +35,8 @@ pub fn Typist.enter(
     learning.turns[at].has_erred == before.has_erred or is_next_blank(learning, span, at)
   }
 
+  // A held word has a space after it, so each key that changes it would look like a new guess.
+  is_correcting = @wrong_word is not none and not typed.starts_with(@text)
   @wrong_word = none
   @text = typed.trim_start()
   var found = words.split(@text)
@@ -51,7 +53,11 @@ pub fn Typist.enter(
       }
       :waiting => return
       :refused(blank) => {
-        if @is_miss(learning, span, blank, found[k..], pasted, is_final) { learning.stumble(blank) }
+        is_guess = k > 0 or not is_correcting
+        if is_guess and @is_miss(learning, span, blank, found[k..], pasted, is_final) {
+          learning.stumble(blank)
+        }
+
         @wrong_word = found[k].letters
         return
       }
