@@ -115,3 +115,11 @@ test "other letters, and a space that stands for no mark, are still wrong" {
   recite(tab, recital)
   expect tab.texts(css(".faults li")) == ["1 wrong", other_fault]
 }
+
+test "the prompter doesn't take the start of a line for a later line that's just those words" {
+  tab = open_with("Thank you all for coming.\nI am Theo.\nThank you.")
+  tab.click("Recite")
+  tab.type("Your recital", "thank you")
+  tab.click("Prompt me")
+  expect status(tab) == "Psst… all"
+}
