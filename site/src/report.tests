@@ -231,3 +231,11 @@ test "each run of skipped lines is one fork, and there's no other" (verses: Vers
 
   expect found.forks.map(it => Int(it.at)) == starts
 }
+
+test "if he's right so far, he's prompted for the very next word" (verses: Verses, choice: u8) {
+  text = Passage(as_pasted(verses))
+  span = Span { start: text.lines()[choice % verses.size].start, end: text.size() }
+  for end in span.start..=span.end {
+    expect Report(text, span, text.text(Span { start: span.start, end })).stopped_at == end
+  }
+}
