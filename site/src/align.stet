@@ -29,6 +29,16 @@ pub fn cheapest_route(text: Script, said: [Said]) -> List<Match> {
   route
 }
 
+// Where he has got to, in a recital that isn't over. A tie goes as it would if he had stopped there.
+pub fn likeliest_pause(text: Script, said: [Said]) -> Int {
+  require text.suits(said)
+
+  rows = fill_rows(text, said)
+  places = Span { start: 0, end: text.places() }.positions()
+  places.min_by(at => (rows[said.size][at] + text.pause_cost(at), text.stop_cost(at), -at))
+    else panic("a script has at least one place")
+}
+
 fn fill_rows(text: Script, said: [Said]) -> List<List<Int>> {
   proved require text.suits(said)
   claim are_rows(text, said, result, said.size)

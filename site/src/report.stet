@@ -1,4 +1,5 @@
 // Says how a recital went: a verdict on each word, and the forks where he lost his way.
+import ./align
 import ./fork { Fork }
 import ./marks { Mark, Marking }
 import ./passage { Passage, Span }
@@ -18,7 +19,6 @@ pub data Report {
   verdicts: List<Verdict>,
   extras: Map<Int, List<Text>>,
   forks: List<Fork>,
-  stopped_at: Int,
 }
 
 pub data TooLong {}
@@ -89,8 +89,14 @@ pub fn Report.new(text: Passage, span: Span, typed: Str) -> Report fails TooLong
     verdicts,
     extras: find_extras(said, marking.route),
     forks: find_forks(text, span, moves.filter(it => dropped_by(it, text, original) is none)),
-    stopped_at: marking.route[marking.route.size - 1].words.end,
   }
+}
+
+// The word that he needs next, in the middle of a recital.
+pub fn place_reached(text: Passage, span: Span, typed: Str) -> Int fails TooLong {
+  said = recital.hear(text, typed)
+  if said.size > script.max_said { fail TooLong {} }
+  align.likeliest_pause(Script(text, span), said)
 }
 
 pub fn Report.count(self, is_counted: fn(Verdict) -> Bool) -> Int {

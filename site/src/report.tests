@@ -236,6 +236,12 @@ test "if he's right so far, he's prompted for the very next word" (verses: Verse
   text = Passage(as_pasted(verses))
   span = Span { start: text.lines()[choice % verses.size].start, end: text.size() }
   for end in span.start..=span.end {
-    expect Report(text, span, text.text(Span { start: span.start, end })).stopped_at == end
+    expect place_reached(text, span, text.text(Span { start: span.start, end })) == end
   }
+}
+
+test "the prompter follows him past a skipped line or a wrong word" {
+  (typed, place) = each(("{first} five six", 12), ("one two tie", 3), ("{first} um", 5))
+  text = Passage(rhyme)
+  expect place_reached(text, text.whole(), typed) == place
 }

@@ -57,7 +57,12 @@ pub fn Script.start_cost(self, place: Int) -> Int {
 pub fn Script.stop_cost(self, place: Int) -> Int {
   if @is_just_short(place) { return stop_just_short }
   unfinished = if @is_edge[place] { 0 } else { stop_in_mid_line }
-  unfinished + if place > @span.end { overrun } else { 0 }
+  unfinished + @pause_cost(place)
+}
+
+// Someone who has only dried up is as likely to be inside a line as at its end.
+pub fn Script.pause_cost(self, place: Int) -> Int {
+  if place > @span.end { overrun } else { 0 }
 }
 
 pub fn Script.is_just_short(self, place: Int) -> Bool {

@@ -34,21 +34,29 @@ pub view Recite(id: Str, learning: Study, on.drill) {
   }
 }
 
+const too_long = "That’s far longer than the passage. Cut it down first."
+
 view Draft(id: Str, learning: Study, on.check: Report) {
   // The words that the prompter has given since he last typed.
   var whisper: Span? = none
   var notice = ""
   live typed_count = words.split(learning.draft).size
 
-  fn listen() -> Report? {
-    Report(learning.passage, learning.chosen, learning.draft) catch _ {
-      @notice = "That’s far longer than the passage. Cut it down first."
-      return none
+  fn submit() {
+    heard = Report(learning.passage, learning.chosen, learning.draft) catch _ {
+      @notice = too_long
+      return
     }
+
+    on.check(heard)
   }
 
   fn prompt() {
-    place = listen()?.stopped_at else return
+    place = report.place_reached(learning.passage, learning.chosen, learning.draft) catch _ {
+      @notice = too_long
+      return
+    }
+
     at = @whisper?.end else place
     if at < learning.chosen.end {
       given = Span { start: min(place, at), end: at + 1 }
@@ -62,7 +70,7 @@ view Draft(id: Str, learning: Study, on.check: Report) {
     Window.focus("entry")
   }
 
-  <form class="paper" on.submit={if listen() is some(heard) { on.check(heard) }}>
+  <form class="paper" on.submit={submit()}>
     <hgroup>
       <h2>"From memory"</h2>
       <p>
