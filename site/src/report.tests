@@ -245,3 +245,14 @@ test "the prompter follows him past a skipped line or a wrong word" {
   text = Passage(rhyme)
   expect place_reached(text, text.whole(), typed) == place
 }
+
+test "a typo is forgiven after a skipped line that's like its own" {
+  vows = "I promise to love\nI promise to listen\nI promise to cherish\nCheers to you"
+  expect findings(vows, "i promise to love i promise to cheirsh cheers to you")
+    == ("++++....+++++++", [(4, :similar_phrases)])
+}
+
+test "a typo is forgiven beside a dropped or an extra word" {
+  expect findings(first, "one bukcle my shoe").0 == "+_+++"
+  expect findings(first, "one two {each("um bukcle", "bukcle um")} my shoe").0 == "+++++"
+}
