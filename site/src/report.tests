@@ -256,3 +256,23 @@ test "a typo is forgiven beside a dropped or an extra word" {
   expect findings(first, "one bukcle my shoe").0 == "+_+++"
   expect findings(first, "one two {each("um bukcle", "bukcle um")} my shoe").0 == "+++++"
 }
+
+// The first of each is the one that's pasted.
+const typos: List<List<Text>> = [
+  ["to"],
+  ["promise", "promsie", "promse"],
+  ["listen\n", "lisen"],
+  ["cherish\n", "cheirsh", "cherrish"],
+  ["always", "allways"],
+]
+
+test "a forgiven typo changes no verdict and no fork, however faulty the recital" (
+  pasted: Tokens,
+  recital: Tokens,
+  choice: u8,
+) {
+  text = (pasted + [0, 1, 2, 3, 4]).map(n => typos[n][0]).join(" ")
+  var hasty = ""
+  for k, n in recital { hasty.add("{typos[n][(k + choice) % typos[n].size]} ") }
+  expect findings(text, hasty) == findings(text, recital.map(n => typos[n][0]).join(" "))
+}
