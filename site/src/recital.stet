@@ -3,8 +3,9 @@ import ./passage { Passage, Span }
 import ./spelling { Match, Spelling }
 import ./words { Word }
 
-// A word of the recital. If its spelling is in doubt, it has `respellings` for the alignment to
-// choose from, and `ends` has the places in the passage where those end.
+// A word of the recital. If it's a typo, its `sound` is that of the word that he meant. If its
+// spelling is in doubt, it has `respellings` for the alignment to choose from, and `ends` has the
+// places in the passage where those end.
 pub data Said {
   letters: Text,
   sound: Text,
@@ -41,7 +42,7 @@ pub fn hear(text: Passage, recital: Str) -> List<Said> {
   // None of his words is lost, and none is made up.
   claim is_heard_as(sides, sides.given.size, result)
   claim every word in result {
-    word.sound == words.sound(word.letters) and was_typed(sides, word.letters)
+    has_fair_sound(word, text.sounds()) and was_typed(sides, word.letters)
   }
 
   claim has_true_respellings(sides, result)
@@ -51,12 +52,13 @@ pub fn hear(text: Passage, recital: Str) -> List<Said> {
 
   both = Sides(text, recital)
   found = both.given
+  known = text.sounds()
   stretches = find_stretches(both.typed, both.pasted)
   var said = List<Said>(), k = 0
   while k < found.size {
     invariant 0 <= k <= found.size and is_heard_as(both, k, said)
     invariant every word in said {
-      word.sound == words.sound(word.letters) and was_typed(both, word.letters)
+      has_fair_sound(word, known) and was_typed(both, word.letters)
     }
 
     invariant has_true_respellings(both, said)
@@ -73,7 +75,7 @@ pub fn hear(text: Passage, recital: Str) -> List<Said> {
       said.append(as_pasted(text.words[meant.start..meant.end]))
       k = stretch.said.end
     } else {
-      said.push(as_typed(found[k], k, stretches))
+      said.push(as_typed(found[k], k, stretches, known))
       k += 1
     }
   }
@@ -91,8 +93,8 @@ fn as_pasted(meant: [Word]) -> List<Said> {
 }
 
 // The typed word `k`, with a respelling for each stretch that it ends. The shortest comes first.
-fn as_typed(word: Word, k: Int, stretches: [Stretch]) -> Said {
-  claim result.letters == word.letters and result.sound == words.sound(word.letters)
+fn as_typed(word: Word, k: Int, stretches: [Stretch], known: [Text]) -> Said {
+  claim result.letters == word.letters and has_fair_sound(result, known)
   claim every it in result.respellings {
     any stretch in stretches {
       stretch.said.end == k + 1
@@ -103,6 +105,7 @@ fn as_typed(word: Word, k: Int, stretches: [Stretch]) -> Said {
   }
 
   var said = Said(word.letters)
+  if not stretches.any(it => it.said.has(k)) { said.sound = meant_sound(said.sound, known) }
   for stretch in reverse stretches {
     if stretch.said.end != k + 1 { continue }
     said.respellings.push(Respelling {
@@ -115,6 +118,16 @@ fn as_typed(word: Word, k: Int, stretches: [Stretch]) -> Said {
   }
 
   said
+}
+
+// A typo that can only be one word has to be aligned as that word, or it may never land on it.
+fn meant_sound(typed: Str, known: [Text]) -> Text {
+  claim result == typed or is_typo_for(typed, result, known)
+
+  if known.has(typed) { return typed }
+  given = typed.char_list()
+  near = known.filter(it => it.bytes.first() == typed.bytes.first() and words.sounds_like(given, it.char_list()))
+  if near.first() is some(meant) and near.all(it => it == meant) { meant } else { typed }
 }
 
 // They're in the order of their first words.
@@ -177,6 +190,16 @@ pub spec fn is_heard_as(both: Sides, count: Int, said: [Said]) -> Bool {
         and ends_with(said, both.wanted[it.words.start..it.words.end])
         and is_heard_as(both, it.said.start, said[..said.size - it.words.size()])
     }
+}
+
+// A word only sounds like another if the passage doesn't have it, and it's a typo for that.
+pub spec fn has_fair_sound(word: Said, known: [Text]) -> Bool {
+  typed = words.sound(word.letters)
+  word.sound == typed or is_typo_for(typed, word.sound, known)
+}
+
+pub spec fn is_typo_for(typed: Str, meant: Str, known: [Text]) -> Bool {
+  not known.has(typed) and words.is_close(typed.chars.remaining(), meant.chars.remaining())
 }
 
 // Each respelling is of words that he typed, and they do spell each of its spans.

@@ -239,6 +239,6 @@ pub spec fn place_after(lines: Script, kept: [Size], count: Int) -> Int {
 pub spec fn was_said(both: Sides, heard: [Said], at: Int, sound: Str) -> Bool {
   recital.was_spelled(both, at) or any word in heard {
     recital.was_typed(both, word.letters)
-      and words.is_close(word.sound.chars.remaining(), sound.chars.remaining())
+      and words.is_close(words.sound(word.letters).chars.remaining(), sound.chars.remaining())
   }
 }

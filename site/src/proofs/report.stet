@@ -40,7 +40,7 @@ proof fn typed_lines_are_a_route(both: Sides, lines: Script, said: [Said]) {
   require both.typed.size() == both.given.size and both.pasted.size() == lines.sounds.size
   require said.size <= script.max_said
   require if recital.uses_own_words(both) { recital.is_copy(said, both.given) }
-  require every word in said { word.sound == words.sound(word.letters) }
+  require every word in said { recital.has_fair_sound(word, lines.sounds) }
   claim every kept: List<Size> {
     if types_whole_lines(both, lines, kept) {
       any taken: List<Match> { marks.is_whole_lines(lines, said, taken) }
@@ -93,7 +93,7 @@ proof fn credit_is_earned(
   require lines.sounds.size == both.wanted.size and marking.marks.size == both.wanted.size
   require every at, word in both.wanted { lines.sounds[at] == words.sound(word.letters) }
   require every word in said {
-    word.sound == words.sound(word.letters) and recital.was_typed(both, word.letters)
+    recital.has_fair_sound(word, lines.sounds) and recital.was_typed(both, word.letters)
   }
 
   require every at, mark in marking.marks { marks.is_earned(lines, said, marking.route, at, mark) }
