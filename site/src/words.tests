@@ -24,3 +24,17 @@ expect passes_for(each("freind", "frend", "friiend", "friedn"), "friend")
 expect not passes_for(each("friends", "frien", "riend", "fiends", ""), "friend")
 expect not passes_for("those", "these") and not passes_for("form", "from")
 expect not passes_for("10500", "15000")
+
+test "an accent doesn't count, even if it's a stroke or a vowel point" {
+  (typed, pasted) = each(
+    ("soren", "Søren"),
+    ("lukasz", "Łukasz"),
+    ("coeur", "cœur"),
+    ("בראשית", "בְּרֵאשִׁ֖ית"),
+    ("بسم", "بِسْمِ"),
+  )
+
+  expect passes_for(typed, pasted) and passes_for(pasted, typed)
+}
+
+test "a vowel sign that's part of the spelling does count" { expect not passes_for("कल", "काल") }
