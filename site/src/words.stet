@@ -1,5 +1,6 @@
 // Cuts text into words without losing a byte, and says when two words count as the same.
 import json { Json }
+import text_search
 import unicode
 
 // Only `letters` ever fades. The spaces and punctuation around them always show.
@@ -78,7 +79,8 @@ pub fn sound(letters: Str) -> Text {
     if is_in_word(c) and c is not '\u{300}'..='\u{36f}' { plain.push_char(c) }
   }
 
-  plain
+  // This also takes the stroke from "ø", and the vowel points from Hebrew and Arabic.
+  text_search.fold(plain)
 }
 
 const shortest_forgiven = 5
