@@ -38,3 +38,8 @@ test "an accent doesn't count, even if it's a stroke or a vowel point" {
 }
 
 test "a vowel sign that's part of the spelling does count" { expect not passes_for("कल", "काल") }
+
+test "whichever mark is used for an apostrophe, it's one word" {
+  word = "don{each("'", "’", "ʼ", "‘", "´", "`")}t"
+  expect letters("I {word} know") == ["I", word, "know"] and passes_for("dont", word)
+}
