@@ -56,7 +56,7 @@ fn after_joiner(run: Str, tail: Str) -> Str? {
   var right = rest
   next = try right.next_char()
   is_joined = match mark {
-    '\'' | '’' | 'ʼ' => is_alphanumeric(next)
+    '\'' | '’' | 'ʼ' | '‘' | '´' | '`' => is_alphanumeric(next)
     ',' | '.' | ':' => previous.is_digit() and next.is_digit()
     else => false
   }
