@@ -75,3 +75,19 @@ test "a hint outlasts an edit that cuts the words just before it" {
   tab.click("Save")
   expect tab.texts(css(".hinted")) == ["st"]
 }
+
+test "a join outlasts a change to the first word of either of its lines" {
+  tab = open_with(rhyme)
+  recite(tab, rhyme_with_a_skip)
+  tab.click("Edit")
+  (old_word, new_word, ways) = each(
+    ("Five", "5", "Three, four, shut | 5, six, pick"),
+    ("Three", "3", "3, four, shut | Five, six, pick"),
+  )
+
+  tab.type(field, rhyme.replace(old_word, new_word))
+  tab.click("Save")
+  tab.click("Joins 1")
+  tab.click("Show me")
+  expect tab.texts(css(".way .phrase")).join(" | ") == ways
+}
