@@ -45,3 +45,23 @@ test "changing one word moves no other, however often they're repeated" (
   expect moves(as_pasted(verses), edited.map(word => word.written()).join(""))
     == List.filled_by(edited.size, at => if at == changed { -1 } else { at })
 }
+
+type LineSize = Int where 2 <= it <= 5
+type LineSizes = List<LineSize> where 2 <= it.size <= 5
+
+test "changing or cutting one word leaves each fork in its lines" (sizes: LineSizes, choice: u8) {
+  lines = List.filled_by(sizes.size, n => List.filled_by(sizes[n], i => "w{n}{i}").join(" "))
+  before = Passage(lines.join("\n"))
+  word = before.words[choice % before.size()].letters
+  after = Passage(lines.join("\n").replace(word, each("new", "")))
+  changes = Revision(before, after)
+  for at in 0..before.size() {
+    for lure in 0..before.size() {
+      if before.line_number(at) == before.line_number(lure) { continue }
+      kept = changes.follow(Fork { at, lure }) else panic("the fork is lost")
+      expect after.line_number(kept.at) == before.line_number(at)
+      expect kept.lure.map(it => after.line_number(it)) == before.line_number(lure)
+      if after.size() == before.size() { expect kept == Fork { at, lure } }
+    }
+  }
+}
