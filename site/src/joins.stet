@@ -3,6 +3,7 @@ import json { Json }
 import ./fork { Branch, Fork, parting_word }
 import ./passage { Passage }
 import ./report { Report }
+import ./revision { Revision }
 
 pub const drills_needed = 3
 
@@ -60,6 +61,19 @@ pub fn after_recital(all: [Join], text: Passage, heard: Report, prompted: [Int])
 
   kept.extend(heard.forks.map(taken => Join { fork: taken }))
   kept.sorted_by(join => join.fork.at)
+}
+
+// Cutting words can bring two joins together, and then only the first is kept.
+pub fn after_edit(all: [Join], changes: Revision) -> List<Join> {
+  claim every later, join in result { not has_fork(result[..later], join.fork) }
+
+  var kept = List<Join>()
+  for join in all {
+    moved = changes.follow(join.fork) else continue
+    if not kept.any(it => it.fork == moved) { kept.push(Join { ..join, fork: moved }) }
+  }
+
+  kept
 }
 
 // Each fork becomes a join, nothing else does, and a join only goes once he has recited through it.

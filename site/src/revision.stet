@@ -6,9 +6,9 @@ import ./passage { Passage }
 import ./recital { Said }
 import ./script { Script }
 
-// `moves` maps the old position of each word that's kept to its new one. `in_context` has those
-// that the alignment found, which leaves out a word that turned up by itself somewhere else.
-pub type Revision { pub readonly moves: Map<Int, Int>, in_context: Map<Int, Int> }
+// `moves` maps the old position of each word that's kept to its new one. `places` says where
+// each old word's place in its line has gone, whether or not the word is still in it.
+pub type Revision { pub readonly moves: Map<Int, Int>, places: List<Int?> }
 
 pub fn Revision.new(before: Passage, after: Passage) -> Revision {
   claim pairing.are_pairs(before.sounds(), after.sounds(), result.moves)
@@ -21,9 +21,19 @@ pub fn Revision.new(before: Passage, after: Passage) -> Revision {
     for i in 0..run.size { pairs.propose(run.from + i, run.to + i) }
   }
 
-  in_context = copy pairs.moves
+  // This comes first, since a word that turns up by itself says nothing of where its line went.
+  places = List.filled_by(before.size(), at => find_place(at, pairs.moves, before, after))
   pairs.pair_the_rest()
-  Revision { moves: pairs.moves, in_context }
+  Revision { moves: pairs.moves, places }
+}
+
+// It goes by the nearest word in the line that's kept.
+fn find_place(at: Int, moves: Map<Int, Int>, before: Passage, after: Passage) -> Int? {
+  if moves.get(at) is some(to) { return to }
+  kept = before.line_around(at).positions().filter(it => moves.has(it))
+  neighbor = try kept.min_by(it => (it - at).abs())
+  line = after.line_around(moves[neighbor])
+  (moves[neighbor] + at - neighbor).clamp(line.start, line.end - 1)
 }
 
 // Some words that came through the edit together.
@@ -45,9 +55,9 @@ fn find_runs(before: Passage, after: Passage) -> List<Run> {
   runs
 }
 
-// A fork is gone if either of its words is.
+// A fork is gone if either of its lines is, or if its two ways are now the same.
 pub fn Revision.follow(self, taken: Fork) -> Fork? {
-  at = try @in_context.get(taken.at)
-  lure = taken.lure else return Fork { at, lure: none }
-  Fork { at, lure: try @in_context.get(lure) }
+  at = try @places[taken.at]
+  lure = try @places[taken.lure else return Fork { at, lure: none }]
+  if lure == at { none } else { Fork { at, lure } }
 }

@@ -30,6 +30,11 @@ test "a fork goes with its line, even if that line's first word turns up elsewhe
   expect changes.follow(Fork { at: 6, lure: 0 }) == Fork { at: 3, lure: 0 }
 }
 
+test "a fork is gone if the words that he skipped are cut" {
+  changes = Revision(Passage("a b c d e f g h"), Passage("a b g h"))
+  expect changes.follow(Fork { at: 2, lure: 6 }) is none
+}
+
 test "every word stays in its place if only the punctuation changes" (verses: Verses) {
   pasted = as_pasted(verses)
   expect moves(pasted, pasted.replace("\n", "! ")) == Passage(pasted).whole().positions()

@@ -66,7 +66,7 @@ pub fn Study.revised(self, title: Str, text: Passage) -> Study {
     if @prompted.has(from) { next.prompted.push(to) }
   }
 
-  next.joins = @joins.filter_map(join => Join { ..join, fork: try changes.follow(join.fork) })
+  next.joins = joins.after_edit(@joins, changes)
   next.draft = @draft
   if text.parts().has(@chosen) and @chosen.end <= text.size() { next.chosen = @chosen }
   next

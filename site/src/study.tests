@@ -50,3 +50,13 @@ test "a word that he typed from its initial has to be typed again once a recital
   learning.finish_recital(Report(learning.passage, whole, "one two three"))
   expect learning.blanks(whole) == [0, 1, 2]
 }
+
+test "two joins that an edit brings together become one" {
+  var learning = Study("", Passage("a b c d e f g h"))
+  for typed in ["a b", "a b x"] {
+    learning.finish_recital(Report(learning.passage, learning.chosen, typed))
+  }
+
+  expect learning.joins.map(it => Int(it.fork.at)) == [2, 3]
+  expect learning.revised("", Passage("a b d e f g h")).joins.map(it => Int(it.fork.at)) == [2]
+}
