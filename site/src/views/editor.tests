@@ -91,3 +91,24 @@ test "a join outlasts a change to the first word of either of its lines" {
   tab.click("Show me")
   expect tab.texts(css(".way .phrase")).join(" | ") == ways
 }
+
+test "an edit leaves him on the part that he's reciting" {
+  opening = "la ".repeat(18)
+  tab = open_with("{opening}\n\n{rhyme}")
+  tab.click(css(".part:nth-child(3)"))
+  tab.click("Recite")
+  tab.type("Your recital", rhyme)
+  tab.click("Edit")
+  tab.type(field, "Oh {opening}\n\n{rhyme}")
+  tab.click("Save")
+  tab.click("Check my recital")
+  expect tab.texts(css("h2, h3")) == ["Word perfect!"]
+}
+
+test "adding a verse leaves him on the whole passage" {
+  tab = open_with("{rhyme} Done.")
+  tab.click("Edit")
+  tab.type(field, "{rhyme} Done.\n\nSeven, eight")
+  tab.click("Save")
+  expect tab.texts(css(".part[aria-pressed=true] b")) == ["Whole passage"]
+}
