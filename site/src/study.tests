@@ -60,3 +60,25 @@ test "two joins that an edit brings together become one" {
   expect learning.joins.map(it => Int(it.fork.at)) == [2, 3]
   expect learning.revised("", Passage("a b d e f g h")).joins.map(it => Int(it.fork.at)) == [2]
 }
+
+type StanzaSize = Int where 16 <= it <= 19
+type StanzaSizes = List<StanzaSize> where 1 <= it.size <= 4
+
+fn stanzas(sizes: [StanzaSize]) -> Passage {
+  written = List.filled_by(sizes.size, n => List.filled_by(sizes[n], i => "w{n}x{i}").join(" "))
+  Passage(written.join("\n\n"))
+}
+
+test "however stanzas are lengthened, shortened, added or cut, he stays on the one he chose" (
+  before: StanzaSizes,
+  after: StanzaSizes,
+) {
+  var learning = Study("", stanzas(before))
+  edited = stanzas(after)
+  expect learning.revised("", edited).chosen == edited.whole()
+  if before.size == 1 { return }
+  for n, part in stanzas(before).parts() {
+    learning.choose(part)
+    expect learning.revised("", edited).chosen == (edited.parts().get(n) else edited.whole())
+  }
+}
