@@ -2,7 +2,7 @@
 import ./align
 import ./fork { Fork }
 import ./pairing { Pairing }
-import ./passage { Passage }
+import ./passage { Passage, Span }
 import ./recital { Said }
 import ./script { Script }
 
@@ -60,4 +60,11 @@ pub fn Revision.follow(self, taken: Fork) -> Fork? {
   at = try @places[taken.at]
   lure = try @places[taken.lure else return Fork { at, lure: none }]
   if lure == at { none } else { Fork { at, lure } }
+}
+
+// Which of the new `parts` has the most of an old part's words, if any has one.
+pub fn Revision.follow_part(self, part: Span, parts: [Span]) -> Span? {
+  kept = @places[part.start..part.end].filter_map(it => it)
+  if kept.is_empty() { return none }
+  parts.max_by(it => kept.count(at => it.has(at)))
 }

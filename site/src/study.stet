@@ -68,7 +68,10 @@ pub fn Study.revised(self, title: Str, text: Passage) -> Study {
 
   next.joins = joins.after_edit(@joins, changes)
   next.draft = @draft
-  if text.parts().has(@chosen) and @chosen.end <= text.size() { next.chosen = @chosen }
+  if @chosen != @passage.whole() and changes.follow_part(@chosen, text.parts()) is some(part) {
+    next.choose(part)
+  }
+
   next
 }
 
