@@ -126,7 +126,9 @@ fn meant_sound(typed: Str, known: [Text]) -> Text {
 
   if known.has(typed) { return typed }
   given = typed.char_list()
-  near = known.filter(it => it.bytes.first() == typed.bytes.first() and words.sounds_like(given, it.char_list()))
+  near = known.filter(
+    it => it.bytes.first() == typed.bytes.first() and words.sounds_like(given, it.char_list())
+  )
   if near.first() is some(meant) and near.all(it => it == meant) { meant } else { typed }
 }
 

@@ -23,7 +23,8 @@ test "whatever he types, the alignment can use its respellings" (pasted: Verses,
 }
 
 test "a typo keeps its letters, and sounds like the word that it can only be" {
-  said = hear(Passage("The world will part, my fiend and friend"), "wrold frend fiend word freind fend")
+  said =
+    hear(Passage("The world will part, my fiend and friend"), "wrold frend fiend word freind fend")
   expect said.map(it => it.letters) == ["wrold", "frend", "fiend", "word", "freind", "fend"]
   expect said.map(it => it.sound) == ["world", "friend", "fiend", "world", "friend", "fiend"]
   expect hear(Passage("trial or trail"), "tral")[0].sound == "tral"
