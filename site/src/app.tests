@@ -84,3 +84,14 @@ test "nothing that he presses breaks the page" {
   tab.click(each("Practice", "Recite", "Joins 2", "Card"))
   tab.run_random_steps(40)
 }
+
+test "opening a saved passage asks before it throws a new one away" {
+  tab = open_with(rhyme)
+  tab.click("All passages")
+  tab.type("Your speech or poem", "A toast that I’m still writing")
+  tab.click(css("li a"))
+  expect tab.value("Your speech or poem") == "A toast that I’m still writing"
+  tab.set_allowed(:dialogs, true)
+  tab.click(css("li a"))
+  expect tab.texts(css("h1")) == ["Toast"]
+}

@@ -112,3 +112,15 @@ test "adding a verse leaves him on the whole passage" {
   tab.click("Save")
   expect tab.texts(css(".part[aria-pressed=true] b")) == ["Whole passage"]
 }
+
+test "Back asks before it throws an edit away" {
+  tab = open_with(rhyme)
+  tab.click("Edit")
+  tab.type(field, "Something else")
+  tab.back()
+  expect tab.value(field) == "Something else"
+  tab.click("Save")
+  tab.click("Edit")
+  tab.back()
+  expect tab.is_visible("Start learning")
+}
