@@ -7,12 +7,12 @@ pub view Editor(id: Str, learning: Study, on.close) {
   live saved = learning.passage.text(learning.passage.whole())
   var title = learning.title
   var pasted = @saved
+  live is_unsaved = @pasted != @saved or @title != learning.title
 
   action dismiss() {
     skip if running
 
-    is_unchanged = @pasted == @saved and @title == learning.title
-    if is_unchanged
+    if not @is_unsaved
         or await dialog.confirm(
           "Discard your changes?",
           accept: "Discard",
@@ -30,6 +30,7 @@ pub view Editor(id: Str, learning: Study, on.close) {
     <PassageForm
       title={edit @title}
       pasted={edit @pasted}
+      is_unsaved={@is_unsaved}
       action_label="Save"
       on.save={
         shelf.revise(id, @title, value)

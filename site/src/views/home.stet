@@ -32,18 +32,20 @@ pub view Home(is_passage_missing: Bool) {
 view NewPassage() {
   var title = ""
   var pasted = ""
+  live has_own_text = not @pasted.is_blank() and not Sample.all.any(it => it.body == @pasted)
 
   <section class="paper stack" aria-label="New passage">
     <PassageForm
       title={edit @title}
       pasted={edit @pasted}
+      is_unsaved={@has_own_text}
       action_label="Start learning"
       on.save={router.push("?passage={shelf.add(@title, value)}")}
     >
       <small class="muted">"It never leaves this browser."</small>
     </PassageForm>
     // Once there's text, a sample would only overwrite it.
-    if @pasted.is_blank() or Sample.all.any(sample => sample.body == @pasted) {
+    if not @has_own_text {
       <div class="row samples">
         <small class="muted">"Or try"</small>
         for sample in Sample.all {

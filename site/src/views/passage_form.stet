@@ -1,14 +1,22 @@
+import router
 import ../passage { Passage, Refusal }
 
 pub view PassageForm(
   edit title: Text,
   edit pasted: Text,
+  is_unsaved: Bool,
   action_label: Str,
   on.save: Passage,
   children: view(),
 ) {
   // The complaint only shows for as long as the text is the one that was refused.
   var refused: (Text, Refusal)? = none
+
+  task guard_his_text {
+    run while is_unsaved
+
+    await router.ask_before_leaving("Leave without saving your text?")
+  }
 
   fn save() {
     text = Passage(@pasted) catch refusal {
