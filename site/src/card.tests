@@ -47,3 +47,30 @@ test "a skipped line that begins like the next is prompted where the two part" {
   expect made.prompts().map(span => text.quote(span)) == ["go a b c d e f g left now"]
   expect made.inks.find(:needed) == 2 and made.inks[8] == :needed
 }
+
+// Among these are letters with no sound, one that sounds like four words, and marks by themselves.
+const scraps: List<Text> = [
+  "a", "through", "though", "7", " ", " ", "\n", "-", ".", "´", "\u{301}", "\u{37a}", "\u{640}",
+  "\u{fdfa}", "İ", "\u{ad}", "🥂", "\u{a0}", "٣",
+]
+
+type Scraps = List<u8> where it.size <= 40
+
+fn odd_text(choices: Scraps) -> Text { "a" + choices.map(n => scraps[n % scraps.size]).join("") }
+
+test "any odd text can be recited, edited, drilled and put on a card" (
+  pasted: Scraps,
+  typed: Scraps,
+  added: Scraps,
+) {
+  text = Passage(odd_text(pasted))
+  expect Report(text, text.whole(), odd_text(pasted)).verdicts.all(it => it == :right)
+  var learning = Study("", text)
+  learning.finish_recital(Report(text, text.whole(), odd_text(typed)))
+  edited = learning.revised("", Passage(odd_text(added) + odd_text(pasted)))
+  expect edited.joins.is_empty() or not Card(edited).prompts().is_empty()
+  for join in edited.joins {
+    way = join.fork.right_way(edited.passage)
+    expect way.is_answered_by(edited.passage, edited.passage.quote(way.answer))
+  }
+}
