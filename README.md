@@ -33,6 +33,25 @@ It's written in Stet, whose pages are experimental, and it has only been tried i
     stet test --thorough  # some tests need Chromium
     stet release          # writes a site that works from any folder to site/dist
 
+## Questions for the owner
+
+1. **Should a hint in one tab stop a word from fading in the other?** A round and a recital are
+   separate attempts. So a word that's hinted in an unfinished round can fade in a recital, and one
+   that's prompted in an unfinished recital can fade in Practice. The alternative is to charge the
+   hint to whichever ends first, so that a perfect recital could leave a word on the card.
+2. **Is one last word enough to show a jump?** If you skip a line, also leave out a word beside it,
+   and then say just one more right word, that's read as wrong or extra. The alternative is to trust
+   the passage's last word, which would now and then report a jump that you didn't make.
+3. **Should a typo be forgiven when it makes another word?** "Martial" passes for "marital", and
+   "though" for "through". The alternatives are a dictionary, or forgiving no typos.
+4. **Should a word in a rewritten line start afresh?** A word that's cut in one place and added in
+   another counts as moved, so a new line's "the" can be blank at once. The alternative loses the
+   hints and fading of a word that's really moved by itself.
+5. **Should a passage with no title be named by its first five words?** They then show above Practice
+   and Recite, and don't count as a hint. The alternative is a name such as "Passage 1".
+6. **Should "&" be said as "and"?** It's punctuation, so "and" in its place is an extra word in
+   Recite, and a wrong one in Practice.
+
 ## The rules that it keeps
 
 The proofs are about the plain functions in site/src, for calls that return. What the views draw,
@@ -55,11 +74,11 @@ what their buttons call, and saving are only tested.
   tabs, that typing or leaving out a mark never spoils a right answer.
 - Only tested: cutting text into words, prose into sentences, and lines into parts; which words
   sound the same; which word gets the mark where lines are alike; which words count as dropped once
-  there's a slip; recitals that jump in mid-line or go back; and finding the joins.
+  there's a slip; recitals that leave out a word, jump in mid-line or go back; that a forgiven typo
+  changes no mark; finding the joins; and the place that the prompter picks.
 - Proved, in Practice: only the first blank that's left can get a miss (typist.stet).
 - Only tested, in Practice: when you skip lines and type the rest, only a skipped line gets a miss.
-  A wrong word holds back whatever is typed after it. It's no miss if it's from elsewhere in the
-  blank's line, or if skipped lines would mean that you've typed the blank already.
+  A wrong word holds back whatever is typed after it, and is a miss but for the cases under Limits.
 
 **You get no credit for a word that you didn't say.**
 - Proved, in Recite: a word is only marked right if you typed it, or letters that spell it
@@ -74,25 +93,26 @@ what their buttons call, and saving are only tested.
 
 **A word that needed a hint doesn't fade further on that attempt.**
 - Proved: a hint or a prompt is recorded; typing in Practice (typist.stet), changing part or
-  drilling doesn't forget it; and the word is no more faded when its round or recital ends
-  (study.stet). A word that's recalled from nothing does make progress, and a missed one never stays
-  blank (memory.stet).
+  drilling doesn't forget it; and ending that round or recital neither fades the word nor brings it
+  closer to fading (study.stet). A word that's recalled from nothing does make progress, and a
+  missed one never stays blank (memory.stet).
 - Proved: an edit pairs as many old words as it can with new ones that sound the same, wherever they
   are, and each keeps its hint, its prompt and its fading. So a word loses those only if the edit
   leaves fewer of that word. The other new words start afresh (study.stet).
-- Only tested: which copy of a repeated word is paired with which, that joins outlast an edit, that a
-  hint outlasts a reload, and the exact pace of the fading.
+- Only tested: which copy of a repeated word is paired with which, that joins and the chosen part
+  outlast an edit, that a hint outlasts a reload, and the exact pace of the fading.
 
 **The card is small, and has just what's needed.**
-- Proved: when a round or a recital ends, each word in it that was missed or hinted is a trouble
-  spot, until you recall it from nothing. So is each join in the report, and a later recital only
-  clears that if you get its word right, and don't go astray there (study.stet, memory.stet).
+- Proved: a word is a trouble spot as soon as it gets a hint, a prompt or a miss, and stays one until
+  you recall it from nothing (study.stet, memory.stet). So is each join in a recital's report. A
+  later recital only clears that if you get both its first word and the word where its two ways
+  part, with no prompt, and don't go astray at either (joins.stet).
 - Proved: the card has at most 80 words. It has every trouble spot, unless it has over 64 words and
   reports that some were left off, and it always has the first five joins. For a join, that means
   the word where the two ways part. Each has the word before it as a cue. Nothing is on it beyond 3
   words before a troublesome word and 2 after, or for a join, 15 before and 3 after (card.stet).
-- Only tested: which of the other spots get the room, the exact cues, and the number that's reported
-  as left off.
+- Only tested: that such a recital does clear a join, which of the other spots get the room, the
+  exact cues, and the number that's reported as left off.
 
 ## Limits
 
@@ -100,9 +120,13 @@ what their buttons call, and saving are only tested.
   usually taken for a wrong word.
 - In Practice, a wrong word that a skipped line could explain is held back, but isn't a miss, even
   if you did forget the blank. That goes by what you've typed since you opened the tab or the part.
-- An edit that cuts a word in one place and adds it in another counts as moving it, so it keeps its
-  fading. Changing "Wi-Fi" to "WiFi" makes a new word.
-- The typo rule also lets a few real words pass, such as "though" for "through".
+  Nor is it a miss to begin the line again, to type another of its words while the blank is a letter
+  that shows, or to change a held word in place.
+- An edit keeps a join for as long as both its lines have a word left in them. Changing "Wi-Fi" to
+  "WiFi" makes a new word.
+- A typo that spells another word of the passage, or could be for two of them, is only forgiven if
+  the words around it show its place. Beside a skipped line or a slip, it can be marked wrong.
+- The prompter takes half a word, or an "um" in mid-line, for a wrong word, and gives the next one.
 - A dash, or a mark with other punctuation beside it, counts as a space. So "U.S.-led" may be typed
   "us led" or "us-led", but not "usled".
 - A wrong word stands for one word, so "hifi" for "Wi-Fi" is one wrong and one dropped. Just after a
@@ -110,8 +134,10 @@ what their buttons call, and saving are only tested.
 - Where the passage has the same letters in two ways, such as "am" and "a.m.", their place decides
   which you meant. Said out of place, they count as you typed them.
 - The word count under a recital counts what you've typed, so there "wifi" is one word.
-- Checking a recital of the longest passage holds up the page for a second or two, and for
-  longer if most of its words can be read in two ways.
+- With the longest passage, checking a recital, saving an edit or a prompt near the end holds up the
+  page for a second or two, and for longer if most of the words can be read in two ways.
+- The page asks before you leave a new passage or an edit unsaved, but keeps no draft of it. A
+  recital's marks are only shown until you leave its tab.
 
 ## Stet's parts
 
