@@ -29,8 +29,7 @@ pub fn cheapest_route(text: Script, said: [Said]) -> List<Match> {
   route
 }
 
-// Where he has got to, in a recital that isn't over. A tie goes as it would if he had stopped
-// there.
+// Where he has got to, in a recital that isn't over. A tie goes as it would in a finished one.
 pub fn likeliest_pause(text: Script, said: [Said]) -> Int {
   require text.suits(said)
 

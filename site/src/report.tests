@@ -281,10 +281,12 @@ test "a skipped line and one slip anywhere in the toast cost no other word" {
   set_time_limit(120s)
   text = Passage(Sample.toast.body)
   for line in text.lines() {
-    said = text.whole().positions().filter(at => not line.has(at)).map(at => copy text.words[at].letters)
+    said =
+      text.whole().positions().filter(at => not line.has(at)).map(at => copy text.words[at].letters)
     for k in 0..said.size {
       for instead in ["", "oops"] {
-        found = Report(text, text.whole(), "{said[..k].join(" ")} {instead} {said[k + 1..].join(" ")}")
+        found =
+          Report(text, text.whole(), "{said[..k].join(" ")} {instead} {said[k + 1..].join(" ")}")
         expect found.count(it => it == :right) == said.size - 1 and found.forks.size == 1
         expect found.count(it => it is :wrong(_) | :dropped) <= 1
       }

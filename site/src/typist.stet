@@ -134,7 +134,9 @@ fn Typist.is_miss(
   pasted: Spelling,
   is_final: Bool,
 ) -> Bool {
-  not (learning.turns[blank].has_erred and learning.memories[blank].is_shaky)
+  // A recital may have taken the word off the card since he last missed it in this round.
+  is_recorded = learning.turns[blank].has_erred and learning.memories[blank].is_shaky
+  not is_recorded
     and not begins_in(Spelling(held), pasted, harmless_words(learning, blank), is_final)
     and not has_gone_on(
       learning,

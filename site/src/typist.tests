@@ -182,6 +182,17 @@ test "passing over a word of one letter is no miss while its initial shows" {
   expect typing("This is a very big day", "day ") == ([:untried, :untried], "day ")
 }
 
+test "a word that he recites and then misses again in the same round is shaky again" {
+  var learning = faded("one two three", 1), typist = Typist {}
+  whole = learning.passage.whole()
+  typist.enter(edit learning, whole, "oops ")
+  learning.finish_recital(Report(learning.passage, whole, "one two three"))
+  expect not learning.memories[2].is_shaky
+  typist = Typist {}
+  typist.enter(edit learning, whole, "one two oops ")
+  expect learning.memories[2].is_shaky
+}
+
 type LineSize = Int where 1 <= it <= 6
 type LineSizes = List<LineSize> where 1 <= it.size <= 4
 
