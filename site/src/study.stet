@@ -61,6 +61,14 @@ pub fn Study.revised(self, title: Str, text: Passage) -> Study {
   changes = Revision(@passage, text)
   var next = Study(title, text)
   for from, to in changes.moves {
+    invariant every done, place in changes.moves {
+      _rest.has(done) or has_same_record(self, done, next, place)
+    }
+
+    invariant every at in next.prompted {
+      any done, place in changes.moves { place == at and not _rest.has(done) }
+    }
+
     next.memories[to] = @memories[from]
     next.turns[to] = @turns[from]
     if @prompted.has(from) { next.prompted.push(to) }
