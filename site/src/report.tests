@@ -293,3 +293,14 @@ test "a skipped line and one slip anywhere in the toast cost no other word" {
     }
   }
 }
+
+test "the last word is right after a skipped line and a wrong word" {
+  pasted = "Tom came to stay.\nHe ate all the biryani.\nWi-Fi fixed."
+  expect findings(pasted, "tom came to stay hifi fixed")
+    == ("++++.......+", [(4, :skipped_words(7))])
+}
+
+test "a last word that's right where he is isn't taken for the closing one" {
+  pasted = "We love you dearly, both of you.\nSo here is to you."
+  expect findings(pasted, "we love you") == ("+++.........", [(3, :stopped)])
+}

@@ -123,3 +123,21 @@ test "the prompter doesn't take the start of a line for a later line that's just
   tab.click("Prompt me")
   expect status(tab) == "Psst… all"
 }
+
+test "his closing word is right after a skipped line, and he didn't stop early" {
+  (pasted, recital, score, skipped) = each(
+    (
+      "Please raise your glasses now.\nMay you never let go.\nCheers!",
+      "please raise your glasses cheers",
+      "5 of 11",
+      6,
+    ),
+    ("Raise your glasses. To Nora and Sam! Cheers!", "raise your glasses cheers", "4 of 8", 4),
+  )
+
+  tab = open_with(pasted)
+  recite(tab, recital)
+  expect tab.texts(css("h2, h3")) == ["{score} words right", "You skipped {skipped} words"]
+  expect tab.texts(css(".faults li")) == ["{skipped} skipped"] and tab.is_visible("Joins 1")
+  expect not tab.texts(css("#marked mark")).has("Cheers") and tab.count(css("#marked del")) == 0
+}
