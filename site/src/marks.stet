@@ -4,6 +4,7 @@ import ./passage
 import ./recital { Said }
 import ./script { Script }
 import ./spelling { Match }
+import ./words
 
 part proofs/marks
 
@@ -126,4 +127,23 @@ pub spec fn mark_for(text: Script, said: [Said], step: Match) -> Mark {
   } else {
     :wrong(step.said.start)
   }
+}
+
+pub spec fn ends_on_last_word(text: Script, said: [Said]) -> Bool {
+  text.span.size() > 0 and said.size > 0 and said[said.size - 1].sound == text.sounds[text.span.end - 1]
+}
+
+// His last word passes for the one that he had come to, or he had no more of the span to say.
+pub spec fn ends_in_place(text: Script, said: [Said], route: [Match]) -> Bool {
+  require text.is_route(said, route) and said.size > 0
+
+  (step, word) = (route[route.size - 1], said[said.size - 1])
+  route[route.size - 2].words.end == text.span.end
+    or step.is_respelled()
+    or (step.words.size() > 0
+      and (word.sound == text.sounds[step.words.start]
+        or words.is_close(
+          words.sound(word.letters).chars.remaining(),
+          text.sounds[step.words.start].chars.remaining(),
+        )))
 }

@@ -66,6 +66,12 @@ pub fn Report.new(text: Passage, span: Span, typed: Str) -> Report fails TooLong
     }
   }
 
+  // If he ends on the span's last word, it's right, however he got there. The exceptions are that
+  // what he typed was right for the word that he had come to, or that he was at the end already.
+  claim if succeeds and marks.ends_on_last_word(lines, heard) {
+    result.verdicts[span.end - 1] == :right or marks.ends_in_place(lines, heard, reading)
+  }
+
   // He's never given credit for a word that he didn't type.
   claim if succeeds and Sides(text, typed) returns both {
     every at, verdict in result.verdicts {

@@ -304,3 +304,26 @@ test "a last word that's right where he is isn't taken for the closing one" {
   pasted = "We love you dearly, both of you.\nSo here is to you."
   expect findings(pasted, "we love you") == ("+++.........", [(3, :stopped)])
 }
+
+// The first of each is the one that's pasted.
+const closings: List<List<Text>> = [["Cheers!", "cheers", "cheres"], ["Wi-Fi", "wifi", "wi fi"]]
+
+test "whatever he says before it, the closing word of a part or a passage is right" (
+  pasted: Tokens,
+  recital: Tokens,
+  later: Tokens,
+) {
+  closing = closings[each(0, 1)]
+  part = "a {spell(pasted)} {closing[0]}\n"
+  span = Passage(part).whole()
+  typed = "{spell(recital)} {closing[each(1, 2)]}"
+  found = Report(Passage(part + each("", spell(later))), span, typed)
+  expect found.verdicts[span.end - 1] == :right and found.forks.all(it => it.lure is not none)
+}
+
+test "a closing word is right even if it could be read in two ways" {
+  (closing, typed, signs) = each(("a.m.", "am", "++"), ("coworker", "co-worker", "+"))
+  pasted = "I am here.\nWe co wrote it all.\nEach worker knew my {closing}"
+  expect findings(pasted, "i am here we {typed}")
+    == ("++++........{signs}", [(4, :skipped_words(8))])
+}
