@@ -26,6 +26,10 @@ forgiven. A hyphen, a full stop or a colon is treated alike in Practice, Recite 
 - In Practice, the start of a word, such as "co-" or "7 ", waits in the field for the rest. Enter has
   it judged as it stands.
 
+If the last word that you type in a recital would be wrong or extra, and it's the closing word, which
+you haven't yet said, then it's right. That's the last word of the chosen part, or of the passage if
+you've chosen all of it. What you passed over is skipped or dropped, and you didn't stop early.
+
 It's written in Stet, whose pages are experimental, and it has only been tried in Chromium.
 
     stet run --watch      # serves the page, and needs Node 22.15 or later
@@ -39,17 +43,14 @@ It's written in Stet, whose pages are experimental, and it has only been tried i
    separate attempts. So a word that's hinted in an unfinished round can fade in a recital, and one
    that's prompted in an unfinished recital can fade in Practice. The alternative is to charge the
    hint to whichever ends first, so that a perfect recital could leave a word on the card.
-2. **Is one last word enough to show a jump?** If you skip a line, also leave out a word beside it,
-   and then say just one more right word, that's read as wrong or extra. The alternative is to trust
-   the passage's last word, which would now and then report a jump that you didn't make.
-3. **Should a typo be forgiven when it makes another word?** "Martial" passes for "marital", and
+2. **Should a typo be forgiven when it makes another word?** "Martial" passes for "marital", and
    "though" for "through". The alternatives are a dictionary, or forgiving no typos.
-4. **Should a word in a rewritten line start afresh?** A word that's cut in one place and added in
+3. **Should a word in a rewritten line start afresh?** A word that's cut in one place and added in
    another counts as moved, so a new line's "the" can be blank at once. The alternative loses the
    hints and fading of a word that's really moved by itself.
-5. **Should a passage with no title be named by its first five words?** They then show above Practice
+4. **Should a passage with no title be named by its first five words?** They then show above Practice
    and Recite, and don't count as a hint. The alternative is a name such as "Passage 1".
-6. **Should "&" be said as "and"?** It's punctuation, so "and" in its place is an extra word in
+5. **Should "&" be said as "and"?** It's punctuation, so "and" in its place is an extra word in
    Recite, and a wrong one in Practice.
 
 ## The rules that it keeps
@@ -72,6 +73,10 @@ what their buttons call, and saving are only tested.
   passage is, and for any mix of the other spellings that were found, such as "am" for "a.m.".
 - Only tested: that all such spellings are found. So it's generated tests that show, for all three
   tabs, that typing or leaving out a mark never spoils a right answer.
+- Proved (report.stet): if you end on the closing word, it's marked right, whatever came before. The
+  exceptions are that what you typed passes for the word that you had come to, or that you were at
+  the end already. Only tested: that you then didn't stop early, that it's so for "am" in place of a
+  closing "a.m.", and that a closing word you've already said is blamed like any other.
 - Only tested: cutting text into words, prose into sentences, and lines into parts; which words
   sound the same; which word gets the mark where lines are alike; which words count as dropped once
   there's a slip; recitals that leave out a word, jump in mid-line or go back; that a forgiven typo
@@ -116,8 +121,9 @@ what their buttons call, and saving are only tested.
 
 ## Limits
 
-- Some recitals can be read in two ways. One last word after a jump from mid-line, for instance, is
-  usually taken for a wrong word.
+- Some recitals can be read in two ways. If you end on a wrong word that happens to be the closing
+  one, such as "you", the page reports a jump that you didn't make. Any other last word after a jump
+  from mid-line is usually taken for a wrong word, and so is the closing one by the prompter.
 - In Practice, a wrong word that a skipped line could explain is held back, but isn't a miss, even
   if you did forget the blank. That goes by what you've typed since you opened the tab or the part.
   Nor is it a miss to begin the line again, to type another of its words while the blank is a letter
@@ -130,7 +136,7 @@ what their buttons call, and saving are only tested.
 - A dash, or a mark with other punctuation beside it, counts as a space. So "U.S.-led" may be typed
   "us led" or "us-led", but not "usled".
 - A wrong word stands for one word, so "hifi" for "Wi-Fi" is one wrong and one dropped. Just after a
-  skipped line, and with only a word or two to follow, that can be read as stopping early.
+  skipped line, with only a word or two to follow, it can be read as extra, and "Wi-Fi" as skipped.
 - Where the passage has the same letters in two ways, such as "am" and "a.m.", their place decides
   which you meant. Said out of place, they count as you typed them.
 - The word count under a recital counts what you've typed, so there "wifi" is one word.

@@ -1,6 +1,6 @@
 // Marks each word of the passage by what was said for it.
 import ./align
-import ./passage
+import ./passage { Span }
 import ./recital { Said }
 import ./script { Script }
 import ./spelling { Match }
@@ -37,13 +37,69 @@ pub fn mark_recital(text: Script, said: [Said]) -> Marking {
     }
   }
 
+  claim if ends_on_last_word(text, said) {
+    result.marks[text.span.end - 1] == :right or ends_in_place(text, said, result.route)
+  }
+
   claim every i in 1..result.route.size { is_credited(text, said, result.marks, result.route[i]) }
   claim every at, mark in result.marks { is_earned(text, said, result.route, at, mark) }
 
-  route = align.cheapest_route(text, said)
-  proof skips_add_no_slips(text, said, route)
-  proof whole_lines_are_read_so(text, said, route)
+  cheapest = align.cheapest_route(text, said)
+  proof skips_add_no_slips(text, said, cheapest)
+  proof whole_lines_are_read_so(text, said, cheapest)
+  route = trust_last_word(text, said, cheapest)
   Marking { marks: mark_route(text, said, route), route }
+}
+
+// Many toasts end on one word, which is too little for the alignment to see a jump by. So if his
+// last word would be blamed, and it's the span's last, which he has yet to say, he jumped to it.
+fn trust_last_word(text: Script, said: [Said], route: [Match]) -> List<Match> {
+  proved require text.is_route(said, route) and text.suits(said)
+  claim text.is_route(said, result)
+  claim slips(text, said, result, result.size - 1) <= slips(text, said, route, route.size - 1)
+  claim if slips(text, said, route, route.size - 1) == 0 { result == route }
+  claim if ends_on_last_word(text, said) {
+    mark_route(text, said, result)[text.span.end - 1] == :right or ends_in_place(text, said, result)
+  }
+
+  if route.size == 1 or text.span.size() == 0 { return route }
+  is_said = mark_route(text, said, route)[text.span.end - 1] == :right
+  if is_said or not is_blamed(text, said, route[route.size - 1]) { return route }
+
+  // If he typed it as several words, it takes the place of several steps.
+  for i in reverse 1..route.size {
+    invariant i == route.size or not ends_on_last_word(text, said)
+
+    if route[i - 1].words.end == text.span.end { break }
+    if closing_step(text, said, route[i].said.start) is some(step) { return route[..i] + [step] }
+  }
+
+  route
+}
+
+// Whether the step's word is extra, or is wrong and isn't a typo that's forgiven.
+fn is_blamed(text: Script, said: [Said], step: Match) -> Bool {
+  if step.is_respelled() { return false }
+  if step.words.size() == 0 { return true }
+  (word, wanted) = (said[step.said.start], text.sounds[step.words.start])
+  word.sound != wanted
+    and not words.sounds_like(words.sound(word.letters).char_list(), wanted.char_list())
+}
+
+// The step that ends the span, if that's what he says from his word `k` on.
+fn closing_step(text: Script, said: [Said], k: Int) -> Match? {
+  (rest, word, end) = (Span { start: k, end: said.size }, said[said.size - 1], text.span.end)
+  if rest.size() == 1 and word.sound == text.sounds[end - 1] {
+    return Match { said: rest, words: Span { start: end - 1, end } }
+  }
+
+  for it in word.respellings {
+    if it.count == rest.size() and it.spans.first_where(span => span.end == end) is some(spelled) {
+      return Match { said: rest, words: spelled, has_typo: it.has_typo }
+    }
+  }
+
+  none
 }
 
 // A word that's said twice is right if it was right either time, so he can correct himself.
@@ -130,7 +186,9 @@ pub spec fn mark_for(text: Script, said: [Said], step: Match) -> Mark {
 }
 
 pub spec fn ends_on_last_word(text: Script, said: [Said]) -> Bool {
-  text.span.size() > 0 and said.size > 0 and said[said.size - 1].sound == text.sounds[text.span.end - 1]
+  text.span.size() > 0
+    and said.size > 0
+    and said[said.size - 1].sound == text.sounds[text.span.end - 1]
 }
 
 // His last word passes for the one that he had come to, or he had no more of the span to say.

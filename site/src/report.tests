@@ -105,8 +105,9 @@ test "every fork of any recital has something to drill" (
   }
 }
 
-test "one last word isn't enough to show a jump from the middle of a line" {
-  expect findings(rhyme, "{first} {second} five six pick done").0 == "+++++++++++++x.."
+test "one last word only shows a jump from the middle of a line if it's the closing word" {
+  expect findings(rhyme, "{first} {second} five six pick done") == ("+++++++++++++__+", [])
+  expect findings(rhyme, "{first} three four shut sticks").0 == "++++++++x......."
 }
 
 test "a line that's skipped in the longest passage is found" {
@@ -326,4 +327,26 @@ test "a closing word is right even if it could be read in two ways" {
   pasted = "I am here.\nWe co wrote it all.\nEach worker knew my {closing}"
   expect findings(pasted, "i am here we {typed}")
     == ("++++........{signs}", [(4, :skipped_words(8))])
+}
+
+test "a closing word that he has already said is blamed like any other" {
+  expect findings(rhyme, "{first} {third} done three four done").0 == "+++++++x..++++++"
+  expect report_on(rhyme, "{first} {second} {third} done done").extras.size == 1
+}
+
+test "a typo that's forgiven where he is isn't taken for the closing word" {
+  expect findings("You are my friend and guide.\nHe is a fiend", "you are my fiend").0
+    == "++++......"
+}
+
+test "the closing word is the chosen part's, and not that of a later part" {
+  text = Passage(rhyme)
+  span = Span { start: 0, end: 10 }
+  expect Report(text, span, "one two door").verdicts.map(sign).join("") == "++.......+......"
+  expect Report(text, span, "one two done").verdicts.map(sign).join("") == "++x............."
+}
+
+test "the prompter doesn't take the closing word for a jump" {
+  text = Passage(rhyme)
+  expect place_reached(text, text.whole(), "one two done") == 3
 }
