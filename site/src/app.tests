@@ -95,3 +95,26 @@ test "opening a saved passage asks before it throws a new one away" {
   tab.click(css("li a"))
   expect tab.texts(css("h1")) == ["Toast"]
 }
+
+// As the page saved it while "&" was punctuation, after two recitals that were word perfect.
+fn saved_with_three_words() -> Text {
+  word = `{"stage":"blank","wait":0,"was_recalled":true,"slips":0,"is_shaky":false}`
+  turn = `{"help":"unaided","has_erred":false,"is_filled":false}`
+  `{"title":"To Priya & Tom!","passage":{"words":[{"before":"","letters":"To","after":" "},`
+    + `{"before":"","letters":"Priya","after":" & "},{"before":"","letters":"Tom","after":"!"}],`
+    + `"line_starts":[0]},"memories":[`
+    + "{word},{word},{word}],\"turns\":[{turn},{turn},{turn}],"
+    + `"chosen":{"start":0,"end":3},"draft":"","prompted":[],"joins":[]}`
+}
+
+test "a passage that was saved before “&” was a word gains it, and keeps its progress" {
+  tab = open_tab("/?passage=old")
+  tab.store_file("passages/old", saved_with_three_words().bytes)
+  tab.reload()
+  expect tab.texts(css(".word")) == ["", "", "&", ""]
+  expect tab.texts(css(".legend li")) == ["1 showing", "0 initials", "0 blank", "3 by heart"]
+  recite(tab, "to priya and tom")
+  expect tab.texts(css("h2, #marked")) == ["Word perfect!", "To Priya & Tom!"]
+  tab.reload()
+  expect tab.texts(css(".legend li")) == ["0 showing", "0 initials", "1 blank", "3 by heart"]
+}

@@ -114,3 +114,14 @@ test "a join between lines that begin alike stays until he gets the word where t
   tab.click("Joins")
   expect tab.is_visible("No joins to drill")
 }
+
+test "a drill takes “and” or “&” for either, and doesn't let it be left out" {
+  pasted = "Raise your glasses.\nPriya {each("&", "and")} Tom, be happy.\nWe love you."
+  tab = drilling(pasted, "raise your glasses we love you")
+  for typed in ["priya and tom", "priya&tom"] {
+    expect answer(tab, typed) == "Raise your glasses. | That’s the way."
+  }
+
+  expect answer(tab, "priya tom be")
+    == "Raise your glasses. | Here’s how it goes. Say it aloud once."
+}

@@ -171,3 +171,11 @@ test "after a skipped line, typing the blank in front of the words that are held
   tab.press("space")
   expect tab.count(css(".missed")) == 0 and tab.value(field) == ""
 }
+
+test "“&” fades like any word, is filled by “and”, and still shows as it was pasted" {
+  tab = all_blanks("To Priya & Tom!")
+  expect face(tab) == "|||"
+  tab.type(field, each("to priya and tom ", "to priya & tom ", "to priya&tom "))
+  expect status(tab) == "4 of 4 on your own. Well done!" and tab.count(css(".missed")) == 0
+  expect tab.texts(css("#sheet")) == ["To Priya & Tom!"]
+}

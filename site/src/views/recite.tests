@@ -141,3 +141,17 @@ test "his closing word is right after a skipped line, and he didn't stop early" 
   expect tab.texts(css(".faults li")) == ["{skipped} skipped"] and tab.is_visible("Joins 1")
   expect not tab.texts(css("#marked mark")).has("Cheers") and tab.count(css("#marked del")) == 0
 }
+
+test "“and” and “&” are each right for the other, and have to be said" {
+  tab = open_with("Raise your glasses to Priya {each("&", "and")} Tom!")
+  recite(tab, "raise your glasses to priya {each("and", "&")} tom")
+  expect tab.texts(css("h2, h3")) == ["Word perfect!"]
+  recite(tab, "raise your glasses to priya tom")
+  expect tab.texts(css("h2, h3, .faults li")) == ["6 of 7 words right", "1 dropped"]
+}
+
+test "“&” is a word with no spaces beside it" {
+  tab = open_with("We found a B&B.")
+  recite(tab, each("we found a b and b", "we found a b&b"))
+  expect tab.texts(css("h2, #marked")) == ["Word perfect!", "We found a B&B."]
+}
