@@ -61,3 +61,32 @@ pub fn typed_right(verses: [Verse]) -> Text {
     .map(verse => verse.written(it => if it.is_fault() { it.pasted } else { it.typed }))
     .join(" ")
 }
+
+// Generated text with "and" in it, which each `Conjunction` writes in its own way.
+pub table Conjunction | text: Str {
+  word | " and "
+  spaced | " & "
+  closed | "&"
+  leading | " &"
+  trailing | "& "
+  quoted | " “&” "
+}
+
+pub type Bit = name(Letter) | conjunction(Conjunction) | line_break
+pub type Bits = List<Bit> where it.size <= 30
+
+pub fn with_ampersands(bits: [Bit]) -> Text {
+  var text = ""
+  for i, bit in bits {
+    text.add(match bit {
+      :name(letter) if i > 0 and bits[i - 1] is :name(_) => " {letter.text}"
+      :name(letter) => letter.text
+      :conjunction(way) => way.text
+      :line_break => "\n"
+    })
+  }
+
+  text
+}
+
+pub fn spelled_out(bits: [Bit]) -> Text { with_ampersands(bits).replace("&", " and ") }

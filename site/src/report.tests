@@ -1,5 +1,5 @@
 import ./fork { Kind }
-import ./helpers { Verses, as_pasted, typed_right }
+import ./helpers { Bits, Verses, as_pasted, spelled_out, typed_right, with_ampersands }
 import ./samples { Sample }
 import ./spelling { Spelling }
 
@@ -349,4 +349,20 @@ test "the closing word is the chosen part's, and not that of a later part" {
 test "the prompter doesn't take the closing word for a jump" {
   text = Passage(rhyme)
   expect place_reached(text, text.whole(), "one two done") == 3
+}
+
+test "any recital, however faulty, gets the same report with “&” as with “and”" (
+  pasted: Bits,
+  recital: Bits,
+) {
+  (text, typed) = ("m {with_ampersands(pasted)}", with_ampersands(recital))
+  expect report_by_sound(text, typed)
+    == report_by_sound("m {spelled_out(pasted)}", spelled_out(recital))
+}
+
+test "a drill takes “&” and “and” for each other" (pasted: Bits) {
+  text = Passage("m {each(with_ampersands(pasted), spelled_out(pasted))}")
+  way = Fork { at: 0, lure: none }.right_way(text)
+  typed = "m {each(with_ampersands(pasted), spelled_out(pasted))}"
+  expect way.is_answered_by(text, typed) and way.words_missing(Spelling(text.words), typed) <= 0
 }

@@ -1,4 +1,4 @@
-import ./helpers { Verses, as_pasted, typed_right }
+import ./helpers { Bits, Verses, as_pasted, spelled_out, typed_right, with_ampersands }
 import ./memory { Outcome }
 import ./passage { Passage }
 import ./report { Report }
@@ -229,4 +229,16 @@ test "changing the word that's held never adds a miss" (verses: Verses) {
     typist.enter(edit learning, whole, changed)
     expect learning.turns == before
   }
+}
+
+test "“&” and “and” fill each other's blanks with no miss, wherever they stand" (bits: Bits) {
+  ways = ["m {with_ampersands(bits)}", "m {spelled_out(bits)}"]
+  var learning = faded(ways[each(0, 1)], each(1, 3)), typist = Typist {}
+  whole = learning.passage.whole()
+  for key in "{ways[each(0, 1)].replace("\n", " ")} ".chars {
+    typist.enter(edit learning, whole, "{typist.text}{key}")
+    expect typist.wrong_word is none
+  }
+
+  expect learning.blanks(whole).is_empty() and not learning.turns.any(it => it.has_erred)
 }
