@@ -26,6 +26,10 @@ forgiven. A hyphen, a full stop or a colon is treated alike in Practice, Recite 
 - In Practice, the start of a word, such as "co-" or "7 ", waits in the field for the rest. Enter has
   it judged as it stands.
 
+"&" is the word "and", in the passage and in what you type, with or without spaces beside it. Either
+is right for the other in Practice, Recite and Joins. It's counted, fades and must be said like any
+word, and still shows as "&".
+
 If the last word that you type in a recital would be wrong or extra, and it's the closing word, which
 you haven't yet said, then it's right. That's the last word of the chosen part, or of the passage if
 you've chosen all of it. What you passed over is skipped or dropped, and you didn't stop early.
@@ -50,8 +54,6 @@ It's written in Stet, whose pages are experimental, and it has only been tried i
    hints and fading of a word that's really moved by itself.
 4. **Should a passage with no title be named by its first five words?** They then show above Practice
    and Recite, and don't count as a hint. The alternative is a name such as "Passage 1".
-5. **Should "&" be said as "and"?** It's punctuation, so "and" in its place is an extra word in
-   Recite, and a wrong one in Practice.
 
 ## The rules that it keeps
 
@@ -78,7 +80,7 @@ what their buttons call, and saving are only tested.
   the end already. Only tested: that you then didn't stop early, that it's so for "am" in place of a
   closing "a.m.", and that a closing word you've already said is blamed like any other.
 - Only tested: cutting text into words, prose into sentences, and lines into parts; which words
-  sound the same; which word gets the mark where lines are alike; which words count as dropped once
+  sound the same, as "&" and "and" do; which word gets the mark where lines are alike; which words count as dropped once
   there's a slip; recitals that leave out a word, jump in mid-line or go back; that a forgiven typo
   changes no mark; finding the joins; and the place that the prompter picks.
 - Proved, in Practice: only the first blank that's left can get a miss (typist.stet).

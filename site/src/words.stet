@@ -13,7 +13,7 @@ pub spec fn restored(words: [Word]) -> [u8] {
   words.flat_map(word => word.before.bytes + word.letters.bytes + word.after.bytes)
 }
 
-// Text with no letters or digits in it has no words.
+// Text with no letters, digits or "&" in it has no words.
 pub fn split(text: Str) -> List<Word> {
   claim result.is_empty() or restored(result) == text.bytes
 
@@ -38,10 +38,12 @@ fn is_alphanumeric(c: Char) -> Bool { c != 'ʼ' and (unicode.is_letter(c) or uni
 fn is_in_word(c: Char) -> Bool { is_alphanumeric(c) or unicode.mark_category(c) is not none }
 
 fn gap_size(text: Str) -> Int {
-  unicode.split_prefix_where(text, c => not is_alphanumeric(c)).0.size
+  unicode.split_prefix_where(text, c => not is_alphanumeric(c) and c != '&').0.size
 }
 
 fn letters_size(text: Str) -> Int {
+  // It's a word by itself, even in "B&B".
+  if text.starts_with("&") { return 1 }
   var rest = text
   loop {
     (run, tail) = unicode.split_prefix_where(rest, is_in_word)
@@ -74,6 +76,7 @@ fn trailer_size(text: Str) -> Int {
 
 // A listener can't hear capitals, accents or apostrophes, so words are compared without them.
 pub fn sound(letters: Str) -> Text {
+  if letters == "&" { return "and" }
   var plain = ""
   for c in unicode.nfkd(unicode.fold_full(letters)).chars {
     if is_in_word(c) and c is not '\u{300}'..='\u{36f}' { plain.push_char(c) }

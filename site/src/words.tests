@@ -6,6 +6,7 @@ expect letters("’Tis the dogs’ 1,000th, at 3:30.")
   == ["Tis", "the", "dogs", "1,000th", "at", "3:30"]
 
 expect letters("cafe\u{301} 🥂 Привет") == ["cafe\u{301}", "Привет"]
+expect letters("B&B, &c. &&") == ["B", "&", "B", "&", "c", "&", "&"]
 expect letters(each("", " \n", "… 🥂 —")).is_empty()
 
 test "an indent and an opening quote go with the word after them" {
