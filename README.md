@@ -28,7 +28,8 @@ forgiven. A hyphen, a full stop or a colon is treated alike in Practice, Recite 
 
 "&" is the word "and", in the passage and in what you type, with or without spaces beside it. Either
 is right for the other in Practice, Recite and Joins. It's counted, fades and must be said like any
-word, and still shows as "&".
+word, and still shows as "&". A passage that was saved with "&" as punctuation gains it as a new word
+when the page opens, and keeps its progress.
 
 If the last word that you type in a recital would be wrong or extra, and it's the closing word, which
 you haven't yet said, then it's right. That's the last word of the chosen part, or of the passage if
@@ -106,6 +107,8 @@ what their buttons call, and saving are only tested.
 - Proved: an edit pairs as many old words as it can with new ones that sound the same, wherever they
   are, and each keeps its hint, its prompt and its fading. So a word loses those only if the edit
   leaves fewer of that word. The other new words start afresh (study.stet).
+- Proved: when a saved passage gains its "&"s, its text is the same, and each word that's paired keeps
+  its record (study.stet). Only tested: that each is paired with itself, and that the joins are kept.
 - Only tested: which copy of a repeated word is paired with which, that joins and the chosen part
   outlast an edit, that a hint outlasts a reload, and the exact pace of the fading.
 
@@ -141,6 +144,8 @@ what their buttons call, and saving are only tested.
   skipped line, with only a word or two to follow, it can be read as extra, and "Wi-Fi" as skipped.
 - Where the passage has the same letters in two ways, such as "am" and "a.m.", their place decides
   which you meant. Said out of place, they count as you typed them.
+- If a passage was saved with "&" as punctuation, and counting those would take it over 2,500 words,
+  they stay punctuation, and are extra if you type them, until you edit it down to the limit.
 - The word count under a recital counts what you've typed, so there "wifi" is one word.
 - With the longest passage, checking a recital, saving an edit or a prompt near the end holds up the
   page for a second or two, and for longer if most of the words can be read in two ways.

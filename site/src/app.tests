@@ -111,10 +111,17 @@ test "a passage that was saved before “&” was a word gains it, and keeps its
   tab = open_tab("/?passage=old")
   tab.store_file("passages/old", saved_with_three_words().bytes)
   tab.reload()
-  expect tab.texts(css(".word")) == ["", "", "&", ""]
+  expect tab.texts(css(".word")) == ["", "", "&", ""] and tab.is_focused("The missing word")
   expect tab.texts(css(".legend li")) == ["1 showing", "0 initials", "0 blank", "3 by heart"]
   recite(tab, "to priya and tom")
   expect tab.texts(css("h2, #marked")) == ["Word perfect!", "To Priya & Tom!"]
   tab.reload()
   expect tab.texts(css(".legend li")) == ["0 showing", "0 initials", "1 blank", "3 by heart"]
+}
+
+test "a passage gains its “&” too if it's saved by a tab that still has the old page" {
+  tab = open_tab("/?passage=old")
+  tab.store_file("passages/old", saved_with_three_words().bytes)
+  wait(1s)
+  expect tab.texts(css(".word")) == ["", "", "&", ""]
 }

@@ -64,12 +64,12 @@ pub fn typed_right(verses: [Verse]) -> Text {
 
 // Generated text with "and" in it, which each `Conjunction` writes in its own way.
 pub table Conjunction | text: Str {
-  word | " and "
-  spaced | " & "
-  closed | "&"
-  leading | " &"
-  trailing | "& "
-  quoted | " “&” "
+  word                | " and "
+  spaced              | " & "
+  closed              | "&"
+  leading             | " &"
+  trailing            | "& "
+  quoted              | " “&” "
 }
 
 pub type Bit = name(Letter) | conjunction(Conjunction) | line_break

@@ -27,6 +27,33 @@ pub fn Revision.new(before: Passage, after: Passage) -> Revision {
   Revision { moves: pairs.moves, places }
 }
 
+// For one text that's cut into words in two ways. Nothing has moved, so each word is found by its
+// bytes, and is never taken for another that sounds the same, as "and" would be for a new "&".
+pub fn Revision.of_new_cut(before: Passage, after: Passage) -> Revision {
+  claim pairing.are_pairs(before.sounds(), after.sounds(), result.moves)
+
+  var pairs = Pairing(before.sounds(), after.sounds()), places = List<Int?>()
+  starts = byte_starts(after)
+  for from, start in byte_starts(before) {
+    letters_start = start + before.words[from].before.size
+    pairs.propose(from, starts.partition_point(it => it <= letters_start) - 1)
+    places.push(starts.partition_point(it => it <= start) - 1)
+  }
+
+  Revision { moves: pairs.moves, places }
+}
+
+// Where each word begins in the text, counting the punctuation before it.
+fn byte_starts(text: Passage) -> List<Int> {
+  var starts = List<Int>(), size = 0
+  for word in text.words {
+    starts.push(size)
+    size += word.written().size
+  }
+
+  starts
+}
+
 // It goes by the nearest word in the line that's kept.
 fn find_place(at: Int, moves: Map<Int, Int>, before: Passage, after: Passage) -> Int? {
   if moves.get(at) is some(to) { return to }

@@ -7,10 +7,22 @@ import ./study { Study }
 
 const words_in_default_title = 5
 
-live saved = storage.records<Study>("passages")
+live saved = storage.records<Study>("passages", on.outside_change: update_old_passages())
 
 pub live is_loading = @saved.is_loading
 pub live studies = @saved.all
+
+task update_once_loaded {
+  run while not @is_loading
+
+  update_old_passages()
+}
+
+fn update_old_passages() {
+  for id in @saved.all.keys() {
+    if @saved.all[id].cut_afresh() is some(fresh) { @saved.set(id, fresh) }
+  }
+}
 
 // Returns the new passage's id.
 pub fn add(title: Str, text: Passage) -> Text {

@@ -8,6 +8,7 @@ import ./passage { Passage, Span }
 import ./report { Report, Verdict }
 import ./revision { Revision }
 import ./turn { Turn }
+import ./words
 
 // `prompted` has the words that he has been given during the recital that's in `draft`.
 // They and the turns are saved with the rest, so that a reload doesn't forget a hint.
@@ -50,15 +51,34 @@ pub fn Study.revised(self, title: Str, text: Passage) -> Study {
     }
   }
 
-  claim every to, it in result.memories {
-    pairing.is_paired(moves, to)
-      or (it == Memory(to)
-        and it.stage == :shown
-        and result.turns[to] == Turn {}
-        and not result.prompted.has(to))
+  claim every to in 0..text.words.size { pairing.is_paired(moves, to) or is_new(result, to) }
+
+  @carried_over(title, text, Revision(@passage, text))
+}
+
+// A passage that was saved while "&" was punctuation has to be cut into words again. This is none
+// if there's no need, or if it would then be too long.
+pub fn Study.cut_afresh(self) -> Study? {
+  claim if result is some(fresh) {
+    words.restored(fresh.passage.words) == words.restored(@passage.words)
+      and every from, to in Revision.of_new_cut(@passage, fresh.passage).moves {
+        has_same_record(self, from, fresh, to)
+      }
   }
 
-  changes = Revision(@passage, text)
+  if not @passage.words.any(word => word.before.has('&') or word.after.has('&')) { return none }
+  text = Passage(@passage.text(@passage.whole())) catch _ { return none }
+  @carried_over(@title, text, Revision.of_new_cut(@passage, text))
+}
+
+fn Study.carried_over(self, title: Str, text: Passage, changes: Revision) -> Study {
+  proved require pairing.are_pairs(@passage.sounds(), text.sounds(), changes.moves)
+  claim result.passage == text and result.draft == @draft
+  claim every from, to in changes.moves { has_same_record(self, from, result, to) }
+  claim every to in 0..text.words.size {
+    pairing.is_paired(changes.moves, to) or is_new(result, to)
+  }
+
   var next = Study(title, text)
   for from, to in changes.moves {
     invariant every done, place in changes.moves {
@@ -268,4 +288,13 @@ pub spec fn has_same_record(before: Study, from: Int, after: Study, to: Int) -> 
   after.memories.get(to) == before.memories.get(from)
     and after.turns.get(to) == before.turns.get(from)
     and after.prompted.has(to) == before.prompted.has(from)
+}
+
+pub spec fn is_new(learning: Study, at: Size) -> Bool {
+  require at < learning.memories.size
+
+  learning.memories[at] == Memory(at)
+    and learning.memories[at].stage == :shown
+    and learning.turns[at] == Turn {}
+    and not learning.prompted.has(at)
 }
