@@ -125,3 +125,31 @@ test "a passage gains its “&” too if it's saved by a tab that still has the 
   wait(1s)
   expect tab.texts(css(".word")) == ["", "", "&", ""]
 }
+
+test "with no title, his opening isn't on show while he recites, even after he edits it" {
+  toast = "Good evening, everyone. For those who don't know me, I'm Daniel."
+  tab = open_tab("/")
+  tab.type("Your speech or poem", toast)
+  tab.click("Start learning")
+  tab.click("Recite")
+  expect tab.texts(css("h1")) == ["Your passage"] and not tab.screen().contains("evening")
+  expect tab.title() == "Your passage · A Passage by Heart"
+  tab.click("All passages")
+  expect tab.texts(css("li b")) == ["Good evening, everyone. For those"]
+  tab.click(css("li a"))
+  tab.click("Edit")
+  tab.type("Your speech or poem", toast.replace("evening", "afternoon"))
+  tab.click("Save")
+  expect tab.texts(css("h1")) == ["Your passage"]
+  tab.click("Recite")
+  tab.click("Prompt me")
+  tab.click("Card")
+  expect tab.texts(css("h1, h2")) == ["Your passage", "Good afternoon, everyone. For those"]
+  tab.click("All passages")
+  expect tab.texts(css("li b")) == ["Good afternoon, everyone. For those"]
+  tab.click(css("li a"))
+  tab.click("Edit")
+  tab.type("Title", "Toast")
+  tab.click("Save")
+  expect tab.texts(css("h1")) == ["Toast"] and tab.title() == "Toast · A Passage by Heart"
+}
