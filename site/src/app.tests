@@ -153,3 +153,28 @@ test "with no title, his opening isn't on show while he recites, even after he e
   tab.click("Save")
   expect tab.texts(css("h1")) == ["Toast"] and tab.title() == "Toast · A Passage by Heart"
 }
+
+type WordCount = Int where 1 <= it <= 7
+
+test "with no title, Recite shows none of his words, before or after any edit" (
+  before: WordCount,
+  after: WordCount,
+  is_verse: Bool,
+) {
+  gap = if is_verse { ",\n" } else { " " }
+  tab = open_tab("/")
+  for (word, count, button) in [("secret", before, "Start learning"), ("hidden", after, "Save")] {
+    if button == "Save" { tab.click("Edit") }
+    tab.type("Your speech or poem", List.filled_by(count, n => "{word}{n}").join(gap))
+    tab.click(button)
+    tab.click("Recite")
+    shown = "{tab.title()} {tab.screen()}"
+    expect shown.contains("From memory")
+      and not shown.contains("secret")
+      and not shown.contains("hidden")
+  }
+
+  tab.click("All passages")
+  [listed] = tab.texts(css("li b")) else panic("he has one passage")
+  expect listed.replace(",", "") == List.filled_by(min(after, 5), n => "hidden{n}").join(" ")
+}
