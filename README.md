@@ -35,6 +35,10 @@ If the last word that you type in a recital would be wrong or extra, and it's th
 you haven't yet said, then it's right. That's the last word of the chosen part, or of the passage if
 you've chosen all of it. What you passed over is skipped or dropped, and you didn't stop early.
 
+A passage with no title is named by its first five words, or all of a shorter one, in the list of
+passages and on the card. Where the title is just those words, the heading and the browser's tab say
+"Your passage", so as not to give them away, and the title follows an edit to them.
+
 It's written in Stet, whose pages are experimental, and it has only been tried in Chromium.
 
     stet run --watch      # serves the page, and needs Node 22.15 or later
@@ -53,8 +57,6 @@ It's written in Stet, whose pages are experimental, and it has only been tried i
 3. **Should a word in a rewritten line start afresh?** A word that's cut in one place and added in
    another counts as moved, so a new line's "the" can be blank at once. The alternative loses the
    hints and fading of a word that's really moved by itself.
-4. **Should a passage with no title be named by its first five words?** They then show above Practice
-   and Recite, and don't count as a hint. The alternative is a name such as "Passage 1".
 
 ## The rules that it keeps
 

@@ -18,7 +18,9 @@ test "a passage with no title is named by its first words" {
   tab.type("Your speech or poem", "Friends, Romans,\ncountrymen, lend me your ears")
   expect not tab.is_visible("A wedding toast")
   tab.click("Start learning")
-  expect tab.texts(css("h1")) == ["Friends, Romans, countrymen, lend me"]
+  expect tab.texts(css("h1")) == ["Your passage"]
+  tab.click("All passages")
+  expect tab.texts(css("li b")) == ["Friends, Romans, countrymen, lend me"]
 }
 
 test "a sample can be opened, and is still there after a reload" {
@@ -113,6 +115,7 @@ test "a passage that was saved before “&” was a word gains it, and keeps its
   tab.reload()
   expect tab.texts(css(".word")) == ["", "", "&", ""] and tab.is_focused("The missing word")
   expect tab.texts(css(".legend li")) == ["1 showing", "0 initials", "0 blank", "3 by heart"]
+  expect tab.texts(css("h1")) == ["Your passage"]
   recite(tab, "to priya and tom")
   expect tab.texts(css("h2, #marked")) == ["Word perfect!", "To Priya & Tom!"]
   tab.reload()

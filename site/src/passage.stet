@@ -13,6 +13,8 @@ const longest_verse = 14
 const fewest_in_part = 16
 const plenty_in_part = 60
 
+const words_in_opening = 5
+
 const titles: List<Text> = ["Mr", "Mrs", "Ms", "Dr", "St", "Prof", "Rev", "Jr", "Sr", "vs"]
 
 // The words from `start` up to, but not including, `end`.
@@ -133,3 +135,8 @@ pub fn Passage.text(self, span: Span) -> Text {
 
 // The text of a span, on one line.
 pub fn Passage.quote(self, span: Span) -> Text { @text(span).words().list().join(" ") }
+
+// The first few words, which name a passage that he hasn't given a title.
+pub fn Passage.opening(self) -> Text {
+  @quote(Span { start: 0, end: min(@size(), words_in_opening) })
+}

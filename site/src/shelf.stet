@@ -2,10 +2,8 @@
 import page
 import storage
 import widgets/toasts
-import ./passage { Passage, Span }
+import ./passage { Passage }
 import ./study { Study }
-
-const words_in_default_title = 5
 
 live saved = storage.records<Study>("passages", on.outside_change: update_old_passages())
 
@@ -46,6 +44,5 @@ pub action remove(id: Text) {
 }
 
 fn title_for(title: Str, text: Passage) -> Text {
-  if not title.is_blank() { return title.trim() }
-  text.quote(Span { start: 0, end: min(text.size(), words_in_default_title) })
+  if title.is_blank() { text.opening() } else { title.trim() }
 }

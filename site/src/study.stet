@@ -33,6 +33,11 @@ pub fn Study.new(title: Str, take text: Passage) -> Study {
   Study { title, chosen: text.whole(), passage: text, memories, turns }
 }
 
+// Whether the title is just the passage's first words, and so would give them away.
+pub fn Study.is_named_by_opening(self) -> Bool {
+  words.sounds(@title) == words.sounds(@passage.opening())
+}
+
 // The words that are still there keep their records, hints and joins. New ones start afresh.
 pub fn Study.revised(self, title: Str, text: Passage) -> Study {
   spec before = @passage.sounds()
@@ -79,7 +84,9 @@ fn Study.carried_over(self, title: Str, text: Passage, changes: Revision) -> Stu
     pairing.is_paired(changes.moves, to) or is_new(result, to)
   }
 
-  var next = Study(title, text)
+  follows_opening =
+    title == @title and @is_named_by_opening() and text.opening() != @passage.opening()
+  var next = Study(if follows_opening { text.opening() } else { title }, text)
   for from, to in changes.moves {
     invariant every done, place in changes.moves {
       _rest.has(done) or has_same_record(self, done, next, place)

@@ -137,3 +137,32 @@ test "an old passage keeps its cut if its “&”s would take it over the limit"
     == 2500
   expect saved_before(Study("", Passage("# {"la ".repeat(2500)}"))).cut_afresh() is none
 }
+
+const greeting = "Good evening, everyone. For those who don't know me"
+
+test "only a title that's just the first five words would give them away" {
+  expect Study(
+    each("Good evening, everyone. For those", "Good Evening Everyone For Those"),
+    Passage(greeting),
+  ).is_named_by_opening()
+  expect not Study(
+    each("Toast", "Good evening", "Good evening, everyone. For those who", "🥂"),
+    Passage(greeting),
+  ).is_named_by_opening()
+}
+
+test "such a title follows an edit to those words, and any other is left as he typed it" {
+  (before, edited) = (Passage(greeting), Passage(greeting.replace("evening", "day")))
+  own = "Good Evening Everyone For Those"
+  expect Study(own, before).revised(own, edited).title == "Good day, everyone. For those"
+  expect Study(own, before).revised(own, Passage("{greeting} yet")).title == own
+  expect Study(own, before).revised("Toast", edited).title == "Toast"
+  expect Study("Toast", before).revised(own, edited).title == own
+  expect Study("Good evening", before).revised("Good evening", edited).title == "Good evening"
+}
+
+test "an old passage with no title is still named by its opening once “&” is counted" {
+  text = Passage("To Priya # Tom, our happy pair")
+  fresh = saved_before(Study(text.opening(), text)).cut_afresh() else panic("it has an “&”")
+  expect fresh.title == "To Priya & Tom, our" and fresh.is_named_by_opening()
+}

@@ -86,6 +86,8 @@ pub fn sound(letters: Str) -> Text {
   text_search.fold(plain)
 }
 
+pub fn sounds(text: Str) -> List<Text> { split(text).map(word => sound(word.letters)) }
+
 const shortest_forgiven = 5
 
 // Whether `typed` is the word `wanted`, allowing one slip of the fingers inside a longer word.

@@ -19,6 +19,7 @@ pub view Workspace(id: Str, learning: Study) {
   var activity = Activity.practice
   var is_editing = false
   live pasted = learning.passage.text(learning.passage.whole())
+  live heading = if learning.is_named_by_opening() { "Your passage" } else { copy learning.title }
   live undrilled = learning.joins.count(join => not join.is_drilled())
 
   // Each activity's field has this id. They don't take the focus by themselves, since that would
@@ -30,13 +31,13 @@ pub view Workspace(id: Str, learning: Study) {
     Window.focus("entry")
   }
 
-  <title>"{learning.title} · A Passage by Heart"</title>
+  <title>"{@heading} · A Passage by Heart"</title>
   <main>
     <header class="screen-only">
       <a class="button ghost icon" href="?" aria-label="All passages">
         <Icon name={icons.arrow_left}/>
       </a>
-      <h1>{learning.title}</h1>
+      <h1>{@heading}</h1>
       <button class="ghost" on.click={@is_editing = true}><Icon name={icons.pencil}/>"Edit"</button>
     </header>
     <tabs.Tabs
