@@ -155,3 +155,15 @@ test "“&” is a word with no spaces beside it" {
   recite(tab, each("we found a b and b", "we found a b&b"))
   expect tab.texts(css("h2, #marked")) == ["Word perfect!", "We found a B&B."]
 }
+
+test "the prompter keeps to the part that he has chosen" {
+  (part, first_word, all_of_it) = each((2, "At", twins), (3, "One,", rhyme))
+  tab = open_with("{twins}\n\n{rhyme}")
+  tab.click(css(".part:nth-child({part})"))
+  tab.click("Recite")
+  tab.click("Prompt me")
+  expect status(tab) == "Psst… {first_word}"
+  tab.type("Your recital", all_of_it)
+  tab.click("Prompt me")
+  expect status(tab) == "You’ve reached the end."
+}
