@@ -109,10 +109,12 @@ what their buttons call, and saving are only tested.
 - Proved: an edit pairs as many old words as it can with new ones that sound the same, wherever they
   are, and each keeps its hint, its prompt and its fading. So a word loses those only if the edit
   leaves fewer of that word. The other new words start afresh (study.stet).
+- Proved: each join whose place is found after an edit is kept, with its count of right answers in a
+  row. Where two become one, that has the count of one of them (joins.stet, study.stet).
 - Proved: when a saved passage gains its "&"s, its text is the same, and each word that's paired keeps
   its record (study.stet). Only tested: that each is paired with itself, and that the joins are kept.
-- Only tested: which copy of a repeated word is paired with which, that joins and the chosen part
-  outlast an edit, that a hint outlasts a reload, and the exact pace of the fading.
+- Only tested: which copy of a repeated word is paired with which, finding a join's place and the
+  chosen part after an edit, that a hint outlasts a reload, and the exact pace of the fading.
 
 **The card is small, and has just what's needed.**
 - Proved: a word is a trouble spot as soon as it gets a hint, a prompt or a miss, and stays one until

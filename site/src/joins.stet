@@ -66,6 +66,7 @@ pub fn after_recital(all: [Join], text: Passage, heard: Report, prompted: [Int])
 // Cutting words can bring two joins together, and then only the first is kept.
 pub fn after_edit(all: [Join], changes: Revision) -> List<Join> {
   claim every later, join in result { not has_fork(result[..later], join.fork) }
+  claim follow_edit(all, changes, result)
 
   var kept = List<Join>()
   for join in all {
@@ -88,6 +89,14 @@ pub spec fn follow_recital(
     and (every join in after { heard.forks.has(join.fork) or has_fork(before, join.fork) })
     and every join in before {
       has_fork(after, join.fork) or got_through(join.fork, text, heard, prompted)
+    }
+}
+
+// Each join that an edit can follow is kept, and each that's kept has the streak that it had.
+pub spec fn follow_edit(before: [Join], changes: Revision, after: [Join]) -> Bool {
+  (every join in before { if changes.follow(join.fork) is some(moved) { has_fork(after, moved) } })
+    and every join in after {
+      any it in before { changes.follow(it.fork) == join.fork and it.streak == join.streak }
     }
 }
 

@@ -57,6 +57,7 @@ pub fn Study.revised(self, title: Str, text: Passage) -> Study {
   }
 
   claim every to in 0..text.words.size { pairing.is_paired(moves, to) or is_new(result, to) }
+  claim joins.follow_edit(@joins, Revision(@passage, text), result.joins)
 
   @carried_over(title, text, Revision(@passage, text))
 }
@@ -79,6 +80,7 @@ pub fn Study.cut_afresh(self) -> Study? {
 fn Study.carried_over(self, title: Str, text: Passage, changes: Revision) -> Study {
   proved require pairing.are_pairs(@passage.sounds(), text.sounds(), changes.moves)
   claim result.passage == text and result.draft == @draft
+  claim joins.follow_edit(@joins, changes, result.joins)
   claim every from, to in changes.moves { has_same_record(self, from, result, to) }
   claim every to in 0..text.words.size {
     pairing.is_paired(changes.moves, to) or is_new(result, to)

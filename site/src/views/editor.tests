@@ -124,3 +124,20 @@ test "Back asks before it throws an edit away" {
   tab.back()
   expect tab.is_visible("Start learning")
 }
+
+test "an edit keeps the drills that he has done" {
+  tab = open_with(rhyme)
+  recite(tab, rhyme_with_a_skip)
+  tab.click("Drill the joins")
+  for _ in 0..3 {
+    tab.type("Type the next 3 words", "three four shut")
+    tab.click("Check")
+    tab.click("Next")
+  }
+
+  tab.click("Edit")
+  tab.type(field, "Listen! {rhyme}")
+  tab.click("Save")
+  expect tab.is_visible("Every join is drilled")
+  expect tab.attribute(css(".streak"), "aria-label") == "3 of 3 in a row"
+}
