@@ -242,3 +242,18 @@ test "“&” and “and” fill each other's blanks with no miss, wherever they
 
   expect learning.blanks(whole).is_empty() and not learning.turns.any(it => it.has_erred)
 }
+
+test "each wrong word that's held is a miss when its turn comes, and no sooner" (sizes: LineSizes) {
+  lines = List.filled_by(sizes.size, n => List.filled_by(sizes[n], i => "w{n}{i}").join(" "))
+  var learning = faded(lines.join("\n"), each(1, 2, 3)), typist = Typist {}
+  whole = learning.passage.whole()
+  blanks = learning.blanks(whole)
+  typist.enter(edit learning, whole, "oops ".repeat(blanks.size))
+  for i, blank in blanks {
+    expect whole.positions().filter(at => learning.turns[at].has_erred) == blanks[..i + 1]
+    corrected = learning.passage.words[blank].letters + typist.text["oops".size..]
+    typist.enter(edit learning, whole, corrected)
+  }
+
+  expect learning.blanks(whole).is_empty()
+}

@@ -179,3 +179,13 @@ test "“&” fades like any word, is filled by “and”, and still shows as it
   expect status(tab) == "4 of 4 on your own. Well done!" and tab.count(css(".missed")) == 0
   expect tab.texts(css("#sheet")) == ["To Priya & Tom!"]
 }
+
+test "a wrong word is a miss once he has corrected the one in front of it" {
+  tab = all_blanks("One, two, buckle my shoe.")
+  tab.type(field, "one too tickle ")
+  for key in ["home", "right", "delete"] { tab.press(key) }
+  expect tab.value(field) == "to tickle " and tab.count(css(".missed")) == 1
+  tab.press("w")
+  expect tab.value(field) == "tickle "
+  expect tab.texts(css(".missed")) == ["two", ""] and tab.count(css("#current-blank.missed")) == 1
+}
