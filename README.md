@@ -48,15 +48,11 @@ It's written in Stet, whose pages are experimental, and it has only been tried i
 
 ## Questions for the owner
 
-1. **Should a hint in one tab stop a word from fading in the other?** A round and a recital are
-   separate attempts. So a word that's hinted in an unfinished round can fade in a recital, and one
-   that's prompted in an unfinished recital can fade in Practice. The alternative is to charge the
-   hint to whichever ends first, so that a perfect recital could leave a word on the card.
-2. **Should a typo be forgiven when it makes another word?** "Martial" passes for "marital", and
-   "though" for "through". The alternatives are a dictionary, or forgiving no typos.
-3. **Should a word in a rewritten line start afresh?** A word that's cut in one place and added in
-   another counts as moved, so a new line's "the" can be blank at once. The alternative loses the
-   hints and fading of a word that's really moved by itself.
+1. **With a part chosen, is the whole passage's last word trusted too?** Only the part's is. So if you
+   recite Part 1 and end on the toast's "cheers", that's a wrong word. The alternative is to trust
+   both, which would report a jump out of the part.
+2. **Is a title "just the first five words" if its capitals or punctuation differ?** It is, since it
+   gives them away just as well. The alternative is to compare it letter for letter.
 
 ## The rules that it keeps
 
@@ -106,6 +102,8 @@ what their buttons call, and saving are only tested.
   drilling doesn't forget it; and ending that round or recital neither fades the word nor brings it
   closer to fading (study.stet). A word that's recalled from nothing does make progress, and a
   missed one never stays blank (memory.stet).
+- A round and a recital are separate attempts. So a word that's hinted in an unfinished round can fade
+  in a recital, and one that's prompted in an unfinished recital can fade in Practice.
 - Proved: an edit pairs as many old words as it can with new ones that sound the same, wherever they
   are, and each keeps its hint, its prompt and its fading. So a word loses those only if the edit
   leaves fewer of that word. The other new words start afresh (study.stet).
@@ -139,13 +137,16 @@ what their buttons call, and saving are only tested.
   that shows, or to change a held word in place.
 - An edit keeps a join for as long as both its lines have a word left in them. Changing "Wi-Fi" to
   "WiFi" makes a new word.
+- A word that's cut in one place and added in another has moved, and keeps its record. So a
+  rewritten line's "the" can be blank at once.
+- A forgiven typo may spell another word, so "martial" passes for "marital".
 - A typo that spells another word of the passage, or could be for two of them, is only forgiven if
   the words around it show its place. Beside a skipped line or a slip, it can be marked wrong.
 - The prompter takes half a word, or an "um" in mid-line, for a wrong word, and gives the next one.
 - A dash, or a mark with other punctuation beside it, counts as a space. So "U.S.-led" may be typed
   "us led" or "us-led", but not "usled".
 - A wrong word stands for one word, so "hifi" for "Wi-Fi" is one wrong and one dropped. Just after a
-  skipped line, with only a word or two to follow, it can be read as extra, and "Wi-Fi" as skipped.
+  skipped line, with only a word or two to follow, that can be read as extra, or as stopping early.
 - Where the passage has the same letters in two ways, such as "am" and "a.m.", their place decides
   which you meant. Said out of place, they count as you typed them.
 - If a passage was saved with "&" as punctuation, and counting those would take it over 2,500 words,
