@@ -5,7 +5,12 @@
 /* Without this, nothing would show that a one-letter word has to be typed. */
 .waiting { border-radius: 3px; background: color-mix(in srgb, var(--rule) 30%, transparent) }
 
+/* The highlight goes behind the text, since in "B&B" it reaches over the word before. */
+#sheet { isolation: isolate }
+
 #current-blank {
+  position: relative;
+  z-index: -1;
   border-radius: 3px;
   background: var(--highlight);
   box-shadow: 0 0 0 3px var(--highlight);
