@@ -90,6 +90,7 @@ fn Study.carried_over(self, title: Str, text: Passage, changes: Revision) -> Stu
     title == @title and @is_named_by_opening() and text.opening() != @passage.opening()
   var next = Study(if follows_opening { text.opening() } else { title }, text)
   for from, to in changes.moves {
+    // No two words move to one place, so a record is never overwritten.
     invariant every done, place in changes.moves {
       _rest.has(done) or has_same_record(self, done, next, place)
     }
