@@ -79,9 +79,9 @@ what their buttons call, and saving are only tested.
   the end already. Only tested: that you then didn't stop early, that it's so for "am" in place of a
   closing "a.m.", and that a closing word you've already said is blamed like any other.
 - Only tested: cutting text into words, prose into sentences, and lines into parts; which words
-  sound the same, as "&" and "and" do; which word gets the mark where lines are alike; which words count as dropped once
-  there's a slip; recitals that leave out a word, jump in mid-line or go back; that a forgiven typo
-  changes no mark; finding the joins; and the place that the prompter picks.
+  sound the same, as "&" and "and" do; which word gets the mark where lines are alike; which words
+  count as dropped once there's a slip; recitals that leave out a word, jump in mid-line or go back;
+  that a forgiven typo changes no mark; finding the joins; and the place that the prompter picks.
 - Proved, in Practice: only the first blank that's left can get a miss (typist.stet).
 - Only tested, in Practice: when you skip lines and type the rest, only a skipped line gets a miss.
   A wrong word holds back whatever is typed after it, and is a miss but for the cases under Limits.
