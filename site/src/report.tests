@@ -141,7 +141,23 @@ test "the right letters are word perfect, unless a space stands for no mark" (ve
   found = report_on(as_pasted(verses), recital)
   is_perfect =
     found.count(it => it != :right) == 0 and found.extras.size == 0 and found.forks.is_empty()
-  expect is_perfect == (recital == typed_right(verses))
+  expect (is_perfect and not goes_back(as_pasted(verses), recital))
+    == (recital == typed_right(verses))
+}
+
+fn goes_back(pasted: Str, typed: Str) -> Bool {
+  text = Passage(pasted)
+  route = marks.mark_recital(Script(text, text.whole()), recital.hear(text, typed)).route
+  for i in 1..route.size {
+    if route[i].words.start < route[i - 1].words.end { return true }
+  }
+
+  false
+}
+
+test "stray spaces can happen to spell a recital in which he goes back for what he dropped" {
+  (pasted, typed) = ("a\naa a-a-a\naaa:a", "a a aa.a a aa a a")
+  expect findings(pasted, typed) == ("+++++++", []) and goes_back(pasted, typed)
 }
 
 test "a drill takes the right answer however he punctuates it" (verses: Verses) {
