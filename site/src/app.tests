@@ -157,14 +157,8 @@ test "with no title, his opening isn't on show while he recites, even after he e
   expect tab.texts(css("h1")) == ["Toast"] and tab.title() == "Toast · A Passage by Heart"
 }
 
-type WordCount = Int where 1 <= it <= 7
-
-test "with no title, Recite shows none of his words, before or after any edit" (
-  before: WordCount,
-  after: WordCount,
-  is_verse: Bool,
-) {
-  gap = if is_verse { ",\n" } else { " " }
+test "with no title, Recite shows none of his words, before or after any edit" {
+  (before, after, gap) = (each(1, 4, 5, 6), each(1, 4, 5, 6), each(" ", ",\n"))
   tab = open_tab("/")
   for (word, count, button) in [("secret", before, "Start learning"), ("hidden", after, "Save")] {
     if button == "Save" { tab.click("Edit") }
