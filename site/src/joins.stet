@@ -94,9 +94,13 @@ pub spec fn follow_recital(
 
 // Each join that an edit can follow is kept, and each that's kept has the streak that it had.
 pub spec fn follow_edit(before: [Join], changes: Revision, after: [Join]) -> Bool {
-  (every join in before { if changes.follow(join.fork) is some(moved) { has_fork(after, moved) } })
+  (every join in before {
+    if changes.follow(join.fork) is some(moved) { has_fork(after, moved) }
+  })
     and every join in after {
-      any it in before { changes.follow(it.fork) == join.fork and it.streak == join.streak }
+      any it in before {
+        changes.follow(it.fork) == join.fork and it.streak == join.streak
+      }
     }
 }
 
