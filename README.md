@@ -7,6 +7,7 @@ Paste in up to 2,500 words, in a language that has spaces between them, and work
   you miss comes back, and one that has given you trouble fades more slowly. ↓ gives a hint.
 - **Recite.** Type it from memory, with a prompter if you dry up. The page marks your slips, and
   draws each place where you skipped a line or slid into a similar phrase.
+- **Aloud.** Say it a line at a time, with no typing and no microphone, and mark yourself.
 - **Joins.** Drill those places until you get each three times in a row. Similar phrases are asked
   from both sides. A join is cleared when you recite through it with no prompt.
 - **Card.** Print or copy a card of just the joins and words that still trip you up.
@@ -33,11 +34,17 @@ when the page opens, and keeps its progress.
 
 If the last word that you type in a recital would be wrong or extra, and it's the closing word, which
 you haven't yet said, then it's right. That's the last word of the chosen part, or of the passage if
-you've chosen all of it. What you passed over is skipped or dropped, and you didn't stop early.
+you've chosen all of it. What you passed over is skipped or dropped, and you didn't stop early. So if
+you recite Part 1 and end on the whole toast's "cheers", that's a wrong word.
+
+If a typed recital reaches the end, goes back for words that it left out, and stops short, there's a
+join where you left them out, however few they are. If you begin the line again and finish it, you've
+only corrected yourself.
 
 A passage with no title is named by its first five words, or all of a shorter one, in the list of
 passages and on the card. Where the title is just those words, the heading and the browser's tab say
-"Your passage", so as not to give them away, and the title follows an edit to them.
+"Your passage", so as not to give them away, and the title follows an edit to them. That's so even if
+its capitals or punctuation differ.
 
 It's written in Stet, whose pages are experimental, and it has only been tried in Chromium.
 
@@ -48,11 +55,36 @@ It's written in Stet, whose pages are experimental, and it has only been tried i
 
 ## Questions for the owner
 
-1. **With a part chosen, is the whole passage's last word trusted too?** Only the part's is. So if you
-   recite Part 1 and end on the toast's "cheers", that's a wrong word. The alternative is to trust
-   both, which would report a jump out of the part.
-2. **Is a title "just the first five words" if its capitals or punctuation differ?** It is, since it
-   gives them away just as well. The alternative is to compare it letter for letter.
+1. **What does "Next" do on a skipped line that's reopened?** It counts the line as said, and the page
+   says so, since that's the way to take a skip back. To keep the skip, press "I skipped it" again.
+   The alternative is for "Next" to keep the skip, with another button to undo it.
+2. **Is a line marked if you tap a word and then press "Finish here"?** It isn't, so the tap is lost.
+   Only "Next" and "I skipped it" mark a line. The alternative is to count the tapped words as wrong.
+
+## A run aloud
+
+"Start" takes you through the lines of the chosen part, as Recite counts them. The line is hidden, and
+your only cue is the last one that you said in this run. Say it, and press "Show the line". Then tap
+any words that you got wrong and press "Next", or press "I skipped it". A second tap undoes the first.
+
+- "Prompt me" gives the hidden line a word at a time. "Previous line" reopens the line before, with
+  its marks. A line that you've been shown is never hidden again in that run.
+- Space presses "Start", "Show the line" and "Next", unless you've tabbed to another button. Tab
+  reaches each word, and Enter marks it.
+- A run ends after its last line, or at "Finish here". Choosing another part or saving an edit ends it
+  too, and shows no results. A reload or another tab only pauses it.
+- It then counts as a recital does for the fading, the joins and the card. A tapped word is wrong, and
+  the rest of its line is right. Lines skipped together make one join, to the next line that you said,
+  or "You stopped early" if there's none. Taps in a skipped line don't count.
+- Lines that you haven't marked are untried and make no join, though their prompts count.
+- A run takes a word as far as blank, and only typing makes it "by heart". A word that's by heart stays
+  so, unless it's tapped or prompted.
+- A run is an attempt of its own, and leaves an unfinished typed recital and its prompts alone.
+- A clock runs while a line is hidden, but not while you're in another tab, of the page or the browser,
+  or in the editor. The results give the total, rounded down, and list each line that you said which
+  took more than 3 seconds plus 1 for each word. Hesitating changes no record.
+- Beside "Start" is the time of your latest run through the whole passage with no line skipped, until
+  an edit changes its words. Capitals, accents, punctuation and line breaks aren't such a change.
 
 ## The rules that it keeps
 
