@@ -90,12 +90,14 @@ pub fn Report.new(text: Passage, span: Span, typed: Str) -> Report fails TooLong
   prove if is_smooth(original, marking.route) { dropped.size == 0 }
   proof typed_lines_are_a_route(Sides(text, typed), original, said)
   proof credit_is_earned(Sides(text, typed), original, said, marking, verdicts)
-  Report {
-    span,
-    verdicts,
-    extras: find_extras(said, marking.route),
-    forks: find_forks(text, span, moves.filter(it => dropped_by(it, text, original) is none)),
+  fetched = find_fetched(marking.route, original, said)
+  turns = moves.filter(it => is_wrong_turn(it, text, original, fetched))
+  var forks = find_forks(text, span, turns)
+  if find_early_ending(marking.route, original, said) is some(jump) and not forks.has(jump) {
+    forks.push(jump)
   }
+
+  Report { span, verdicts, extras: find_extras(said, marking.route), forks }
 }
 
 // The word that he needs next, in the middle of a recital.
@@ -149,6 +151,60 @@ fn dropped_by(move: Fork, text: Passage, original: Script) -> Span? {
   // There's a whole line between any two edges.
   if original.is_edge[move.at..end + 1].count(it => it) > 1 { return none }
   Span { start: move.at, end }
+}
+
+// Leaving out a few words is more than a slip if he ends by going back for them.
+fn is_wrong_turn(move: Fork, text: Passage, original: Script, fetched: [Int]) -> Bool {
+  passed = dropped_by(move, text, original) else return true
+  move.lure is not none and fetched.any(at => passed.has(at))
+}
+
+// The words that he left out and went back for once he had reached the end, if he then stopped
+// short.
+fn find_fetched(route: [Match], original: Script, said: [Said]) -> List<Int> {
+  end = original.span.end
+  arrival = route.find_where(step => step.words.end >= end) else return []
+  stop = route[route.size - 1].words.end
+  later = if stop < end {
+    route[arrival + 1..].flat_map(step => step.words.positions())
+  } else {
+    find_afterthought(route, original, said)
+  }
+
+  reached = Set.of(route[..arrival + 1].flat_map(step => step.words.positions()))
+  later.filter(at => not reached.has(at))
+}
+
+// A word or two are too few for the alignment to see a jump by, so it takes them for extra words at
+// the end. This has the positions of each stretch, short of the end, that they spell.
+fn find_afterthought(route: [Match], original: Script, said: [Said]) -> List<Int> {
+  last = route.last_where(step => step.words.size() > 0) else return []
+  added = said[last.said.end..].map(word => copy word.sound)
+  var found = List<Int>()
+  for start in original.span.start..original.span.end - added.size {
+    stretch = Span { start, end: start + added.size }
+    if original.sounds[start..stretch.end] == added { found.extend(stretch.positions()) }
+  }
+
+  found
+}
+
+// In the same way, if he jumps to the last few words and then goes back for all that he passed
+// over, it takes those for extra words, and has him stop just before them.
+fn find_early_ending(route: [Match], original: Script, said: [Said]) -> Fork? {
+  (stop, end) = (route[route.size - 1].words.end, original.span.end)
+  if route.any(step => step.words.end >= end) { return none }
+  closing = original.sounds[stop..end]
+  for i in 1..route.size - closing.size {
+    (at, steps) = (route[i - 1].words.end, route[i..i + closing.size])
+    if original.span.start <= at < stop
+        and steps.all(step => step.words.size() == 0)
+        and steps.map(step => copy said[step.said.start].sound) == closing {
+      return Fork { at, lure: stop }
+    }
+  }
+
+  none
 }
 
 fn find_verdicts(text: Passage, said: [Said], marking: Marking, dropped: [Span]) -> List<Verdict> {

@@ -141,23 +141,64 @@ test "the right letters are word perfect, unless a space stands for no mark" (ve
   found = report_on(as_pasted(verses), recital)
   is_perfect =
     found.count(it => it != :right) == 0 and found.extras.size == 0 and found.forks.is_empty()
-  expect (is_perfect and not goes_back(as_pasted(verses), recital))
-    == (recital == typed_right(verses))
+  expect is_perfect == (recital == typed_right(verses))
 }
 
-fn goes_back(pasted: Str, typed: Str) -> Bool {
-  text = Passage(pasted)
-  route = marks.mark_recital(Script(text, text.whole()), recital.hear(text, typed)).route
-  for i in 1..route.size {
-    if route[i].words.start < route[i - 1].words.end { return true }
+test "stray spaces that spell a recital in which he goes back and stops short aren't word perfect" {
+  expect findings("a\naa a-a-a\naaa:a", "a a aa.a a aa a a")
+    == ("+++++++", [(1, :skipped_words(3))])
+}
+
+const three_lines = "{first}\n{second}\n{third}"
+
+test "if he ends by going back for what he left out, there's a join there, however few the words" {
+  (recital, signs, at, count) = each(
+    ("{first} three four {third} shut the door", "+++++++++++++++", 7, 3),
+    ("{first} shut the door {third} three four", "+++++++++++++++", 5, 2),
+    ("{first} three four shut door {third} {second}", "+++++++++++++++", 8, 1),
+    ("{first} three four {third} three four shut", "++++++++__+++++", 7, 3),
+    ("{first} {second} five sticks six pick up", "++++++++++++++_", 11, 3),
+    ("{first} {second} five six up sticks five six pick", "+++++++++++++++", 12, 1),
+    ("{first} three four door {third} shut the", "+++++++__++++++", 7, 2),
+    ("{first} three four shut the {third} door", "+++++++++_+++++", 9, 1),
+    ("{first} three four shut the {third} the door", "+++++++++_+++++", 9, 1),
+  )
+
+  expect findings(three_lines, recital) == (signs, [(at, :skipped_words(count))])
+}
+
+test "there's no join if he then finishes, or if what he goes back for isn't what he left out" {
+  recital = each(
+    "{first} {second} five six up sticks {third}",
+    "{first} three four {third} shut the door {third}",
+    "{first} three four {third} one two buckle",
+    "{first} three four shut door {third} the end",
+    "{first} {second} five six um pick up",
+    "{first} three four the door {second} {third} {second}",
+  )
+
+  expect findings(three_lines, recital).1.is_empty()
+}
+
+test "whichever words he puts off until after the end, there's one join, and it's where they were" {
+  (all, edges) = (three_lines.words().list(), [0, 5, 10])
+  for start in 0..all.size {
+    for end in start + 1..all.size {
+      recital = (all[..start] + all[end..] + all[start..end]).join(" ")
+      [jump] = report_on(three_lines, recital).forks else panic("there should be one fork")
+
+      // A jump that's within a word of being a skipped line may be read as one.
+      at = edges.first_where(it => (it - start).abs() <= 1) else start
+      lure = edges.first_where(it => (it - end).abs() <= 1) else end
+      expect jump == Fork { at: start, lure: end } or jump == Fork { at, lure }
+    }
   }
-
-  false
 }
 
-test "stray spaces can happen to spell a recital in which he goes back for what he dropped" {
-  (pasted, typed) = ("a\naa a-a-a\naaa:a", "a a aa.a a aa a a")
-  expect findings(pasted, typed) == ("+++++++", []) and goes_back(pasted, typed)
+test "only the words that he goes back for make a join, and a part's end counts as the end" {
+  text = Passage(rhyme)
+  recital = "one buckle my shoe three four {third} shut the door"
+  expect Report(text, Span { start: 0, end: 15 }, recital).forks == [Fork { at: 7, lure: 10 }]
 }
 
 test "a drill takes the right answer however he punctuates it" (verses: Verses) {

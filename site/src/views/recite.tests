@@ -167,3 +167,15 @@ test "the prompter keeps to the part that he has chosen" {
   tab.click("Prompt me")
   expect status(tab) == "You’ve reached the end."
 }
+
+test "words that he goes back for at the end make a join, unless he then finishes the line" {
+  tab = open_with(rhyme)
+  recite(tab, "one two buckle my shoe three four five six pick up sticks shut the door")
+  expect tab.texts(css("h2, h3")) == ["15 of 15 words right", "You skipped 3 words"]
+  expect tab.texts(css(".lead .phrase")) == ["Three, four,"] and tab.is_visible("Joins 1")
+  recite(
+    tab,
+    "one two buckle my shoe three four shut the door five six up sticks five six pick up sticks",
+  )
+  expect tab.texts(css("h2, h3")) == ["Word perfect!"]
+}
