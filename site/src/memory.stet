@@ -75,6 +75,14 @@ pub fn Memory.after(self, outcome: Outcome) -> Memory {
   }
 }
 
+// The page has only his word for a run aloud, so that stops one attempt short of by heart.
+pub fn Memory.after_aloud(self, outcome: Outcome) -> Memory {
+  claim @is_by_heart() or not result.is_by_heart()
+
+  next = @after(outcome)
+  if next.is_by_heart() and not @is_by_heart() { Memory { ..next, wait: 1 } } else { next }
+}
+
 fn Memory.advanced(self) -> Memory {
   if @wait > 1 { return Memory { ..self, wait: @wait - 1 } }
   match @stage {

@@ -39,3 +39,9 @@ test "a word stays shaky until it's recalled from nothing" {
 test "needing help with a word that's on show doesn't make it fade sooner" {
   expect depths(0, [each(Outcome.hinted, :missed), :read, :read, :read]) == [0, 0, 0, 1]
 }
+
+test "saying a word aloud brings it as far as one typed recital short of by heart" {
+  var memory = Memory(0).after(each(Outcome.untried, :missed))
+  for _ in 0..9 { memory = memory.after_aloud(:recalled) }
+  expect memory.depth() == 2 and memory.after(:recalled).after_aloud(:recalled).depth() == 3
+}

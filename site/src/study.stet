@@ -1,5 +1,6 @@
 // A passage, and all that's known of how well the speaker has it. This is what's saved.
 import json { Json }
+import time { Milliseconds }
 import ./fork { Fork }
 import ./joins { Join }
 import ./memory { Memory, Outcome }
@@ -7,11 +8,13 @@ import ./pairing
 import ./passage { Passage, Span }
 import ./report { Report, Verdict }
 import ./revision { Revision }
+import ./run { Run, Step }
 import ./turn { Turn }
 import ./words
 
 // `prompted` has the words that he has been given during the recital that's in `draft`.
 // They and the turns are saved with the rest, so that a reload doesn't forget a hint.
+// `aloud` is the run that's under way, and `full_run_time` is that of his latest full one.
 pub type Study {
   pub title: Text,
   pub readonly passage: Passage,
@@ -21,6 +24,8 @@ pub type Study {
   pub draft: Text = "",
   pub readonly prompted: List<Int> = [],
   pub readonly joins: List<Join> = [],
+  pub readonly aloud: Run? = none,
+  pub readonly full_run_time: Milliseconds? = none,
 }
   claim @chosen.start < @chosen.end <= @passage.words.size
   claim @memories.size == @passage.words.size and @turns.size == @passage.words.size
@@ -39,27 +44,32 @@ pub fn Study.is_named_by_opening(self) -> Bool {
 }
 
 // The words that are still there keep their records, hints and joins. New ones start afresh.
+// A run that's under way is finished first, and so counts toward those records.
 pub fn Study.revised(self, title: Str, text: Passage) -> Study {
+  spec settled = @after_run()
   spec before = @passage.sounds()
   spec after = text.sounds()
   spec moves = Revision(@passage, text).moves
-  claim result.passage == text and result.draft == @draft
+  claim result.passage == text and result.draft == @draft and result.aloud is none
+  claim result.full_run_time == if before == after { settled.full_run_time } else { none }
 
   // As many words as possible are paired with one that sounds the same, and each takes its record.
   claim pairing.are_pairs(before, after, moves) and pairing.is_complete(before, after, moves)
-  claim every from, to in moves { has_same_record(self, from, result, to) }
+  claim every from, to in moves { has_same_record(settled, from, result, to) }
 
   // So wherever an edit puts a word that the passage had once, it doesn't lose a hint or a prompt.
   claim every from, sound in before {
     if after.has(sound) and (every at, other in before { at == from or other != sound }) {
-      any to, other in after { other == sound and has_same_record(self, from, result, to) }
+      any to, other in after {
+        other == sound and has_same_record(settled, from, result, to)
+      }
     }
   }
 
   claim every to in 0..text.words.size { pairing.is_paired(moves, to) or is_new(result, to) }
-  claim joins.follow_edit(@joins, Revision(@passage, text), result.joins)
+  claim joins.follow_edit(settled.joins, Revision(@passage, text), result.joins)
 
-  @carried_over(title, text, Revision(@passage, text))
+  (copy self).after_run().carried_over(title, text, Revision(@passage, text))
 }
 
 // A passage that was saved while "&" was punctuation has to be cut into words again. This is none
@@ -79,7 +89,9 @@ pub fn Study.cut_afresh(self) -> Study? {
 
 fn Study.carried_over(self, title: Str, text: Passage, changes: Revision) -> Study {
   proved require pairing.are_pairs(@passage.sounds(), text.sounds(), changes.moves)
-  claim result.passage == text and result.draft == @draft
+  claim result.passage == text and result.draft == @draft and result.aloud is none
+  claim result.full_run_time
+    == if @passage.sounds() == text.sounds() { @full_run_time } else { none }
   claim joins.follow_edit(@joins, changes, result.joins)
   claim every from, to in changes.moves { has_same_record(self, from, result, to) }
   claim every to in 0..text.words.size {
@@ -106,6 +118,7 @@ fn Study.carried_over(self, title: Str, text: Passage, changes: Revision) -> Stu
 
   next.joins = joins.after_edit(@joins, changes)
   next.draft = @draft
+  if @passage.sounds() == text.sounds() { next.full_run_time = @full_run_time }
   if @chosen != @passage.whole() and changes.follow_part(@chosen, text.parts()) is some(part) {
     next.choose(part)
   }
@@ -113,11 +126,16 @@ fn Study.carried_over(self, title: Str, text: Passage, changes: Revision) -> Stu
   next
 }
 
-// Picks the stretch to work on.
+// Picks the stretch to work on. A run through another one is finished first.
 pub fn Study.choose(edit self, span: Span) {
   require span.start < span.end <= @passage.words.size
-  claim keeps_hints(old self, self)
+  claim if span == old @chosen or old @aloud is none {
+    keeps_hints(old self, self)
+  } else {
+    self == Study { ..(old self).after_run(), chosen: span }
+  }
 
+  if span != @chosen and @aloud is not none { self = @after_run() }
   @chosen = span
 }
 
@@ -175,6 +193,7 @@ pub fn Study.hint(edit self, at: Int) {
 
 pub fn Study.finish_round(edit self, span: Span) {
   require span.end <= @memories.size
+  claim @aloud == old @aloud
 
   // A word that needed a hint doesn't fade further on that attempt.
   claim every at, before in old @memories {
@@ -218,6 +237,7 @@ table recital_outcome(verdict: Verdict, was_prompted: Bool) -> Outcome {
 
 pub fn Study.finish_recital(edit self, heard: Report) {
   require heard.verdicts.size == @memories.size
+  claim @aloud == old @aloud
 
   // A word that needed a hint doesn't fade further on that attempt.
   claim every at, before in old @memories {
@@ -253,14 +273,109 @@ pub fn Study.finish_recital(edit self, heard: Report) {
     @memories[at].after(if heard.span.has(at) { outcome } else { :untried })
   })
 
-  // The blanks have changed, so a round that was under way there starts again, but with its hints.
-  @turns = List.filled_by(@turns.size, at => {
-    Turn { ..@turns[at], is_filled: @turns[at].is_filled and not heard.span.has(at) }
-  })
-
+  @turns = restarted(@turns, heard.span)
   @joins = joins.after_recital(@joins, @passage, heard, @prompted)
   @draft = ""
   @prompted = []
+}
+
+// The blanks have changed, so a round that was under way there starts again, but with its hints.
+fn restarted(turns: [Turn], span: Span) -> List<Turn> {
+  List.filled_by(turns.size, at => {
+    Turn { ..turns[at], is_filled: turns[at].is_filled and not span.has(at) }
+  })
+}
+
+pub fn Study.start_run(edit self) {
+  claim @aloud is not none and self == Study { ..old self, aloud: @aloud }
+  claim old @aloud is none or @aloud == old @aloud
+
+  if @aloud is none { @aloud = Run(@passage, @chosen) }
+}
+
+// Returns the run, if this step ends it.
+pub fn Study.advance_run(edit self, step: Step) -> Run? {
+  claim if result is some(ended) { self == Study { ..old self, aloud: ended }.after_run() }
+
+  // Until then nothing fades, and no prompt is forgotten. A new one goes on the card at once.
+  claim if result is none and old @aloud is some(before) {
+    @aloud is some(going)
+      and (every at in before.prompted { going.prompted.has(at) })
+      and self == Study { ..old self, aloud: @aloud, memories: @memories }
+      and every at, it in old @memories {
+        is_new_prompt = going.prompted.has(at) and not before.prompted.has(at)
+        if @memories[at] == it {
+          it.is_shaky or not is_new_prompt
+        } else {
+          @memories[at] == Memory { ..it, is_shaky: true } and going.prompted.has(at)
+        }
+      }
+  }
+
+  var going = try @aloud
+  given = going.prompted.size
+  is_over = going.advance(step)
+  if going.prompted.get(given) is some(at) { @memories[at].is_shaky = true }
+  @aloud = going
+  if not is_over { return none }
+  self = @after_run()
+  going
+}
+
+// What's known once the run that's under way, if there is one, has been finished where it stands.
+pub fn Study.after_run(take self) -> Study {
+  claim result.aloud is none and result.passage == @passage and result.chosen == @chosen
+  claim if @aloud is none { result == self }
+
+  // A run leaves a typed recital and its prompts alone, and the hints of a round.
+  claim result.draft == @draft and result.prompted == @prompted
+  claim every at, it in @turns { result.turns[at].help == it.help }
+
+  // A run never makes a word known by heart.
+  claim every at, it in @memories { it.is_by_heart() or not result.memories[at].is_by_heart() }
+
+  claim if @aloud is some(ended) {
+    every at, it in @memories { counts_aloud(ended, at, it, result.memories[at]) }
+  }
+
+  claim if @aloud is some(ended) {
+    joins.follow_recital(@joins, @passage, ended.report(@passage), ended.prompted, result.joins)
+  }
+
+  ended = @aloud else return self
+  heard = ended.report(@passage)
+  Study {
+    ..self,
+    memories: List.filled_by(@memories.size, at => {
+      @memories[at].after_aloud(recital_outcome(heard.verdicts[at], ended.prompted.has(at)))
+    }),
+    turns: restarted(@turns, heard.span),
+    joins: joins.after_recital(@joins, @passage, heard, ended.prompted),
+    aloud: none,
+    full_run_time: if ended.is_full(@passage) { ended.time() } else { @full_run_time },
+  }
+}
+
+// What a run may do to the record of the word `at`.
+pub spec fn counts_aloud(ended: Run, at: Int, before: Memory, after: Memory) -> Bool {
+  was_said = any line in ended.lines { line.status == :said and line.span.has(at) }
+  was_tapped = was_said and ended.tapped.has(at)
+
+  // A word that needed a prompt, or was wrong, doesn't fade further, and is left for the card.
+  if was_tapped or ended.prompted.has(at) {
+    return after.depth() <= before.depth()
+      and not after.is_ahead_of(before)
+      and after.is_shaky
+      and (not was_tapped or after.stage != :blank)
+  }
+
+  // A line that he skipped or never marked gets no credit, and no blame.
+  if not was_said { return after == before }
+
+  // Whatever he skipped, a word that he said comes off the card, and gets nearer to being blank.
+  after.depth() >= before.depth()
+    and not after.is_shaky
+    and (after.stage == :blank or after.is_ahead_of(before))
 }
 
 pub fn Study.drill(edit self, at: Fork, is_right: Bool) {
@@ -275,6 +390,7 @@ pub fn Study.drill(edit self, at: Fork, is_right: Bool) {
 // In the middle of an attempt, nothing fades and no hint is forgotten.
 pub spec fn keeps_hints(before: Study, after: Study) -> Bool {
   notes_trouble(before, after)
+    and after.aloud == before.aloud
     and (every at in before.prompted { after.prompted.has(at) })
     and every at, it in before.turns { it.help == :unaided or after.turns[at].help != :unaided }
 }
