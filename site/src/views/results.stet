@@ -64,7 +64,7 @@ table fault_of(verdict: Verdict, was_prompted: Bool) -> Fault? {
 
 view MarkedWord(word: Word, verdict: Verdict, was_prompted: Bool) {
   {word.before}
-  if verdict is :wrong(instead) { <del class="instead">{instead}</del> }
+  if verdict is :wrong(instead) and not instead.is_empty() { <del class="instead">{instead}</del> }
   if fault_of(verdict, was_prompted) is some(fault) {
     <mark class="{fault.name}" title={fault.name}>{word.letters}</mark>
   } else {

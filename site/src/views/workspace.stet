@@ -1,6 +1,7 @@
 import icons { Icon }
 import widgets/tabs
 import ../study { Study }
+import ./aloud { Aloud }
 import ./drill { Drills }
 import ./editor { Editor }
 import ./part_picker { PartPicker }
@@ -11,6 +12,7 @@ import ./recite { Recite }
 table Activity | label: Str {
   practice     | "Practice"
   recite       | "Recite"
+  aloud        | "Aloud"
   joins        | "Joins"
   card         | "Card"
 }
@@ -65,6 +67,9 @@ pub view Workspace(id: Str, learning: Study) {
         </BesideParts>
         :recite => <BesideParts id={id} learning={learning}>
           <Recite key={part} id={id} learning={learning} on.drill={open(:joins)}/>
+        </BesideParts>
+        :aloud => <BesideParts id={id} learning={learning}>
+          <Aloud key={part} id={id} learning={learning} on.drill={open(:joins)}/>
         </BesideParts>
         :joins => <Drills id={id} learning={learning} on.recite={open(:recite)}/>
         :card => <PromptCard learning={learning} on.recite={open(:recite)}/>

@@ -1,0 +1,146 @@
+// A run aloud, in which he says each line with nothing to type, and marks himself.
+import icons { Icon }
+import ../passage { Passage }
+import ../run { Run, Step }
+import ../shelf
+import ../study { Study }
+import ./results { Results }
+
+pub view Aloud(id: Str, learning: Study, on.drill) {
+  var ended: Run? = none
+  live status = learning.aloud?.line().status
+
+  task follow_the_line {
+    restart on learning.aloud?.place, @status
+
+    Window.scroll_into_view("line")
+  }
+
+  fn start() {
+    @ended = none
+    shelf.change(id, it => it.start_run())
+  }
+
+  fn advance(step: Step) {
+    var over: Run? = none
+    shelf.change(id, it => over = it.advance_run(step))
+    @ended = over
+
+    // The results take the focus, and a word keeps it so that he can go on to the next.
+    if over is none and step is not :tap(_) { Window.focus("entry") }
+  }
+
+  <div class="aloud stack">
+    if learning.aloud is some(going) {
+      <CurrentLine text={learning.passage} going={going} on.step={advance(value)}/>
+    } else {
+      if @ended is some(over) {
+        <RunResults text={learning.passage} over={over} on.drill={on.drill()}/>
+      } else {
+        <section class="paper invitation">
+          <Icon name={icons.speech}/>
+          <h2>"Say it aloud"</h2>
+          <p>"Say each line from memory, then see it and mark yourself. There’s no microphone."</p>
+        </section>
+      }
+      <p class="note muted">
+        "The page has only your word for it, so a run takes a word as far as blank. "
+        "Only typing makes it “by heart”."
+      </p>
+    }
+    // One button does all three jobs, so that it keeps its place and the focus.
+    <div class="paper dock screen-only">
+      <button
+        id="entry"
+        class="primary"
+        on.click={match @status {
+          none => start()
+          some(:hidden) => advance(:show(0s))
+          else => advance(:next)
+        }}
+      >
+        match @status {
+          none => "Start"
+          some(:hidden) => "Show the line"
+          else => "Next"
+        }
+      </button>
+      if learning.aloud is some(going) {
+        if @status == :hidden {
+          <button disabled={going.whisper() == going.line().span} on.click={advance(:prompt)}>
+            <Icon name={icons.lightbulb}/>"Prompt me"
+          </button>
+        } else {
+          <button on.click={advance(:skip)}>"I skipped it"</button>
+        }
+      }
+    </div>
+  </div>
+}
+
+view CurrentLine(text: Passage, going: Run, on.step: Step) {
+  line = going.line()
+
+  <section class="paper stack current">
+    <header class="row">
+      <h2>"Line {(going.place + 1).with_commas()} of {going.lines.size.with_commas()}"</h2>
+      <div class="row end">
+        <button class="small" disabled={going.place == 0} on.click={on.step(:previous)}>
+          "Previous line"
+        </button>
+        <button class="small" on.click={on.step(:finish(0s))}>"Finish here"</button>
+      </div>
+    </header>
+    if going.cue() is some(cue) {
+      <p class="verse muted cue" dir="auto">{text.quote(cue)}</p>
+    }
+    <div id="line" class="stack" aria-live="polite">
+      if line.status == :hidden {
+        <p class="verse unseen" dir="auto">{text.quote(going.whisper())}</p>
+      } else {
+        <p class="verse words" class.skipped={line.status == :skipped} dir="auto">
+          for at in line.span.positions() {
+            word = text.words[at]
+            <span>
+              {word.before}
+              <button
+                class="plain word"
+                class.prompted={going.prompted.has(at)}
+                aria-pressed={going.tapped.has(at)}
+                on.click={on.step(:tap(at))}
+              >
+                {word.letters}
+              </button>
+              {word.after}
+            </span>
+          }
+        </p>
+      }
+      <p class="muted advice">
+        match line.status {
+          :hidden => "Say the line aloud, and then show it."
+          :shown | :said => "Tap any words that you got wrong."
+          :skipped => "You marked this line as skipped. “Next” counts it as said."
+        }
+      </p>
+    </div>
+  </section>
+}
+
+view RunResults(text: Passage, over: Run, on.drill) {
+  live heard = over.report(text)
+  untried = over.lines.count(it => not it.is_marked())
+
+  if untried == over.lines.size {
+    <h2 tabindex="-1" autofocus>"You didn’t mark any lines"</h2>
+  } else {
+    <Results text={text} heard={@heard} prompted={over.prompted}>
+      if not @heard.forks.is_empty() {
+        <button on.click={on.drill()}>"Drill the joins"</button>
+      }
+    </Results>
+    if untried > 0 {
+      <p class="note muted">"You left {untried.with_noun("line", "lines")} untried."</p>
+    }
+  }
+}

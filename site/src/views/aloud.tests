@@ -1,0 +1,184 @@
+import test_tabs { BrowserTab, css }
+import ../helpers { open_with, recite, rhyme, twins }
+
+with test_tabs
+
+fn start(tab: BrowserTab) {
+  tab.click("Aloud")
+  tab.click("Start")
+}
+
+fn mark(tab: BrowserTab, buttons: [Str]) {
+  for button in buttons {
+    tab.click("Show the line")
+    tab.click(button)
+  }
+}
+
+fn run_cleanly(tab: BrowserTab) {
+  start(tab)
+  mark(tab, ["Next", "Next", "Next"])
+}
+
+// How many words are showing, initials, blank and by heart.
+fn fading(tab: BrowserTab) -> List<Int> {
+  tab.texts(css(".legend li"))
+    .map(it => it.cut(' ').0.to_int() else panic("it starts with a count"))
+}
+
+fn results(tab: BrowserTab) -> List<Text> { tab.texts(css("h2, h3, .faults li")) }
+
+fn card(tab: BrowserTab) -> List<Text> {
+  tab.click("Card")
+  tab.texts(css(".index-card li"))
+}
+
+test "his only cue is the line before, and runs take words as far as blank" {
+  tab = open_with(rhyme)
+  expect tab.texts(css("[role=tab]")) == ["Practice", "Recite", "Aloud", "Joins", "Card"]
+  tab.click("Aloud")
+  expect tab.has_text(css(".note"), "Only typing makes it “by heart”.")
+  tab.click("Start")
+  expect not tab.screen().contains("buckle") and tab.is_disabled("Previous line")
+  mark(tab, ["Next"])
+  expect tab.screen().contains("buckle") and not tab.screen().contains("shut")
+  mark(tab, ["Next", "Next"])
+  expect results(tab) == ["Word perfect!"] and fading(tab) == [0, 0, 15, 0]
+  for _ in 0..2 { run_cleanly(tab) }
+  expect fading(tab) == [0, 0, 15, 0]
+  recite(tab, rhyme)
+  expect fading(tab) == [0, 0, 0, 15]
+  run_cleanly(tab)
+  expect fading(tab) == [0, 0, 0, 15]
+}
+
+test "a tapped word is wrong, and is on the card until a clean run" {
+  (recitals, faded) = each((0, [1, 0, 14, 0]), (2, [0, 1, 0, 14]))
+  tab = open_with(rhyme)
+  for _ in 0..recitals { recite(tab, rhyme) }
+  start(tab)
+  for button in ["Show the line", "buckle", "Next", "Show the line", "door"] { tab.click(button) }
+  expect tab.texts(css(".word[aria-pressed=true]")) == ["door"]
+  for button in ["door", "Next", "Show the line", "Next"] { tab.click(button) }
+  expect results(tab) == ["14 of 15 words right", "1 wrong"] and fading(tab) == faded
+  expect tab.texts(css("#marked .wrong")) == ["buckle"] and tab.count(css("#marked del")) == 0
+  expect card(tab) == ["One, two, buckle …"]
+  run_cleanly(tab)
+  expect card(tab).is_empty() and tab.is_visible("You don’t need a card")
+}
+
+test "a skipped line is a join until a clean run, and isn't his cue" {
+  tab = open_with(rhyme)
+  start(tab)
+  mark(tab, ["Next", "I skipped it"])
+  expect tab.texts(css(".cue")) == ["One, two, buckle my shoe;"] and tab.is_visible("Line 3 of 3")
+  mark(tab, ["Next"])
+  expect results(tab) == ["10 of 15 words right", "5 skipped", "You skipped a line"]
+  tab.click("Drill the joins")
+  expect tab.is_visible("What comes next?") and tab.is_visible("Joins 1")
+  expect card(tab) == ["… buckle my shoe; Three, four, shut …"]
+  run_cleanly(tab)
+  expect card(tab).is_empty() and tab.is_visible("Joins")
+}
+
+test "lines that are skipped together make one join" {
+  toast =
+    "Raise your glasses.\nMay you always pick up the phone.\nMay you always go back for thirds."
+  (pasted, buttons, headline) = each(
+    (rhyme, ["I skipped it", "I skipped it", "Next"], "You skipped 2 lines"),
+    (rhyme, ["Next", "I skipped it", "I skipped it"], "You stopped early"),
+    (toast, ["Next", "I skipped it", "Next"], "You jumped between similar phrases"),
+  )
+
+  tab = open_with(pasted)
+  start(tab)
+  mark(tab, buttons)
+  expect tab.texts(css("h3")) == [headline] and tab.is_visible("Joins 1")
+}
+
+test "a run outlasts a reload with its prompts, and leaves a typed recital alone" {
+  tab = open_with(rhyme)
+  tab.click("Recite")
+  tab.type("Your recital", "one two")
+  start(tab)
+  mark(tab, ["Next"])
+  for _ in 0..2 { tab.click("Prompt me") }
+  expect tab.texts(css(".unseen")) == ["Three, four,"]
+  expect card(tab) == ["… buckle my shoe; Three, four, shut …"]
+  tab.reload()
+  tab.click("Aloud")
+  expect tab.texts(css("h2, .unseen")) == ["Line 2 of 3", "Three, four,"]
+  for button in ["Previous line", "shoe", "Next"] { tab.click(button) }
+  mark(tab, ["Next", "Next"])
+  expect results(tab) == ["14 of 15 words right", "1 wrong", "2 prompted"]
+  expect fading(tab) == [3, 0, 12, 0]
+  tab.click("Recite")
+  expect tab.value("Your recital") == "one two"
+}
+
+test "a prompt in a typed recital counts for that recital, and not for a run" {
+  tab = open_with(rhyme)
+  tab.click("Recite")
+  tab.click("Prompt me")
+  run_cleanly(tab)
+  expect results(tab) == ["Word perfect!"] and fading(tab) == [0, 0, 15, 0]
+  recite(tab, rhyme)
+  expect tab.texts(css("#marked .prompted")) == ["One"] and fading(tab) == [0, 0, 1, 14]
+}
+
+test "a line that's reopened has its marks, and one that he has seen stays shown" {
+  tab = open_with(rhyme)
+  start(tab)
+  mark(tab, ["I skipped it"])
+  for button in ["Show the line", "shut", "Previous line"] { tab.click(button) }
+  expect tab.is_visible("You marked this line as skipped. “Next” counts it as said.")
+  tab.click("Next")
+  expect tab.texts(css(".word[aria-pressed=true]")) == ["shut"]
+  for button in ["Next", "Finish here"] { tab.click(button) }
+  expect results(tab) == ["9 of 10 words right", "1 wrong"]
+}
+
+test "finishing early leaves the other lines untried, but for their prompts" {
+  tab = open_with(rhyme)
+  start(tab)
+  mark(tab, ["Next"])
+  tab.click("Prompt me")
+  if each(true, false) {
+    tab.click("Finish here")
+    expect results(tab) == ["Word perfect!"] and tab.is_visible("You left 2 lines untried.")
+    expect tab.texts(css("#marked")) == ["One, two, buckle my shoe;"]
+    expect fading(tab) == [10, 0, 5, 0]
+  } else {
+    tab.click("Edit")
+    tab.type("Your speech or poem", "Listen! {rhyme}")
+    tab.click("Save")
+    expect fading(tab) == [11, 0, 5, 0]
+  }
+
+  expect tab.is_visible("Start") and tab.is_visible("Joins")
+  expect card(tab) == ["… buckle my shoe; Three, four, shut …"]
+}
+
+test "a run with no line marked isn't word perfect" {
+  tab = open_with("Cheers, all!")
+  start(tab)
+  for _ in 0..2 { tab.click("Prompt me") }
+  expect tab.is_disabled("Prompt me")
+  for button in ["Show the line", "Finish here"] { tab.click(button) }
+  expect results(tab) == ["You didn’t mark any lines"] and fading(tab) == [2, 0, 0, 0]
+}
+
+test "a run keeps to the chosen part, and choosing another finishes it" {
+  tab = open_with("{twins}\n\n{rhyme}")
+  tab.click(css(".part:nth-child(3)"))
+  start(tab)
+  expect tab.is_visible("Line 1 of 3") and tab.count(css(".cue")) == 0
+  mark(tab, ["Next", "Next", "Next"])
+  expect results(tab) == ["Word perfect!"] and fading(tab) == [0, 0, 15, 0]
+  tab.click(css(".part:nth-child(2)"))
+  expect fading(tab) == [19, 0, 0, 0]
+  start(tab)
+  mark(tab, ["Next"])
+  tab.click(css(".part:nth-child(1)"))
+  expect fading(tab) == [9, 0, 25, 0] and tab.is_visible("Start") and tab.is_visible("Joins")
+}
