@@ -73,7 +73,7 @@ test "every screen fits a phone" {
   tab = open_with("{twins}\n\n{rhyme} {"Supercalifragilistic".repeat(3)}")
   tab.resize(360, 740)
   recite(tab, twins_with_a_jump)
-  for screen in ["Recite", "Joins 2", "Card", "Practice", "All passages"] {
+  for screen in ["Recite", "Aloud", "Joins 2", "Card", "Practice", "All passages"] {
     tab.click(screen)
     expect not tab.overflows_horizontally(css("html"))
   }
@@ -83,7 +83,7 @@ test "nothing that he presses breaks the page" {
   set_time_limit(240s)
   tab = open_with("{twins}\n\n{rhyme}")
   recite(tab, twins_with_a_jump)
-  tab.click(each("Practice", "Recite", "Joins 2", "Card"))
+  tab.click(each("Practice", "Recite", "Aloud", "Joins 2", "Card"))
   tab.run_random_steps(40)
 }
 

@@ -1,5 +1,6 @@
 // A run aloud, in which he says each line with nothing to type, and marks himself.
 import icons { Icon }
+import page
 import ../passage { Passage }
 import ../run { Run, Step }
 import ../shelf
@@ -70,12 +71,24 @@ pub view Aloud(id: Str, learning: Study, on.drill) {
           <button disabled={going.whisper() == going.line().span} on.click={advance(:prompt)}>
             <Icon name={icons.lightbulb}/>"Prompt me"
           </button>
+          <small class="muted wide-only end"><kbd>"Space"</kbd> " show"</small>
         } else {
           <button on.click={advance(:skip)}>"I skipped it"</button>
+          <small class="muted wide-only end">
+            <kbd>"Space"</kbd> " next " <kbd>"⇧ Tab"</kbd> " words " <kbd>"Enter"</kbd> " mark"
+          </small>
         }
       }
     </div>
   </div>
+}
+
+// Space presses the main button, unless he has tabbed to another, such as "I skipped it".
+pub fn hear_key(press: KeyEvent) {
+  if press.key != " " or press.ctrl or press.alt or press.meta { return }
+  if page.exists("button:focus:not(#entry):not(.word):not([role=tab])") { return }
+  press.prevent_default()
+  if not press.repeat { Window.click_match("#entry", 0) }
 }
 
 view CurrentLine(text: Passage, going: Run, on.step: Step) {
@@ -84,7 +97,7 @@ view CurrentLine(text: Passage, going: Run, on.step: Step) {
   <section class="paper stack current">
     <header class="row">
       <h2>"Line {(going.place + 1).with_commas()} of {going.lines.size.with_commas()}"</h2>
-      <div class="row end">
+      <div class="row">
         <button class="small" disabled={going.place == 0} on.click={on.step(:previous)}>
           "Previous line"
         </button>

@@ -1,4 +1,4 @@
-import test_tabs { BrowserTab, css }
+import test_tabs { BrowserTab, css, wait }
 import ../helpers { open_with, recite, rhyme, twins }
 
 with test_tabs
@@ -42,7 +42,7 @@ test "his only cue is the line before, and runs take words as far as blank" {
   expect not tab.screen().contains("buckle") and tab.is_disabled("Previous line")
   mark(tab, ["Next"])
   expect tab.screen().contains("buckle") and not tab.screen().contains("shut")
-  mark(tab, ["Next", "Next"])
+  for _ in 0..4 { tab.press("space") }
   expect results(tab) == ["Word perfect!"] and fading(tab) == [0, 0, 15, 0]
   for _ in 0..2 { run_cleanly(tab) }
   expect fading(tab) == [0, 0, 15, 0]
@@ -181,4 +181,58 @@ test "a run keeps to the chosen part, and choosing another finishes it" {
   mark(tab, ["Next"])
   tab.click(css(".part:nth-child(1)"))
   expect fading(tab) == [9, 0, 25, 0] and tab.is_visible("Start") and tab.is_visible("Joins")
+}
+
+test "Space goes on from wherever he has clicked, and once however long it's held" {
+  set_time_limit(120s)
+  tab = open_with(rhyme)
+  tab.click("Recite")
+  tab.press_in("Recite", "right")
+  tab.press("space")
+  tab.click("Prompt me")
+  tab.key_down("space")
+  for _ in 0..3 { tab.key_repeat("space") }
+  tab.key_up("space")
+  tab.click("buckle")
+  tab.press("space")
+  tab.click(css("h1"))
+  for _ in 0..4 { tab.press("space") }
+  expect results(tab) == ["14 of 15 words right", "1 wrong", "1 prompted"]
+  tab.press("space")
+  expect tab.is_visible("Line 1 of 3")
+}
+
+test "he can mark words and skip a line by keyboard" {
+  set_time_limit(120s)
+  tab = open_with(rhyme)
+  start(tab)
+  for key in ["space", "shift+tab", "enter", "shift+tab", "enter", "enter", "space"] {
+    tab.press(key)
+  }
+
+  for key in ["space", "tab", "space", "space", "space"] { tab.press(key) }
+  expect results(tab) == ["9 of 15 words right", "1 wrong", "5 skipped", "You skipped a line"]
+  expect tab.texts(css("#marked .wrong")) == ["shoe"]
+}
+
+test "a space that he types in the editor doesn't move the run on" {
+  tab = open_with(rhyme)
+  start(tab)
+  tab.click("Edit")
+  tab.press_in("Title", "space")
+  expect tab.value("Title").size == 6 and tab.texts(css("#entry")) == ["Show the line"]
+}
+
+test "on a phone, Start, Show the line and Next share one place that needs no scrolling" {
+  set_time_limit(120s)
+  tab = open_with("{"Supercalifragilistic".repeat(3)} {"la ".repeat(150)}\nCheers!")
+  tab.resize(360, 640)
+  tab.click("Aloud")
+  place = tab.bounding_box("Start")
+  expect 0.0 < place.y and place.y + place.height < 640.0
+  for button in ["Start", "Show the line", "Next", "Show the line", "Next", "Start"] {
+    wait(1s)
+    expect tab.bounding_box(button) == place and not tab.overflows_horizontally(css("html"))
+    tab.tap(button)
+  }
 }

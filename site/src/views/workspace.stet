@@ -34,7 +34,8 @@ pub view Workspace(id: Str, learning: Study) {
   }
 
   <title>"{@heading} · A Passage by Heart"</title>
-  <main>
+  // It's only here that a key is heard when nothing has the focus.
+  <main on.keydown={if @activity == :aloud { aloud.hear_key(event) }}>
     <header class="screen-only">
       <a class="button ghost icon" href="?" aria-label="All passages">
         <Icon name={icons.arrow_left}/>
