@@ -12,6 +12,11 @@ h2 { outline: none }
 .prompted { color: var(--helped); text-decoration: underline dotted; text-underline-offset: 0.2em }
 .word[aria-pressed="true"] { color: var(--wrong); box-shadow: inset 0 0 0 1px; text-decoration: underline wavy 1px; text-underline-offset: 0.2em }
 
+b { color: var(--foreground) }
+.total b { font: 1.8rem var(--font-heading) }
+.hesitations { margin: 0; padding: 0; list-style: none }
+.hesitations li { display: flex; gap: 1rem; justify-content: space-between; align-items: baseline }
+
 .dock { position: sticky; bottom: 0; display: flex; gap: 0.75rem; align-items: center; padding: 0.9rem 1.1rem }
 .dock button { flex: 0 0 min(50% - 0.375rem, 11rem); height: 2.75rem }
 kbd:not(:first-child) { margin-inline-start: 0.75rem }

@@ -4,12 +4,15 @@ import page
 import ../passage { Passage }
 import ../run { Run, Step }
 import ../shelf
+import ../stopwatch { stopwatch }
 import ../study { Study }
 import ./results { Results }
 
-pub view Aloud(id: Str, learning: Study, on.drill) {
+pub view Aloud(id: Str, learning: Study, is_covered: Bool, on.drill) {
   var ended: Run? = none
   live status = learning.aloud?.line().status
+  live lines_seen = learning.aloud?.lines.count(it => it.status != :hidden) else 0
+  live watch = stopwatch(id, @lines_seen, @status == :hidden and not is_covered)
 
   task follow_the_line {
     restart on learning.aloud?.place, @status
@@ -19,6 +22,7 @@ pub view Aloud(id: Str, learning: Study, on.drill) {
 
   fn start() {
     @ended = none
+    @watch.reset()
     shelf.change(id, it => it.start_run())
   }
 
@@ -33,7 +37,12 @@ pub view Aloud(id: Str, learning: Study, on.drill) {
 
   <div class="aloud stack">
     if learning.aloud is some(going) {
-      <CurrentLine text={learning.passage} going={going} on.step={advance(value)}/>
+      <CurrentLine
+        text={learning.passage}
+        going={going}
+        on.step={advance(value)}
+        on.finish={advance(:finish(@watch.reading()))}
+      />
     } else {
       if @ended is some(over) {
         <RunResults text={learning.passage} over={over} on.drill={on.drill()}/>
@@ -56,7 +65,7 @@ pub view Aloud(id: Str, learning: Study, on.drill) {
         class="primary"
         on.click={match @status {
           none => start()
-          some(:hidden) => advance(:show(0s))
+          some(:hidden) => advance(:show(@watch.reading()))
           else => advance(:next)
         }}
       >
@@ -78,6 +87,8 @@ pub view Aloud(id: Str, learning: Study, on.drill) {
             <kbd>"Space"</kbd> " next " <kbd>"⇧ Tab"</kbd> " words " <kbd>"Enter"</kbd> " mark"
           </small>
         }
+      } else if learning.full_run_time is some(time) {
+        <span class="muted">"Last full run " <b>{clock_face(time)}</b></span>
       }
     </div>
   </div>
@@ -91,7 +102,7 @@ pub fn hear_key(press: KeyEvent) {
   if not press.repeat { Window.click_match("#entry", 0) }
 }
 
-view CurrentLine(text: Passage, going: Run, on.step: Step) {
+view CurrentLine(text: Passage, going: Run, on.step: Step, on.finish) {
   line = going.line()
 
   <section class="paper stack current">
@@ -101,7 +112,7 @@ view CurrentLine(text: Passage, going: Run, on.step: Step) {
         <button class="small" disabled={going.place == 0} on.click={on.step(:previous)}>
           "Previous line"
         </button>
-        <button class="small" on.click={on.step(:finish(0s))}>"Finish here"</button>
+        <button class="small" on.click={on.finish()}>"Finish here"</button>
       </div>
     </header>
     if going.cue() is some(cue) {
@@ -142,12 +153,15 @@ view CurrentLine(text: Passage, going: Run, on.step: Step) {
 
 view RunResults(text: Passage, over: Run, on.drill) {
   live heard = over.report(text)
+  live hesitations = over.hesitations()
   untried = over.lines.count(it => not it.is_marked())
 
   if untried == over.lines.size {
     <h2 tabindex="-1" autofocus>"You didn’t mark any lines"</h2>
+    <Total time={over.time()}/>
   } else {
     <Results text={text} heard={@heard} prompted={over.prompted}>
+      <Total time={over.time()}/>
       if not @heard.forks.is_empty() {
         <button on.click={on.drill()}>"Drill the joins"</button>
       }
@@ -156,4 +170,25 @@ view RunResults(text: Passage, over: Run, on.drill) {
       <p class="note muted">"You left {untried.with_noun("line", "lines")} untried."</p>
     }
   }
+  if not @hesitations.is_empty() {
+    <section class="paper stack">
+      <h3>"You hesitated here"</h3>
+      <ul class="hesitations">
+        for line in @hesitations key line.span.start {
+          <li>
+            <span class="verse" dir="auto">{text.quote(line.span)}</span>
+            " " <small class="muted">{clock_face(line.time)}</small>
+          </li>
+        }
+      </ul>
+    </section>
+  }
+}
+
+view Total(time: Duration) {
+  <p class="total muted">"Your time " <b>{clock_face(time)}</b></p>
+}
+
+fn clock_face(time: Duration) -> Text {
+  "{time.seconds() / 60}:{(time.seconds() % 60).zero_pad(2)}"
 }

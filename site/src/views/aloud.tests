@@ -1,4 +1,4 @@
-import test_tabs { BrowserTab, css, wait }
+import test_tabs { BrowserTab, css, open_tab, wait }
 import ../helpers { open_with, recite, rhyme, twins }
 
 with test_tabs
@@ -175,6 +175,7 @@ test "a run keeps to the chosen part, and choosing another finishes it" {
   expect tab.is_visible("Line 1 of 3") and tab.count(css(".cue")) == 0
   mark(tab, ["Next", "Next", "Next"])
   expect results(tab) == ["Word perfect!"] and fading(tab) == [0, 0, 15, 0]
+  expect tab.texts(css(".dock")) == ["Start"]
   tab.click(css(".part:nth-child(2)"))
   expect fading(tab) == [19, 0, 0, 0]
   start(tab)
@@ -235,4 +236,106 @@ test "on a phone, Start, Show the line and Next share one place that needs no sc
     expect tab.bounding_box(button) == place and not tab.overflows_horizontally(css("html"))
     tab.tap(button)
   }
+}
+
+fn say_after(tab: BrowserTab, pause: Duration) {
+  wait(pause)
+  tab.click("Show the line")
+  wait(1m)
+  tab.click("Next")
+}
+
+test "the clock only runs while a line is hidden on this tab, and a full run's time is kept" {
+  tab = open_with(rhyme)
+  start(tab)
+  for pause in [4s, 9s] { say_after(tab, pause) }
+  wait(3100ms)
+  tab.click("Card")
+  wait(1m)
+  tab.click("Aloud")
+  say_after(tab, 4900ms)
+  expect tab.texts(css(".total, .dock span")) == ["Your time 0:21", "Last full run 0:21"]
+  expect tab.texts(css("h3, .hesitations li"))
+    == ["You hesitated here", "Three, four, shut the door; 0:09"]
+  expect fading(tab) == [0, 0, 15, 0] and card(tab).is_empty()
+  tab.reload()
+  tab.click("Aloud")
+  expect tab.texts(css(".dock span")) == ["Last full run 0:21"]
+  tab.click("Start")
+  wait(65900ms)
+  mark(tab, ["I skipped it", "Next", "Next"])
+  expect tab.texts(css(".total, .dock span")) == ["Your time 1:05", "Last full run 0:21"]
+  expect tab.texts(css("h3")) == ["You skipped a line"]
+  tab.click("Edit")
+  tab.type("Your speech or poem", rhyme.replace("door", "gate"))
+  tab.click("Save")
+  expect tab.texts(css(".dock")) == ["Start"]
+}
+
+test "whatever takes him away from a hidden line pauses its clock" {
+  tab = open_with(rhyme)
+  start(tab)
+  say_after(tab, 2s)
+  wait(5100ms)
+  match each("reload", "browser tab", "editor", "previous line", "list") {
+    "reload" => {
+      tab.reload()
+      wait(1m)
+      tab.click("Aloud")
+    }
+    "browser tab" => {
+      tab.hide()
+      wait(1m)
+      tab.show()
+    }
+    "editor" => {
+      tab.click("Edit")
+      wait(1m)
+      tab.click("Cancel")
+    }
+    "previous line" => {
+      tab.click("Previous line")
+      wait(1m)
+      tab.click("Next")
+    }
+    else => {
+      tab.click("All passages")
+      wait(1m)
+      tab.click(css("li a"))
+      tab.click("Aloud")
+    }
+  }
+
+  say_after(tab, 4s)
+  wait(3s)
+  tab.click("Finish here")
+  expect tab.texts(css(".total, .hesitations small")) == ["Your time 0:14", "0:09"]
+}
+
+test "a new run's clock starts from nothing" {
+  tab = open_with(rhyme)
+  for _ in 0..2 {
+    start(tab)
+    wait(7s)
+    tab.click("Finish here")
+    expect tab.texts(css(".total")) == ["Your time 0:07"]
+  }
+}
+
+test "two windows share one run, and don't count its time twice" {
+  first = open_with(rhyme)
+  start(first)
+  second = open_tab(first.address())
+  second.click("Aloud")
+  wait(5s)
+  second.click("Prompt me")
+  wait(1s)
+  first.click("Show the line")
+  wait(1s)
+  second.click("Next")
+  wait(2s)
+  first.click("Finish here")
+  wait(1s)
+  expect first.texts(css(".total, .faults li")) == ["1 prompted", "Your time 0:08"]
+  expect second.is_visible("Start") and fading(second) == [11, 0, 4, 0]
 }

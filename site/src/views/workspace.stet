@@ -70,7 +70,7 @@ pub view Workspace(id: Str, learning: Study) {
           <Recite key={part} id={id} learning={learning} on.drill={open(:joins)}/>
         </BesideParts>
         :aloud => <BesideParts id={id} learning={learning}>
-          <Aloud key={part} id={id} learning={learning} on.drill={open(:joins)}/>
+          <Aloud key={part} id={id} learning={learning} is_covered={@is_editing} on.drill={open(:joins)}/>
         </BesideParts>
         :joins => <Drills id={id} learning={learning} on.recite={open(:recite)}/>
         :card => <PromptCard learning={learning} on.recite={open(:recite)}/>
