@@ -122,6 +122,14 @@ test "a passage that was saved before “&” was a word gains it, and keeps its
   expect tab.texts(css(".legend li")) == ["0 showing", "0 initials", "1 blank", "3 by heart"]
 }
 
+test "a passage that was saved before there were runs keeps its progress through one" {
+  tab = open_tab("/?passage=old")
+  tab.store_file("passages/old", saved_with_three_words().replace(" & ", ", ").bytes)
+  tab.reload()
+  for button in ["Aloud", "Start", "Show the line", "Tom", "Next"] { tab.click(button) }
+  expect tab.texts(css(".legend li")) == ["0 showing", "1 initials", "0 blank", "2 by heart"]
+}
+
 test "a passage gains its “&” too if it's saved by a tab that still has the old page" {
   tab = open_tab("/?passage=old")
   tab.store_file("passages/old", saved_with_three_words().bytes)

@@ -116,10 +116,25 @@ pub fn Run.report(self, text: Passage) -> Report {
       and (verdict == :skipped) == not @has_said(at)
   }
 
+  // Only a line that he skipped makes a fork, and each stretch of them does.
+  claim every taken in result.forks {
+    any i in 0..@lines.size { begins_skip(@lines, i) and @lines[i].span.start == taken.at }
+  }
+
+  claim every i, line in @lines {
+    not begins_skip(@lines, i) or any taken in result.forks { taken.at == line.span.start }
+  }
+
   start = @lines[0].span.start
   end = @lines.last_where(it => it.is_marked())?.span.end else start
   verdicts = List.filled_by(text.size(), at => verdict_on(@has_said(at), @tapped.has(at)))
   Report { span: Span { start, end }, verdicts, extras: Map(), forks: @forks() }
+}
+
+pub spec fn begins_skip(lines: [Line], i: Int) -> Bool {
+  require 0 <= i < lines.size
+
+  lines[i].status == :skipped and (i == 0 or lines[i - 1].status != :skipped)
 }
 
 // The page doesn't know what he said in place of a word.

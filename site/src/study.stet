@@ -312,14 +312,15 @@ pub fn Study.advance_run(edit self, step: Step) -> Run? {
       }
   }
 
-  var going = try @aloud
+  var going = try @aloud.take()
   given = going.prompted.size
   is_over = going.advance(step)
   if going.prompted.get(given) is some(at) { @memories[at].is_shaky = true }
   @aloud = going
   if not is_over { return none }
+  over = copy @aloud
   self = @after_run()
-  going
+  over
 }
 
 // What's known once the run that's under way, if there is one, has been finished where it stands.

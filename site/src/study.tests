@@ -322,3 +322,11 @@ test "whatever he presses, only a word that he said, with no tap or prompt, ends
     }
   }
 }
+
+test "a run through the most lines that a passage can have finds each skip" {
+  set_time_limit(120s)
+  var learning = Study("", Passage("la\n".repeat(2500)))
+  skip: List<Step> = [:show(2s), :skip]
+  run_aloud(edit learning, List.filled(1250, say + skip).flat_map(it => copy it))
+  expect learning.joins.size == 1250 and depths(learning) == "20".repeat(1250)
+}
