@@ -58,8 +58,9 @@ It's written in Stet, whose pages are experimental, and it has only been tried i
 1. **What does "Next" do on a skipped line that's reopened?** It counts the line as said, and the page
    says so, since that's the way to take a skip back. To keep the skip, press "I skipped it" again.
    The alternative is for "Next" to keep the skip, with another button to undo it.
-2. **Is a line marked if you tap a word and then press "Finish here"?** It isn't, so the tap is lost.
-   Only "Next" and "I skipped it" mark a line. The alternative is to count the tapped words as wrong.
+2. **Is a new line marked if you tap a word and then press "Finish here"?** It isn't, so the tap is
+   lost. Only "Next" and "I skipped it" mark a line, and one that's reopened stays marked. The
+   alternative is to count the tapped words as wrong.
 
 ## A run aloud
 
@@ -69,8 +70,8 @@ any words that you got wrong and press "Next", or press "I skipped it". A second
 
 - "Prompt me" gives the hidden line a word at a time. "Previous line" reopens the line before, with
   its marks. A line that you've been shown is never hidden again in that run.
-- Space presses "Start", "Show the line" and "Next", unless you've tabbed to another button. Tab
-  reaches each word, and Enter marks it.
+- Space presses "Start", "Show the line" and "Next", unless you've tabbed to another button.
+  Shift+Tab goes back through the line's words, and Enter marks one.
 - A run ends after its last line, or at "Finish here". Choosing another part or saving an edit ends it
   too, and shows no results. A reload or another tab only pauses it.
 - It then counts as a recital does for the fading, the joins and the card. A tapped word is wrong, and
@@ -104,8 +105,8 @@ what their buttons call, and saving are only tested.
 - That rests on proofs that each pasted line counts as a line (passage.stet), and that the alignment
   is the cheapest of all (align.stet). It holds for whole lines that are cut into words as the
   passage is, and for any mix of the other spellings that were found, such as "am" for "a.m.".
-- Only tested: that all such spellings are found. So it's generated tests that show, for all three
-  tabs, that typing or leaving out a mark never spoils a right answer.
+- Only tested: that all such spellings are found. So it's generated tests that show, for the three
+  typed tabs, that typing or leaving out a mark never spoils a right answer.
 - Proved (report.stet): if you end on the closing word, it's marked right, whatever came before. The
   exceptions are that what you typed passes for the word that you had come to, or that you were at
   the end already. Only tested: that you then didn't stop early, that it's so for "am" in place of a
@@ -113,7 +114,8 @@ what their buttons call, and saving are only tested.
 - Only tested: cutting text into words, prose into sentences, and lines into parts; which words
   sound the same, as "&" and "and" do; which word gets the mark where lines are alike; which words
   count as dropped once there's a slip; recitals that leave out a word, jump in mid-line or go back;
-  that a forgiven typo changes no mark; finding the joins; and the place that the prompter picks.
+  that a forgiven typo changes no mark; finding the joins, such as the one for words that you go back
+  for; and the place that the prompter picks.
 - Proved, in Practice: only the first blank that's left can get a miss (typist.stet).
 - Only tested, in Practice: when you skip lines and type the rest, only a skipped line gets a miss.
   A wrong word holds back whatever is typed after it, and is a miss but for the cases under Limits.
@@ -134,11 +136,12 @@ what their buttons call, and saving are only tested.
   drilling doesn't forget it; and ending that round or recital neither fades the word nor brings it
   closer to fading (study.stet). A word that's recalled from nothing does make progress, and a
   missed one never stays blank (memory.stet).
-- A round and a recital are separate attempts. So a word that's hinted in an unfinished round can fade
-  in a recital, and one that's prompted in an unfinished recital can fade in Practice.
-- Proved: an edit pairs as many old words as it can with new ones that sound the same, wherever they
-  are, and each keeps its hint, its prompt and its fading. So a word loses those only if the edit
-  leaves fewer of that word. The other new words start afresh (study.stet).
+- A round, a recital and a run are separate attempts. So a word that's hinted or prompted in one that's
+  unfinished can fade in another.
+- Proved: once it has finished any run, an edit pairs as many old words as it can with new ones that
+  sound the same, wherever they are, and each keeps its hint, its prompt and its fading. So a word
+  loses those only if the edit leaves fewer of that word. The other new words start afresh
+  (study.stet).
 - Proved: each join whose place is found after an edit is kept, with its count of right answers in a
   row. Where two become one, that has the count of one of them (joins.stet, study.stet).
 - Proved: when a saved passage gains its "&"s, its text is the same, and each word that's paired keeps
@@ -146,10 +149,32 @@ what their buttons call, and saving are only tested.
 - Only tested: which copy of a repeated word is paired with which, finding a join's place and the
   chosen part after an edit, that a hint outlasts a reload, and the exact pace of the fading.
 
+**A run never makes a word known by heart, and gives no credit for a line that you didn't say.**
+- Proved, however a run ends (study.stet): no word becomes by heart. A word of a skipped or unmarked
+  line keeps its record just as it was, unless it was prompted. A join is only cleared if its first
+  word, and the one where its two ways part, are in lines that you said, with no tap or prompt.
+- Proved: a line only comes to count as said by "Next", once you've been shown it, and a line that
+  you've been shown is never hidden again (run.stet).
+- Proved: a run leaves an unfinished recital's text and prompts, and a round's hints, as they were.
+
+**A word that needed a prompt doesn't fade further in that run.**
+- Proved: no step of a run forgets a prompt, nor does a round, a recital or a drill in the middle of
+  it. The run fades nothing until it ends. Then a word that was prompted, or tapped in a line that you
+  said, is no nearer to fading and is a trouble spot, and the tapped one isn't blank (study.stet).
+- Only tested: that each word which the prompter shows is recorded, and that a tap marks that word.
+
+**Skipping a line in a run never costs you the words after it.**
+- Proved: "I skipped it" changes that line's mark and no other (run.stet). Each word of a line that you
+  said, with no tap or prompt, is right, is no longer a trouble spot, isn't set back, and gets nearer
+  to blank if it isn't there yet (study.stet).
+- Proved: a join begins at the start of each stretch of skipped lines, and nowhere else (run.stet).
+- Only tested: that it's just one join, and where it leads; which lines a run has; the cue; that a run
+  fades words at a recital's pace; the clock; the hesitations; and which run's time is kept.
+
 **The card is small, and has just what's needed.**
 - Proved: a word is a trouble spot as soon as it gets a hint, a prompt or a miss, and stays one until
   you recall it from nothing (study.stet, memory.stet). So is each join in a recital's report. A
-  later recital only clears that if you get both its first word and the word where its two ways
+  later recital or run only clears that if you get both its first word and the word where its two ways
   part, with no prompt, and don't go astray at either (joins.stet).
 - Proved: the card has at most 80 words. It has every trouble spot, unless it has over 64 words and
   reports that some were left off, and it always has the first five joins. For a join, that means
@@ -163,6 +188,11 @@ what their buttons call, and saving are only tested.
 - Some recitals can be read in two ways. If you end on a wrong word that happens to be the closing
   one, such as "you", the page reports a jump that you didn't make. Any other last word after a jump
   from mid-line is usually taken for a wrong word, and so is the closing one by the prompter.
+- If you end by going back for only a word or two, or jump to only the last few before you go back,
+  those may be marked as extra there and dropped in their place. You still get the join, if they're
+  just the passage's words, with no "um" among them.
+- A reload can lose a quarter of a second from a run's clock. A tab that still has the page from before
+  there were runs drops an unfinished run, and the time beside "Start", if it saves that passage.
 - In Practice, a wrong word that a skipped line could explain is held back, but isn't a miss, even
   if you did forget the blank. That goes by what you've typed since you opened the tab or the part.
   Nor is it a miss to begin the line again, to type another of its words while the blank is a letter
@@ -186,12 +216,12 @@ what their buttons call, and saving are only tested.
 - The word count under a recital counts what you've typed, so there "wifi" is one word.
 - With the longest passage, checking a recital, saving an edit or a prompt near the end holds up the
   page for a second or two, and for longer if most of the words can be read in two ways.
-- The page asks before you leave a new passage or an edit unsaved, but keeps no draft of it. A
-  recital's marks are only shown until you leave its tab.
+- The page asks before you leave a new passage or an edit unsaved, but keeps no draft of it. The
+  results of a recital or a run are only shown until you leave its tab.
 
 ## Stet's parts
 
 The page uses Stet's look, icons, tabs, dialog and toasts. It leaves out two parts that might fit.
 extra/diff_view makes its own comparison of two texts, and the marks here have to be those of the
 proved alignment, with its jumps. widgets/shortcuts is for a page's commands, and the few keys here
-belong to one field.
+belong to one field, or in Aloud to one button, where Space depends on what has the focus.
