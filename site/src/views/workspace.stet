@@ -34,6 +34,7 @@ pub view Workspace(id: Str, learning: Study) {
   }
 
   <title>"{@heading} · A Passage by Heart"</title>
+
   // It's only here that a key is heard when nothing has the focus.
   <main on.keydown={if @activity == :aloud { aloud.hear_key(event) }}>
     <header class="screen-only">
@@ -70,7 +71,13 @@ pub view Workspace(id: Str, learning: Study) {
           <Recite key={part} id={id} learning={learning} on.drill={open(:joins)}/>
         </BesideParts>
         :aloud => <BesideParts id={id} learning={learning}>
-          <Aloud key={part} id={id} learning={learning} is_covered={@is_editing} on.drill={open(:joins)}/>
+          <Aloud
+            key={part}
+            id={id}
+            learning={learning}
+            is_covered={@is_editing}
+            on.drill={open(:joins)}
+          />
         </BesideParts>
         :joins => <Drills id={id} learning={learning} on.recite={open(:recite)}/>
         :card => <PromptCard learning={learning} on.recite={open(:recite)}/>
