@@ -53,14 +53,25 @@ It's written in Stet, whose pages are experimental, and it has only been tried i
     stet test --thorough  # some tests need Chromium
     stet release          # writes a site that works from any folder to site/dist
 
-## Questions for the owner
+## Stage directions
 
-1. **What does "Next" do on a skipped line that's reopened?** It counts the line as said, and the page
-   says so, since that's the way to take a skip back. To keep the skip, press "I skipped it" again.
-   The alternative is for "Next" to keep the skip, with another button to undo it.
-2. **Is a new line marked if you tap a word and then press "Finish here"?** It isn't, so the tap is
-   lost. Only "Next" and "I skipped it" mark a line, and one that's reopened stays marked. The
-   alternative is to count the tapped words as wrong.
+A direction, such as "[pause for laughs]", runs from "[" to the next "]" on the same pasted line. A "["
+with no such "]" is punctuation, and what's in round brackets is spoken.
+
+- It has no words. It's never counted, faded, asked for, hinted or tapped, and isn't part of a default
+  title. It's never a line to say, and doesn't end a sentence or a paragraph. A text that has only
+  directions is refused.
+- It shows in italics in Practice and the results, and with its line in Aloud, once that's shown. One
+  that stands between two lines goes with the first. The prompter, Joins and the drawing of a jump
+  give only the words.
+- One that falls between two words of a prompt is on the card too, cut to its first six words. By
+  itself it puts nothing on the card.
+- A direction that you type in its brackets is ignored. Without them it's extra words. In Practice, if
+  the passage has directions, what follows a "[" waits in the field for the "]", or for Enter.
+- To put brackets round words in an edit is to cut those words.
+- A passage that was saved while directions were words loses those when the page opens. Its other words
+  keep their progress, and it keeps the time beside "Start". A join that was only over a direction
+  goes, and a run that was under way is finished, as it is by an edit.
 
 ## A run aloud
 
@@ -70,14 +81,17 @@ any words that you got wrong and press "Next", or press "I skipped it". A second
 
 - "Prompt me" gives the hidden line a word at a time. "Previous line" reopens the line before, with
   its marks. A line that you've been shown is never hidden again in that run.
+- "Next" on a skipped line that's reopened counts it as said, and the page says so. That's the way to
+  take a skip back. To keep the skip, press "I skipped it" again.
 - Space presses "Start", "Show the line" and "Next", unless you've tabbed to another button.
   Shift+Tab goes back through the line's words, and Enter marks one.
 - A run ends after its last line, or at "Finish here". Choosing another part or saving an edit ends it
   too, and shows no results. A reload or another tab only pauses it.
-- It then counts as a recital does for the fading, the joins and the card. A tapped word is wrong, and
-  the rest of its line is right. Lines skipped together make one join, to the next line that you said,
-  or "You stopped early" if there's none. Taps in a skipped line don't count.
-- Lines that you haven't marked are untried and make no join, though their prompts count.
+- However a run ends, an unmarked line with a tapped word counts as if you had pressed "Next".
+- A run then counts as a recital does for the fading, the joins and the card. A tapped word is wrong,
+  and the rest of its line is right. Lines skipped together make one join, to the next line that you
+  said, or "You stopped early" if there's none. Taps in a skipped line don't count.
+- Other lines that you haven't marked are untried and make no join, though their prompts count.
 - A run takes a word as far as blank, and only typing makes it "by heart". A word that's by heart stays
   so, unless it's tapped or prompted.
 - A run is an attempt of its own, and leaves an unfinished typed recital and its prompts alone.
@@ -85,7 +99,8 @@ any words that you got wrong and press "Next", or press "I skipped it". A second
   or in the editor. The results give the total, rounded down, and list each line that you said which
   took more than 3 seconds plus 1 for each word. Hesitating changes no record.
 - Beside "Start" is the time of your latest run through the whole passage with no line skipped, until
-  an edit changes its words. Capitals, accents, punctuation and line breaks aren't such a change.
+  an edit changes its words. Capitals, accents, punctuation, line breaks and directions aren't such a
+  change.
 
 ## The rules that it keeps
 
