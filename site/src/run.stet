@@ -103,6 +103,24 @@ pub fn Run.advance(edit self, step: Step) -> Bool {
   false
 }
 
+// The run as it counts once it has ended. A tap shows that he said a line, even if he hasn't marked
+// it, so that's as good as "Next". Nothing else changes.
+pub fn Run.ended(self) -> Run {
+  claim result == Run { ..self, lines: result.lines } and result.lines.size == @lines.size
+  claim every i, line in @lines {
+    is_tapped = any at in @tapped { line.span.has(at) }
+    result.lines[i]
+      == if line.status == :shown and is_tapped { Line { ..line, status: :said } } else { line }
+  }
+
+  lines = @lines.map(line => {
+    is_said = line.status == :shown and @tapped.any(at => line.span.has(at))
+    Line { ..line, status: if is_said { :said } else { line.status } }
+  })
+
+  Run { ..self, lines }
+}
+
 // Whether the word is in a line that he marked as said.
 pub fn Run.has_said(self, at: Int) -> Bool {
   @lines.any(line => line.status == :said and line.span.has(at))

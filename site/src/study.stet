@@ -316,7 +316,7 @@ pub fn Study.advance_run(edit self, step: Step) -> Run? {
   given = going.prompted.size
   is_over = going.advance(step)
   if going.prompted.get(given) is some(at) { @memories[at].is_shaky = true }
-  @aloud = going
+  @aloud = if is_over { going.ended() } else { going }
   if not is_over { return none }
   over = copy @aloud
   self = @after_run()
@@ -339,11 +339,17 @@ pub fn Study.after_run(take self) -> Study {
     every at, it in @memories { counts_aloud(ended, at, it, result.memories[at]) }
   }
 
-  claim if @aloud is some(ended) {
-    joins.follow_recital(@joins, @passage, ended.report(@passage), ended.prompted, result.joins)
+  claim if @aloud is some(going) {
+    joins.follow_recital(
+      @joins,
+      @passage,
+      going.ended().report(@passage),
+      going.prompted,
+      result.joins,
+    )
   }
 
-  ended = @aloud else return self
+  ended = @aloud?.ended() else return self
   heard = ended.report(@passage)
   Study {
     ..self,
@@ -359,7 +365,11 @@ pub fn Study.after_run(take self) -> Study {
 
 // What a run may do to the record of the word `at`.
 pub spec fn counts_aloud(ended: Run, at: Int, before: Memory, after: Memory) -> Bool {
-  was_said = any line in ended.lines { line.status == :said and line.span.has(at) }
+  was_said = any line in ended.lines {
+    has_tap = any word in ended.tapped { line.span.has(word) }
+    line.span.has(at) and (line.status == :said or (line.status == :shown and has_tap))
+  }
+
   was_tapped = was_said and ended.tapped.has(at)
 
   // A word that needed a prompt, or was wrong, doesn't fade further, and is left for the card.
@@ -370,7 +380,7 @@ pub spec fn counts_aloud(ended: Run, at: Int, before: Memory, after: Memory) -> 
       and (not was_tapped or after.stage != :blank)
   }
 
-  // A line that he skipped or never marked gets no credit, and no blame.
+  // A line that he skipped, or neither marked nor tapped, gets no credit, and no blame.
   if not was_said { return after == before }
 
   // Whatever he skipped, a word that he said comes off the card, and gets nearer to being blank.

@@ -225,6 +225,24 @@ test "the time of a full run lasts until an edit changes the words" {
   expect learning.revised("", Passage(rhyme.replace("door", "gate"))).full_run_time is none
 }
 
+test "however a run ends, an unmarked line with a tap counts as if he had pressed Next" {
+  earlier = each([], say, say + [:show(2s), :skip], say + say)
+  tapped: List<Step> = earlier + [:prompt, :show(2s), :tap(4), :tap(9), :tap(14)]
+  var pressed = Study("", Passage(rhyme)), left = copy pressed
+  run_aloud(edit pressed, tapped + [:next])
+  run_aloud(edit left, tapped + each([], [Step.previous]))
+  match each("finish", "part", "edit") {
+    "finish" => _ = left.advance_run(:finish(0s))
+    "part" => {
+      left.choose(Span { start: 5, end: 15 })
+      left.choose(left.passage.whole())
+    }
+    else => left = left.revised("", Passage(rhyme))
+  }
+
+  expect left == pressed.after_run()
+}
+
 test "a run starts a round's blanks again where he marked, and keeps its hints" {
   var learning = Study("", Passage(rhyme))
   learning.finish_round(learning.chosen)
@@ -268,6 +286,7 @@ test "whatever he presses, only a word that he said, with no tap or prompt, ends
   var learning = Study("", Passage(as_pasted(verses)))
   lines = learning.passage.lines()
   var place = 0, seen = 0, said = Set<Int>(), tapped = Set<Int>(), prompted = Set<Int>()
+  var marked = Set<Int>()
   learning.start_run()
   for press in presses {
     if place == lines.size { break }
@@ -295,6 +314,7 @@ test "whatever he presses, only a word that he said, with no tap or prompt, ends
       :next | :skip => {
         if is_shown {
           if press == :next { said.add(place) } else { _ = said.swap_remove(place) }
+          marked.add(place)
           place += 1
         }
 
@@ -315,6 +335,7 @@ test "whatever he presses, only a word that he said, with no tap or prompt, ends
 
   learning = learning.after_run()
   for n, line in lines {
+    if not marked.has(n) and line.positions().any(at => tapped.has(at)) { said.add(n) }
     for at in line.positions() {
       has_tripped = prompted.has(at) or (said.has(n) and tapped.has(at))
       expect learning.memories[at].is_shaky == has_tripped

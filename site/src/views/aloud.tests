@@ -159,6 +159,25 @@ test "finishing early leaves the other lines untried, but for their prompts" {
   expect card(tab) == ["… buckle my shoe; Three, four, shut …"]
 }
 
+test "finishing on a line with a tapped word counts that line, unless the tap is undone" {
+  taps = each(0, 1, 2)
+  tab = open_with(rhyme)
+  start(tab)
+  mark(tab, ["Next"])
+  tab.click("Show the line")
+  for _ in 0..taps { tab.click("door") }
+  tab.click("Finish here")
+  if taps == 1 {
+    expect results(tab) == ["9 of 10 words right", "1 wrong"] and fading(tab) == [6, 0, 9, 0]
+    expect tab.is_visible("You left 1 line untried.") and card(tab) == ["… four, shut the door;"]
+  } else {
+    expect results(tab) == ["Word perfect!"] and fading(tab) == [10, 0, 5, 0]
+    expect tab.is_visible("You left 2 lines untried.") and card(tab).is_empty()
+  }
+
+  expect tab.is_visible("Joins")
+}
+
 test "a run with no line marked isn't word perfect" {
   tab = open_with("Cheers, all!")
   start(tab)
