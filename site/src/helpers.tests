@@ -13,6 +13,10 @@ pub fn status(tab: BrowserTab) -> Text { tab.texts(css("main [role=status]")).jo
 pub const rhyme =
   "One, two, buckle my shoe;\nThree, four, shut the door;\nFive, six, pick up sticks."
 
+pub const staged_rhyme =
+  "One, two, buckle my shoe; [stamp your foot]\nThree, four, shut the door;\n[pause]\n"
+    + "Five, six, pick up sticks."
+
 pub const rhyme_with_a_skip = "one two buckle my shoe five six pick up sticks"
 
 pub const twins = "At six she was the one who hid my shoes.\nAt ten she was the one who found them."
@@ -90,3 +94,40 @@ pub fn with_ampersands(bits: [Bit]) -> Text {
 }
 
 pub fn spelled_out(bits: [Bit]) -> Text { with_ampersands(bits).replace("&", " and ") }
+
+// Generated speeches, with directions that have the same words and punctuation as what's said.
+pub table Break | text: Str {
+  space | " "
+  comma | ", "
+  stop | ". "
+  line | "\n"
+  paragraph | ".\n\n"
+}
+
+pub table Direction | text: Str {
+  short | "[a]"
+  long | "[m a. 7 & m! [a]"
+  empty | "[]"
+}
+
+pub type Staging = plain | before(Direction) | after(Direction) | close_after(Direction) | below(Direction)
+pub data Beat { letter: Letter, staging: Staging, end: Break }
+pub type Beats = List<Beat> where 1 <= it.size <= 40
+
+pub fn unstaged(beats: [Beat]) -> Text { beats.map(it => it.letter.text + it.end.text).join("") }
+
+pub fn staged(beats: [Beat]) -> Text {
+  var text = ""
+  for beat in beats {
+    (word, end) = (beat.letter.text, beat.end.text)
+    text.add(match beat.staging {
+      :plain => "{word}{end}"
+      :before(it) => "{it.text} {word}{end}"
+      :after(it) => "{word} {it.text}{end}"
+      :close_after(it) => "{word}{it.text}{end}"
+      :below(it) => "{word}{end}{it.text}{if end.has('\n') { "\n" } else { "" }}"
+    })
+  }
+
+  text
+}

@@ -1,5 +1,6 @@
 // A passage is its words, and the lines and parts that they fall into.
 import json { Json }
+import ./directions
 import ./words { Word }
 
 // That's some twenty minutes of speech. Aligning a recital takes time by the square of the length.
@@ -74,8 +75,14 @@ fn find_line_starts(all: [Word]) -> List<Int> {
 
 fn ends_sentence(word: Word) -> Bool {
   is_abbreviation = titles.has(word.letters) or (word.letters.size == 1 and word.letters != "I")
-  marks = word.after.char_list()
+  marks = directions.without(word.after).char_list()
   marks.has(' ') and marks.any(c => c is '!' | '?' | ';' or (c == '.' and not is_abbreviation))
+}
+
+// A line with no words comes next, and isn't just a direction.
+fn ends_paragraph(word: Word) -> Bool {
+  lines = word.after.split('\n').list()
+  lines.size > 2 and not lines[1..lines.size - 1].all(directions.is_all_directions)
 }
 
 pub fn Passage.size(self) -> Int { @words.size }
@@ -113,8 +120,7 @@ pub fn Passage.parts(self) -> List<Span> {
   var parts = List<Span>(), start = 0
   for line in @lines() {
     part = Span { start, end: line.end }
-    ends_paragraph = @words[line.end - 1].after.count("\n") > 1
-    enough = if ends_paragraph { fewest_in_part } else { plenty_in_part }
+    enough = if ends_paragraph(@words[line.end - 1]) { fewest_in_part } else { plenty_in_part }
     if part.size() >= enough or line.end == @words.size {
       parts.push(part)
       start = line.end
@@ -133,8 +139,10 @@ pub fn Passage.text(self, span: Span) -> Text {
   text
 }
 
-// The text of a span, on one line.
-pub fn Passage.quote(self, span: Span) -> Text { @text(span).words().list().join(" ") }
+// What's said of a span, on one line.
+pub fn Passage.quote(self, span: Span) -> Text {
+  @words[span.start..span.end].map(word => word.spoken()).join("").words().list().join(" ")
+}
 
 // The first few words, which name a passage that he hasn't given a title.
 pub fn Passage.opening(self) -> Text {

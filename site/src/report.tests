@@ -1,5 +1,8 @@
 import ./fork { Kind }
-import ./helpers { Bits, Verses, as_pasted, spelled_out, typed_right, with_ampersands }
+import ./helpers {
+  Beats, Bits, Verses, as_pasted, spelled_out, staged, staged_rhyme, typed_right, unstaged,
+  with_ampersands,
+}
 import ./samples { Sample }
 import ./spelling { Spelling }
 
@@ -422,4 +425,33 @@ test "a drill takes “&” and “and” for each other" (pasted: Bits) {
   way = Fork { at: 0, lure: none }.right_way(text)
   typed = "m {each(with_ampersands(pasted), spelled_out(pasted))}"
   expect way.is_answered_by(text, typed) and way.words_missing(Spelling(text.words), typed) <= 0
+}
+
+test "a direction is ignored in its brackets, and is extra without them" {
+  for recital in ["{first} {second} {third}", "{first} [stamp] {second} {third}", staged_rhyme] {
+    expect findings(staged_rhyme, recital) == ("+++++++++++++++", [])
+    expect report_on(staged_rhyme, recital).extras.is_empty()
+  }
+
+  recital = "{first} {second} pause {third}"
+  expect findings(staged_rhyme, recital) == ("+++++++++++++++", [])
+  expect report_on(staged_rhyme, recital).extras.values() == [["pause"]]
+}
+
+test "a direction inside a word can be left unsaid too" {
+  recital = each("unbelievable wellknown", "un believable well-known", "un[x]believable well known")
+  expect findings("un[beat]believable, well-[a wink]known", recital) == ("++++", [])
+}
+
+test "directions on either side change nothing of how a recital went" (
+  pasted: Beats,
+  typed: Beats,
+) {
+  for recital in [pasted, typed] {
+    plain = report_on(unstaged(pasted), unstaged(recital))
+    expect report_on(staged(pasted), unstaged(recital)) == plain
+    expect report_on(staged(pasted), staged(recital)) == plain
+  }
+
+  expect report_on(staged(pasted), unstaged(pasted)).verdicts.all(it => it == :right)
 }

@@ -1,10 +1,11 @@
 // Says which words of the passage some typed words spell. The two needn't be cut in the same
 // places, since a hyphen, a full stop or a colon may be typed, left out, or typed as a space.
+import ./directions
 import ./passage { Span }
 import ./words { Word }
 
-// What's between two letters. A `mark` is one of `marks` with nothing beside it, and any other
-// break between words counts as a `space`.
+// What's between two letters. A `mark` is one of `marks` with nothing beside it but a direction,
+// or a direction alone, as in "un[beat]believable". Any other break between words is a `space`.
 type Gap = closed | mark | space
 
 const marks: List<Text> = [".", ":", "-", "\u{2010}", "\u{2011}", "\u{ad}"]
@@ -36,11 +37,15 @@ pub fn Spelling.new(all: [Word]) -> Spelling {
       gaps.push(:mark)
     }
 
-    if not marks.has(word.after) { gaps[letters.size] = :space }
+    if not ends_in_mark(word) { gaps[letters.size] = :space }
     starts.push(letters.size)
   }
 
   Spelling { letters, gaps, starts }
+}
+
+fn ends_in_mark(word: Word) -> Bool {
+  marks.has(directions.without(word.after)) or word.runs_into_direction()
 }
 
 // A number such as "7:30" is one word, with its marks inside it. These are the sounds between them.

@@ -84,6 +84,7 @@ pub fn Study.cut_afresh(self) -> Study? {
 
   if not @passage.words.any(word => word.before.has('&') or word.after.has('&')) { return none }
   text = Passage(@passage.text(@passage.whole())) catch _ { return none }
+  if text == @passage { return none }
   @carried_over(@title, text, Revision.of_new_cut(@passage, text))
 }
 

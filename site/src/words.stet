@@ -2,29 +2,43 @@
 import json { Json }
 import text_search
 import unicode
+import ./directions
 
-// Only `letters` ever fades. The spaces and punctuation around them always show.
+// Only `letters` ever fades. The spaces, punctuation and directions around them always show.
 pub data Word { before: Text, letters: Text, after: Text }
 pub Word is Json
 
 pub fn Word.written(self) -> Text { @before + @letters + @after }
 
+// The word as it's written, but for its directions. One that's all there is before the next word
+// leaves a space.
+pub fn Word.spoken(self) -> Text {
+  after = if @runs_into_direction() { " " } else { directions.without(@after) }
+  directions.without(@before) + @letters + after
+}
+
+pub fn Word.runs_into_direction(self) -> Bool {
+  @after.has('[') and directions.without(@after).is_empty()
+}
+
 pub spec fn restored(words: [Word]) -> [u8] {
   words.flat_map(word => word.before.bytes + word.letters.bytes + word.after.bytes)
 }
 
-// Text with no letters, digits or "&" in it has no words.
+// Text with no letters, digits or "&" outside its directions has no words.
 pub fn split(text: Str) -> List<Word> {
   claim result.is_empty() or restored(result) == text.bytes
 
+  masked = directions.masked(text)
   var words = List<Word>(), rest = text
-  if gap_size(text) == text.size { return words }
+  if gap_size(masked) == text.size { return words }
   while not rest.is_empty() {
     invariant restored(words) + rest.bytes == text.bytes
 
-    start = gap_size(rest)
-    end = start + letters_size(rest[start..])
-    next = end + trailer_size(rest[end..])
+    said = masked[text.size - rest.size..]
+    start = gap_size(said)
+    end = start + letters_size(said[start..])
+    next = end + trailer_size(said[end..])
     words.push(Word { before: rest[..start], letters: rest[start..end], after: rest[end..next] })
     rest = rest[next..]
   }
@@ -86,7 +100,10 @@ pub fn sound(letters: Str) -> Text {
   text_search.fold(plain)
 }
 
-pub fn sounds(text: Str) -> List<Text> { split(text).map(word => sound(word.letters)) }
+// Here brackets are only punctuation, as they are in a title.
+pub fn sounds(text: Str) -> List<Text> {
+  split(text.replace("[", "(")).map(word => sound(word.letters))
+}
 
 const shortest_forgiven = 5
 

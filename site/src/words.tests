@@ -9,6 +9,16 @@ expect letters("cafe\u{301} 🥂 Привет") == ["cafe\u{301}", "Привет
 expect letters("B&B, &c. &&") == ["B", "&", "B", "&", "c", "&", "&"]
 expect letters(each("", " \n", "… 🥂 —")).is_empty()
 
+expect letters("Raise (all of you) your [glasses")
+  == ["Raise", "all", "of", "you", "your", "glasses"]
+
+expect letters("[a] b[c & d]e [f\ng] h") == ["b", "e", "f", "g", "h"]
+
+test "a direction goes with the word before it, unless it begins a line of words" {
+  written = split("a [b c] d\n[e]\n[f g] h [i j]k").map(word => word.written())
+  expect written == ["a [b c] ", "d\n[e]\n", "[f g] h ", "[i j]k"]
+}
+
 test "an indent and an opening quote go with the word after them" {
   written = split("He said, “go.”\n  Then left").map(word => word.written())
   expect written == ["He ", "said, ", "“go.”\n", "  Then ", "left"]
@@ -16,6 +26,13 @@ test "an indent and an opening quote go with the word after them" {
 
 test "any text is put back together exactly" (start: Text, end: Text) {
   text = "{start}a{end}"
+
+  // It only has no words if that "a" is in a direction.
+  if split(text).is_empty() {
+    expect directions.masked(text)[start.size] == '*'
+    return
+  }
+
   expect split(text).map(word => word.written()).join("") == text
   expect split(text).all(word => not word.letters.is_empty())
 }
