@@ -23,6 +23,18 @@ test "a passage with no title is named by its first words" {
   expect tab.texts(css("li b")) == ["Friends, Romans, countrymen, lend me"]
 }
 
+test "a direction is no part of a default title or of the count, and isn't a passage by itself" {
+  tab = open_tab("/")
+  tab.type("Your speech or poem", "[pause]")
+  tab.click("Start learning")
+  expect tab.texts(css("form .alert")) == ["There are no words here to learn yet."]
+  tab.type("Your speech or poem", "[Tap the glass] Good evening, everyone, and welcome to Soho.")
+  tab.click("Start learning")
+  expect tab.texts(css("h1, #sheet i")) == ["Your passage", "[Tap the glass]"]
+  tab.click("All passages")
+  expect tab.texts(css("li a")) == ["Good evening, everyone, and welcome 7 words · 0% faded"]
+}
+
 test "a sample can be opened, and is still there after a reload" {
   tab = open_tab("/")
   tab.click("A wedding toast")

@@ -4,6 +4,7 @@ h2 { outline: none }
 .current header { justify-content: space-between }
 #line { --gap: 0.5rem; scroll-margin: 1rem 0 7rem }
 
+.cue, .hesitations .verse { white-space: normal }
 .unseen { min-height: 2.75rem; border-bottom: 2px dashed var(--rule); color: var(--helped); font-style: italic }
 .words { display: flex; flex-wrap: wrap; gap: 0.25rem 0.3em; white-space: normal }
 .words > span { min-width: 0 }

@@ -7,6 +7,7 @@ import ../shelf
 import ../stopwatch { stopwatch }
 import ../study { Study }
 import ./results { Results }
+import ./staged { Staged }
 
 pub view Aloud(id: Str, learning: Study, is_covered: Bool, on.drill) {
   var ended: Run? = none
@@ -116,7 +117,7 @@ view CurrentLine(text: Passage, going: Run, on.step: Step, on.finish) {
       </div>
     </header>
     if going.cue() is some(cue) {
-      <p class="verse muted cue" dir="auto">{text.quote(cue)}</p>
+      <p class="verse muted cue" dir="auto"><Staged text={text.text(cue)}/></p>
     }
     <div id="line" class="stack" aria-live="polite">
       if line.status == :hidden {
@@ -126,7 +127,7 @@ view CurrentLine(text: Passage, going: Run, on.step: Step, on.finish) {
           for at in line.span.positions() {
             word = text.words[at]
             <span>
-              {word.before}
+              <Staged text={word.before}/>
               <button
                 class="plain word"
                 class.prompted={going.prompted.has(at)}
@@ -135,7 +136,7 @@ view CurrentLine(text: Passage, going: Run, on.step: Step, on.finish) {
               >
                 {word.letters}
               </button>
-              {word.after}
+              <Staged text={word.after}/>
             </span>
           }
         </p>
@@ -176,7 +177,7 @@ view RunResults(text: Passage, over: Run, on.drill) {
       <ul class="hesitations">
         for line in @hesitations key line.span.start {
           <li>
-            <span class="verse" dir="auto">{text.quote(line.span)}</span>
+            <span class="verse" dir="auto"><Staged text={text.text(line.span)}/></span>
             " " <small class="muted">{clock_face(line.time)}</small>
           </li>
         }

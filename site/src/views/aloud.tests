@@ -1,5 +1,5 @@
 import test_tabs { BrowserTab, css, open_tab, wait }
-import ../helpers { open_with, recite, rhyme, twins }
+import ../helpers { open_with, recite, rhyme, staged_rhyme, twins }
 
 with test_tabs
 
@@ -185,6 +185,26 @@ test "a run with no line marked isn't word perfect" {
   expect tab.is_disabled("Prompt me")
   for button in ["Show the line", "Finish here"] { tab.click(button) }
   expect results(tab) == ["You didn’t mark any lines"] and fading(tab) == [2, 0, 0, 0]
+}
+
+test "a direction shows with its line, and is never prompted, tapped or a line to say" {
+  tab = open_with(staged_rhyme)
+  start(tab)
+  expect tab.is_visible("Line 1 of 3") and tab.count(css("i.direction")) == 0
+  tab.click("Show the line")
+  expect tab.texts(css(".words i.direction")) == ["[stamp your foot]"]
+  expect tab.texts(css(".words button")) == ["One", "two", "buckle", "my", "shoe"]
+  tab.click("Next")
+  expect tab.texts(css(".cue, .cue i"))
+    == ["One, two, buckle my shoe; [stamp your foot]", "[stamp your foot]"]
+  wait(9s)
+  mark(tab, ["Next", "Next"])
+  expect tab.texts(css("h2, .faults li")) == ["Word perfect!"]
+  expect tab.texts(css("#marked i.direction")) == ["[stamp your foot]", "[pause]"]
+  expect tab.texts(css(".hesitations i")) == ["[pause]"]
+  tab.click("Start")
+  for _ in 0..5 { tab.click("Prompt me") }
+  expect tab.texts(css(".unseen")) == ["One, two, buckle my shoe;"] and tab.is_disabled("Prompt me")
 }
 
 test "a run keeps to the chosen part, and choosing another finishes it" {

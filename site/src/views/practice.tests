@@ -1,5 +1,5 @@
 import test_tabs { BrowserTab, css, wait }
-import ../helpers { open_with, recite, status }
+import ../helpers { open_with, recite, rhyme, staged_rhyme, status }
 
 with test_tabs
 
@@ -188,4 +188,18 @@ test "a wrong word is a miss once he has corrected the one in front of it" {
   tab.press("w")
   expect tab.value(field) == "tickle "
   expect tab.texts(css(".missed")) == ["two", ""] and tab.count(css("#current-blank.missed")) == 1
+}
+
+test "directions aren't counted or faded, and can still be read when every word is blank" {
+  tab = open_with(staged_rhyme)
+  expect tab.texts(css(".legend li")) == ["15 showing", "0 initials", "0 blank", "0 by heart"]
+  recite(tab, rhyme)
+  expect tab.texts(css("h2, h3, .faults li")) == ["Word perfect!"] and tab.is_visible("Joins")
+  expect tab.texts(css("#marked i.direction")) == ["[stamp your foot]", "[pause]"]
+  expect tab.texts(css(".legend li")) == ["0 showing", "0 initials", "15 blank", "0 by heart"]
+  tab.click("Card")
+  expect tab.is_visible("You don’t need a card")
+  tab.click("Practice")
+  expect face(tab) == "|".repeat(14) and tab.count(css(".waiting")) == 15
+  expect tab.texts(css("#sheet i.direction")) == ["[stamp your foot]", "[pause]"]
 }

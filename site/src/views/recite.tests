@@ -1,5 +1,7 @@
 import test_tabs { css }
-import ../helpers { open_with, recite, rhyme, rhyme_with_a_skip, status, twins, twins_with_a_jump }
+import ../helpers {
+  open_with, recite, rhyme, rhyme_with_a_skip, staged_rhyme, status, twins, twins_with_a_jump,
+}
 
 with test_tabs
 
@@ -178,4 +180,19 @@ test "words that he goes back for at the end make a join, unless he then finishe
     "one two buckle my shoe three four shut the door five six up sticks five six pick up sticks",
   )
   expect tab.texts(css("h2, h3")) == ["Word perfect!"]
+}
+
+test "a direction is never prompted, and is only extra if he types it with no brackets" {
+  tab = open_with(staged_rhyme)
+  recite(tab, "one two buckle my shoe [stamp] three four shut the door five six pick up sticks")
+  expect tab.texts(css("h2, h3, .faults li")) == ["Word perfect!"]
+  recite(tab, "one two buckle my shoe three four shut the door pause five six pick up sticks")
+  expect tab.texts(css("h2, h3, .faults li")) == ["15 of 15 words right", "1 extra"]
+  tab.click("Recite again")
+  tab.type("Your recital", "one two buckle my shoe ")
+  tab.click("Prompt me")
+  expect status(tab) == "Psst… Three,"
+  tab.type("Your recital", "one two [a wink] buckle my ")
+  for _ in 0..2 { tab.click("Prompt me") }
+  expect status(tab) == "Psst… shoe; Three," and tab.is_visible("4 of 15 words")
 }

@@ -3,6 +3,7 @@ import ../passage { Passage }
 import ../report { Report, Verdict }
 import ../words { Word }
 import ./fork_map { ForkMap, headline }
+import ./staged { Staged }
 
 pub view Results(text: Passage, heard: Report, prompted: [Int], children: view()) {
   right = heard.count(it => it == :right)
@@ -63,14 +64,14 @@ table fault_of(verdict: Verdict, was_prompted: Bool) -> Fault? {
 }
 
 view MarkedWord(word: Word, verdict: Verdict, was_prompted: Bool) {
-  {word.before}
+  <Staged text={word.before}/>
   if verdict is :wrong(instead) and not instead.is_empty() { <del class="instead">{instead}</del> }
   if fault_of(verdict, was_prompted) is some(fault) {
     <mark class="{fault.name}" title={fault.name}>{word.letters}</mark>
   } else {
     {word.letters}
   }
-  {word.after}
+  <Staged text={word.after}/>
 }
 
 view Extras(heard: Report, place: Int) {
