@@ -97,20 +97,26 @@ pub fn spelled_out(bits: [Bit]) -> Text { with_ampersands(bits).replace("&", " a
 
 // Generated speeches, with directions that have the same words and punctuation as what's said.
 pub table Break | text: Str {
-  space | " "
-  comma | ", "
-  stop | ". "
-  line | "\n"
-  paragraph | ".\n\n"
+  space         | " "
+  comma         | ", "
+  stop          | ". "
+  line          | "\n"
+  paragraph     | ".\n\n"
 }
 
 pub table Direction | text: Str {
-  short | "[a]"
-  long | "[m a. 7 & m! [a]"
-  empty | "[]"
+  short             | "[a]"
+  long              | "[m a. 7 & m! [a]"
+  empty             | "[]"
 }
 
-pub type Staging = plain | before(Direction) | after(Direction) | close_after(Direction) | below(Direction)
+pub type Staging =
+  | plain
+  | before(Direction)
+  | after(Direction)
+  | close_after(Direction)
+  | below(Direction)
+
 pub data Beat { letter: Letter, staging: Staging, end: Break }
 pub type Beats = List<Beat> where 1 <= it.size <= 40
 

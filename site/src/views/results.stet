@@ -64,14 +64,14 @@ table fault_of(verdict: Verdict, was_prompted: Bool) -> Fault? {
 }
 
 view MarkedWord(word: Word, verdict: Verdict, was_prompted: Bool) {
-  <Staged text={word.before}/>
+  if word.before.has('[') { <Staged text={word.before}/> } else { {word.before} }
   if verdict is :wrong(instead) and not instead.is_empty() { <del class="instead">{instead}</del> }
   if fault_of(verdict, was_prompted) is some(fault) {
     <mark class="{fault.name}" title={fault.name}>{word.letters}</mark>
   } else {
     {word.letters}
   }
-  <Staged text={word.after}/>
+  if word.after.has('[') { <Staged text={word.after}/> } else { {word.after} }
 }
 
 view Extras(heard: Report, place: Int) {
