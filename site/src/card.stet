@@ -1,4 +1,5 @@
 // Picks the prompts for the card that he takes with him.
+import ./directions
 import ./fork { Fork, parting_word }
 import ./passage { Passage, Span }
 import ./study { Study }
@@ -8,6 +9,7 @@ const most_words = 80
 
 const words_in_cue = 3
 const longest_phrase = 8
+const longest_direction = 6
 
 // A `needed` word is one that he has had trouble with, and a `cue` leads up to it.
 pub type Ink = absent | cue | needed
@@ -184,4 +186,26 @@ pub fn Card.prompts(self) -> List<Span> {
   }
 
   prompts
+}
+
+// The word `at` as it's written in a prompt, which only has the directions between its words.
+pub fn written_in(prompt: Span, at: Int, text: Passage) -> Text {
+  word = text.words[at]
+  before = if at == prompt.start { directions.without(word.before) } else { abridged(word.before) }
+  after = if at + 1 == prompt.end { directions.without(word.after) } else { abridged(word.after) }
+  before + word.letters + after
+}
+
+fn abridged(text: Str) -> Text {
+  var short = ""
+  for piece in directions.cut(text) {
+    parts = piece.text.words().list()
+    if piece.is_direction and parts.size > longest_direction {
+      short.add("{parts[..longest_direction].join(" ")} …]")
+    } else {
+      short.add(piece.text)
+    }
+  }
+
+  short
 }

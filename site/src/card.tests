@@ -1,3 +1,4 @@
+import ./helpers { Beats, staged, unstaged }
 import ./report { Report }
 
 test "a full card keeps the joins and the worst words, and counts the rest" {
@@ -73,4 +74,14 @@ test "any odd text can be recited, edited, drilled and put on a card" (
     way = join.fork.right_way(edited.passage)
     expect way.is_answered_by(edited.passage, edited.passage.quote(way.answer))
   }
+}
+
+test "directions put no word on the card, and take none off" (pasted: Beats, typed: Beats) {
+  cards = [staged(pasted), unstaged(pasted)].map(text => {
+    var learning = Study("", Passage(text))
+    learning.finish_recital(Report(learning.passage, learning.chosen, unstaged(typed)))
+    Card(learning)
+  })
+
+  expect cards[0] == cards[1]
 }

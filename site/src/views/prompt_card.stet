@@ -3,8 +3,10 @@ import icons { Icon }
 import unicode
 import widgets/toasts
 import ../card { Card }
+import ../directions
 import ../passage { Passage, Span }
 import ../study { Study }
+import ./staged { Staged }
 
 pub view PromptCard(learning: Study, on.recite) {
   live made = Card(learning)
@@ -63,8 +65,14 @@ view Prompt(text: Passage, made: Card, span: Span) {
   <li>
     {ellipsis(text, span.start)}
     for at in span.positions() {
-      written = text.words[at].written()
-      if made.inks[at] == :needed { <b>{written}</b> } else { {written} }
+      written = card.written_in(span, at, text)
+      for i, piece in directions.cut(written) if not piece.text.is_empty() key i {
+        if made.inks[at] == :needed and not piece.is_direction {
+          <b>{piece.text}</b>
+        } else {
+          <Staged text={piece.text}/>
+        }
+      }
     }
     {ellipsis(text, span.end)}
   </li>
@@ -82,8 +90,10 @@ fn as_text(learning: Study, made: Card) -> Text {
   for span in made.prompts() {
     var line = "• {ellipsis(text, span.start)}"
     for at in span.positions() {
-      written = text.words[at].written()
-      line.add(if made.inks[at] == :needed { unicode.upper(written) } else { written })
+      for piece in directions.cut(card.written_in(span, at, text)) {
+        is_needed = made.inks[at] == :needed and not piece.is_direction
+        line.add(if is_needed { unicode.upper(piece.text) } else { piece.text })
+      }
     }
 
     line.add(ellipsis(text, span.end))

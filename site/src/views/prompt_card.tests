@@ -1,5 +1,7 @@
 import test_tabs { css }
-import ../helpers { open_with, recite, rhyme, twins, twins_with_a_jump }
+import ../helpers {
+  open_with, recite, rhyme, rhyme_with_a_skip, staged_rhyme, twins, twins_with_a_jump,
+}
 
 with test_tabs
 
@@ -62,4 +64,29 @@ test "a word that trips him up is on the card, even if he stops in the middle of
   recite(tab, rhyme)
   tab.click("Card")
   expect tab.texts(css("h2")) == ["You don’t need a card"]
+}
+
+test "a direction that falls inside a prompt is on the card" {
+  tab = open_with(staged_rhyme)
+  recite(tab, rhyme_with_a_skip)
+  expect tab.texts(css("h2, h3, .faults li"))
+    == ["10 of 15 words right", "5 skipped", "You skipped a line"]
+  expect tab.is_visible("Joins 1")
+  tab.click("Card")
+  expect tab.texts(css(".index-card li"))
+    == ["… buckle my shoe; [stamp your foot] Three, four, shut …"]
+  expect tab.texts(css(".index-card i")) == ["[stamp your foot]"]
+}
+
+test "a direction on the card is short and never stressed, and one beside a prompt is left off" {
+  tab = open_with(
+    "[Stand] Good evening, [look slowly round the whole room twice] dear [nod] friends. [Sit]"
+  )
+  recite(tab, "good morning old friends")
+  tab.click("Card")
+  expect tab.texts(css(".index-card li"))
+    == ["Good evening, [look slowly round the whole room …] dear …"]
+  expect tab.texts(css(".index-card b")).join("") == "evening,dear"
+  tab.click("Copy as text")
+  expect tab.copied() == "Toast\n• Good EVENING, [look slowly round the whole room …] DEAR …"
 }
