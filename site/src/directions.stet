@@ -46,3 +46,8 @@ const spaces = ascii_set(" ")
 
 // A blank text isn't.
 pub fn is_all_directions(text: Str) -> Bool { not text.is_blank() and without(text).is_blank() }
+
+pub fn are_in(text: Str) -> Bool { text.has('[') and cut(text).any(it => it.is_direction) }
+
+// A line that's being typed, up to a "[" that he has yet to close.
+pub fn before_unclosed(line: Str) -> Str { line[..masked(line).bytes.find('[') else line.size] }

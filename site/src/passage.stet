@@ -89,6 +89,10 @@ pub fn Passage.size(self) -> Int { @words.size }
 pub fn Passage.whole(self) -> Span { Span { start: 0, end: @words.size } }
 pub fn Passage.sounds(self) -> List<Text> { @words.map(word => words.sound(word.letters)) }
 
+pub fn Passage.has_directions(self) -> Bool {
+  @words.any(word => directions.are_in(word.before) or directions.are_in(word.after))
+}
+
 // Whether a line begins or ends just before the word `place`.
 pub spec fn Passage.is_edge(self, place: Int) -> Bool {
   place == @words.size or any start in @line_starts { start == place }

@@ -1,4 +1,5 @@
 // Feeds what's typed in a round of practice into the blanks, a word at a time.
+import ./directions
 import ./passage { Span }
 import ./spelling { Fit, Spelling }
 import ./study { Study }
@@ -21,6 +22,7 @@ pub fn Typist.clear_field(edit self) {
 // A word counts once something follows it. A wrong one stays in the field and holds back the rest,
 // so that if he skips a line and types on, the words after it aren't tried in the wrong blanks.
 // "co-" or "7 " waits there too, if it may be the start of a word, unless the text `is_final`.
+// So does what may be the start of a direction.
 pub fn Typist.enter(
   edit self,
   edit learning: Study,
@@ -39,7 +41,8 @@ pub fn Typist.enter(
   is_correcting = @wrong_word is not none and not typed.starts_with(@text)
   @wrong_word = none
   @text = typed.trim_start()
-  var found = words.split(@text)
+  may_be_direction = not is_final and @text.has('[') and learning.passage.has_directions()
+  var found = words.split(if may_be_direction { directions.before_unclosed(@text) } else { @text })
   if found.last() is some(last) and not last.after.has(' ') { _ = found.pop() }
   if found.is_empty() { return }
   (given, pasted) = (Spelling(found), Spelling(learning.passage.words))

@@ -1,8 +1,11 @@
-import ./helpers { Bits, Verses, as_pasted, spelled_out, typed_right, with_ampersands }
+import ./helpers {
+  Beats, Bits, Verses, as_pasted, spelled_out, staged, typed_right, unstaged, with_ampersands,
+}
 import ./memory { Outcome }
 import ./passage { Passage }
 import ./report { Report }
 import ./samples { Sample }
+import ./turn { Turn }
 
 // Fades every third word, types a key at a time, and returns how those words went and what's left.
 fn typing(pasted: Str, keys: Str) -> (List<Outcome>, Text) {
@@ -256,4 +259,33 @@ test "each wrong word that's held is a miss when its turn comes, and no sooner" 
   }
 
   expect learning.blanks(whole).is_empty()
+}
+
+test "a direction that he types in its brackets neither fills a blank nor misses one" {
+  pasted = "one two [three times over] three four five six"
+  expect typing(pasted, "one two [three times ") == ([:untried, :untried], "[three times ")
+  expect typing(pasted, each("{pasted} ", "three [a wink] six ", "three six "))
+    == ([:cued, :cued], "")
+  expect typing(pasted, "times ") == ([:missed, :untried], "times ")
+}
+
+test "a bracket that isn't closed is punctuation, at once or when he presses Enter" {
+  expect typing("one two [three four", "[three ") == ([:cued], "")
+  var learning = Study("", Passage("[Stand] one two [three four")), typist = Typist {}
+  learning.finish_round(learning.chosen)
+  typist.enter(edit learning, learning.chosen, "[three ", is_final: true)
+  expect learning.outcome(2) == :cued
+}
+
+test "typing it all, with its directions or without, fills every blank with no miss" (
+  beats: Beats,
+) {
+  var learning = Study("", Passage(staged(beats))), typist = Typist {}
+  whole = learning.passage.whole()
+  for _ in 0..3 { learning.finish_round(whole) }
+  for key in "{each(staged(beats), unstaged(beats))} ".replace("\n", " ").chars {
+    typist.enter(edit learning, whole, "{typist.text}{key}")
+  }
+
+  expect learning.turns.all(it => it == Turn { is_filled: true })
 }
