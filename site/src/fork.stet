@@ -8,6 +8,11 @@ import ./words
 pub data Fork { at: Size, lure: Size? }
 pub Fork is Json
 
+// Its ways begin at two different words of the passage, or he stopped at one.
+pub spec fn Fork.is_in(self, text: Passage) -> Bool {
+  @at < text.words.size and if @lure is some(lure) { lure < text.words.size and lure != @at }
+}
+
 pub type Kind = stopped | similar_phrases | skipped_lines(Int) | skipped_words(Int) | went_back
 
 // How many words the two places have in common, just before them and just after.

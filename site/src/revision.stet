@@ -5,6 +5,7 @@ import ./pairing { Pairing }
 import ./passage { Passage, Span }
 import ./recital { Said }
 import ./script { Script }
+import ./words
 
 // `moves` maps the old position of each word that's kept to its new one. `places` says where
 // each old word's place in its line has gone, whether or not the word is still in it.
@@ -13,11 +14,14 @@ pub type Revision { pub readonly moves: Map<Int, Int>, places: List<Int?> }
 pub fn Revision.new(before: Passage, after: Passage) -> Revision {
   claim pairing.are_pairs(before.sounds(), after.sounds(), result.moves)
   claim pairing.is_complete(before.sounds(), after.sounds(), result.moves)
+  claim if before.sounds() == after.sounds() { result.moves_nothing(before.words.size) }
 
+  if before.sounds() == after.sounds() { return Revision.in_place(before.size()) }
   var pairs = Pairing(before.sounds(), after.sounds())
+  runs = find_rebracketed(before, after) else find_runs(before, after)
 
   // If he has copied some words, the original is the one that's still among its neighbors.
-  for run in find_runs(before, after).sorted_by(it => -it.size) {
+  for run in runs.sorted_by(it => -it.size) {
     for i in 0..run.size { pairs.propose(run.from + i, run.to + i) }
   }
 
@@ -25,6 +29,20 @@ pub fn Revision.new(before: Passage, after: Passage) -> Revision {
   places = List.filled_by(before.size(), at => find_place(at, pairs.moves, before, after))
   pairs.pair_the_rest()
   Revision { moves: pairs.moves, places }
+}
+
+fn Revision.in_place(size: Size) -> Revision {
+  claim result.moves_nothing(size)
+
+  var moves = Map<Int, Int>()
+  for at in 0..size { moves[at] = at }
+  Revision { moves, places: List.filled_by(size, at => some(at)) }
+}
+
+pub spec fn Revision.moves_nothing(self, size: Int) -> Bool {
+  @places.size == size
+    and (every from, to in @moves { 0 <= from < size and to == from })
+    and every at in 0..size { @moves.get(at) == at and @places[at] == at }
 }
 
 // For one text that's cut into words in two ways. Nothing has moved, so each word is found by its
@@ -65,6 +83,33 @@ fn find_place(at: Int, moves: Map<Int, Int>, before: Passage, after: Passage) ->
 
 // Some words that came through the edit together.
 data Run { from: Int, to: Int, size: Int }
+
+// If he has only moved brackets, they show which copy of a repeated word he has cut.
+fn find_rebracketed(before: Passage, after: Passage) -> List<Run>? {
+  (earlier, later) = (all_written(before), all_written(after))
+  if earlier.size != later.size { return none }
+  var runs = List<Run>()
+  for i, word in earlier {
+    if word.sound != later[i].sound { return none }
+    if word.at is some(from) and later[i].at is some(to) { runs.push(Run { from, to, size: 1 }) }
+  }
+
+  runs
+}
+
+// One that's in a direction has no position.
+data Written { sound: Text, at: Int? = none }
+
+fn all_written(text: Passage) -> List<Written> {
+  var all = List<Written>()
+  for at, word in text.words {
+    for sound in words.sounds(word.before) { all.push(Written { sound }) }
+    all.push(Written { sound: words.sound(word.letters), at })
+    for sound in words.sounds(word.after) { all.push(Written { sound }) }
+  }
+
+  all
+}
 
 fn find_runs(before: Passage, after: Passage) -> List<Run> {
   (original, said) = (Script(before, before.whole()), after.words.map(word => Said(word.letters)))

@@ -70,3 +70,10 @@ test "changing or cutting one word leaves each fork in its lines" (sizes: LineSi
     }
   }
 }
+
+test "brackets show which copy of a repeated line is cut" {
+  expect moves("go on\ngo on\nend", "[go on]\ngo on\nend") == [-1, -1, 0, 1, 2]
+  expect moves("go on\ngo on\nend", "go on\n[go on]\nend") == [0, 1, -1, -1, 2]
+  expect moves("[go on]\ngo on\nend", "go on\ngo on\nend") == [2, 3, 4]
+  expect moves("go on\n[go on]\nend", "go on\ngo on\nend") == [0, 1, 4]
+}

@@ -66,6 +66,14 @@ pub fn Study.revised(self, title: Str, text: Passage) -> Study {
     }
   }
 
+  // An edit that leaves the words alone, as one to the directions does, costs him nothing.
+  claim if before == after {
+    (every at in 0..text.words.size { has_same_record(settled, at, result, at) })
+      and every join in settled.joins {
+        not join.fork.is_in(text) or joins.has_fork(result.joins, join.fork)
+      }
+  }
+
   claim every to in 0..text.words.size { pairing.is_paired(moves, to) or is_new(result, to) }
   claim joins.follow_edit(settled.joins, Revision(@passage, text), result.joins)
 

@@ -1,4 +1,4 @@
-import ./helpers { Bits, Verses, as_pasted, rhyme, with_ampersands }
+import ./helpers { Beats, Bits, Verses, as_pasted, rhyme, staged, unstaged, with_ampersands }
 
 fn face(learning: Study) -> Text {
   learning.passage.whole().positions().map(at => learning.visible(at)).join("|")
@@ -350,4 +350,53 @@ test "a run through the most lines that a passage can have finds each skip" {
   skip: List<Step> = [:show(2s), :skip]
   run_aloud(edit learning, List.filled(1250, say + skip).flat_map(it => copy it))
   expect learning.joins.size == 1250 and depths(learning) == "20".repeat(1250)
+}
+
+// He has been through a full run, a recital and a drill, and has had a hint and a prompt.
+fn well_used(pasted: Str, recital: Str, choice: u8) -> Study {
+  var learning = Study("Toast", Passage(pasted))
+  run_aloud(edit learning, learning.passage.lines().flat_map(_ => copy say))
+  learning.finish_recital(Report(learning.passage, learning.chosen, recital))
+  for join in copy learning.joins { learning.drill(join.fork, true) }
+  learning.hint(choice % learning.passage.size())
+  learning.prompt(choice / 2 % learning.passage.size())
+  learning
+}
+
+test "adding, changing or removing directions changes nothing but the text" (
+  beats: Beats,
+  typed: Beats,
+  choice: u8,
+) {
+  var moved = copy beats
+  for i in 0..beats.size { moved[i].staging = typed[i % typed.size].staging }
+  var before = well_used(unstaged(beats), unstaged(typed), choice)
+  parts = before.passage.parts()
+  before.choose(parts[choice % parts.size])
+  var learning = copy before
+  for text in [staged(beats), staged(moved), unstaged(beats)] {
+    learning = learning.revised("Toast", Passage(text))
+    expect learning == Study { ..before, passage: Passage(text) }
+  }
+}
+
+test "to put brackets round words is to cut them" (
+  sizes: StanzaSizes,
+  from: u8,
+  count: u8,
+  choice: u8,
+) {
+  text = stanzas(sizes)
+  start = from % text.size()
+  end = min(start + 1 + count % 15, text.line_around(start).end)
+  (pasted, cut) = (text.text(text.whole()), text.quote(Span { start, end }))
+  before =
+    well_used(pasted, text.quote(Span { start: choice % text.size(), end: text.size() }), choice)
+  (head, tail) = (
+    text.text(Span { start: 0, end: start }),
+    text.words[end - 1].after + text.text(Span { start: end, end: text.size() }),
+  )
+  bracketed = before.revised("Toast", Passage("{head}[{cut}]{tail}"))
+  expect before.revised("Toast", Passage(head + tail))
+    == Study { ..bracketed, passage: Passage(head + tail) }
 }

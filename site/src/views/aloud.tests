@@ -207,6 +207,22 @@ test "a direction shows with its line, and is never prompted, tapped or a line t
   expect tab.texts(css(".unseen")) == ["One, two, buckle my shoe;"] and tab.is_disabled("Prompt me")
 }
 
+test "adding directions keeps his fading and his time, and brackets round words cut them" {
+  tab = open_with(rhyme)
+  start(tab)
+  for _ in 0..3 { say_after(tab, 2100ms) }
+  revise(tab, staged_rhyme)
+  expect fading(tab) == [0, 0, 15, 0] and tab.texts(css(".dock span")) == ["Last full run 0:06"]
+  revise(tab, staged_rhyme.replace("buckle my shoe", "[buckle my shoe]"))
+  expect fading(tab) == [0, 0, 12, 0] and tab.texts(css(".dock")) == ["Start"]
+}
+
+fn revise(tab: BrowserTab, pasted: Str) {
+  tab.click("Edit")
+  tab.type("Your speech or poem", pasted)
+  tab.click("Save")
+}
+
 test "a run keeps to the chosen part, and choosing another finishes it" {
   tab = open_with("{twins}\n\n{rhyme}")
   tab.click(css(".part:nth-child(3)"))
