@@ -1,5 +1,10 @@
+import json
 import test_tabs { css, open_tab, wait }
-import ./helpers { open_with, recite, rhyme, twins, twins_with_a_jump }
+import ./helpers {
+  cut_with_directions_as_words, open_with, recite, rhyme, staged_rhyme, twins, twins_with_a_jump,
+}
+import ./report { Report }
+import ./study { Study }
 
 with test_tabs
 
@@ -147,6 +152,33 @@ test "a passage gains its “&” too if it's saved by a tab that still has the 
   tab.store_file("passages/old", saved_with_three_words().bytes)
   wait(1s)
   expect tab.texts(css(".word")) == ["", "", "&", ""]
+}
+
+test "a passage that was saved while directions were words loses them, and their join" {
+  var before = Study("Toast", cut_with_directions_as_words(staged_rhyme))
+  before.finish_recital(Report(before.passage, before.chosen, rhyme))
+  expect before.memories.map(it => "{it.depth()}").join("") == "2222200022222022222"
+  expect before.joins.size == 1
+  tab = open_tab("/?passage=old")
+  tab.store_file("passages/old", json.encode(before).bytes)
+  tab.reload()
+  expect tab.texts(css(".legend li")) == ["0 showing", "0 initials", "15 blank", "0 by heart"]
+  expect tab.is_visible("Joins") and tab.is_focused("The missing word")
+  tab.click("Card")
+  expect tab.is_visible("You don’t need a card")
+}
+
+test "the page doesn't fight a tab with the old page, which cuts a direction with “&” back" {
+  before = json.encode(Study("Toast", cut_with_directions_as_words("[To Priya & Tom] Cheers!")))
+  tab = open_tab("/?passage=old")
+  for count in [1, 5] {
+    tab.store_file("passages/old", before.bytes)
+    wait(1s)
+    expect tab.count(css(".word")) == count
+  }
+
+  tab.reload()
+  expect tab.count(css(".word")) == 1
 }
 
 test "with no title, his opening isn't on show while he recites, even after he edits it" {

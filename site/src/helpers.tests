@@ -1,4 +1,6 @@
+import json
 import test_tabs { BrowserTab, css, open_tab }
+import ./passage { Passage }
 
 pub fn open_with(pasted: Str) -> BrowserTab {
   tab = open_tab("/")
@@ -136,4 +138,10 @@ pub fn staged(beats: [Beat]) -> Text {
   }
 
   text
+}
+
+// As the page used to cut it, when brackets were only punctuation.
+pub fn cut_with_directions_as_words(pasted: Str) -> Passage {
+  saved = json.encode(Passage(pasted.replace("[", "<"))).replace("<", "[")
+  json.try_decode<Passage>(saved) else panic("it was just written")
 }

@@ -46,26 +46,32 @@ pub spec fn Revision.moves_nothing(self, size: Int) -> Bool {
 }
 
 // For one text that's cut into words in two ways. Nothing has moved, so each word is found by its
-// bytes, and is never taken for another that sounds the same, as "and" would be for a new "&".
+// bytes, and is never taken for another that sounds the same, as "and" would be for a new "&". One
+// that's now in a direction has no place.
 pub fn Revision.of_new_cut(before: Passage, after: Passage) -> Revision {
   claim pairing.are_pairs(before.sounds(), after.sounds(), result.moves)
 
   var pairs = Pairing(before.sounds(), after.sounds()), places = List<Int?>()
-  starts = byte_starts(after)
-  for from, start in byte_starts(before) {
-    letters_start = start + before.words[from].before.size
-    pairs.propose(from, starts.partition_point(it => it <= letters_start) - 1)
-    places.push(starts.partition_point(it => it <= start) - 1)
+  starts = letter_starts(after)
+  for from, start in letter_starts(before) {
+    to = starts.partition_point(it => it < start)
+    if starts.get(to) != start {
+      places.push(none)
+      continue
+    }
+
+    pairs.propose(from, to)
+    places.push(starts.partition_point(it => it < start - before.words[from].before.size))
   }
 
   Revision { moves: pairs.moves, places }
 }
 
-// Where each word begins in the text, counting the punctuation before it.
-fn byte_starts(text: Passage) -> List<Int> {
+// Where each word's letters begin in the text.
+fn letter_starts(text: Passage) -> List<Int> {
   var starts = List<Int>(), size = 0
   for word in text.words {
-    starts.push(size)
+    starts.push(size + word.before.size)
     size += word.written().size
   }
 

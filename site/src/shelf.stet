@@ -16,9 +16,14 @@ task update_once_loaded {
   update_old_passages()
 }
 
+// A tab that still has the old page cuts a passage back if there's an "&" in a direction. So each
+// text is only updated once, or the two tabs would undo each other for ever.
+var updated = Set<(Text, Text)>()
+
 fn update_old_passages() {
   for id in @saved.all.keys() {
-    if @saved.all[id].cut_afresh() is some(fresh) { @saved.set(id, fresh) }
+    fresh = @saved.all[id].cut_afresh() else continue
+    if @updated.add((id, fresh.passage.text(fresh.passage.whole()))) { @saved.set(id, fresh) }
   }
 }
 

@@ -4,6 +4,7 @@ import time { Milliseconds }
 import ./fork { Fork }
 import ./joins { Join }
 import ./memory { Memory, Outcome }
+import ./old_cut { OldCut }
 import ./pairing
 import ./passage { Passage, Span }
 import ./report { Report, Verdict }
@@ -80,20 +81,37 @@ pub fn Study.revised(self, title: Str, text: Passage) -> Study {
   (copy self).after_run().carried_over(title, text, Revision(@passage, text))
 }
 
-// A passage that was saved while "&" was punctuation has to be cut into words again. This is none
-// if there's no need, or if it would then be too long.
+// A passage that was saved while "&" was punctuation, or directions were words, has to be cut into
+// words again. This is none if there's no need, or if it would then have too many words or none.
+// The lines may change, so a run that's under way is finished first.
 pub fn Study.cut_afresh(self) -> Study? {
+  spec settled = @after_run()
   claim if result is some(fresh) {
     words.restored(fresh.passage.words) == words.restored(@passage.words)
+      and fresh.full_run_time == settled.full_run_time
       and every from, to in Revision.of_new_cut(@passage, fresh.passage).moves {
-        has_same_record(self, from, fresh, to)
+        has_same_record(settled, from, fresh, to)
       }
   }
 
-  if not @passage.words.any(word => word.before.has('&') or word.after.has('&')) { return none }
-  text = Passage(@passage.text(@passage.whole())) catch _ { return none }
+  pasted = @passage.text(@passage.whole())
+  if not pasted.has('&') and not pasted.has('[') { return none }
+  text = Passage(pasted) catch _ { return none }
   if text == @passage { return none }
-  @carried_over(@title, text, Revision.of_new_cut(@passage, text))
+  changes = Revision.of_new_cut(@passage, text)
+  var earlier = (copy self).after_run()
+  earlier.joins = @old_cut(changes).move_joins(earlier.joins)
+  Study { ..earlier.carried_over(@title, text, changes), full_run_time: earlier.full_run_time }
+}
+
+// A join doesn't say what he was reciting when he stopped. So the end of a part is only taken for
+// the end if he's working on parts.
+fn Study.old_cut(self, changes: Revision) -> OldCut {
+  var ends = List<Int>()
+  if @chosen != @passage.whole() { ends = @passage.parts().map(part => Int(part.end)) }
+  if @aloud is some(going) { ends.push(going.ended().report(@passage).span.end) }
+  is_said = List.filled_by(@passage.size(), at => changes.moves.has(at))
+  OldCut { sounds: @passage.sounds(), is_said, ends }
 }
 
 fn Study.carried_over(self, title: Str, text: Passage, changes: Revision) -> Study {
