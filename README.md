@@ -62,13 +62,13 @@ with no such "]" is punctuation, and what's in round brackets is spoken.
   title. It's never a line to say, and doesn't end a sentence or a paragraph. A text that has only
   directions is refused.
 - It shows in italics in Practice and the results, and with its line in Aloud, once that's shown. One
-  that stands between two lines goes with the first. The prompter, Joins and the drawing of a jump
-  give only the words.
-- One that falls between two words of a prompt is on the card too, cut to its first six words. By
-  itself it puts nothing on the card.
+  that has a line to itself, or is between two sentences, goes with the line before. The prompter,
+  Joins and the drawing of a jump give only the words.
+- One that falls between two words of a prompt is on the card too, cut to its first six words. One
+  just before or after a prompt isn't, and by itself it puts nothing on the card.
 - A direction that you type in its brackets is ignored. Without them it's extra words. In Practice, if
   the passage has directions, what follows a "[" waits in the field for the "]", or for Enter.
-- To put brackets round words in an edit is to cut those words.
+- To put brackets round words in an edit is to cut those words. To take them off is to add new ones.
 - A passage that was saved while directions were words loses those when the page opens. Its other words
   keep their progress, and it keeps the time beside "Start". A join that was only over a direction
   goes, and a run that was under way is finished, as it is by an edit.
@@ -109,8 +109,22 @@ what their buttons call, and saving are only tested.
 
 **With every blank restored, the passage is exactly what was pasted.**
 - Proved: the words, with the spaces and punctuation around them, add up to the pasted text byte for
-  byte (passage.stet), and a word that isn't a blank has all its letters (study.stet).
+  byte (passage.stet), and a word that isn't a blank has all its letters (study.stet). Picking out
+  the directions to draw them loses no byte either (directions.stet).
 - Only tested: which texts are accepted, and that the page draws them so.
+
+**Leaving a direction unsaid is never a fault.**
+- Proved: every direction in a text is found, and nothing else is taken for one (directions.stet).
+- Only tested: that cutting text into words then passes over them. Generated tests show that a
+  passage has the same words, lines, parts, results and card with its directions as without, and that
+  Practice gives no miss whether you type them in their brackets or leave them out.
+
+**Adding, changing or removing a direction never costs you progress with the words around it.**
+- Proved: an edit that leaves the same words in the same order finishes any run, and then keeps each
+  word's fading, hint and prompt in its place, each join between two of its words or where you
+  stopped, and the time beside "Start" (study.stet).
+- Only tested: that an edit to directions is such an edit; that each join keeps its own count, and you
+  stay on your part; and that brackets round words cut just those, even if they're repeated.
 
 **Skipping a line never marks the correct words after it as wrong.**
 - Proved, of the verdicts that Recite shows (report.stet): if you say whole lines in order, and skip
@@ -159,17 +173,19 @@ what their buttons call, and saving are only tested.
   (study.stet).
 - Proved: each join whose place is found after an edit is kept, with its count of right answers in a
   row. Where two become one, that has the count of one of them (joins.stet, study.stet).
-- Proved: when a saved passage gains its "&"s, its text is the same, and each word that's paired keeps
-  its record (study.stet). Only tested: that each is paired with itself, and that the joins are kept.
+- Proved: when a saved passage gains its "&"s or loses its directions' words, its text is the same,
+  and once any run is finished, each word that's paired keeps its record (study.stet). Only tested:
+  that each is paired with itself, and which joins are kept.
 - Only tested: which copy of a repeated word is paired with which, finding a join's place and the
   chosen part after an edit, that a hint outlasts a reload, and the exact pace of the fading.
 
 **A run never makes a word known by heart, and gives no credit for a line that you didn't say.**
-- Proved, however a run ends (study.stet): no word becomes by heart. A word of a skipped or unmarked
-  line keeps its record just as it was, unless it was prompted. A join is only cleared if its first
-  word, and the one where its two ways part, are in lines that you said, with no tap or prompt.
-- Proved: a line only comes to count as said by "Next", once you've been shown it, and a line that
-  you've been shown is never hidden again (run.stet).
+- Proved, however a run ends (study.stet): no word becomes by heart. A word of a skipped line, or of an
+  unmarked one with no tap, keeps its record just as it was, unless it was prompted. A join is only
+  cleared if its first word, and the one where its two ways part, are in lines that you said, with no
+  tap or prompt.
+- Proved: a line only comes to count as said once you've been shown it, by "Next" or by having a tap
+  and no mark when the run ends. A line that you've been shown is never hidden again (run.stet).
 - Proved: a run leaves an unfinished recital's text and prompts, and a round's hints, as they were.
 
 **A word that needed a prompt doesn't fade further in that run.**
@@ -196,7 +212,7 @@ what their buttons call, and saving are only tested.
   the word where the two ways part. Each has the word before it as a cue. Nothing is on it beyond 3
   words before a troublesome word and 2 after, or for a join, 15 before and 3 after (card.stet).
 - Only tested: that such a recital does clear a join, which of the other spots get the room, the
-  exact cues, and the number that's reported as left off.
+  exact cues, the number that's reported as left off, and the directions, which aren't among the 80.
 
 ## Limits
 
@@ -228,6 +244,14 @@ what their buttons call, and saving are only tested.
   which you meant. Said out of place, they count as you typed them.
 - If a passage was saved with "&" as punctuation, and counting those would take it over 2,500 words,
   they stay punctuation, and are extra if you type them, until you edit it down to the limit.
+- A direction in the middle of a word makes it two new words, as a hyphen does. You may still type
+  "unbelievable" for "un[beat]believable".
+- If a line has a stray "[", a direction that you add after it begins there, and cuts the words between.
+- A saved passage keeps its directions as words until you edit it, if it has no other words, or its
+  "&"s would still take it over 2,500. While a tab has the page from before there were directions, it
+  makes words of them again in a passage with "&" in one. Close that tab, and reload.
+- A saved join doesn't say what you were reciting. One where you stopped at a direction that ends a
+  part goes if any part is chosen, and stays if the whole passage is.
 - The word count under a recital counts what you've typed, so there "wifi" is one word.
 - With the longest passage, checking a recital, saving an edit or a prompt near the end holds up the
   page for a second or two, and for longer if most of the words can be read in two ways.
