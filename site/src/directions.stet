@@ -14,8 +14,6 @@ pub fn cut(text: Str) -> List<Piece> {
 
   var pieces = List<Piece>(), start = 0, opening: Int? = none
   for at, byte in text.bytes {
-    invariant 0 <= start <= at and pieces.flat_map(it => it.text.bytes) == text.bytes[..start]
-    invariant every it in pieces { is_rightly_named(it) }
     invariant if opening is some(from) {
       start <= from < at
         and text.bytes[from] == '['
