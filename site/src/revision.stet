@@ -17,8 +17,19 @@ pub fn Revision.new(before: Passage, after: Passage) -> Revision {
   claim if before.sounds() == after.sounds() { result.moves_nothing(before.words.size) }
 
   if before.sounds() == after.sounds() { return Revision.in_place(before.size()) }
+  aligned = Revision.along(find_runs(before, after), before, after)
+
+  // Brackets cut words as any edit does, unless that would mistake one copy of a word for another.
+  kept = find_rebracketed(before, after) else return aligned
+  if kept.all(it => aligned.moves.get(it.from) == it.to) { return aligned }
+  Revision.along(kept, before, after)
+}
+
+fn Revision.along(runs: [Run], before: Passage, after: Passage) -> Revision {
+  claim pairing.are_pairs(before.sounds(), after.sounds(), result.moves)
+  claim pairing.is_complete(before.sounds(), after.sounds(), result.moves)
+
   var pairs = Pairing(before.sounds(), after.sounds())
-  runs = find_rebracketed(before, after) else find_runs(before, after)
 
   // If he has copied some words, the original is the one that's still among its neighbors.
   for run in runs.sorted_by(it => -it.size) {

@@ -77,3 +77,9 @@ test "brackets show which copy of a repeated line is cut" {
   expect moves("[go on]\ngo on\nend", "go on\ngo on\nend") == [2, 3, 4]
   expect moves("go on\n[go on]\nend", "go on\ngo on\nend") == [0, 1, 4]
 }
+
+test "brackets round the word that he jumped to leave the fork where a cut would" {
+  before = Passage("a b c d e f g h i j k l m n o p q")
+  after = Passage(each("a b c [d e f g h i j k l m n o p] q", "a b c q"))
+  expect Revision(before, after).follow(Fork { at: 0, lure: 10 }) == Fork { at: 0, lure: 3 }
+}
