@@ -104,115 +104,117 @@ any words that you got wrong and press "Next", or press "I skipped it". A second
 
 ## The rules that it keeps
 
-The proofs are about the plain functions in site/src, for calls that return. What the views draw,
-what their buttons call, and saving are only tested.
+The proofs are about the plain functions in site/src, for calls that return. REVIEWS.md has the cases
+where a rule is known to fail. All the rules rest on these jobs, which are only tested:
+
+- drawing the page, what its buttons do, and saving, so that a hint outlasts a reload;
+- cutting text into words, lines and parts, and which words sound the same, as "&" and "and" do;
+- finding a join's *parting word*, the first that differs between the right way and the way you went.
 
 **With every blank restored, the passage is exactly what was pasted.**
-- Proved: the words, with the spaces and punctuation around them, add up to the pasted text byte for
-  byte (passage.stet), and a word that isn't a blank has all its letters (study.stet). Picking out
-  the directions to draw them loses no byte either (directions.stet).
-- Only tested: which texts are accepted, and that the page draws them so.
+- Proved: the words, with the spaces, punctuation and directions around them, add up to the pasted text
+  byte for byte (passage.stet, directions.stet). A word that isn't a blank has all its letters
+  (study.stet).
+- Only tested: which texts are accepted.
 
 **Leaving a direction unsaid is never a fault.**
 - Proved: every direction in a text is found, and nothing else is taken for one (directions.stet).
-- Only tested: that cutting text into words then passes over them. Generated tests show that a
-  passage has the same words, lines, parts, results and card with its directions as without, and that
-  Practice gives no miss whether you type them in their brackets or leave them out.
+- Only tested: the rule itself. Directions between words change no result, put no word on the card,
+  and cause no miss in Practice, whether you type them in their brackets or leave them out.
 
 **Adding, changing or removing a direction never costs you progress with the words around it.**
-- Proved: an edit that leaves the same words in the same order finishes any run, and then keeps each
-  word's fading, hint and prompt in its place, each join between two of its words or where you
-  stopped, and the time beside "Start" (study.stet).
-- Only tested: that an edit to directions is such an edit; that each join keeps its own count, and you
-  stay on your part; and that brackets round words cut just those, even if they're repeated.
+- Proved: an edit that leaves the same words in the same order finishes any run. It then keeps each
+  word's fading, hint and prompt, the joins, and the time beside "Start" (study.stet).
+- Only tested: that an edit to directions does leave the same words, that each join keeps its own count
+  of right answers, and that you stay on your part.
+
+**An edit keeps your progress with the words that stay.**
+- Proved: an edit finishes any run, and then matches as many old words as it can with new ones that
+  sound the same. Each keeps its fading, hint and prompt, and the other new words start afresh. So a
+  word that's in both texts just once never loses them (study.stet).
+- Only tested: which copy of a repeated word gets which record, even where brackets cut one copy.
+- Only tested: that an edit to the words keeps your joins and your part. What's proved is that if a
+  join's new place is found, it's kept with its count of right answers. Where two become one, that has
+  the count of one of them (joins.stet).
+- Proved: when a saved passage gains its "&"s or loses its directions' words, its text is the same, and
+  each word that's matched keeps its record (study.stet). Only tested: that every word which stays is
+  matched with itself, and which joins are kept.
 
 **Skipping a line never marks the correct words after it as wrong.**
-- Proved, of the verdicts that Recite shows (report.stet): if you say whole lines in order, and skip
-  any others, every word that you said is marked right, and none is wrong, dropped or extra. If you
-  also say some number of wrong or extra words, no more than that number are marked wrong or go
-  without credit. A right or skipped word that had no prompt is never set back (study.stet).
-- That rests on proofs that each pasted line counts as a line (passage.stet), and that the alignment
-  is the cheapest of all (align.stet). It holds for whole lines that are cut into words as the
-  passage is, and for any mix of the other spellings that were found, such as "am" for "a.m.".
-- Only tested: that all such spellings are found. So it's generated tests that show, for the three
-  typed tabs, that typing or leaving out a mark never spoils a right answer.
-- Proved (report.stet): if you end on the closing word, it's marked right, whatever came before. The
-  exceptions are that what you typed passes for the word that you had come to, or that you were at
-  the end already. Only tested: that you then didn't stop early, that it's so for "am" in place of a
-  closing "a.m.", and that a closing word you've already said is blamed like any other.
-- Only tested: cutting text into words, prose into sentences, and lines into parts; which words
-  sound the same, as "&" and "and" do; which word gets the mark where lines are alike; which words
+- Proved, in Recite: if you say whole lines in order, and skip any others, every word that you said is
+  marked right, and none is wrong, dropped or extra. If you also say some wrong or extra words, no more
+  than that many are marked wrong or go without credit (report.stet). A right or skipped word that had
+  no prompt never goes back a stage (study.stet).
+- That covers other spellings too, such as "am" for "a.m.", once the page has found them. That it finds
+  them all is only tested, in Practice, Recite and Joins.
+- Proved, in Recite: if you end on the closing word, it's marked right, unless it passes for the word
+  that you had come to, or you were at the end already (report.stet). Only tested: that you then didn't
+  stop early, that "am" does for a closing "a.m.", and that a closing word you've already said is blamed
+  like any other.
+- Only tested, in Recite: finding the joins; which word gets the mark where lines are alike; which words
   count as dropped once there's a slip; recitals that leave out a word, jump in mid-line or go back;
-  that a forgiven typo changes no mark; finding the joins, such as the one for words that you go back
-  for; and the place that the prompter picks.
-- Proved, in Practice: only the first blank that's left can get a miss (typist.stet).
-- Only tested, in Practice: when you skip lines and type the rest, only a skipped line gets a miss.
-  A wrong word holds back whatever is typed after it, and is a miss but for the cases under Limits.
+  that a forgiven typo changes no mark; and which word the prompter gives.
+- Proved, in Practice: only the first blank that's left can get a miss (typist.stet). Only tested: that
+  when you skip lines, only a skipped line gets one, and that a wrong word holds back what's typed after
+  it, and is a miss but for the cases under Limits.
 
 **You get no credit for a word that you didn't say.**
-- Proved, in Recite: a word is only marked right if you typed it, or letters that spell it
-  (report.stet). Reading the recital loses none of your words and adds none. Each is kept in order,
-  as you typed it or as the passage's words that have its letters (recital.stet, spelling.stet).
-- All of that allows a typo, which is proved to be one letter added, dropped or swapped, in a word
-  of five or more (words.stet). A word that's put as it was pasted can be forgiven a typo for that,
-  and then another if it's said in the place of a word much like it.
+- Proved, in Recite: a word is only marked right if, somewhere in the recital, you typed it or letters
+  that spell it (report.stet). The page reads all your words in order, and adds none (recital.stet,
+  spelling.stet).
+- That allows a typo, which is proved to be one letter added, dropped or swapped, in a word of five or
+  more (words.stet). A word that you punctuate in another way can be forgiven two.
 - Only tested: which typos are forgiven, that a space with no mark counts against you, and the
   credit in Practice and Joins.
-- Checked at run time: that each respelling lies inside the recital and the passage.
+- Checked on every call: that each other spelling which is found lies inside the recital and the passage.
 
 **A word that needed a hint doesn't fade further on that attempt.**
-- Proved: a hint or a prompt is recorded; typing in Practice (typist.stet), changing part or
-  drilling doesn't forget it; and ending that round or recital neither fades the word nor brings it
-  closer to fading (study.stet). A word that's recalled from nothing does make progress, and a
-  missed one never stays blank (memory.stet).
+- Proved: a hint or a prompt is recorded, and typing in Practice, changing part or drilling doesn't
+  forget it. Ending that round or recital neither fades the word nor brings it closer to fading
+  (typist.stet, study.stet).
 - A round, a recital and a run are separate attempts. So a word that's hinted or prompted in one that's
   unfinished can fade in another.
-- Proved: once it has finished any run, an edit pairs as many old words as it can with new ones that
-  sound the same, wherever they are, and each keeps its hint, its prompt and its fading. So a word
-  loses those only if the edit leaves fewer of that word. The other new words start afresh
-  (study.stet).
-- Proved: each join whose place is found after an edit is kept, with its count of right answers in a
-  row. Where two become one, that has the count of one of them (joins.stet, study.stet).
-- Proved: when a saved passage gains its "&"s or loses its directions' words, its text is the same,
-  and once any run is finished, each word that's paired keeps its record (study.stet). Only tested:
-  that each is paired with itself, and which joins are kept.
-- Only tested: which copy of a repeated word is paired with which, finding a join's place and the
-  chosen part after an edit, that a hint outlasts a reload, and the exact pace of the fading.
+- Proved: a word that counts as recalled makes progress, and one that counts as missed never stays blank
+  (memory.stet). Only tested: that your right and wrong words in Practice and Recite count so, and the
+  exact pace of the fading.
 
 **A run never makes a word known by heart, and gives no credit for a line that you didn't say.**
-- Proved, however a run ends (study.stet): no word becomes by heart. A word of a skipped line, or of an
-  unmarked one with no tap, keeps its record just as it was, unless it was prompted. A join is only
-  cleared if its first word, and the one where its two ways part, are in lines that you said, with no
-  tap or prompt.
-- Proved: a line only comes to count as said once you've been shown it, by "Next" or by having a tap
-  and no mark when the run ends. A line that you've been shown is never hidden again (run.stet).
+- Proved, however a run ends: no word becomes by heart. A word of a skipped line, or of an unmarked one
+  with no tap, keeps its record just as it was, unless it was prompted. A join is only cleared if you
+  said its first word and its parting word, with no tap or prompt (study.stet).
+- Proved: a line only counts as said once you've been shown it, and have pressed "Next" or left it
+  unmarked with a tap. A line that you've been shown is never hidden again (run.stet).
 - Proved: a run leaves an unfinished recital's text and prompts, and a round's hints, as they were.
 
 **A word that needed a prompt doesn't fade further in that run.**
-- Proved: no step of a run forgets a prompt, nor does a round, a recital or a drill in the middle of
-  it. The run fades nothing until it ends. Then a word that was prompted, or tapped in a line that you
-  said, is no nearer to fading and is a trouble spot, and the tapped one isn't blank (study.stet).
-- Only tested: that each word which the prompter shows is recorded, and that a tap marks that word.
+- Proved: no step of a run forgets a prompt, nor does a round, a recital or a drill in the middle of it.
+  The run fades nothing until it ends. Then a word that was prompted, or tapped in a line that you said,
+  is no nearer to fading and is a trouble spot, and the tapped one isn't blank (study.stet).
+- Only tested: that each word which the prompter shows is recorded, and that a tap marks its word until
+  you undo it.
 
 **Skipping a line in a run never costs you the words after it.**
 - Proved: "I skipped it" changes that line's mark and no other (run.stet). Each word of a line that you
   said, with no tap or prompt, is right, is no longer a trouble spot, isn't set back, and gets nearer
   to blank if it isn't there yet (study.stet).
 - Proved: a join begins at the start of each stretch of skipped lines, and nowhere else (run.stet).
-- Only tested: that it's just one join, and where it leads; which lines a run has; the cue; that a run
-  fades words at a recital's pace; the clock; the hesitations; and which run's time is kept.
+- Only tested: that "Next" does count a line as said; that a stretch makes just one join, and where it
+  leads; which lines a run has; the cue; that a run fades words at a recital's pace; the clock; the
+  hesitations; and which run's time is kept.
 
 **The card is small, and has just what's needed.**
-- Proved: a word is a trouble spot as soon as it gets a hint, a prompt or a miss, and stays one until
-  you recall it from nothing (study.stet, memory.stet). So is each join in a recital's report. A
-  later recital or run only clears that if you get both its first word and the word where its two ways
-  part, with no prompt, and don't go astray at either (joins.stet).
-- Proved: the card has at most 80 words. It has every trouble spot, unless it has over 64 words and
-  reports that some were left off, and it always has the first five joins. For a join, that means
-  the word where the two ways part. Each has the word before it as a cue. Nothing is on it beyond 3
-  words before a troublesome word and 2 after, or for a join, 15 before and 3 after (card.stet).
-- Only tested: that such a recital does clear a join, which of the other spots get the room, the
-  exact cues, the number that's reported as left off, and the directions, which aren't among the 80.
+- Proved: a word is a trouble spot as soon as it gets a hint, a prompt or a miss, though a tap only
+  counts when its run ends. It stays one until you type it from nothing, or say it in a run (study.stet,
+  memory.stet).
+- Proved: each join that a recital or a run reports is a trouble spot too. A later one only clears it if
+  you get its first word and its parting word, with no prompt, and don't go astray at either (joins.stet).
+- Proved: the card has at most 80 words, not counting directions. It has every trouble spot, unless it
+  has over 64 words and the page says that some were left off. It always has the first five joins. For
+  a join, what's proved to be there is its parting word (card.stet).
+- Proved: each spot has the word before it as a cue. The card reaches no more than 3 words before a
+  troublesome word and 2 after, or 15 before a parting word and 3 after (card.stet).
+- Only tested: that reciting through a join does clear it, which of the other spots get the room, the
+  exact cues, the number that's said to be left off, and which directions are on the card.
 
 ## Limits
 
