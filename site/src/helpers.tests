@@ -1,6 +1,7 @@
 import json
 import test_tabs { BrowserTab, css, open_tab }
 import ./passage { Passage }
+import ./samples { Sample }
 
 pub fn open_with(pasted: Str) -> BrowserTab {
   tab = open_tab("/")
@@ -21,6 +22,8 @@ pub const staged_rhyme =
 
 pub const rhyme_with_a_skip = "one two buckle my shoe five six pick up sticks"
 
+pub const toast = Sample.toast.body
+
 pub const twins = "At six she was the one who hid my shoes.\nAt ten she was the one who found them."
 pub const twins_with_a_jump = "at six she was the one who found them"
 
@@ -29,6 +32,19 @@ pub fn recite(tab: BrowserTab, recital: Str) {
   if tab.is_visible("Recite again") { tab.click("Recite again") }
   tab.type("Your recital", recital)
   tab.click("Check my recital")
+}
+
+// How many words are showing, initials, blank and by heart.
+pub fn fading(tab: BrowserTab) -> List<Int> {
+  tab.texts(css(".legend li"))
+    .map(it => it.cut(' ').0.to_int() else panic("it starts with a count"))
+}
+
+pub fn results(tab: BrowserTab) -> List<Text> { tab.texts(css("h2, h3, .faults li")) }
+
+pub fn card(tab: BrowserTab) -> List<Text> {
+  tab.click("Card")
+  tab.texts(css(".index-card li"))
 }
 
 // Generated passages, each with a way to type it. There are so few letters that the same ones turn

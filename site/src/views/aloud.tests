@@ -1,5 +1,5 @@
 import test_tabs { BrowserTab, css, open_tab, wait }
-import ../helpers { open_with, recite, rhyme, staged_rhyme, twins }
+import ../helpers { card, fading, open_with, recite, results, rhyme, staged_rhyme, twins }
 
 with test_tabs
 
@@ -18,19 +18,6 @@ fn mark(tab: BrowserTab, buttons: [Str]) {
 fn run_cleanly(tab: BrowserTab) {
   start(tab)
   mark(tab, ["Next", "Next", "Next"])
-}
-
-// How many words are showing, initials, blank and by heart.
-fn fading(tab: BrowserTab) -> List<Int> {
-  tab.texts(css(".legend li"))
-    .map(it => it.cut(' ').0.to_int() else panic("it starts with a count"))
-}
-
-fn results(tab: BrowserTab) -> List<Text> { tab.texts(css("h2, h3, .faults li")) }
-
-fn card(tab: BrowserTab) -> List<Text> {
-  tab.click("Card")
-  tab.texts(css(".index-card li"))
 }
 
 test "his only cue is the line before, and runs take words as far as blank" {

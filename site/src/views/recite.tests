@@ -1,6 +1,7 @@
 import test_tabs { css }
 import ../helpers {
-  open_with, recite, rhyme, rhyme_with_a_skip, staged_rhyme, status, twins, twins_with_a_jump,
+  card, open_with, recite, results, rhyme, rhyme_with_a_skip, staged_rhyme, status, toast, twins,
+  twins_with_a_jump,
 }
 
 with test_tabs
@@ -195,4 +196,34 @@ test "a direction is never prompted, and is only extra if he types it with no br
   tab.type("Your recital", "one two [a wink] buckle my ")
   for _ in 0..2 { tab.click("Prompt me") }
   expect status(tab) == "Psst… shoe; Three," and tab.is_visible("4 of 15 words")
+}
+
+test "a join stays if he takes the wrong turn again, however soon he catches himself" {
+  tab = open_with(rhyme)
+  recite(tab, rhyme_with_a_skip)
+  (added, count) = each(("five six", 2), ("five", 1), ("um", 1))
+  recite(tab, rhyme.replace("shoe;", "shoe {added}"))
+  expect results(tab) == ["15 of 15 words right", "{count} extra"]
+  expect tab.is_visible("Joins 1")
+  expect card(tab) == ["… buckle my shoe; Three, four, shut …"]
+  recite(tab, rhyme.replace("pick", "um pick"))
+  expect tab.is_visible("Joins") and card(tab).is_empty()
+}
+
+test "a slip that short makes no new join" {
+  tab = open_with(rhyme)
+  recite(tab, rhyme.replace("shoe;", "shoe five six"))
+  expect tab.is_visible("Joins") and card(tab).is_empty()
+}
+
+test "a join stays if he slides into the similar phrase again, and then puts it right" {
+  tab = open_with(toast)
+  slide = toast.cut_text("checked").0 + "drove" + (toast.cut_text("drove").1 else "")
+  recite(tab, slide)
+  expect tab.is_visible("Joins 1")
+  recite(tab, toast.replace("checked", "drove all night checked"))
+  expect results(tab) == ["92 of 92 words right", "3 extra"]
+  expect tab.is_visible("Joins 1")
+  recite(tab, toast)
+  expect tab.is_visible("Word perfect!") and tab.is_visible("Joins")
 }
