@@ -116,5 +116,6 @@ pub spec fn got_through(it: Fork, text: Passage, heard: Report, prompted: [Int])
 pub spec fn got_word(at: Int, heard: Report, prompted: [Int]) -> Bool {
   heard.verdicts.get(at) is some(:right)
     and not prompted.has(at)
+    and not heard.extras.has(at)
     and every taken in heard.forks { taken.at != at }
 }
