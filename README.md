@@ -9,7 +9,8 @@ Paste in up to 2,500 words, in a language that has spaces between them, and work
   draws each place where you skipped a line or slid into a similar phrase.
 - **Aloud.** Say it a line at a time, with no typing and no microphone, and mark yourself.
 - **Joins.** Drill those places until you get each three times in a row. Similar phrases are asked
-  from both sides. A join is cleared when you recite through it with no prompt.
+  from both sides. A join is cleared when you recite through it with no prompt. Any extra word just
+  before its first word or its parting word keeps it, even "um", though that makes no new join.
 - **Card.** Print or copy a card of just the joins and words that still trip you up.
 
 You can work on one part at a time, and edit the text without losing your progress. Capitals,
@@ -207,7 +208,9 @@ where a rule is known to fail. All the rules rest on these jobs, which are only 
   counts when its run ends. It stays one until you type it from nothing, or say it in a run (study.stet,
   memory.stet).
 - Proved: each join that a recital or a run reports is a trouble spot too. A later one only clears it if
-  you get its first word and its parting word, with no prompt, and don't go astray at either (joins.stet).
+  its results have its first word and its parting word right, with no prompt, no jump from either, and
+  no extra word just before either (joins.stet). Only tested: that a wrong turn shows there as a jump
+  or as extra words, and the parting word of two ways that share only their first word.
 - Proved: the card has at most 80 words, not counting directions. It has every trouble spot, unless it
   has over 64 words and the page says that some were left off. It always has the first five joins. For
   a join, what's proved to be there is its parting word (card.stet).

@@ -56,6 +56,14 @@ pub spec fn parting_word(taken: Fork, text: Passage) -> Int {
   max(taken.at, min(taken.at + taken.echo(text).after, text.words.size - 1))
 }
 
+// That's the parting word, unless the two ways begin with a single word in common and have no echo.
+pub fn Fork.first_difference(self, text: Passage) -> Int {
+  claim if @echo(text) != Echo {} and @at < text.words.size { result == parting_word(self, text) }
+
+  begins_alike = @lure is some(lure) and are_alike(text, @at, lure)
+  min(@at + max(@echo(text).after, if begins_alike { 1 } else { 0 }), text.size() - 1)
+}
+
 fn are_alike(text: Passage, a: Int, b: Int) -> Bool {
   first = text.words.get(a) else return false
   second = text.words.get(b) else return false

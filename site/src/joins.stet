@@ -35,7 +35,8 @@ pub fn next_to_drill(all: [Join], last: Fork?) -> Join? {
     else all.first_where(it => not it.is_drilled())
 }
 
-// Drilling alone doesn't clear a join. It takes a recital that goes through it with no prompt.
+// Drilling alone doesn't clear a join. It takes a recital that goes through it with no prompt and
+// no extra word, which may be the start of the wrong turn.
 pub fn after_recital(all: [Join], text: Passage, heard: Report, prompted: [Int]) -> List<Join> {
   require heard.verdicts.size == text.words.size
 
@@ -56,6 +57,8 @@ pub fn after_recital(all: [Join], text: Passage, heard: Report, prompted: [Int])
     is_cleared = heard.crosses(join.fork.at)
       and heard.crosses(min(way.shares.end, text.size() - 1))
       and not prompted.any(at => way.answer.has(at))
+      and not heard.has_extra_before(join.fork.at, text)
+      and not heard.has_extra_before(join.fork.first_difference(text), text)
     if not is_cleared and not heard.forks.has(join.fork) { kept.push(join) }
   }
 

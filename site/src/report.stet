@@ -117,6 +117,18 @@ pub fn Report.crosses(self, at: Int) -> Bool {
   has_arrived and @span.has(at) and @verdicts[at] == :right and not @forks.any(it => it.at == at)
 }
 
+// If he says some words twice, it's the second time that's marked as extra. It might as well be the
+// first, so that counts too.
+pub fn Report.has_extra_before(self, at: Int, text: Passage) -> Bool {
+  claim result or not @extras.has(at)
+
+  @extras.has(at) or @extras.any((place, added) => {
+    at < place <= at + added.size
+      and added[added.size - (place - at)..].map(it => words.sound(it))
+        == text.words[at..place].map(it => words.sound(it.letters))
+  })
+}
+
 // Each time that he didn't go on with the next word, including a stop before the end.
 fn find_moves(route: [Match], original: Script) -> List<Fork> {
   claim if is_smooth(original, route) {
