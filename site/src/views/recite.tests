@@ -1,7 +1,7 @@
-import test_tabs { css }
+import test_tabs { BrowserTab, css }
 import ../helpers {
-  card, open_with, recite, results, rhyme, rhyme_with_a_skip, staged_rhyme, status, toast, twins,
-  twins_with_a_jump,
+  card, fading, open_with, recite, results, rhyme, rhyme_with_a_skip, staged_rhyme, status, toast,
+  twins, twins_with_a_jump,
 }
 
 with test_tabs
@@ -226,4 +226,51 @@ test "a join stays if he slides into the similar phrase again, and then puts it 
   expect tab.is_visible("Joins 1")
   recite(tab, toast)
   expect tab.is_visible("Word perfect!") and tab.is_visible("Joins")
+}
+
+const serious = "was serious when nora shared her fries"
+const forever = "was forever when sam drove all night for her"
+const at_last = "at last somebody is checking for her monsters"
+
+// Part 2 of the toast is all blank. He has skipped its first line, and been given "was".
+fn prompted_after_a_skip() -> BrowserTab {
+  tab = open_with(toast)
+  tab.click(css(".part:nth-child(3)"))
+  recite(tab, "then along came sam i knew it {serious} i knew it {forever} {at_last}")
+  expect fading(tab) == [0, 0, 34, 0]
+  tab.click("Recite again")
+  tab.type("Your recital", "i knew it ")
+  tab.click("Prompt me")
+  expect status(tab) == "Psst… was"
+  tab
+}
+
+test "a word that he was given after a skip is held back, and its copy in the next line isn't" {
+  tab = prompted_after_a_skip()
+  recite(tab, "i knew it {serious} i knew it {forever} {at_last}")
+  expect tab.texts(css("h2, .faults li")) == ["30 of 34 words right", "4 skipped", "1 prompted"]
+  expect fading(tab) == [0, 0, 5, 29] and tab.texts(css("#marked .prompted")) == ["was"]
+  expect card(tab) == ["… one was free. Then along came Sam. I knew it was …"]
+}
+
+test "a word that he was given is held back in whichever line he goes on with" {
+  tab = prompted_after_a_skip()
+  if each(false, true) {
+    tab.reload()
+    tab.click("Recite")
+  }
+
+  recite(tab, "i knew it {forever} {at_last}")
+  expect tab.texts(css("h2, .faults li")) == ["20 of 34 words right", "14 skipped", "1 prompted"]
+  expect fading(tab) == [0, 0, 15, 19] and tab.texts(css("#marked .prompted")) == ["was"]
+  expect card(tab) == ["… one was free. Then along came Sam. I knew it was …", "I knew it was …"]
+}
+
+test "the prompter takes the nearer of two lines that begin alike" {
+  tab = open_with(toast)
+  tab.click(css(".part:nth-child(3)"))
+  tab.click("Recite")
+  tab.type("Your recital", "i knew it was ")
+  tab.click("Prompt me")
+  expect status(tab) == "Psst… serious"
 }
