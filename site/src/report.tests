@@ -455,3 +455,35 @@ test "directions on either side change nothing of how a recital went" (
 
   expect report_on(staged(pasted), unstaged(pasted)).verdicts.all(it => it == :right)
 }
+
+type Few = Int where 0 <= it <= 3
+type Endings = List<Few> where 1 <= it.size <= 4
+
+test "lines further on that begin the same way don't change the prompt after a skip" (
+  endings: Endings,
+  typed: Few,
+  slips: Few,
+) {
+  opening: List<Text> = ["we", "all", "know", "that"]
+  lines = List.filled_by(endings.size, n => {
+    (opening + List.filled_by(endings[n], i => "w{n}x{i}")).join(" ")
+  })
+
+  recital = "good evening {opening[..typed + 1].join(" ")} {"oops ".repeat(slips)}"
+  places = [lines[..1], lines[..]].map(kept => {
+    filler = "la la la la la la la la"
+    text = Passage("good evening\nhello there\n{kept.join("\n{filler}\n")}\n{filler}")
+    place_reached(text, text.whole(), recital)
+  })
+
+  expect places[1] == places[0] and (slips > 0 or places[0] == 5 + typed)
+}
+
+test "if he goes back to a refrain, the prompter takes the latest" {
+  text = Passage("a\nwe all know that\nb\nwe all know that\nc d e f g")
+  expect place_reached(
+    text,
+    text.whole(),
+    "a we all know that b we all know that c d e we all know",
+  ) == 9
+}

@@ -274,3 +274,28 @@ test "the prompter takes the nearer of two lines that begin alike" {
   tab.click("Prompt me")
   expect status(tab) == "Psst… serious"
 }
+
+type Twin = Int where 0 <= it <= 2
+
+test "whichever lines he skips, the word that he types from a prompt doesn't fade" (
+  twin: Twin,
+  typed: Twin,
+  has_um: Bool,
+) {
+  opening: List<Text> = ["we", "all", "know", "that"]
+  lines = List.filled_by(3, n => opening + ["a{n}", "b{n}"])
+  tab = open_with("good evening\nhello there\n{lines.map(it => it.join(" ")).join("\n")}")
+  start = "good evening {opening[..typed + 1].join(" ")} "
+  tab.click("Recite")
+  tab.type("Your recital", start)
+  tab.click("Prompt me")
+  expect status(tab) == "Psst… {opening[typed + 1]}"
+  rest = lines[twin..].flat_map(it => copy it)[typed + 1..].join(" ")
+  recite(tab, "{start}{if has_um { "um" } else { "" }} {rest}")
+  tab.click("Practice")
+
+  // Of what he said, just that word still shows.
+  shown = tab.texts(css(".word"))[4 + 6 * twin..]
+  expect shown
+    == List.filled_by(shown.size, at => Text(if at == typed + 1 { opening[at] } else { "" }))
+}
