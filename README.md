@@ -42,6 +42,8 @@ If a typed recital reaches the end, goes back for words that it left out, and st
 join where you left them out, however few they are. If you begin the line again and finish it, you've
 only corrected yourself.
 
+Where what you've typed fits two places ahead equally well, the prompter takes the nearer.
+
 A passage with no title is named by its first five words, or all of a shorter one, in the list of
 passages and on the card. Where the title is just those words, the heading and the browser's tab say
 "Your passage", so as not to give them away, and the title follows an edit to them. That's so even if

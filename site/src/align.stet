@@ -29,14 +29,55 @@ pub fn cheapest_route(text: Script, said: [Said]) -> List<Match> {
   route
 }
 
-// Where he has got to, in a recital that isn't over. A tie goes as it would in a finished one.
+// Where he has got to, in a recital that isn't over. If it fits several places ahead equally well,
+// that's the nearest.
 pub fn likeliest_pause(text: Script, said: [Said]) -> Int {
   require text.suits(said)
 
   rows = fill_rows(text, said)
+  last = rows[said.size]
+  farthest = best_pause(text, last)
+  least = last[farthest] + text.pause_cost(farthest)
+  behind = last_return(trace_back(text, said, rows, farthest))
+  nearest = Span { start: behind, end: farthest }.positions()
+    .first_where(at => last[at] + text.pause_cost(at) == least)
+  pause_from(text, said, rows, nearest else return farthest)
+}
+
+// A tie goes as it would in a finished recital.
+fn best_pause(text: Script, row: [Int]) -> Int {
+  claim 0 <= result < text.places()
+
   places = Span { start: 0, end: text.places() }.positions()
-  places.min_by(at => (rows[said.size][at] + text.pause_cost(at), text.stop_cost(at), -at))
+  places.min_by(at => (row[at] + text.pause_cost(at), text.stop_cost(at), -at))
     else panic("a script has at least one place")
+}
+
+// The word that he last jumped back to, or else the first.
+fn last_return(route: [Match]) -> Int {
+  for i in reverse 1..route.size {
+    if route[i].words.start < route[i - 1].words.end { return route[i].words.start }
+  }
+
+  0
+}
+
+// He's at `place` if his last few words were extra. They may as well have been wrong ones, so this
+// reads them again from there.
+fn pause_from(text: Script, said: [Said], all: [List<Int>], place: Int) -> Int {
+  proved require text.suits(said) and are_rows(text, said, all, said.size)
+
+  var sure = said.size
+  while sure > 0 and all[sure][place] == all[sure - 1][place] + script.mistake { sure -= 1 }
+  var rows: List<List<Int>> = all[..sure]
+  rows.push(List.filled_by(text.places(), at => if at == place {
+    all[sure][at]
+  } else {
+    script.impossible
+  }))
+
+  for end in sure + 1..=said.size { rows.push(row_after(text, said, rows, end)) }
+  best_pause(text, rows[said.size])
 }
 
 fn fill_rows(text: Script, said: [Said]) -> List<List<Int>> {
