@@ -42,7 +42,10 @@ If a typed recital reaches the end, goes back for words that it left out, and st
 join where you left them out, however few they are. If you begin the line again and finish it, you've
 only corrected yourself.
 
-Where what you've typed fits two places ahead equally well, the prompter takes the nearer.
+Where what you've typed fits two places ahead equally well, the prompter takes the nearer. When you type
+a word that it has just given, that counts as prompted, in whichever line the results put it. If the
+prompter meant another copy of the word, that's held back too. A prompt lapses once you've gone on three
+words past it and finished a line.
 
 A passage with no title is named by its first five words, or all of a shorter one, in the list of
 passages and on the card. Where the title is just those words, the heading and the browser's tab say
@@ -175,6 +178,10 @@ where a rule is known to fail. All the rules rest on these jobs, which are only 
 - Proved: a hint or a prompt is recorded, and typing in Practice, changing part or drilling doesn't
   forget it. Ending that round or recital neither fades the word nor brings it closer to fading
   (typist.stet, study.stet).
+- Proved: that goes too for a word that the page finds you typed from a prompt (study.stet). Among the
+  words that it has placed in the passage, it does find one that you type straight after the prompt, and
+  blames none that you weren't given (whisper.stet). Only tested: which words those are, and finding one
+  after an "um", a fresh start on the line or a change to what you had typed.
 - A round, a recital and a run are separate attempts. So a word that's hinted or prompted in one that's
   unfinished can fade in another.
 - Proved: a word that counts as recalled makes progress, and one that counts as missed never stays blank

@@ -34,7 +34,7 @@ test "an old passage loses its directions' words, and every other keeps its own 
   recite(edit before, unstaged(typed))
   before.hint(choice % before.passage.size())
   before.prompt(choice / 2 % before.passage.size())
-  before.draft = "m a"
+  before.set_draft("m a")
   fresh = opened(before)
   expect fresh.passage == Passage(text) and fresh.cut_afresh() is none
   expect (fresh.title, fresh.draft, fresh.chosen)

@@ -5,10 +5,11 @@ import ./words { Word }
 
 // A word of the recital. If it's a typo, its `sound` is that of the word that he meant. If its
 // spelling is in doubt, it has `respellings` for the alignment to choose from, and `ends` has the
-// places in the passage where those end.
+// places in the passage where those end. `origin` counts the words that he typed before it.
 pub data Said {
   letters: Text,
   sound: Text,
+  origin: Int = 0,
   respellings: List<Respelling> = [],
   ends: Set<Int> = Set(),
 }
@@ -72,7 +73,7 @@ pub fn hear(text: Passage, recital: Str) -> List<Said> {
     if stretches.first_where(it => it.said.start == k) is some(stretch)
         and is_certain(stretch, stretches, both.typed, both.pasted) {
       meant = stretch.spans[0]
-      said.append(as_pasted(text.words[meant.start..meant.end]))
+      said.append(as_pasted(text.words[meant.start..meant.end], k))
       k = stretch.said.end
     } else {
       said.push(as_typed(found[k], k, stretches, known))
@@ -83,13 +84,13 @@ pub fn hear(text: Passage, recital: Str) -> List<Said> {
   said
 }
 
-fn as_pasted(meant: [Word]) -> List<Said> {
+fn as_pasted(meant: [Word], origin: Int) -> List<Said> {
   claim is_copy(result, meant)
   claim every word in result {
     word.sound == words.sound(word.letters) and word.respellings.is_empty()
   }
 
-  meant.map(word => Said(word.letters))
+  meant.map(word => Said { ..Said(word.letters), origin })
 }
 
 // The typed word `k`, with a respelling for each stretch that it ends. The shortest comes first.
@@ -104,7 +105,7 @@ fn as_typed(word: Word, k: Int, stretches: [Stretch], known: [Text]) -> Said {
     }
   }
 
-  var said = Said(word.letters)
+  var said = Said { ..Said(word.letters), origin: k }
   if not stretches.any(it => it.said.has(k)) { said.sound = meant_sound(said.sound, known) }
   for stretch in reverse stretches {
     if stretch.said.end != k + 1 { continue }

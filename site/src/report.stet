@@ -6,6 +6,7 @@ import ./passage { Passage, Span }
 import ./recital { Said, Sides }
 import ./script { Script }
 import ./spelling { Match }
+import ./whisper { Whisper }
 import ./words { Word }
 
 part proofs/report
@@ -14,16 +15,19 @@ part proofs/report
 pub type Verdict = right | wrong(instead: Text) | dropped | skipped
 
 // `verdicts` covers the whole passage. `extras` has the words that he added, by their place.
+// `copied` has the positions of those that he typed from a prompt.
 pub data Report {
   span: Span,
   verdicts: List<Verdict>,
   extras: Map<Int, List<Text>>,
   forks: List<Fork>,
+  copied: List<Int> = [],
 }
 
 pub data TooLong {}
 
-pub fn Report.new(text: Passage, span: Span, typed: Str) -> Report fails TooLong {
+pub fn Report.new(text: Passage, span: Span, typed: Str, whispers: [Whisper] = []) -> Report
+    fails TooLong {
   spec heard = recital.hear(text, typed)
   spec lines = Script(text, span)
   spec reading = marks.mark_recital(lines, heard).route
@@ -97,7 +101,8 @@ pub fn Report.new(text: Passage, span: Span, typed: Str) -> Report fails TooLong
     forks.push(jump)
   }
 
-  Report { span, verdicts, extras: find_extras(said, marking.route), forks }
+  copied = whisper.find_copies(whispers, original, said, marking.route)
+  Report { span, verdicts, extras: find_extras(said, marking.route), forks, copied }
 }
 
 // The word that he needs next, in the middle of a recital.

@@ -11,10 +11,12 @@ import ./report { Report, Verdict }
 import ./revision { Revision }
 import ./run { Run, Step }
 import ./turn { Turn }
+import ./whisper { Whisper }
 import ./words
 
-// `prompted` has the words that he has been given during the recital that's in `draft`.
-// They and the turns are saved with the rest, so that a reload doesn't forget a hint.
+// `prompted` has the words that he has been given during the recital that's in `draft`, and
+// `whispers` has where in it he was given them. They and the turns are saved with the rest, so that
+// a reload doesn't forget a hint.
 // `aloud` is the run that's under way, and `full_run_time` is that of his latest full one.
 pub type Study {
   pub title: Text,
@@ -22,8 +24,9 @@ pub type Study {
   pub readonly memories: List<Memory>,
   pub readonly turns: List<Turn>,
   pub readonly chosen: Span,
-  pub draft: Text = "",
+  pub readonly draft: Text = "",
   pub readonly prompted: List<Int> = [],
+  pub readonly whispers: List<Whisper> = [],
   pub readonly joins: List<Join> = [],
   pub readonly aloud: Run? = none,
   pub readonly full_run_time: Milliseconds? = none,
@@ -51,7 +54,8 @@ pub fn Study.revised(self, title: Str, text: Passage) -> Study {
   spec before = @passage.sounds()
   spec after = text.sounds()
   spec moves = Revision(@passage, text).moves
-  claim result.passage == text and result.draft == @draft and result.aloud is none
+  claim result.passage == text and result.aloud is none
+  claim result.draft == @draft and result.whispers == @whispers
   claim result.full_run_time == if before == after { settled.full_run_time } else { none }
 
   // As many words as possible are paired with one that sounds the same, and each takes its record.
@@ -116,7 +120,8 @@ fn Study.old_cut(self, changes: Revision) -> OldCut {
 
 fn Study.carried_over(self, title: Str, text: Passage, changes: Revision) -> Study {
   proved require pairing.are_pairs(@passage.sounds(), text.sounds(), changes.moves)
-  claim result.passage == text and result.draft == @draft and result.aloud is none
+  claim result.passage == text and result.aloud is none
+  claim result.draft == @draft and result.whispers == @whispers
   claim result.full_run_time
     == if @passage.sounds() == text.sounds() { @full_run_time } else { none }
   claim joins.follow_edit(@joins, changes, result.joins)
@@ -145,6 +150,7 @@ fn Study.carried_over(self, title: Str, text: Passage, changes: Revision) -> Stu
 
   next.joins = joins.after_edit(@joins, changes)
   next.draft = @draft
+  next.whispers = @whispers
   if @passage.sounds() == text.sounds() { next.full_run_time = @full_run_time }
   if @chosen != @passage.whole() and changes.follow_part(@chosen, text.parts()) is some(part) {
     next.choose(part)
@@ -247,12 +253,24 @@ pub fn Study.finish_round(edit self, span: Span) {
   @turns[span.start..span.end].fill(Turn {})
 }
 
-pub fn Study.prompt(edit self, at: Int) {
+pub fn Study.set_draft(edit self, typed: Str) {
+  claim self == Study { ..old self, draft: typed, whispers: @whispers }
+
+  whisper.follow(edit @whispers, @draft, typed)
+  @draft = typed
+}
+
+// The prompter has given the word `at`, after the `earlier` words before it at the same go.
+pub fn Study.prompt(edit self, at: Int, earlier: Size = 0) {
   claim @prompted.has(at) and @memories[at].is_shaky and keeps_hints(old self, self)
 
   if not @prompted.has(at) { @prompted.push(at) }
   @memories[at].is_shaky = true
+  given = @passage.words[at - earlier..at + 1].map(word => words.sound(word.letters))
+  whisper.add(edit @whispers, given, @draft)
 }
+
+pub fn Study.check_draft(self) -> Report { Report(@passage, @chosen, @draft, whispers: @whispers) }
 
 // A skipped word tells nothing about whether he knows it, since the fault was at the join.
 table recital_outcome(verdict: Verdict, was_prompted: Bool) -> Outcome {
@@ -264,18 +282,20 @@ table recital_outcome(verdict: Verdict, was_prompted: Bool) -> Outcome {
 
 pub fn Study.finish_recital(edit self, heard: Report) {
   require heard.verdicts.size == @memories.size
+  spec given = old @prompted + heard.copied
   claim @aloud == old @aloud
 
-  // A word that needed a hint doesn't fade further on that attempt.
+  // A word that needed a hint doesn't fade further on that attempt. That goes for the one that the
+  // prompter meant, and for the one that he typed.
   claim every at, before in old @memories {
-    if (old @prompted).has(at) {
+    if (old @prompted).has(at) or heard.copied.has(at) {
       @memories[at].depth() <= before.depth() and not @memories[at].is_ahead_of(before)
     }
   }
 
   // Only a word that he said fades, and neither saying a word nor skipping it sets it back.
   claim every at, before in old @memories {
-    is_blameless = heard.verdicts[at] is :right | :skipped and not (old @prompted).has(at)
+    is_blameless = heard.verdicts[at] is :right | :skipped and not given.has(at)
     (heard.verdicts[at] == :right or @memories[at].depth() <= before.depth())
       and (not is_blameless or @memories[at].depth() >= before.depth())
   }
@@ -284,7 +304,7 @@ pub fn Study.finish_recital(edit self, heard: Report) {
 
   // What tripped him up is kept for the card until he gets it right, and nothing else is added.
   claim every at, before in old @memories {
-    has_tripped = heard.verdicts[at] is :wrong(_) | :dropped or (old @prompted).has(at)
+    has_tripped = heard.verdicts[at] is :wrong(_) | :dropped or given.has(at)
     if has_tripped and heard.span.has(at) {
       @memories[at].is_shaky
     } else {
@@ -293,17 +313,19 @@ pub fn Study.finish_recital(edit self, heard: Report) {
     }
   }
 
-  claim joins.follow_recital(old @joins, @passage, heard, old @prompted, @joins)
+  claim joins.follow_recital(old @joins, @passage, heard, given, @joins)
 
+  prompted = @prompted + heard.copied
   @memories = List.filled_by(@memories.size, at => {
-    outcome = recital_outcome(heard.verdicts[at], @prompted.has(at))
+    outcome = recital_outcome(heard.verdicts[at], prompted.has(at))
     @memories[at].after(if heard.span.has(at) { outcome } else { :untried })
   })
 
   @turns = restarted(@turns, heard.span)
-  @joins = joins.after_recital(@joins, @passage, heard, @prompted)
+  @joins = joins.after_recital(@joins, @passage, heard, prompted)
   @draft = ""
   @prompted = []
+  @whispers = []
 }
 
 // The blanks have changed, so a round that was under way there starts again, but with its hints.
@@ -356,7 +378,7 @@ pub fn Study.after_run(take self) -> Study {
   claim if @aloud is none { result == self }
 
   // A run leaves a typed recital and its prompts alone, and the hints of a round.
-  claim result.draft == @draft and result.prompted == @prompted
+  claim result.draft == @draft and result.prompted == @prompted and result.whispers == @whispers
   claim every at, it in @turns { result.turns[at].help == it.help }
 
   // A run never makes a word known by heart.

@@ -43,7 +43,7 @@ view Draft(id: Str, learning: Study, on.check: Report) {
   live typed_count = words.split(learning.draft).size
 
   fn submit() {
-    heard = Report(learning.passage, learning.chosen, learning.draft) catch _ {
+    heard = learning.check_draft() catch _ {
       @notice = too_long
       return
     }
@@ -62,7 +62,7 @@ view Draft(id: Str, learning: Study, on.check: Report) {
       given = Span { start: min(place, at), end: at + 1 }
       @whisper = given
       @notice = "Psst… {learning.passage.quote(given)}"
-      shelf.change(id, it => it.prompt(at))
+      shelf.change(id, it => it.prompt(at, earlier: at - given.start))
     } else if @whisper is none {
       @notice = "You’ve reached the end."
     }
@@ -87,7 +87,7 @@ view Draft(id: Str, learning: Study, on.check: Report) {
       value={learning.draft}
       on.input={
         @whisper = none
-        shelf.change(id, it => it.draft = copy value)
+        shelf.change(id, it => it.set_draft(value))
       }
     ></textarea>
     <p role="status">{@notice}</p>

@@ -275,13 +275,8 @@ test "the prompter takes the nearer of two lines that begin alike" {
   expect status(tab) == "Psst… serious"
 }
 
-type Twin = Int where 0 <= it <= 2
-
-test "whichever lines he skips, the word that he types from a prompt doesn't fade" (
-  twin: Twin,
-  typed: Twin,
-  has_um: Bool,
-) {
+test "whichever lines he skips, the word that he types from a prompt doesn't fade" {
+  (twin, typed, has_um) = (each(0..3), each(0..3), each(false, true))
   opening: List<Text> = ["we", "all", "know", "that"]
   lines = List.filled_by(3, n => opening + ["a{n}", "b{n}"])
   tab = open_with("good evening\nhello there\n{lines.map(it => it.join(" ")).join("\n")}")

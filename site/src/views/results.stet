@@ -7,12 +7,16 @@ import ./staged { Staged }
 
 pub view Results(text: Passage, heard: Report, prompted: [Int], children: view()) {
   right = heard.count(it => it == :right)
+
+  // He may have typed a prompt as another copy of its word, and it's still one prompt.
+  given =
+    max(prompted.count(at => heard.span.has(at)), heard.copied.count(at => heard.span.has(at)))
   faults = [
     (heard.count(it => it is :wrong(_)), Fault.wrong),
     (heard.count(it => it == :dropped), Fault.dropped),
     (heard.count(it => it == :skipped), Fault.skipped),
     (heard.extras.values().sum(it => it.size), Fault.extra),
-    (prompted.count(at => heard.span.has(at)), Fault.prompted),
+    (given, Fault.prompted),
   ].filter(it => it.0 > 0)
 
   <div class="stack">
@@ -45,7 +49,7 @@ pub view Results(text: Passage, heard: Report, prompted: [Int], children: view()
         <MarkedWord
           word={text.words[at]}
           verdict={heard.verdicts[at]}
-          was_prompted={prompted.has(at)}
+          was_prompted={prompted.has(at) or heard.copied.has(at)}
         />
       }
       <Extras heard={heard} place={heard.span.end}/>
