@@ -34,6 +34,12 @@ pub fn recite(tab: BrowserTab, recital: Str) {
   tab.click("Check my recital")
 }
 
+pub fn revise(tab: BrowserTab, pasted: Str) {
+  tab.click("Edit")
+  tab.type("Your speech or poem", pasted)
+  tab.click("Save")
+}
+
 // How many words are showing, initials, blank and by heart.
 pub fn fading(tab: BrowserTab) -> List<Int> {
   tab.texts(css(".legend li"))

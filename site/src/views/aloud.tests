@@ -1,5 +1,5 @@
 import test_tabs { BrowserTab, css, open_tab, wait }
-import ../helpers { card, fading, open_with, recite, results, rhyme, staged_rhyme, twins }
+import ../helpers { card, fading, open_with, recite, results, revise, rhyme, staged_rhyme, twins }
 
 with test_tabs
 
@@ -202,12 +202,6 @@ test "adding directions keeps his fading and his time, and brackets round words 
   expect fading(tab) == [0, 0, 15, 0] and tab.texts(css(".dock span")) == ["Last full run 0:06"]
   revise(tab, staged_rhyme.replace("buckle my shoe", "[buckle my shoe]"))
   expect fading(tab) == [0, 0, 12, 0] and tab.texts(css(".dock")) == ["Start"]
-}
-
-fn revise(tab: BrowserTab, pasted: Str) {
-  tab.click("Edit")
-  tab.type("Your speech or poem", pasted)
-  tab.click("Save")
 }
 
 test "a run keeps to the chosen part, and choosing another finishes it" {

@@ -1,5 +1,5 @@
-import test_tabs { css, open_tab, wait }
-import ../helpers { open_with, recite, rhyme, rhyme_with_a_skip }
+import test_tabs { BrowserTab, css, open_tab, wait }
+import ../helpers { card, fading, open_with, recite, revise, rhyme, rhyme_with_a_skip, toast }
 
 with test_tabs
 
@@ -140,4 +140,27 @@ test "an edit keeps the drills that he has done" {
   tab.click("Save")
   expect tab.is_visible("Every join is drilled")
   expect tab.attribute(css(".streak"), "aria-label") == "3 of 3 in a row"
+}
+
+const love = "I knew it was love when he learned to cook."
+
+test "a new line that begins like the next takes none of its progress" {
+  tab = open_with(toast)
+  recite(tab, toast)
+  expect fading(tab) == [0, 0, 92, 0]
+  revise(tab, toast.replace("came Sam.", "came Sam.\n{love}"))
+  tab.click("Practice")
+  expect tab.texts(css(".word"))[53..63].join(" ") + "." == love and fading(tab) == [10, 0, 92, 0]
+}
+
+test "nor does it take its trouble spot" {
+  tab = open_with(toast)
+  recite(tab, toast.replace("was serious", "is serious"))
+  revise(tab, toast.replace("came Sam.", "came Sam.\n{love}"))
+  expect card(tab) == ["I knew it was …"]
+
+  // The card doesn't say which line that is.
+  tab.click("Practice")
+  expect tab.texts(css(".word"))[53..68].join("|")
+    == "{love.replace(" ", "|").replace(".", "")}||||was|"
 }
