@@ -83,3 +83,55 @@ test "brackets round the word that he jumped to leave the fork where a cut would
   after = Passage(each("a b c [d e f g h i j k l m n o p] q", "a b c q"))
   expect Revision(before, after).follow(Fork { at: 0, lure: 10 }) == Fork { at: 0, lure: 3 }
 }
+
+// With so few words, lines often begin alike, end alike or are the same.
+type Few = Int where 0 <= it <= 2
+type Wording = List<Few> where 1 <= it.size <= 5
+type LineEdit = keep | cut | reword(Wording) | add_above(Wording) | move_to_end
+data EditedLine { wording: Wording, change: LineEdit }
+type EditedLines = List<EditedLine> where 1 <= it.size <= 7
+
+fn worded(wording: Wording) -> Text { wording.map(n => "w{n}").join(" ") }
+
+test "whatever he does to the other lines, one that's left as it was keeps its own words" (
+  lines: EditedLines,
+) {
+  earlier = lines.map(it => worded(it.wording))
+  var later: List<Text> = ["start"], moved = List<Text>()
+  for i, line in lines {
+    match line.change {
+      :keep => later.push(earlier[i])
+      :cut => {}
+      :reword(wording) => later.push(worded(wording))
+      :add_above(wording) => later.extend([worded(wording), copy earlier[i]])
+      :move_to_end => moved.push(earlier[i])
+    }
+  }
+
+  later.append(moved)
+  (before, after) = (Passage(earlier.join("\n")), Passage(later.join("\n")))
+  changes = Revision(before, after)
+  for i, line in before.lines() {
+    // Identical lines may swap records, and if there are now fewer, one has to lose its own.
+    if later.count(it => it == earlier[i]) < earlier.count(it => it == earlier[i]) { continue }
+    found = line.positions().map(at => changes.moves.get(at) else -1)
+    expect after.lines().any(it => after.quote(it) == earlier[i] and it.positions() == found)
+  }
+}
+
+test "a refrain keeps its own words when another is cut or added" {
+  song = ["one", "la la", "two", "la la", "three", "la la", "four"]
+  at = each(1, 3, 5)
+  (whole, fewer) = (song.join("\n"), (song[..at] + song[at + 1..]).join("\n"))
+  start = at / 2 * 3 + 1
+  expect moves(fewer, whole) == List.filled_by(8, i => if i < start { i } else { i + 2 })
+  expect moves(whole, fewer)
+    == List.filled_by(10, i => if i < start { i } else if i < start + 2 { -1 } else { i - 2 })
+}
+
+test "punctuation tells apart lines that sound the same, and otherwise the first is the old one" {
+  expect moves("so\nI sleep,\nI sleep.", "so\nI sleep.") == [0, -1, -1, 1, 2]
+  expect moves("so\nI sleep,\nI sleep.", "so\nI sleep,") == [0, 1, 2, -1, -1]
+  expect moves("so\nI sleep.\nI sleep.", "so\nI sleep.") == [0, 1, 2, -1, -1]
+  expect moves("so\nI sleep.", "so\nI sleep.\nI sleep.") == [0, 1, 2]
+}
