@@ -52,6 +52,9 @@ passages and on the card. Where the title is just those words, the heading and t
 "Your passage", so as not to give them away, and the title follows an edit to them. That's so even if
 its capitals or punctuation differ.
 
+A line that an edit leaves as it was keeps its own fading and trouble spots, even if it moves. Identical
+lines are told apart by the lines around them. Where that can't be done, the first is the old one.
+
 It's written in Stet, whose pages are experimental, and it has only been tried in Chromium.
 
     stet run --watch      # serves the page, and needs Node 22.15 or later
@@ -138,7 +141,8 @@ where a rule is known to fail. All the rules rest on these jobs, which are only 
 - Proved: an edit finishes any run, and then matches as many old words as it can with new ones that
   sound the same. Each keeps its fading, hint and prompt, and the other new words start afresh. So a
   word that's in both texts just once never loses them (study.stet).
-- Only tested: which copy of a repeated word gets which record, even where brackets cut one copy.
+- Only tested: which copy of a repeated word gets which record, even where brackets cut one copy. So
+  it's only tested that a line which you leave as it was keeps its own.
 - Only tested: that an edit to the words keeps your joins and your part. What's proved is that if a
   join's new place is found, it's kept with its count of right answers. Where two become one, that has
   the count of one of them (joins.stet).

@@ -1,5 +1,7 @@
-// Follows words through an edit, by reading the new text as if it were a recital of the old.
+// Follows words through an edit. A line that's unchanged keeps its own, and the rest are found by
+// reading the new text as if it were a recital of the old.
 import ./align
+import ./counterparts
 import ./fork { Fork }
 import ./pairing { Pairing }
 import ./passage { Passage, Span }
@@ -17,7 +19,12 @@ pub fn Revision.new(before: Passage, after: Passage) -> Revision {
   claim if before.sounds() == after.sounds() { result.moves_nothing(before.words.size) }
 
   if before.sounds() == after.sounds() { return Revision.in_place(before.size()) }
-  aligned = Revision.along(find_runs(before, after), before, after)
+  lines = counterparts.unchanged(before, after)
+    .map(it => Run { from: it.before.start, to: it.after.start, size: it.before.size() })
+
+  // If he has copied some words, the original is the one that's still among its neighbors.
+  aligned =
+    Revision.along(lines + find_runs(before, after).sorted_by(it => -it.size), before, after)
 
   // Brackets cut words as any edit does, unless that would mistake one copy of a word for another.
   kept = find_rebracketed(before, after) else return aligned
@@ -25,14 +32,13 @@ pub fn Revision.new(before: Passage, after: Passage) -> Revision {
   Revision.along(kept, before, after)
 }
 
+// A word that's in several runs goes with the first.
 fn Revision.along(runs: [Run], before: Passage, after: Passage) -> Revision {
   claim pairing.are_pairs(before.sounds(), after.sounds(), result.moves)
   claim pairing.is_complete(before.sounds(), after.sounds(), result.moves)
 
   var pairs = Pairing(before.sounds(), after.sounds())
-
-  // If he has copied some words, the original is the one that's still among its neighbors.
-  for run in runs.sorted_by(it => -it.size) {
+  for run in runs {
     for i in 0..run.size { pairs.propose(run.from + i, run.to + i) }
   }
 
