@@ -164,3 +164,30 @@ test "nor does it take its trouble spot" {
   expect tab.texts(css(".word"))[53..68].join("|")
     == "{love.replace(" ", "|").replace(".", "")}||||was|"
 }
+
+test "a join stays when he rewords the line that trips him, and goes when he cuts it" {
+  tab = open_with(rhyme)
+  recite(tab, rhyme_with_a_skip)
+  (line, prompt) = each(
+    ("Now shut it;", "… buckle my shoe; Now shut it;"),
+    ("Three doors;", "… buckle my shoe; Three doors;"),
+    ("[Three, four,] shut [the door];", "… buckle my shoe; [Three, four,] shut;"),
+  )
+
+  reworded = rhyme.replace("Three, four, shut the door;", line)
+  revise(tab, reworded)
+  expect tab.is_visible("Joins 1") and card(tab) == [prompt]
+  revise(tab, reworded.replace("{line}\n", ""))
+  expect tab.is_visible("Joins") and card(tab).is_empty()
+}
+
+test "a join stays when he rewords the line that he jumped to" {
+  tab = open_with(toast)
+  skipped = "When I left home, she was the one who drove all night with a pot of soup."
+  recite(tab, toast.replace(skipped, ""))
+  revise(tab, toast.replace("That one was free.", "Free of charge."))
+  expect card(tab) == ["… dime a visit. When I left …"]
+  tab.click("Joins 1")
+  tab.click("Show me")
+  expect tab.texts(css(".astray .phrase")) == ["Free of charge."]
+}
