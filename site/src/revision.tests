@@ -135,3 +135,69 @@ test "punctuation tells apart lines that sound the same, and otherwise the first
   expect moves("so\nI sleep.\nI sleep.", "so\nI sleep.") == [0, 1, 2, -1, -1]
   expect moves("so\nI sleep.", "so\nI sleep.\nI sleep.") == [0, 1, 2]
 }
+
+// Some words before and after the one that's left. They may be new, or be from any of the lines.
+type Others = List<u8> where it.size <= 3
+data Rewording { left: u8, first: Others, last: Others }
+data RewordedLine { size: LineSize, rewording: Rewording? }
+type RewordedLines = List<RewordedLine> where 2 <= it.size <= 5
+
+fn line_of(n: Int, size: Int) -> List<Text> { List.filled_by(size, i => "w{n}x{i}") }
+
+fn reworded(lines: RewordedLines, other: fn(u8) -> Text) -> (Passage, Passage) {
+  earlier = List.filled_by(lines.size, n => line_of(n, lines[n].size).join(" "))
+  later = List.filled_by(lines.size, n => {
+    way = lines[n].rewording else return copy earlier[n]
+    left = line_of(n, lines[n].size)[way.left % lines[n].size]
+    "{way.first.map(it => other(it)).join(" ")} {left} {way.last.map(it => other(it)).join(" ")}"
+  })
+
+  (Passage(earlier.join("\n")), Passage(later.join("\n")))
+}
+
+test "a fork stays in its lines for as long as each has a word left" (lines: RewordedLines) {
+  (before, after) = reworded(lines, n => "new{n % 3}")
+  changes = Revision(before, after)
+  for at in 0..before.size() {
+    expect changes.follow(Fork { at, lure: none }) is not none
+    for lure in 0..before.size() {
+      if before.line_number(at) == before.line_number(lure) { continue }
+      kept = changes.follow(Fork { at, lure }) else panic("the fork is lost")
+      expect after.line_number(kept.at) == before.line_number(at)
+      expect kept.lure.map(it => after.line_number(it)) == before.line_number(lure)
+    }
+  }
+}
+
+test "a fork isn't lost if its lines take words from each other" (lines: RewordedLines) {
+  (before, after) = reworded(lines, n => "w{n % 5}x{n / 5 % 5}")
+  changes = Revision(before, after)
+  for i, line in before.lines() {
+    for other in before.lines()[i + 1..] {
+      expect changes.follow(Fork { at: line.start, lure: other.start }) is not none
+    }
+  }
+}
+
+test "a fork stays if rewording makes a paragraph too short to be cut into sentences" {
+  pasted = "One, two, buckle my shoe; Three, four, shut the door; Five, six, pick up sticks."
+  after = Passage(pasted.replace("Three, four, shut the door", "Now shut it"))
+  expect after.lines().size == 1
+  expect Revision(Passage(pasted), after).follow(Fork { at: 5, lure: 10 })
+    == Fork { at: 5, lure: 8 }
+}
+
+test "a fork goes with a line that has none of its words left" {
+  changes = Revision(
+    Passage("a b c\nd e f\ng h i"),
+    Passage(each("a b c\nx y\ng h i", "a b c\ng h i\nx e")),
+  )
+  expect changes.follow(Fork { at: 3, lure: 6 }) is none
+}
+
+test "a new line doesn't take the words of a like one that's only touched up" {
+  expect moves(
+    "so then\nI knew it was fate",
+    "so then\nI knew it could be\nI knew it was just fate",
+  ) == [0, 1, 7, 8, 9, 10, 12]
+}
