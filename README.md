@@ -246,8 +246,9 @@ where a rule is known to fail. All the rules rest on these jobs, which are only 
   if you did forget the blank. That goes by what you've typed since you opened the tab or the part.
   Nor is it a miss to begin the line again, to type another of its words while the blank is a letter
   that shows, or to change a held word in place.
-- An edit keeps a join for as long as both its lines have a word left in them. Changing "Wi-Fi" to
-  "WiFi" makes a new word.
+- An edit keeps a join for as long as both its lines have one of their old words left in them. But one
+  inside a line goes if you cut what you skipped, and a line that's moved and mostly reworded in one
+  edit counts as cut. Changing "Wi-Fi" to "WiFi" makes a new word.
 - A word that's cut in one place and added in another has moved, and keeps its record. So a
   rewritten line's "the" can be blank at once.
 - A forgiven typo may spell another word, so "martial" passes for "marital".

@@ -50,6 +50,8 @@ pub fn Pairing.new(before: [Text], after: [Text]) -> Pairing {
   }
 }
 
+pub fn Pairing.is_unfilled(self, to: Int) -> Bool { @unfilled[to] is not none }
+
 // Does nothing unless the two words sound the same, and both are free.
 pub fn Pairing.propose(edit self, from: Int, to: Int) {
   claim @before == old @before and @after == old @after

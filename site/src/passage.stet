@@ -119,6 +119,19 @@ pub fn Passage.line_around(self, at: Int) -> Span {
 
 pub fn Passage.lines(self) -> List<Span> { @line_starts.map(start => @line_around(start)) }
 
+// The lines, with even a short one cut where a sentence ends.
+pub fn Passage.sentences(self) -> List<Span> {
+  var found = List<Span>(), start = 0
+  edges = @edges()
+  for at, word in @words {
+    if not edges[at + 1] and not ends_sentence(word) { continue }
+    found.push(Span { start, end: at + 1 })
+    start = at + 1
+  }
+
+  found
+}
+
 // Stretches of whole lines that are short enough to learn one at a time.
 pub fn Passage.parts(self) -> List<Span> {
   var parts = List<Span>(), start = 0

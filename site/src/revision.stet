@@ -1,7 +1,7 @@
 // Follows words through an edit. A line that's unchanged keeps its own, and the rest are found by
 // reading the new text as if it were a recital of the old.
 import ./align
-import ./counterparts
+import ./counterparts { Counterpart, Counterparts }
 import ./fork { Fork }
 import ./pairing { Pairing }
 import ./passage { Passage, Span }
@@ -10,8 +10,13 @@ import ./script { Script }
 import ./words
 
 // `moves` maps the old position of each word that's kept to its new one. `places` says where
-// each old word's place in its line has gone, whether or not the word is still in it.
-pub type Revision { pub readonly moves: Map<Int, Int>, places: List<Int?> }
+// each old word's place in its line has gone, whether or not the word is still in it. `reworded`
+// has the sentences that have changed, and still have a word left.
+pub type Revision {
+  pub readonly moves: Map<Int, Int>,
+  places: List<Int?>,
+  reworded: List<Counterpart> = [],
+}
 
 pub fn Revision.new(before: Passage, after: Passage) -> Revision {
   claim pairing.are_pairs(before.sounds(), after.sounds(), result.moves)
@@ -19,21 +24,32 @@ pub fn Revision.new(before: Passage, after: Passage) -> Revision {
   claim if before.sounds() == after.sounds() { result.moves_nothing(before.words.size) }
 
   if before.sounds() == after.sounds() { return Revision.in_place(before.size()) }
-  lines = counterparts.unchanged(before, after)
-    .map(it => Run { from: it.before.start, to: it.after.start, size: it.before.size() })
+  found = Counterparts(before, after)
+  lines = found.unchanged.map(it => Run {
+    from: it.before.start,
+    to: it.after.start,
+    size: it.before.size(),
+  })
 
-  // If he has copied some words, the original is the one that's still among its neighbors.
-  aligned =
-    Revision.along(lines + find_runs(before, after).sorted_by(it => -it.size), before, after)
+  // If he has copied some words, the original is the one that's still in its sentence, or else
+  // among its neighbors.
+  runs = find_runs(before, after).sorted_by(it => -it.size)
+  staying = runs.flat_map(run => found.reworded.filter_map(it => run.within(it)))
+  aligned = Revision.along(lines + staying + runs, found.reworded, before, after)
 
   // Brackets cut words as any edit does, unless that would mistake one copy of a word for another.
   kept = find_rebracketed(before, after) else return aligned
   if kept.all(it => aligned.moves.get(it.from) == it.to) { return aligned }
-  Revision.along(kept, before, after)
+  Revision.along(kept, found.reworded, before, after)
 }
 
 // A word that's in several runs goes with the first.
-fn Revision.along(runs: [Run], before: Passage, after: Passage) -> Revision {
+fn Revision.along(
+  runs: [Run],
+  sentences: [Counterpart],
+  before: Passage,
+  after: Passage,
+) -> Revision {
   claim pairing.are_pairs(before.sounds(), after.sounds(), result.moves)
   claim pairing.is_complete(before.sounds(), after.sounds(), result.moves)
 
@@ -43,9 +59,21 @@ fn Revision.along(runs: [Run], before: Passage, after: Passage) -> Revision {
   }
 
   // This comes first, since a word that turns up by itself says nothing of where its line went.
-  places = List.filled_by(before.size(), at => find_place(at, pairs.moves, before, after))
+  reworded = sentences.filter(it => has_word_left(it, pairs))
+  starts = Map.of(reworded, it => (Int(it.before.start), Int(it.after.start)))
+  places = List.filled_by(before.size(), at => {
+    find_place(at, pairs.moves, before, after) else find_place(at, starts, before, after)
+  })
+
   pairs.pair_the_rest()
-  Revision { moves: pairs.moves, places }
+  Revision { moves: pairs.moves, places, reworded }
+}
+
+// A lone word is too little for the alignment to follow, so one that's still unpaired counts too.
+fn has_word_left(sentence: Counterpart, pairs: Pairing) -> Bool {
+  earlier = pairs.before[sentence.before.start..sentence.before.end]
+  sentence.before.positions().any(from => pairs.moves.get(from) is some(to) and sentence.after.has(to))
+    or sentence.after.positions().any(to => pairs.is_unfilled(to) and earlier.has(pairs.after[to]))
 }
 
 fn Revision.in_place(size: Size) -> Revision {
@@ -107,6 +135,17 @@ fn find_place(at: Int, moves: Map<Int, Int>, before: Passage, after: Passage) ->
 // Some words that came through the edit together.
 data Run { from: Int, to: Int, size: Int }
 
+// As much of it as is in the sentence, both before the edit and after.
+fn Run.within(self, sentence: Counterpart) -> Run? {
+  start = max(0, max(sentence.before.start - @from, sentence.after.start - @to))
+  end = min(@size, min(sentence.before.end - @from, sentence.after.end - @to))
+  if start < end {
+    Run { from: @from + start, to: @to + start, size: end - start }
+  } else {
+    none
+  }
+}
+
 // If he has only moved brackets, they show which copy of a repeated word he has cut.
 fn find_rebracketed(before: Passage, after: Passage) -> List<Run>? {
   (earlier, later) = (all_written(before), all_written(after))
@@ -154,7 +193,15 @@ fn find_runs(before: Passage, after: Passage) -> List<Run> {
 pub fn Revision.follow(self, taken: Fork) -> Fork? {
   at = try @places[taken.at]
   lure = try @places[taken.lure else return Fork { at, lure: none }]
-  if lure == at { none } else { Fork { at, lure } }
+  if lure != at { return Fork { at, lure } }
+
+  // One sentence may only have taken some of the other's words.
+  (left, reached) = (try @rewording_of(taken.at), try @rewording_of(try taken.lure))
+  if left == reached { none } else { Fork { at: left.start, lure: reached.start } }
+}
+
+fn Revision.rewording_of(self, at: Int) -> Span? {
+  @reworded.first_where(it => it.before.has(at))?.after
 }
 
 // Which of the new `parts` has the most of an old part's words, if any has one.

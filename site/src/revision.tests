@@ -179,6 +179,19 @@ test "a fork isn't lost if its lines take words from each other" (lines: Reworde
   }
 }
 
+test "a fork stays if one of its lines takes some of the other's words" {
+  (later, lure) = each(("d\nd f", 3), ("f c g h\ne", 6))
+  changes = Revision(Passage("a b\nc d\ne f g h"), Passage("a b\n{later}"))
+  expect changes.follow(Fork { at: 2, lure: 4 }) == Fork { at: 2, lure }
+}
+
+test "a fork goes with a cut line, though the next is touched up and a like one is added" {
+  before = Passage("so\nI knew it was fate\nI knew it was love\nthe end")
+  changes = Revision(before, Passage("so\nI knew it was true love\nI was glad\nthe end"))
+  expect changes.follow(Fork { at: 1, lure: 11 }) is none
+  expect changes.follow(Fork { at: 6, lure: 11 }) == Fork { at: 1, lure: 10 }
+}
+
 test "a fork stays if rewording makes a paragraph too short to be cut into sentences" {
   pasted = "One, two, buckle my shoe; Three, four, shut the door; Five, six, pick up sticks."
   after = Passage(pasted.replace("Three, four, shut the door", "Now shut it"))
