@@ -191,3 +191,45 @@ test "a join stays when he rewords the line that he jumped to" {
   tab.click("Show me")
   expect tab.texts(css(".astray .phrase")) == ["Free of charge."]
 }
+
+const longer_rhyme = "{rhyme}\nSeven, eight, lay them straight"
+
+// The second tab has had its editor open while the first added a line and learned it.
+fn two_tabs() -> (BrowserTab, BrowserTab) {
+  first = open_with(rhyme)
+  second = open_tab(first.address())
+  second.click("Edit")
+  revise(first, longer_rhyme)
+  recite(first, longer_rhyme)
+  wait(1s)
+  (first, second)
+}
+
+test "saving a title leaves the text that another tab has changed" {
+  (first, second) = two_tabs()
+  second.type("Title", "Rhyme")
+  second.click("Save")
+  wait(1s)
+  for tab in [first, second] {
+    expect tab.count(css("dialog")) == 0 and tab.texts(css("h1")) == ["Rhyme"]
+    expect fading(tab) == [0, 0, 20, 0]
+  }
+}
+
+test "he's asked before his text replaces one that another tab has changed" {
+  (first, second) = two_tabs()
+  second.type("Title", "Rhyme")
+  second.type(field, rhyme.replace("door", "gate"))
+  second.click("Save")
+  second.click("Keep editing")
+  wait(1s)
+  expect fading(first) == [0, 0, 20, 0] and first.texts(css("h1")) == ["Toast"]
+  expect second.value(field) == rhyme.replace("door", "gate")
+  second.click("Save")
+  second.click("Replace")
+  wait(1s)
+  for tab in [first, second] {
+    expect tab.count(css("dialog")) == 0 and tab.texts(css("h1")) == ["Rhyme"]
+    expect fading(tab) == [1, 0, 14, 0]
+  }
+}
