@@ -233,3 +233,33 @@ test "he's asked before his text replaces one that another tab has changed" {
     expect fading(tab) == [1, 0, 14, 0]
   }
 }
+
+test "an editor saves just what he changed in it, whatever another tab has saved meanwhile" {
+  set_time_limit(120s)
+  (their_title, their_text) = (each("Toast", "Theirs"), each(rhyme, longer_rhyme))
+  (his_title, his_text) = (each("Toast", "His"), each(rhyme, rhyme.replace("door", "gate")))
+  other = open_with(rhyme)
+  tab = open_tab(other.address())
+  tab.click("Edit")
+  for (it, title, pasted) in [(tab, his_title, his_text), (other, their_title, their_text)] {
+    if not it.is_visible("Save") { it.click("Edit") }
+    it.type("Title", title)
+    it.type(field, pasted)
+  }
+
+  other.click("Save")
+  wait(1s)
+  tab.click("Save")
+  expect tab.is_visible("Replace") == (his_text != rhyme and their_text != rhyme)
+  if tab.is_visible("Replace") { tab.click("Replace") }
+  wait(1s)
+  other.click("Edit")
+  expect other.value("Title") == if his_title == "Toast" { their_title } else { his_title }
+  expect other.value(field) == if his_text == rhyme { their_text } else { his_text }
+}
+
+test "another tab's edit isn't taken for a change of his that he'd lose" {
+  (_, second) = two_tabs()
+  second.click("Cancel")
+  expect second.count(css("dialog")) == 0
+}
