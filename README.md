@@ -55,6 +55,10 @@ its capitals or punctuation differ.
 A line that an edit leaves as it was keeps its own fading and trouble spots, even if it moves. Identical
 lines are told apart by the lines around them. Where that can't be done, the first is the old one.
 
+Saving an edit changes only what you changed in that editor, be it the title, the text or both. If you
+changed the text, and another tab has too since the editor opened, you're asked before it's replaced.
+If you decline, nothing is saved, and your draft stays in the editor.
+
 It's written in Stet, whose pages are experimental, and it has only been tried in Chromium.
 
     stet run --watch      # serves the page, and needs Node 22.15 or later
@@ -146,6 +150,7 @@ where a rule is known to fail. All the rules rest on these jobs, which are only 
 - Only tested: that an edit to the words keeps your joins and your part. What's proved is that if a
   join's new place is found, it's kept with its count of right answers. Where two become one, that has
   the count of one of them (joins.stet).
+- Only tested: that the editor saves just what you changed, and asks before it replaces another tab's text.
 - Proved: when a saved passage gains its "&"s or loses its directions' words, its text is the same, and
   each word that's matched keeps its record (study.stet). Only tested: that every word which stays is
   matched with itself, and which joins are kept.

@@ -14,14 +14,20 @@ pub fn Counterparts.new(before: Passage, after: Passage) -> Counterparts {
   (earlier, later) = (describe(before), describe(after))
   (old_lines, new_lines) = (before.lines(), after.lines())
   matched = in_order(earlier, later)
-  var lines = Pairing(old_lines.map(it => sound_of(before, it)), new_lines.map(it => sound_of(after, it)))
+  var lines =
+    Pairing(old_lines.map(it => sound_of(before, it)), new_lines.map(it => sound_of(after, it)))
   for (from, to) in matched { lines.propose(earlier[from].line, later[to].line) }
   lines.pair_the_rest()
   taken = Set.of(lines.moves.values())
   Counterparts {
-    unchanged: lines.moves.map((from, to) => Counterpart { before: old_lines[from], after: new_lines[to] }),
+    unchanged: lines.moves.map((from, to) => Counterpart {
+      before: old_lines[from],
+      after: new_lines[to],
+    }),
     reworded: matched
-      .filter(((from, to)) => not lines.moves.has(earlier[from].line) and not taken.has(later[to].line))
+      .filter(
+        ((from, to)) => not lines.moves.has(earlier[from].line) and not taken.has(later[to].line)
+      )
       .map(((from, to)) => Counterpart { before: earlier[from].span, after: later[to].span }),
   }
 }

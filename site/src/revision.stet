@@ -72,7 +72,8 @@ fn Revision.along(
 // A lone word is too little for the alignment to follow, so one that's still unpaired counts too.
 fn has_word_left(sentence: Counterpart, pairs: Pairing) -> Bool {
   earlier = pairs.before[sentence.before.start..sentence.before.end]
-  sentence.before.positions().any(from => pairs.moves.get(from) is some(to) and sentence.after.has(to))
+  sentence.before.positions()
+      .any(from => pairs.moves.get(from) is some(to) and sentence.after.has(to))
     or sentence.after.positions().any(to => pairs.is_unfilled(to) and earlier.has(pairs.after[to]))
 }
 

@@ -36,8 +36,12 @@ pub fn add(title: Str, text: Passage) -> Text {
 
 pub fn change(id: Str, make_change: fn(edit Study)) { @saved.change(id, make_change) }
 
-pub fn revise(id: Str, title: Str, text: Passage) {
-  @saved.change(id, it => it = it.revised(title_for(title, text), text))
+// What's none stays as it's saved, since another tab may have changed it.
+pub fn revise(id: Str, title: Text?, text: Passage?) {
+  @saved.change(id, it => {
+    next = copy (text else it.passage)
+    it = it.revised(if title is some(typed) { title_for(typed, next) } else { copy it.title }, next)
+  })
 }
 
 pub action remove(id: Text) {

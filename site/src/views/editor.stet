@@ -1,13 +1,42 @@
 import widgets/dialog
+import ../passage { Passage }
 import ../shelf
 import ../study { Study }
 import ./passage_form { PassageForm }
 
 pub view Editor(id: Str, learning: Study, on.close) {
   live saved = learning.passage.text(learning.passage.whole())
+
+  // Another tab may save while this is open, so his changes are measured from how it began.
+  var first_title = learning.title
+  var first_text = @saved
   var title = learning.title
   var pasted = @saved
-  live is_unsaved = @pasted != @saved or @title != learning.title
+  live is_retitled = @title != @first_title
+  live is_rewritten = @pasted != @first_text
+  live is_unsaved = @is_retitled or @is_rewritten
+
+  action save(text: Passage) {
+    skip if running
+
+    if @is_rewritten and @saved != @first_text {
+      is_wanted = await dialog.confirm(
+        "Replace the other tab’s text?",
+        detail: "The passage has been changed since you began this edit. Saving yours undoes that, and loses your progress with any words that it added.",
+        accept: "Replace",
+        decline: "Keep editing",
+        is_destructive: true,
+      )
+      if not is_wanted { return }
+    }
+
+    shelf.revise(
+      id,
+      if @is_retitled { some(copy @title) } else { none },
+      if @is_rewritten { some(copy text) } else { none },
+    )
+    await on.close()
+  }
 
   action dismiss() {
     skip if running
@@ -32,10 +61,7 @@ pub view Editor(id: Str, learning: Study, on.close) {
       pasted={edit @pasted}
       is_unsaved={@is_unsaved}
       action_label="Save"
-      on.save={
-        shelf.revise(id, @title, value)
-        on.close()
-      }
+      on.save={save(value)}
     >
       <button type="button" on.click={dismiss()}>"Cancel"</button>
     </PassageForm>
