@@ -1,7 +1,9 @@
-import test_tabs { css }
+import test_tabs { BrowserTab, css }
+import ../directions
 import ../helpers {
-  open_with, recite, rhyme, rhyme_with_a_skip, staged_rhyme, twins, twins_with_a_jump,
+  card, open_with, recite, rhyme, rhyme_with_a_skip, staged_rhyme, toast, twins, twins_with_a_jump,
 }
+import ../words
 
 with test_tabs
 
@@ -89,4 +91,30 @@ test "a direction on the card is short and never stressed, and one beside a prom
   expect tab.texts(css(".index-card b")).join("") == "evening,dear"
   tab.click("Copy as text")
   expect tab.copied() == "Toast\n• Good EVENING, [look slowly round the whole room …] DEAR …"
+}
+
+// Brackets are only punctuation here, so a direction's words are counted.
+fn count_words(texts: [Text]) -> Int { words.sounds(texts.join(" ")).size }
+
+fn with_every_first_word_missed(ending: Str) -> BrowserTab {
+  lines = toast.lines().map(it => if it.is_empty() { Text("") } else { it + ending })
+  tab = open_with(lines.join("\n"))
+  recite(tab, toast.lines().filter_map(it => "oops {try it.cut(' ').1}").join(" "))
+  tab
+}
+
+test "the card has at most 80 words with its directions, and they push no prompt off" {
+  set_time_limit(120s)
+  plain = card(with_every_first_word_missed(""))
+  tab = with_every_first_word_missed(" [look up and smile at everyone]")
+  shown = card(tab)
+  expect count_words(plain) == 58 and shown.map(it => directions.without(it)) == plain
+  expect count_words(shown) == 80
+  whole = "[look up and smile at everyone]"
+  expect tab.texts(css(".index-card i")) == [whole, whole, whole, "[look up and smile …]"]
+  tab.click("Copy as text")
+  copied = tab.copied() else panic("it was just copied")
+  expect words.sounds(copied) == words.sounds("Toast {shown.join(" ")}")
+  tab.set_printing(true)
+  expect tab.texts(css("main")) == ["Toast {shown.join(" ")}"]
 }
