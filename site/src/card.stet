@@ -3,6 +3,7 @@ import ./directions
 import ./fork { Fork, parting_word }
 import ./passage { Passage, Span }
 import ./study { Study }
+import ./words
 
 // This many fit on an index card in type that can be read at a glance.
 const most_words = 80
@@ -15,7 +16,11 @@ const longest_direction = 6
 pub type Ink = absent | cue | needed
 
 // `inks` has an entry for each word of the passage. `left_off` counts the needs that didn't fit.
-pub data Card { inks: List<Ink>, left_off: Int }
+// `pieces` is all that's written in the prompts, whether they're shown, printed or copied.
+pub data Card { inks: List<Ink>, left_off: Int, pieces: List<Piece> = [] }
+
+// The word `at` with its punctuation, or a direction beside it.
+pub data Piece { at: Int, text: Text, is_direction: Bool }
 
 type Need { cue_start: Size, words: Span } where cue_start <= words.start
   claim @words.end - @cue_start <= 2 * longest_phrase
@@ -27,7 +32,13 @@ pub fn Card.new(learning: Study) -> Card {
   spec text = learning.passage
   claim result.inks.size == text.words.size and word_count(result.inks) <= 80
 
-  // It has every join and shaky word, unless it's nearly full and says that some were left off.
+  // That limit holds with the directions' words too, and nothing is written for a word that's
+  // absent.
+  claim word_count(result.inks) + result.pieces.sum(direction_words) <= 80
+  claim every piece in result.pieces { is_present(result.inks, piece.at) }
+
+  // It has every join and shaky word, unless the passage's own words nearly fill it, and it says
+  // that some were left off. So no direction is to blame for that.
   claim result.left_off >= 0
   claim if result.left_off > 0 {
     word_count(result.inks) > 64
@@ -45,7 +56,16 @@ pub fn Card.new(learning: Study) -> Card {
   claim every at, ink in result.inks { ink == :absent or is_near_trouble(learning, at) }
   claim are_cued(result.inks)
 
-  fit(learning.passage.size(), find_needs(learning))
+  made = fit(learning.passage.size(), find_needs(learning))
+  Card { ..made, pieces: write_out(made.inks, learning.passage) }
+}
+
+pub spec fn direction_words(piece: Piece) -> Int {
+  if piece.is_direction { words.sounds(piece.text).size } else { 0 }
+}
+
+pub spec fn is_present(inks: [Ink], at: Int) -> Bool {
+  inks.get(at) is some(ink) and ink != :absent
 }
 
 pub spec fn word_count(inks: [Ink]) -> Int { inks.count(ink => ink != :absent) }
@@ -188,24 +208,44 @@ pub fn Card.prompts(self) -> List<Span> {
   prompts
 }
 
-// The word `at` as it's written in a prompt, which only has the directions between its words.
-pub fn written_in(prompt: Span, at: Int, text: Passage) -> Text {
-  word = text.words[at]
-  before = if at == prompt.start { directions.without(word.before) } else { abridged(word.before) }
-  after = if at + 1 == prompt.end { directions.without(word.after) } else { abridged(word.after) }
-  before + word.letters + after
+pub fn Card.pieces_in(self, prompt: Span) -> List<Piece> { @pieces.filter(it => prompt.has(it.at)) }
+
+pub fn Card.is_stressed(self, piece: Piece) -> Bool {
+  @inks[piece.at] == :needed and not piece.is_direction
 }
 
-fn abridged(text: Str) -> Text {
-  var short = ""
-  for piece in directions.cut(text) {
-    parts = piece.text.words().list()
-    if piece.is_direction and parts.size > longest_direction {
-      short.add("{parts[..longest_direction].join(" ")} …]")
-    } else {
-      short.add(piece.text)
+fn write_out(inks: [Ink], text: Passage) -> List<Piece> {
+  claim every piece in result { is_present(inks, piece.at) }
+
+  var pieces = List<Piece>()
+  for at, ink in inks {
+    if ink == :absent { continue }
+    for it in directions.cut(written(inks, at, text)) {
+      shown = if it.is_direction { abridged(it.text) } else { Text(it.text) }
+      if not shown.is_empty() {
+        pieces.push(Piece { at, text: shown, is_direction: it.is_direction })
+      }
     }
   }
 
-  short
+  pieces
+}
+
+// A prompt only has the directions between its words.
+fn written(inks: [Ink], at: Int, text: Passage) -> Text {
+  word = text.words[at]
+  is_first = at == 0 or inks[at - 1] == :absent
+  is_last = at + 1 == inks.size or inks[at + 1] == :absent
+  before = if is_first { directions.without(word.before) } else { copy word.before }
+  after = if is_last { directions.without(word.after) } else { copy word.after }
+  before + word.letters + after
+}
+
+fn abridged(direction: Str) -> Text {
+  parts = direction.words().list()
+  if parts.size > longest_direction {
+    "{parts[..longest_direction].join(" ")} …]"
+  } else {
+    direction
+  }
 }

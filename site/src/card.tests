@@ -83,5 +83,26 @@ test "directions put no word on the card, and take none off" (pasted: Beats, typ
     Card(learning)
   })
 
-  expect cards[0] == cards[1]
+  expect cards[0].inks == cards[1].inks and cards[0].left_off == cards[1].left_off
+}
+
+// The words of some text, with brackets taken for punctuation.
+fn all_words(pieces: [Piece]) -> List<Text> {
+  words.sounds(pieces.map(it => copy it.text).join(""))
+}
+
+test "what's written is the prompts' words, and directions up to 80 words in all" (
+  beats: Beats,
+  shaky: List<u8>,
+) {
+  var learning = Study("", Passage(staged(beats).repeat(3)))
+  text = copy learning.passage
+  for n in shaky { learning.stumble(n % text.size()) }
+  made = Card(learning)
+  expect made.prompts().sum(span => all_words(made.pieces_in(span)).size) <= 80
+  for span in made.prompts() {
+    line = made.pieces_in(span).map(it => copy it.text).join("")
+    expect words.split(line).map(it => words.sound(it.letters))
+      == text.sounds()[span.start..span.end]
+  }
 }

@@ -3,7 +3,6 @@ import icons { Icon }
 import unicode
 import widgets/toasts
 import ../card { Card }
-import ../directions
 import ../passage { Passage, Span }
 import ../study { Study }
 import ./staged { Staged }
@@ -64,15 +63,8 @@ pub view PromptCard(learning: Study, on.recite) {
 view Prompt(text: Passage, made: Card, span: Span) {
   <li>
     {ellipsis(text, span.start)}
-    for at in span.positions() {
-      written = card.written_in(span, at, text)
-      for i, piece in directions.cut(written) if not piece.text.is_empty() key i {
-        if made.inks[at] == :needed and not piece.is_direction {
-          <b>{piece.text}</b>
-        } else {
-          <Staged text={piece.text}/>
-        }
-      }
+    for i, piece in made.pieces_in(span) key i {
+      if made.is_stressed(piece) { <b>{piece.text}</b> } else { <Staged text={piece.text}/> }
     }
     {ellipsis(text, span.end)}
   </li>
@@ -89,11 +81,8 @@ fn as_text(learning: Study, made: Card) -> Text {
   var lines: List<Text> = [learning.title]
   for span in made.prompts() {
     var line = "• {ellipsis(text, span.start)}"
-    for at in span.positions() {
-      for piece in directions.cut(card.written_in(span, at, text)) {
-        is_needed = made.inks[at] == :needed and not piece.is_direction
-        line.add(if is_needed { unicode.upper(piece.text) } else { piece.text })
-      }
+    for piece in made.pieces_in(span) {
+      line.add(if made.is_stressed(piece) { unicode.upper(piece.text) } else { piece.text })
     }
 
     line.add(ellipsis(text, span.end))
