@@ -78,7 +78,8 @@ with no such "]" is punctuation, and what's in round brackets is spoken.
   that has a line to itself, or is between two sentences, goes with the line before. The prompter,
   Joins and the drawing of a jump give only the words.
 - One that falls between two words of a prompt is on the card too, cut to its first six words. One
-  just before or after a prompt isn't, and by itself it puts nothing on the card.
+  just before or after a prompt isn't, and by itself it puts nothing on the card. Directions get what the
+  prompts leave of the card's 80 words, earliest first, so a later one may be cut shorter or left off.
 - A direction that you type in its brackets is ignored. Without them it's extra words. In Practice, if
   the passage has directions, what follows a "[" waits in the field for the "]", or for Enter.
 - To put brackets round words in an edit is to cut those words. To take them off is to add new ones.
@@ -229,13 +230,16 @@ where a rule is known to fail. All the rules rest on these jobs, which are only 
   its results have its first word and its parting word right, with no prompt, no jump from either, and
   no extra word just before either (joins.stet). Only tested: that a wrong turn shows there as a jump
   or as extra words, and the parting word of two ways that share only their first word.
-- Proved: the card has at most 80 words, not counting directions. It has every trouble spot, unless it
-  has over 64 words and the page says that some were left off. It always has the first five joins. For
-  a join, what's proved to be there is its parting word (card.stet).
+- Proved: the card's prompts have at most 80 words, counting their directions. That's without its title.
+  It has every trouble spot, unless it has over 64 of the passage's own words and the page says that some
+  were left off. It always has the first five joins. For a join, what's proved to be there is its parting
+  word (card.stet).
 - Proved: each spot has the word before it as a cue. The card reaches no more than 3 words before a
   troublesome word and 2 after, or 15 before a parting word and 3 after (card.stet).
 - Only tested: that reciting through a join does clear it, which of the other spots get the room, the
-  exact cues, the number that's said to be left off, and which directions are on the card.
+  exact cues, the number that's said to be left off, and which directions are on the card. Also that each
+  word is written out just once, that the screen, the paper and the copy all have just that text, and
+  that the prompts are the same with directions as without.
 
 ## Limits
 

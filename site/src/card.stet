@@ -57,7 +57,8 @@ pub fn Card.new(learning: Study) -> Card {
   claim are_cued(result.inks)
 
   made = fit(learning.passage.size(), find_needs(learning))
-  Card { ..made, pieces: write_out(made.inks, learning.passage) }
+  room = most_words - made.inks.count(ink => ink != :absent)
+  Card { ..made, pieces: write_out(made.inks, learning.passage, room) }
 }
 
 pub spec fn direction_words(piece: Piece) -> Int {
@@ -214,21 +215,42 @@ pub fn Card.is_stressed(self, piece: Piece) -> Bool {
   @inks[piece.at] == :needed and not piece.is_direction
 }
 
-fn write_out(inks: [Ink], text: Passage) -> List<Piece> {
+// The directions have `room` words between them, which goes to the earliest.
+fn write_out(inks: [Ink], text: Passage, room: Size) -> List<Piece> {
+  claim result.sum(direction_words) <= room
   claim every piece in result { is_present(inks, piece.at) }
 
-  var pieces = List<Piece>()
+  var pieces = List<Piece>(), left: Int = room
   for at, ink in inks {
+    invariant 0 <= left and pieces.sum(direction_words) + left == room
+
     if ink == :absent { continue }
+
+    // What's around a direction that's left off stays in one piece.
+    var plain = ""
     for it in directions.cut(written(inks, at, text)) {
-      shown = if it.is_direction { abridged(it.text) } else { Text(it.text) }
-      if not shown.is_empty() {
-        pieces.push(Piece { at, text: shown, is_direction: it.is_direction })
+      invariant 0 <= left and pieces.sum(direction_words) + left == room
+
+      if not it.is_direction {
+        plain = rejoined(plain, it.text)
+      } else if abridged(it.text, left) is some(short) {
+        if not plain.is_empty() { pieces.push(Piece { at, text: plain, is_direction: false }) }
+        plain = ""
+        left -= words.sounds(short).size
+        pieces.push(Piece { at, text: short, is_direction: true })
       }
     }
+
+    if not plain.is_empty() { pieces.push(Piece { at, text: plain, is_direction: false }) }
   }
 
   pieces
+}
+
+// The spaces before a direction go with it, but it still keeps two words apart.
+fn rejoined(first: Str, second: Str) -> Text {
+  if first.is_empty() { return second }
+  first.trim_end() + if second.is_empty() { " " } else { second }
 }
 
 // A prompt only has the directions between its words.
@@ -241,11 +263,17 @@ fn written(inks: [Ink], at: Int, text: Passage) -> Text {
   before + word.letters + after
 }
 
-fn abridged(direction: Str) -> Text {
+// As much of a direction as fits, if any of its words do.
+fn abridged(direction: Str, room: Int) -> Text? {
+  claim if result is some(short) { words.sounds(short).size <= room }
+
   parts = direction.words().list()
-  if parts.size > longest_direction {
-    "{parts[..longest_direction].join(" ")} …]"
-  } else {
-    direction
+  for count in reverse 1..=min(parts.size, longest_direction) {
+    is_whole = count == parts.size
+    short: Text = if is_whole { direction } else { "{parts[..count].join(" ")} …]" }
+    size = words.sounds(short).size
+    if size <= room and (size > 0 or count == min(parts.size, longest_direction)) { return short }
   }
+
+  none
 }

@@ -106,3 +106,26 @@ test "what's written is the prompts' words, and directions up to 80 words in all
       == text.sounds()[span.start..span.end]
   }
 }
+
+// Every word is a trouble spot, and the line that's given comes after `filler` others.
+fn last_on_card(filler: Int, line: Str) -> Text {
+  var learning = Study("", Passage("la ".repeat(filler) + line))
+  for at in learning.chosen.positions() { learning.stumble(at) }
+  made = Card(learning)
+  written = made.pieces_in(Span { start: filler, end: learning.passage.size() })
+  written.map(it => copy it.text).join("").words().list().join(" ")
+}
+
+test last_on_card {
+  70, "now [wave at all of the good people], all" => "now [wave at all of the good …], all"
+  75, "now [wave at them], all"                   => "now [wave at them], all"
+  76, "now [wave at them], all"                   => "now [wave at …], all"
+  78, "now [wave at them], all"                   => "now, all"
+  77, "now [wave] [bow], all"                     => "now [wave], all"
+  76, "now [left-and-right] [bow] all"            => "now [bow] all"
+  77, "now [ well-wishers ] all"                  => "now all"
+  78, "now[wave]all"                              => "now all"
+  78, "now [wave]all"                             => "now all"
+  78, "now\n[wave]\nall"                          => "now all"
+  78, "now [🥂] all"                              => "now [🥂] all"
+}

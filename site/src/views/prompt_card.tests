@@ -1,4 +1,4 @@
-import test_tabs { BrowserTab, css }
+import test_tabs { BrowserTab, css, open_tab }
 import ../directions
 import ../helpers {
   card, open_with, recite, rhyme, rhyme_with_a_skip, staged_rhyme, toast, twins, twins_with_a_jump,
@@ -98,8 +98,12 @@ fn count_words(texts: [Text]) -> Int { words.sounds(texts.join(" ")).size }
 
 fn with_every_first_word_missed(ending: Str) -> BrowserTab {
   lines = toast.lines().map(it => if it.is_empty() { Text("") } else { it + ending })
-  tab = open_with(lines.join("\n"))
-  recite(tab, toast.lines().filter_map(it => "oops {try it.cut(' ').1}").join(" "))
+  tab = open_tab("/")
+  tab.type("Title", "Toast")
+  tab.paste("Your speech or poem", lines.join("\n"))
+  for button in ["Start learning", "Recite"] { tab.click(button) }
+  tab.paste("Your recital", toast.lines().filter_map(it => "oops {try it.cut(' ').1}").join(" "))
+  tab.click("Check my recital")
   tab
 }
 
