@@ -118,8 +118,8 @@ any words that you got wrong and press "Next", or press "I skipped it". A second
 
 ## The rules that it keeps
 
-The proofs are about the plain functions in site/src, for calls that return. REVIEWS.md has the cases
-where a rule is known to fail. All the rules rest on these jobs, which are only tested:
+The proofs are about the plain functions in site/src, for calls that return. Limits, below, has the
+cases where a rule is known to fail. All the rules rest on these jobs, which are only tested:
 
 - drawing the page, what its buttons do, and saving, so that a hint outlasts a reload;
 - cutting text into words, lines and parts, and which words sound the same, as "&" and "and" do;
@@ -188,10 +188,11 @@ where a rule is known to fail. All the rules rest on these jobs, which are only 
 - Proved: a hint or a prompt is recorded, and typing in Practice, changing part or drilling doesn't
   forget it. Ending that round or recital neither fades the word nor brings it closer to fading
   (typist.stet, study.stet).
-- Proved: that goes too for a word that the page finds you typed from a prompt (study.stet). Among the
-  words that it has placed in the passage, it does find one that you type straight after the prompt, and
-  blames none that you weren't given (whisper.stet). Only tested: which words those are, and finding one
-  after an "um", a fresh start on the line or a change to what you had typed.
+- Proved: that goes too for each word that the results say you typed from a prompt (study.stet). Given
+  where a recital's words fall in the passage, the search for those finds one that you type straight
+  after the prompt, and blames none that you weren't given (whisper.stet).
+- Only tested: that the results have what that search finds, and that it finds a word after an "um", a
+  fresh start on the line or a change to what you had typed.
 - A round, a recital and a run are separate attempts. So a word that's hinted or prompted in one that's
   unfinished can fade in another.
 - Proved: a word that counts as recalled makes progress, and one that counts as missed never stays blank
@@ -255,6 +256,10 @@ where a rule is known to fail. All the rules rest on these jobs, which are only 
   if you did forget the blank. That goes by what you've typed since you opened the tab or the part.
   Nor is it a miss to begin the line again, to type another of its words while the blank is a letter
   that shows, or to change a held word in place.
+- In Practice, mistyping a word that's on show is a miss for the next blank. Typing one that's on show
+  can also fill a later blank with the same word.
+- If you leave Practice in mid-round and come back, a wrong word that the passage has earlier can leave
+  the field with no miss. A miss in an unfinished round still counts after any number of right recitals.
 - An edit keeps a join for as long as both its lines have one of their old words left in them. But one
   inside a line goes if you cut what you skipped, and a line that's moved and mostly reworded in one
   edit counts as cut. Changing "Wi-Fi" to "WiFi" makes a new word.
@@ -263,7 +268,21 @@ where a rule is known to fail. All the rules rest on these jobs, which are only 
 - A forgiven typo may spell another word, so "martial" passes for "marital".
 - A typo that spells another word of the passage, or could be for two of them, is only forgiven if
   the words around it show its place. Beside a skipped line or a slip, it can be marked wrong.
-- The prompter takes half a word, or an "um" in mid-line, for a wrong word, and gives the next one.
+- The prompter takes half a word, or an "um" in mid-line, for a wrong word, and gives the next one. After
+  a slip it can take you for being in a similar phrase that's far ahead, or outside the chosen part. It
+  then gives a word from there, or says that you've reached the end.
+- If you rub out words from before a prompt and type others, the copy of its word that's nearest to where
+  you were counts as prompted. A tab that still has an older page forgets where you were given a prompt.
+- A join at the start of a part is only cleared by a recital or a run of the whole passage. Beginning a
+  line again can make a join, if you had just said a phrase that's in the passage twice.
+- Where a line is said three times running, a drill can show the same cue twice and want two answers.
+- In Aloud, a double click on the last "Show the line" also presses "Next". "Word perfect!" doesn't
+  mention prompts in a line that you left unmarked.
+- Only the screen says that the card leaves off some trouble spots, and not the printed or copied card.
+- "।", "…" and a full stop before a no-break space end no sentence, so such a paragraph is one line.
+- Some punctuation does count. "ohana" isn't "ʻOhana", "1,2,3" isn't "1, 2, 3", "rock n roll" isn't
+  "rock'n'roll", and "brother" isn't "bro-" with "ther" on the next line. A Persian word needs its
+  zero-width non-joiner.
 - A dash, or a mark with other punctuation beside it, counts as a space. So "U.S.-led" may be typed
   "us led" or "us-led", but not "usled".
 - A wrong word stands for one word, so "hifi" for "Wi-Fi" is one wrong and one dropped. Just after a
@@ -273,16 +292,22 @@ where a rule is known to fail. All the rules rest on these jobs, which are only 
 - If a passage was saved with "&" as punctuation, and counting those would take it over 2,500 words,
   they stay punctuation, and are extra if you type them, until you edit it down to the limit.
 - A direction in the middle of a word makes it two new words, as a hyphen does. You may still type
-  "unbelievable" for "un[beat]believable".
+  "unbelievable" for "un[beat]believable", but "Priya's" is marked wrong for "Priya[smile]'s".
+- A direction on the blank line between two paragraphs joins them, and so can change the parts.
+- If you put brackets round one of two identical lines that are side by side, and in the same edit change
+  a word or another direction, the one that's left gets the first one's progress.
 - If a line has a stray "[", a direction that you add after it begins there, and cuts the words between.
 - A saved passage keeps its directions as words until you edit it, if it has no other words, or its
   "&"s would still take it over 2,500. While a tab has the page from before there were directions, it
   makes words of them again in a passage with "&" in one. Close that tab, and reload.
 - A saved join doesn't say what you were reciting. One where you stopped at a direction that ends a
-  part goes if any part is chosen, and stays if the whole passage is.
+  part goes if any part is chosen, and stays if the whole passage is. A join that only directions caused
+  can stay too, until you recite through it.
 - The word count under a recital counts what you've typed, so there "wifi" is one word.
 - With the longest passage, checking a recital, saving an edit or a prompt near the end holds up the
   page for a second or two, and for longer if most of the words can be read in two ways.
+- One click deletes a passage, and "Undo" lasts about ten seconds. An unsaved edit to it in another tab is
+  lost at once.
 - The page asks before you leave a new passage or an edit unsaved, but keeps no draft of it. The
   results of a recital or a run are only shown until you leave its tab.
 

@@ -1,5 +1,9 @@
 # Reviews
 
+Each review is of the commit that it names. The owner has since settled all their questions. README.md's
+Limits has those that a user could meet, and the bugs that remain: the first review's 3, 4 and 5, and the
+second's 4.
+
 ## 2027-01-08, of 5724e69
 
 I read the code and its claims, and tried the built page in Chromium, and its functions by `stet eval`.
