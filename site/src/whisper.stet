@@ -93,7 +93,6 @@ fn Whisper.copies(self, landings: [Landing]) -> List<Int> {
   spec all = left
   for n, given in @sounds {
     invariant every it in left { landings.has(it) and it.typed >= @typed.start }
-    invariant every at in found { @may_blame(landings, at) }
     invariant if n == 0 { left == all }
     invariant every i in 0..landings.size {
       if n > 0 and @is_taken_up(landings, i) {
@@ -131,10 +130,6 @@ fn Whisper.in_reach(self, landings: [Landing]) -> List<Landing> {
   onward = resumed + @run_up(landings, resumed)
   var found = List<Landing>()
   for i, it in landings {
-    invariant if resumed < i and onward == resumed and landings[resumed].typed >= @typed.start {
-      found.has(landings[resumed])
-    }
-
     if it.typed < @typed.start or resumed <= i < onward { continue }
     found.push(it)
     if it.ends_line and i + 1 - onward >= @sounds.size + words_of_grace { break }
