@@ -273,8 +273,8 @@ cases where a rule is known to fail. All the rules rest on these jobs, which are
   then gives a word from there, or says that you've reached the end.
 - If you rub out words from before a prompt and type others, the copy of its word that's nearest to where
   you were counts as prompted. A tab that still has an older page forgets where you were given a prompt.
-- A join at the start of a part is only cleared by a recital or a run of the whole passage. Beginning a
-  line again can make a join, if you had just said a phrase that's in the passage twice.
+- A join at the start of a later part is only cleared by a recital or a run of the whole passage. Beginning
+  a line again can make a join, if you had just said a phrase that's in the passage twice.
 - Where a line is said three times running, a drill can show the same cue twice and want two answers.
 - In Aloud, a double click on the last "Show the line" also presses "Next". "Word perfect!" doesn't
   mention prompts in a line that you left unmarked.
