@@ -1,8 +1,10 @@
 import json
 import test_tabs { css, open_tab, wait }
 import ./helpers {
-  cut_with_directions_as_words, open_with, recite, rhyme, staged_rhyme, twins, twins_with_a_jump,
+  cut_with_directions_as_words, fading, open_with, recite, results, rhyme, staged_rhyme, twins,
+  twins_with_a_jump,
 }
+import ./passage { Passage }
 import ./report { Report }
 import ./study { Study }
 
@@ -74,6 +76,18 @@ test "a deleted passage can be brought back with its progress" {
   tab.click("Undo")
   tab.reload()
   expect tab.texts(css("li a")) == ["Toast 15 words · 11% faded"]
+}
+
+test "Undo is offered for about ten seconds, and then the passage is gone" {
+  tab = open_with(rhyme)
+  tab.click("All passages")
+  tab.click("Delete Toast")
+  wait(5s)
+  expect tab.is_visible("Undo")
+  wait(10s)
+  expect not tab.is_visible("Undo")
+  tab.reload()
+  expect tab.is_visible("Start learning") and tab.count(css("li a")) == 0
 }
 
 test "the hard words in the demonstration do go last" {
@@ -179,6 +193,37 @@ test "the page doesn't fight a tab with the old page, which cuts a direction wit
 
   tab.reload()
   expect tab.count(css(".word")) == 1
+}
+
+test "a passage that was saved before both “&” and directions gets both" {
+  pasted = "[Raise glass] To Priya & Tom!"
+  var before = Study("Toast", cut_with_directions_as_words(pasted.replace("&", "#")))
+  for _ in 0..2 {
+    before.finish_recital(Report(before.passage, before.chosen, "raise glass to priya tom"))
+  }
+
+  expect before.memories.map(it => it.is_by_heart()) == List.filled(5, true)
+  tab = open_tab("/?passage=old")
+  tab.store_file("passages/old", json.encode(before).replace("#", "&").bytes)
+  tab.reload()
+  expect tab.texts(css(".word")) == ["", "", "&", ""] and fading(tab) == [1, 0, 0, 3]
+  expect tab.texts(css("#sheet i.direction")) == ["[Raise glass]"]
+}
+
+test "a prompt that was saved without its place in the recital still counts" {
+  var before = Study("Toast", Passage(rhyme))
+  before.set_draft("one two buckle my shoe ")
+  before.prompt(5)
+  saved = json.encode(before).replace("\"whispers\":{json.encode(before.whispers)},", "")
+  expect not saved.contains("whispers")
+  tab = open_tab("/?passage=old")
+  tab.store_file("passages/old", saved.bytes)
+  tab.reload()
+  tab.click("Recite")
+  expect tab.value("Your recital") == "one two buckle my shoe "
+  recite(tab, "one two buckle my shoe three four shut the door five six pick up sticks")
+  expect results(tab) == ["15 of 15 words right", "1 prompted"]
+  expect tab.texts(css("#marked .prompted")) == ["Three"] and fading(tab) == [1, 0, 14, 0]
 }
 
 test "with no title, his opening isn't on show while he recites, even after he edits it" {

@@ -146,6 +146,19 @@ test "finishing early leaves the other lines untried, but for their prompts" {
   expect card(tab) == ["… buckle my shoe; Three, four, shut …"]
 }
 
+test "saving only a new title ends a run too, with no results" {
+  tab = open_with(rhyme)
+  start(tab)
+  mark(tab, ["Next"])
+  tab.click("Edit")
+  tab.type("Title", "Rhyme")
+  tab.click("Save")
+  expect tab.texts(css("h1")) == ["Rhyme"] and results(tab) == ["Say it aloud"]
+  expect tab.is_visible("Start") and fading(tab) == [10, 0, 5, 0]
+  tab.click("Joins")
+  expect tab.is_visible("No joins to drill")
+}
+
 test "finishing on a line with a tapped word counts that line, unless the tap is undone" {
   taps = each(0, 1, 2)
   tab = open_with(rhyme)

@@ -1,5 +1,7 @@
 import test_tabs { BrowserTab, css }
-import ../helpers { open_with, recite, rhyme, rhyme_with_a_skip, status, twins, twins_with_a_jump }
+import ../helpers {
+  open_with, recite, results, rhyme, rhyme_with_a_skip, status, twins, twins_with_a_jump,
+}
 
 with test_tabs
 
@@ -43,6 +45,24 @@ test "joins take turns" {
   tab.click(css("li:last-child .join"))
   expect tab.texts(css("form .verse")) == ["Three, four, shut the door;"]
     and tab.value(css("input")) == ""
+}
+
+test "a jump back to an earlier line is drilled, and the drawing says which way he took" {
+  tab = open_with(rhyme)
+  recite(tab, [0, 1, 0, 1, 2].map(n => rhyme.lines()[n]).join(" "))
+  expect results(tab) == ["15 of 15 words right", "You jumped back to an earlier line"]
+  tab.click("Joins 1")
+  for (typed, reply, label) in [
+    ("five six pick", "That’s the way.", "And not"),
+    ("one two buckle", "That’s the wrong turn again. Look at where they part.", "You went to"),
+  ] {
+    expect tab.texts(css("form .verse")) == ["Three, four, shut the door;"]
+    tab.type("Type the next 3 words", typed)
+    tab.click("Check")
+    expect status(tab) == reply
+    expect tab.texts(css(".astray small, .astray .phrase")) == [label, "One, two, buckle"]
+    tab.click("Next")
+  }
 }
 
 test "half an answer isn't judged, and giving up ends the streak" {

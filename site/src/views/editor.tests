@@ -142,6 +142,17 @@ test "an edit keeps the drills that he has done" {
   expect tab.attribute(css(".streak"), "aria-label") == "3 of 3 in a row"
 }
 
+test "clearing the title names the passage by its opening, and keeps its fading" {
+  tab = open_with(rhyme)
+  recite(tab, rhyme)
+  tab.click("Edit")
+  tab.type("Title", "")
+  tab.click("Save")
+  expect tab.texts(css("h1")) == ["Your passage"] and fading(tab) == [0, 0, 15, 0]
+  tab.click("All passages")
+  expect tab.texts(css("li b")) == ["One, two, buckle my shoe;"]
+}
+
 const love = "I knew it was love when he learned to cook."
 
 test "a new line that begins like the next takes none of its progress" {

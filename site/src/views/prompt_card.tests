@@ -45,6 +45,17 @@ test "only the card is printed" {
   expect tab.texts(css("main")) == ["Toast At six she was the one who hid my shoes."]
 }
 
+test "a full card says how many trouble spots it leaves off, and its copy doesn't" {
+  set_time_limit(120s)
+  numbers = List.filled_by(25, i => i + 1)
+  tab = open_with(numbers.map(n => "a{n} b{n} c{n} d{n} e{n}").join("\n"))
+  recite(tab, numbers.map(n => "a{n} b{n} c{n} d{n} oops").join(" "))
+  expect card(tab) == numbers[..20].map(n => "… b{n} c{n} d{n} e{n}")
+  expect tab.is_visible("To stay small, the card leaves off 5 trouble spots.")
+  tab.click("Copy as text")
+  expect tab.copied() == "Toast\n" + numbers[..20].map(n => "• … b{n} c{n} d{n} E{n}").join("\n")
+}
+
 test "a word that trips him up is on the card, even if he stops in the middle of the attempt" {
   tab = open_with(rhyme)
   recite(tab, rhyme)

@@ -55,6 +55,18 @@ test "prompted words don't fade, even after a reload, but can in the next recita
   expect tab.texts(css(".legend li")) == ["2 showing", "0 initials", "0 blank", "13 by heart"]
 }
 
+test "a prompt that he ignores is counted, but marks no word as prompted" {
+  tab = open_with(rhyme)
+  tab.click("Recite")
+  tab.type("Your recital", "one two buckle my shoe ")
+  tab.click("Prompt me")
+  expect status(tab) == "Psst… Three,"
+  recite(tab, rhyme_with_a_skip)
+  expect results(tab) == ["10 of 15 words right", "5 skipped", "1 prompted", "You skipped a line"]
+  expect tab.texts(css("#marked .skipped")) == ["Three", "four", "shut", "the", "door"]
+  expect tab.count(css("#marked .prompted")) == 0 and fading(tab) == [5, 0, 10, 0]
+}
+
 test "there's no checking an empty recital, and no prompt after the end" {
   tab = open_with(rhyme)
   tab.click("Recite")
