@@ -1,8 +1,8 @@
 import json
 import test_tabs { css, open_tab, wait }
 import ./helpers {
-  cut_with_directions_as_words, fading, open_with, recite, results, rhyme, staged_rhyme, twins,
-  twins_with_a_jump,
+  cut_with_directions_as_words, fading, open_with, recite, results, revise, rhyme, staged_rhyme,
+  twins, twins_with_a_jump,
 }
 import ./passage { Passage }
 import ./report { Report }
@@ -145,12 +145,12 @@ test "a passage that was saved before “&” was a word gains it, and keeps its
   tab.store_file("passages/old", saved_with_three_words().bytes)
   tab.reload()
   expect tab.texts(css(".word")) == ["", "", "&", ""] and tab.is_focused("The missing word")
-  expect tab.texts(css(".legend li")) == ["1 showing", "0 initials", "0 blank", "3 by heart"]
+  expect fading(tab) == [1, 0, 0, 3]
   expect tab.texts(css("h1")) == ["Your passage"]
   recite(tab, "to priya and tom")
   expect tab.texts(css("h2, #marked")) == ["Word perfect!", "To Priya & Tom!"]
   tab.reload()
-  expect tab.texts(css(".legend li")) == ["0 showing", "0 initials", "1 blank", "3 by heart"]
+  expect fading(tab) == [0, 0, 1, 3]
 }
 
 test "a passage that was saved before there were runs keeps its progress through one" {
@@ -158,7 +158,7 @@ test "a passage that was saved before there were runs keeps its progress through
   tab.store_file("passages/old", saved_with_three_words().replace(" & ", ", ").bytes)
   tab.reload()
   for button in ["Aloud", "Start", "Show the line", "Tom", "Next"] { tab.click(button) }
-  expect tab.texts(css(".legend li")) == ["0 showing", "1 initials", "0 blank", "2 by heart"]
+  expect fading(tab) == [0, 1, 0, 2]
 }
 
 test "a passage gains its “&” too if it's saved by a tab that still has the old page" {
@@ -176,7 +176,7 @@ test "a passage that was saved while directions were words loses them, and their
   tab = open_tab("/?passage=old")
   tab.store_file("passages/old", json.encode(before).bytes)
   tab.reload()
-  expect tab.texts(css(".legend li")) == ["0 showing", "0 initials", "15 blank", "0 by heart"]
+  expect fading(tab) == [0, 0, 15, 0]
   expect tab.is_visible("Joins") and tab.is_focused("The missing word")
   tab.click("Card")
   expect tab.is_visible("You don’t need a card")
@@ -237,9 +237,7 @@ test "with no title, his opening isn't on show while he recites, even after he e
   tab.click("All passages")
   expect tab.texts(css("li b")) == ["Good evening, everyone. For those"]
   tab.click(css("li a"))
-  tab.click("Edit")
-  tab.type("Your speech or poem", toast.replace("evening", "afternoon"))
-  tab.click("Save")
+  revise(tab, toast.replace("evening", "afternoon"))
   expect tab.texts(css("h1")) == ["Your passage"]
   tab.click("Recite")
   tab.click("Prompt me")

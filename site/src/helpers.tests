@@ -42,10 +42,13 @@ pub fn revise(tab: BrowserTab, pasted: Str) {
 
 // How many words are showing, initials, blank and by heart.
 pub fn fading(tab: BrowserTab) -> List<Int> {
-  tab.texts(css(".legend li"))
-    .map(it => it.cut(' ').0.to_int() else panic("it starts with a count"))
+  legend = tab.texts(css(".legend li"))
+  expect legend.map(it => Text(it.cut(' ').1 else ""))
+    == ["showing", "initials", "blank", "by heart"]
+  legend.map(it => it.cut(' ').0.to_int() else panic("it starts with a count"))
 }
 
+// The score, each kind of fault with its count, and then the headline of each wrong turn.
 pub fn results(tab: BrowserTab) -> List<Text> { tab.texts(css("h2, h3, .faults li")) }
 
 pub fn card(tab: BrowserTab) -> List<Text> {

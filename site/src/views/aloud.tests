@@ -136,9 +136,7 @@ test "finishing early leaves the other lines untried, but for their prompts" {
     expect tab.texts(css("#marked")) == ["One, two, buckle my shoe;"]
     expect fading(tab) == [10, 0, 5, 0]
   } else {
-    tab.click("Edit")
-    tab.type("Your speech or poem", "Listen! {rhyme}")
-    tab.click("Save")
+    revise(tab, "Listen! {rhyme}")
     expect fading(tab) == [11, 0, 5, 0]
   }
 
@@ -199,7 +197,7 @@ test "a direction shows with its line, and is never prompted, tapped or a line t
     == ["One, two, buckle my shoe; [stamp your foot]", "[stamp your foot]"]
   wait(9s)
   mark(tab, ["Next", "Next"])
-  expect tab.texts(css("h2, .faults li")) == ["Word perfect!"]
+  expect results(tab) == ["Word perfect!", "You hesitated here"]
   expect tab.texts(css("#marked i.direction")) == ["[stamp your foot]", "[pause]"]
   expect tab.texts(css(".hesitations i")) == ["[pause]"]
   tab.click("Start")
@@ -315,9 +313,7 @@ test "the clock only runs while a line is hidden on this tab, and a full run's t
   mark(tab, ["I skipped it", "Next", "Next"])
   expect tab.texts(css(".total, .dock span")) == ["Your time 1:05", "Last full run 0:21"]
   expect tab.texts(css("h3")) == ["You skipped a line"]
-  tab.click("Edit")
-  tab.type("Your speech or poem", rhyme.replace("door", "gate"))
-  tab.click("Save")
+  revise(tab, rhyme.replace("door", "gate"))
   expect tab.texts(css(".dock")) == ["Start"]
 }
 

@@ -1,5 +1,7 @@
 import test_tabs { BrowserTab, css, open_tab, wait }
-import ../helpers { card, fading, open_with, recite, revise, rhyme, rhyme_with_a_skip, toast }
+import ../helpers {
+  card, fading, open_with, recite, results, revise, rhyme, rhyme_with_a_skip, toast,
+}
 
 with test_tabs
 
@@ -16,8 +18,7 @@ test "an edit keeps the fading and the joins of the words that stay" {
   expect tab.texts(css("h1, h2")) == ["Rhyme", "From memory"]
   tab.click("Practice")
   expect tab.texts(css(".word")).join("|") == "Listen|now||||your||Three|four|shut|the|door|||||"
-  tab.click("Card")
-  expect tab.texts(css(".index-card li")) == ["… buckle your shoe; Three, four, shut …"]
+  expect card(tab) == ["… buckle your shoe; Three, four, shut …"]
   tab.click("Joins 1")
   tab.click("Show me")
   expect tab.texts(css(".astray .phrase")) == ["Five, six, pick"]
@@ -30,9 +31,7 @@ test "an edit doesn't wipe out a hint, a prompt or a recital that's under way" {
   tab.click("Recite")
   tab.click("Prompt me")
   tab.type("Your recital", "one two")
-  tab.click("Edit")
-  tab.type(field, "Now: {rhyme}")
-  tab.click("Save")
+  revise(tab, "Now: {rhyme}")
   expect tab.value("Your recital") == "one two"
   recite(tab, "now {rhyme}")
   expect tab.texts(css("#marked .prompted")) == ["One"]
@@ -58,9 +57,7 @@ test "a drill ends when another tab cuts its line" {
   recite(tab, rhyme_with_a_skip)
   tab.click("Drill the joins")
   other = open_tab(tab.address())
-  other.click("Edit")
-  other.type(field, "One, two")
-  other.click("Save")
+  revise(other, "One, two")
   wait(1s)
   expect tab.is_visible("No joins to drill")
 }
@@ -70,23 +67,19 @@ test "a hint outlasts an edit that cuts the words just before it" {
   tab.click("Fade it")
   tab.type("The missing word", "pick ")
   tab.click("Hint")
-  tab.click("Edit")
-  tab.type(field, "One two pick sticks")
-  tab.click("Save")
+  revise(tab, "One two pick sticks")
   expect tab.texts(css(".hinted")) == ["st"]
 }
 
 test "a join outlasts a change to the first word of either of its lines" {
   tab = open_with(rhyme)
   recite(tab, rhyme_with_a_skip)
-  tab.click("Edit")
   (old_word, new_word, ways) = each(
     ("Five", "5", "Three, four, shut | 5, six, pick"),
     ("Three", "3", "3, four, shut | Five, six, pick"),
   )
 
-  tab.type(field, rhyme.replace(old_word, new_word))
-  tab.click("Save")
+  revise(tab, rhyme.replace(old_word, new_word))
   tab.click("Joins 1")
   tab.click("Show me")
   expect tab.texts(css(".way .phrase")).join(" | ") == ways
@@ -98,18 +91,14 @@ test "an edit leaves him on the part that he's reciting" {
   tab.click(css(".part:nth-child(3)"))
   tab.click("Recite")
   tab.type("Your recital", rhyme)
-  tab.click("Edit")
-  tab.type(field, "Oh {opening}\n\n{rhyme}")
-  tab.click("Save")
+  revise(tab, "Oh {opening}\n\n{rhyme}")
   tab.click("Check my recital")
-  expect tab.texts(css("h2, h3")) == ["Word perfect!"]
+  expect results(tab) == ["Word perfect!"]
 }
 
 test "adding a verse leaves him on the whole passage" {
   tab = open_with("{rhyme} Done.")
-  tab.click("Edit")
-  tab.type(field, "{rhyme} Done.\n\nSeven, eight")
-  tab.click("Save")
+  revise(tab, "{rhyme} Done.\n\nSeven, eight")
   expect tab.texts(css(".part[aria-pressed=true] b")) == ["Whole passage"]
 }
 
@@ -135,9 +124,7 @@ test "an edit keeps the drills that he has done" {
     tab.click("Next")
   }
 
-  tab.click("Edit")
-  tab.type(field, "Listen! {rhyme}")
-  tab.click("Save")
+  revise(tab, "Listen! {rhyme}")
   expect tab.is_visible("Every join is drilled")
   expect tab.attribute(css(".streak"), "aria-label") == "3 of 3 in a row"
 }

@@ -1,5 +1,5 @@
 import test_tabs { BrowserTab, css, wait }
-import ../helpers { open_with, recite, rhyme, staged_rhyme, status }
+import ../helpers { fading, open_with, recite, results, rhyme, staged_rhyme, status }
 
 with test_tabs
 
@@ -77,7 +77,7 @@ test "a part can be practiced by itself, and the figures follow" {
   expect tab.count(css(".part:nth-child(3) .depth-2")) == 2
   tab.type(field, "tw")
   tab.click(css(".part:nth-child(1)"))
-  expect tab.texts(css(".legend li")) == ["20 showing", "2 initials", "2 blank", "0 by heart"]
+  expect fading(tab) == [20, 2, 2, 0]
   expect tab.value(field) == ""
 }
 
@@ -118,7 +118,7 @@ test "a word fills its blanks however he punctuates it" {
   tab.type(field, keys)
   expect status(tab) == "{count} of {count} on your own. Well done!" and tab.value(field) == ""
   tab.click("Fade it")
-  expect tab.texts(css(".legend li")) == ["0 showing", "0 initials", "0 blank", "{count} by heart"]
+  expect fading(tab) == [0, 0, 0, count]
 }
 
 test "a hinted word doesn't fade when he closes it up with the next" {
@@ -129,7 +129,7 @@ test "a hinted word doesn't fade when he closes it up with the next" {
   expect tab.texts(css(".hinted")) == ["Wi"]
   expect tab.texts(css(".recalled")) == ["He", "fixed", "the", "Fi", "today"]
   tab.click("Fade it")
-  expect tab.texts(css(".legend li")) == ["0 showing", "0 initials", "1 blank", "5 by heart"]
+  expect fading(tab) == [0, 0, 1, 5]
 }
 
 test "half a number waits for the rest, until he presses Enter" {
@@ -192,11 +192,11 @@ test "a wrong word is a miss once he has corrected the one in front of it" {
 
 test "directions aren't counted or faded, and can still be read when every word is blank" {
   tab = open_with(staged_rhyme)
-  expect tab.texts(css(".legend li")) == ["15 showing", "0 initials", "0 blank", "0 by heart"]
+  expect fading(tab) == [15, 0, 0, 0]
   recite(tab, rhyme)
-  expect tab.texts(css("h2, h3, .faults li")) == ["Word perfect!"] and tab.is_visible("Joins")
+  expect results(tab) == ["Word perfect!"] and tab.is_visible("Joins")
   expect tab.texts(css("#marked i.direction")) == ["[stamp your foot]", "[pause]"]
-  expect tab.texts(css(".legend li")) == ["0 showing", "0 initials", "15 blank", "0 by heart"]
+  expect fading(tab) == [0, 0, 15, 0]
   tab.click("Card")
   expect tab.is_visible("You don’t need a card")
   tab.click("Practice")

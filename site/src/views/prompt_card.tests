@@ -1,7 +1,8 @@
 import test_tabs { BrowserTab, css, open_tab }
 import ../directions
 import ../helpers {
-  card, open_with, recite, rhyme, rhyme_with_a_skip, staged_rhyme, toast, twins, twins_with_a_jump,
+  card, open_with, recite, results, rhyme, rhyme_with_a_skip, staged_rhyme, toast, twins,
+  twins_with_a_jump,
 }
 import ../words
 
@@ -10,9 +11,7 @@ with test_tabs
 test "the card has his joins and missed words, and nothing else" {
   tab = open_with("{twins}\n{rhyme}")
   recite(tab, "{twins_with_a_jump} {rhyme.replace("pick", "lift")}")
-  tab.click("Card")
-  expect tab.texts(css(".index-card li"))
-    == ["At six she was the one who hid my shoes.", "… door; Five, six, pick …"]
+  expect card(tab) == ["At six she was the one who hid my shoes.", "… door; Five, six, pick …"]
   expect tab.texts(css(".index-card b")) == ["hid", "my", "shoes.", "pick"]
   expect tab.texts(css(".note")) == ["You haven’t yet tried 10 words from memory. Recite it"]
   tab.click("Copy as text")
@@ -29,8 +28,7 @@ test "a hinted word goes on the card, and comes off when he recites it" {
   tab.click("Hint")
   tab.type("The missing word", "{rhyme.replace("\n", " ")} ")
   tab.click("Fade it")
-  tab.click("Card")
-  expect tab.texts(css(".index-card li")) == ["One, two, buckle …"]
+  expect card(tab) == ["One, two, buckle …"]
   recite(tab, rhyme)
   tab.click("Card")
   expect tab.texts(css("h2, .note")) == ["You don’t need a card"]
@@ -71,8 +69,7 @@ test "a word that trips him up is on the card, even if he stops in the middle of
     }
   }
 
-  tab.click("Card")
-  expect tab.texts(css("h2, .index-card li")) == ["Toast", "One, two, buckle …"]
+  expect card(tab) == ["One, two, buckle …"] and tab.texts(css("h2")) == ["Toast"]
   recite(tab, rhyme)
   recite(tab, rhyme)
   tab.click("Card")
@@ -82,12 +79,9 @@ test "a word that trips him up is on the card, even if he stops in the middle of
 test "a direction that falls inside a prompt is on the card" {
   tab = open_with(staged_rhyme)
   recite(tab, rhyme_with_a_skip)
-  expect tab.texts(css("h2, h3, .faults li"))
-    == ["10 of 15 words right", "5 skipped", "You skipped a line"]
+  expect results(tab) == ["10 of 15 words right", "5 skipped", "You skipped a line"]
   expect tab.is_visible("Joins 1")
-  tab.click("Card")
-  expect tab.texts(css(".index-card li"))
-    == ["… buckle my shoe; [stamp your foot] Three, four, shut …"]
+  expect card(tab) == ["… buckle my shoe; [stamp your foot] Three, four, shut …"]
   expect tab.texts(css(".index-card i")) == ["[stamp your foot]"]
 }
 
@@ -96,9 +90,7 @@ test "a direction on the card is short and never stressed, and one beside a prom
     "[Stand] Good evening, [look slowly round the whole room twice] dear [nod] friends. [Sit]"
   )
   recite(tab, "good morning old friends")
-  tab.click("Card")
-  expect tab.texts(css(".index-card li"))
-    == ["Good evening, [look slowly round the whole room …] dear …"]
+  expect card(tab) == ["Good evening, [look slowly round the whole room …] dear …"]
   expect tab.texts(css(".index-card b")).join("") == "evening,dear"
   tab.click("Copy as text")
   expect tab.copied() == "Toast\n• Good EVENING, [look slowly round the whole room …] DEAR …"

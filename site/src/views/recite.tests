@@ -9,18 +9,17 @@ with test_tabs
 test "the words after a skipped line are right, and fade" {
   tab = open_with(rhyme)
   recite(tab, rhyme_with_a_skip)
-  expect tab.texts(css("h2, h3")) == ["10 of 15 words right", "You skipped a line"]
-  expect tab.texts(css(".faults li")) == ["5 skipped"]
+  expect results(tab) == ["10 of 15 words right", "5 skipped", "You skipped a line"]
   expect tab.texts(css("#marked mark")) == ["Three", "four", "shut", "the", "door"]
   expect tab.texts(css(".phrase"))
     == ["One, two, buckle my shoe;", "Three, four, shut", "Five, six, pick"]
-  expect tab.texts(css(".legend li")) == ["5 showing", "0 initials", "10 blank", "0 by heart"]
+  expect fading(tab) == [5, 0, 10, 0]
 }
 
 test "a jump shows the phrase that caused it" {
   tab = open_with(twins)
   recite(tab, twins_with_a_jump)
-  expect tab.texts(css("h3")) == ["You jumped between similar phrases"]
+  expect results(tab) == ["9 of 19 words right", "10 skipped", "You jumped between similar phrases"]
   expect tab.texts(css(".fork mark")) == ["she was the one who"]
   expect tab.texts(css(".right .phrase")) == ["hid my shoes."]
   expect tab.texts(css(".astray .phrase")) == ["found them."]
@@ -29,8 +28,7 @@ test "a jump shows the phrase that caused it" {
 test "each kind of slip is counted and marked" {
   tab = open_with(rhyme)
   recite(tab, "one two um er well buckle my boot three shut the door five six pick sticks")
-  expect tab.texts(css("h2, h3")) == ["12 of 15 words right"]
-  expect tab.texts(css(".faults li")) == ["1 wrong", "2 dropped", "3 extra"]
+  expect results(tab) == ["12 of 15 words right", "1 wrong", "2 dropped", "3 extra"]
   expect tab.texts(css("#marked del")) == ["um er well", "boot"]
   expect tab.texts(css("#marked .wrong")) == ["shoe"]
   expect tab.texts(css("#marked .dropped")) == ["four", "up"]
@@ -48,11 +46,11 @@ test "prompted words don't fade, even after a reload, but can in the next recita
   expect tab.value("Your recital") == "one two buckle my shoe" and tab.is_visible("5 of 15 words")
   recite(tab, rhyme)
   expect tab.texts(css("#marked .prompted")) == ["Three", "four"]
-  expect tab.texts(css(".faults li")) == ["2 prompted"]
-  expect tab.texts(css(".legend li")) == ["2 showing", "0 initials", "13 blank", "0 by heart"]
+  expect results(tab) == ["15 of 15 words right", "2 prompted"]
+  expect fading(tab) == [2, 0, 13, 0]
   recite(tab, rhyme)
-  expect tab.texts(css("h2")) == ["Word perfect!"]
-  expect tab.texts(css(".legend li")) == ["2 showing", "0 initials", "0 blank", "13 by heart"]
+  expect results(tab) == ["Word perfect!"]
+  expect fading(tab) == [2, 0, 0, 13]
 }
 
 test "a prompt that he ignores is counted, but marks no word as prompted" {
@@ -84,14 +82,14 @@ test "reciting one part doesn't count the others as skipped" {
   tab = open_with("{twins}\n\n{rhyme}")
   tab.click(css(".part:nth-child(3)"))
   recite(tab, rhyme)
-  expect tab.texts(css("h2, h3")) == ["Word perfect!"]
+  expect results(tab) == ["Word perfect!"]
   expect tab.texts(css(".part small")) == ["29% faded", "0% faded", "66% faded"]
 }
 
 test "the same letters are right for a word and for an abbreviation, and need no card" {
   tab = open_with("I am told she rang at 2 a.m. and I am not surprised.")
   recite(tab, "i am told she rang at 2 am and i am not surprised")
-  expect tab.texts(css("h2, h3")) == ["Word perfect!"]
+  expect results(tab) == ["Word perfect!"]
   tab.click("Card")
   expect tab.texts(css("h2, .note")) == ["You don’t need a card"]
 }
@@ -100,7 +98,7 @@ test "a hyphen may be typed, left out or typed as a space, and the prompter keep
   start = "we are met on a great {each("battlefield", "battle field", "battle-field")}"
   tab = open_with("We are met on a great battle-field of that war.")
   recite(tab, "{start} of that war")
-  expect tab.texts(css("h2, h3")) == ["Word perfect!"]
+  expect results(tab) == ["Word perfect!"]
   tab.click("Recite again")
   tab.type("Your recital", start)
   tab.click("Prompt me")
@@ -110,14 +108,13 @@ test "a hyphen may be typed, left out or typed as a space, and the prompter keep
 test "a mark may be added to a word, and left out of a time" {
   tab = open_with("My coworker rang at 7:30.")
   recite(tab, each("my co-worker rang at 7 30", "my coworker rang at 730"))
-  expect tab.texts(css("h2, h3")) == ["Word perfect!"]
+  expect results(tab) == ["Word perfect!"]
 }
 
 test "a word that he closes up is right after a skipped line" {
   tab = open_with("Tom came to stay.\nHe ate all the biryani.\nWi-Fi fixed.")
   recite(tab, "tom came to stay wifi fixed")
-  expect tab.texts(css(".faults li")) == ["5 skipped"]
-  expect tab.texts(css("h3")) == ["You skipped a line"]
+  expect results(tab) == ["7 of 12 words right", "5 skipped", "You skipped a line"]
 }
 
 test "other letters, and a space that stands for no mark, are still wrong" {
@@ -128,7 +125,7 @@ test "other letters, and a space that stands for no mark, are still wrong" {
 
   tab = open_with(pasted)
   recite(tab, recital)
-  expect tab.texts(css(".faults li")) == ["1 wrong", other_fault]
+  expect results(tab)[1..] == ["1 wrong", other_fault]
 }
 
 test "the prompter doesn't take the start of a line for a later line that's just those words" {
@@ -152,17 +149,17 @@ test "his closing word is right after a skipped line, and he didn't stop early" 
 
   tab = open_with(pasted)
   recite(tab, recital)
-  expect tab.texts(css("h2, h3")) == ["{score} words right", "You skipped {skipped} words"]
-  expect tab.texts(css(".faults li")) == ["{skipped} skipped"] and tab.is_visible("Joins 1")
+  expect results(tab) == ["{score} words right", "{skipped} skipped", "You skipped {skipped} words"]
+  expect tab.is_visible("Joins 1")
   expect not tab.texts(css("#marked mark")).has("Cheers") and tab.count(css("#marked del")) == 0
 }
 
 test "“and” and “&” are each right for the other, and have to be said" {
   tab = open_with("Raise your glasses to Priya {each("&", "and")} Tom!")
   recite(tab, "raise your glasses to priya {each("and", "&")} tom")
-  expect tab.texts(css("h2, h3")) == ["Word perfect!"]
+  expect results(tab) == ["Word perfect!"]
   recite(tab, "raise your glasses to priya tom")
-  expect tab.texts(css("h2, h3, .faults li")) == ["6 of 7 words right", "1 dropped"]
+  expect results(tab) == ["6 of 7 words right", "1 dropped"]
 }
 
 test "“&” is a word with no spaces beside it" {
@@ -186,21 +183,21 @@ test "the prompter keeps to the part that he has chosen" {
 test "words that he goes back for at the end make a join, unless he then finishes the line" {
   tab = open_with(rhyme)
   recite(tab, "one two buckle my shoe three four five six pick up sticks shut the door")
-  expect tab.texts(css("h2, h3")) == ["15 of 15 words right", "You skipped 3 words"]
+  expect results(tab) == ["15 of 15 words right", "You skipped 3 words"]
   expect tab.texts(css(".lead .phrase")) == ["Three, four,"] and tab.is_visible("Joins 1")
   recite(
     tab,
     "one two buckle my shoe three four shut the door five six up sticks five six pick up sticks",
   )
-  expect tab.texts(css("h2, h3")) == ["Word perfect!"]
+  expect results(tab) == ["Word perfect!"]
 }
 
 test "a direction is never prompted, and is only extra if he types it with no brackets" {
   tab = open_with(staged_rhyme)
   recite(tab, "one two buckle my shoe [stamp] three four shut the door five six pick up sticks")
-  expect tab.texts(css("h2, h3, .faults li")) == ["Word perfect!"]
+  expect results(tab) == ["Word perfect!"]
   recite(tab, "one two buckle my shoe three four shut the door pause five six pick up sticks")
-  expect tab.texts(css("h2, h3, .faults li")) == ["15 of 15 words right", "1 extra"]
+  expect results(tab) == ["15 of 15 words right", "1 extra"]
   tab.click("Recite again")
   tab.type("Your recital", "one two buckle my shoe ")
   tab.click("Prompt me")
@@ -260,7 +257,7 @@ fn prompted_after_a_skip() -> BrowserTab {
 test "a word that he was given after a skip is held back, and its copy in the next line isn't" {
   tab = prompted_after_a_skip()
   recite(tab, "i knew it {serious} i knew it {forever} {at_last}")
-  expect tab.texts(css("h2, .faults li")) == ["30 of 34 words right", "4 skipped", "1 prompted"]
+  expect results(tab) == ["30 of 34 words right", "4 skipped", "1 prompted", "You skipped a line"]
   expect fading(tab) == [0, 0, 5, 29] and tab.texts(css("#marked .prompted")) == ["was"]
   expect card(tab) == ["… one was free. Then along came Sam. I knew it was …"]
 }
@@ -273,7 +270,7 @@ test "a word that he was given is held back in whichever line he goes on with" {
   }
 
   recite(tab, "i knew it {forever} {at_last}")
-  expect tab.texts(css("h2, .faults li")) == ["20 of 34 words right", "14 skipped", "1 prompted"]
+  expect results(tab) == ["20 of 34 words right", "14 skipped", "1 prompted", "You skipped 2 lines"]
   expect fading(tab) == [0, 0, 15, 19] and tab.texts(css("#marked .prompted")) == ["was"]
   expect card(tab) == ["… one was free. Then along came Sam. I knew it was …", "I knew it was …"]
 }
@@ -288,6 +285,7 @@ test "the prompter takes the nearer of two lines that begin alike" {
 }
 
 test "whichever lines he skips, the word that he types from a prompt doesn't fade" {
+  set_time_limit(120s)
   (twin, typed, has_um) = (each(0..3), each(0..3), each(false, true))
   opening: List<Text> = ["we", "all", "know", "that"]
   lines = List.filled_by(3, n => opening + ["a{n}", "b{n}"])
