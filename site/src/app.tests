@@ -1,11 +1,7 @@
 import json
 import test_tabs { css, open_tab, wait }
-import ./helpers {
-  cut_with_directions_as_words, fading, open_with, recite, results, revise, rhyme, staged_rhyme,
-  twins, twins_with_a_jump,
-}
+import ./helpers { cut_with_directions_as_words, depths, fading, open_with, recite, results, revise, rhyme, staged_rhyme, twins, twins_with_a_jump, type_recital }
 import ./passage { Passage }
-import ./report { Report }
 import ./study { Study }
 
 with test_tabs
@@ -170,8 +166,8 @@ test "a passage gains its “&” too if it's saved by a tab that still has the 
 
 test "a passage that was saved while directions were words loses them, and their join" {
   var before = Study("Toast", cut_with_directions_as_words(staged_rhyme))
-  before.finish_recital(Report(before.passage, before.chosen, rhyme))
-  expect before.memories.map(it => "{it.depth()}").join("") == "2222200022222022222"
+  type_recital(edit before, rhyme)
+  expect depths(before) == "2222200022222022222"
   expect before.joins.size == 1
   tab = open_tab("/?passage=old")
   tab.store_file("passages/old", json.encode(before).bytes)
@@ -199,10 +195,10 @@ test "a passage that was saved before both “&” and directions gets both" {
   pasted = "[Raise glass] To Priya & Tom!"
   var before = Study("Toast", cut_with_directions_as_words(pasted.replace("&", "#")))
   for _ in 0..2 {
-    before.finish_recital(Report(before.passage, before.chosen, "raise glass to priya tom"))
+    type_recital(edit before, "raise glass to priya tom")
   }
 
-  expect before.memories.map(it => it.is_by_heart()) == List.filled(5, true)
+  expect depths(before) == "33333"
   tab = open_tab("/?passage=old")
   tab.store_file("passages/old", json.encode(before).replace("#", "&").bytes)
   tab.reload()

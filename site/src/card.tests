@@ -1,4 +1,4 @@
-import ./helpers { Beats, staged, unstaged }
+import ./helpers { Beats, staged, type_recital, unstaged }
 import ./report { Report }
 
 test "a full card keeps the joins and the worst words, and counts the rest" {
@@ -9,9 +9,9 @@ test "a full card keeps the joins and the worst words, and counts the rest" {
   }
 
   var learning = Study("", Passage(pasted))
-  (text, whole) = (Passage(pasted), learning.passage.whole())
-  learning.finish_recital(Report(text, whole, pasted.replace("e25", "oops")))
-  learning.finish_recital(Report(text, whole, recital))
+  text = Passage(pasted)
+  type_recital(edit learning, pasted.replace("e25", "oops"))
+  type_recital(edit learning, recital)
   made = Card(learning)
   prompts = made.prompts().map(span => text.quote(span))
 
@@ -23,7 +23,7 @@ test "a full card keeps the joins and the worst words, and counts the rest" {
 test "a missed first word brings the opening of its line" {
   text = Passage("one two three four\nand five six seven")
   var learning = Study("", text)
-  learning.finish_recital(Report(text, text.whole(), "one two three four but five six seven"))
+  type_recital(edit learning, "one two three four but five six seven")
   expect Card(learning).inks == [:absent, :cue, :cue, :cue, :needed, :needed, :needed, :absent]
 }
 
@@ -32,7 +32,7 @@ test "a card that's full of joins has 80 words at most, and no room for a word" 
   text = Passage(lines.join(""))
   every_other = List.filled_by(16, n => lines[2 * n]).join("")
   var learning = Study("", text)
-  learning.finish_recital(Report(text, text.whole(), every_other.replace("e30", "oops")))
+  type_recital(edit learning, every_other.replace("e30", "oops"))
   made = Card(learning)
 
   // Each of the 15 joins takes 6 words, so 13 of them fit.
@@ -43,7 +43,7 @@ test "a card that's full of joins has 80 words at most, and no room for a word" 
 test "a skipped line that begins like the next is prompted where the two part" {
   text = Passage("go\na b c d e f g left now\na b c d e f g right\nend")
   var learning = Study("", text)
-  learning.finish_recital(Report(text, text.whole(), "go a b c d e f g right end"))
+  type_recital(edit learning, "go a b c d e f g right end")
   made = Card(learning)
   expect made.prompts().map(span => text.quote(span)) == ["go a b c d e f g left now"]
   expect made.inks.find(:needed) == 2 and made.inks[8] == :needed
@@ -67,7 +67,7 @@ test "any odd text can be recited, edited, drilled and put on a card" (
   text = Passage(odd_text(pasted))
   expect Report(text, text.whole(), odd_text(pasted)).verdicts.all(it => it == :right)
   var learning = Study("", text)
-  learning.finish_recital(Report(text, text.whole(), odd_text(typed)))
+  type_recital(edit learning, odd_text(typed))
   edited = learning.revised("", Passage(odd_text(added) + odd_text(pasted)))
   expect edited.joins.is_empty() or not Card(edited).prompts().is_empty()
   for join in edited.joins {
@@ -79,7 +79,7 @@ test "any odd text can be recited, edited, drilled and put on a card" (
 test "directions put no word on the card, and take none off" (pasted: Beats, typed: Beats) {
   cards = [staged(pasted), unstaged(pasted)].map(text => {
     var learning = Study("", Passage(text))
-    learning.finish_recital(Report(learning.passage, learning.chosen, unstaged(typed)))
+    type_recital(edit learning, unstaged(typed))
     Card(learning)
   })
 

@@ -1,18 +1,13 @@
+// What the tests share.
 import json
 import test_tabs { BrowserTab, css, open_tab }
 import ./passage { Passage }
+import ./report { Report, Verdict }
+import ./run { Step }
 import ./samples { Sample }
+import ./study { Study }
 
-pub fn open_with(pasted: Str) -> BrowserTab {
-  tab = open_tab("/")
-  tab.type("Title", "Toast")
-  tab.type("Your speech or poem", pasted)
-  tab.click("Start learning")
-  tab
-}
-
-pub fn status(tab: BrowserTab) -> Text { tab.texts(css("main [role=status]")).join("|") }
-
+// Passages, and ways to recite them.
 pub const rhyme =
   "One, two, buckle my shoe;\nThree, four, shut the door;\nFive, six, pick up sticks."
 
@@ -26,6 +21,17 @@ pub const toast = Sample.toast.body
 
 pub const twins = "At six she was the one who hid my shoes.\nAt ten she was the one who found them."
 pub const twins_with_a_jump = "at six she was the one who found them"
+
+// Steps on the page, and what it shows.
+pub fn open_with(pasted: Str) -> BrowserTab {
+  tab = open_tab("/")
+  tab.type("Title", "Toast")
+  tab.type("Your speech or poem", pasted)
+  tab.click("Start learning")
+  tab
+}
+
+pub fn status(tab: BrowserTab) -> Text { tab.texts(css("main [role=status]")).join("|") }
 
 pub fn recite(tab: BrowserTab, recital: Str) {
   tab.click("Recite")
@@ -54,6 +60,32 @@ pub fn results(tab: BrowserTab) -> List<Text> { tab.texts(css("h2, h3, .faults l
 pub fn card(tab: BrowserTab) -> List<Text> {
   tab.click("Card")
   tab.texts(css(".index-card li"))
+}
+
+// The same steps with no page. This one types a recital of the chosen part, and checks it.
+pub fn type_recital(edit learning: Study, recital: Str) {
+  learning.finish_recital(Report(learning.passage, learning.chosen, recital))
+}
+
+// What he presses to say a line in a run, or to skip it.
+pub const say: List<Step> = [:show(2s), :next]
+pub const skip: List<Step> = [:show(2s), :skip]
+
+pub fn run_aloud(edit learning: Study, steps: [Step]) {
+  learning.start_run()
+  for step in steps { _ = learning.advance_run(step) }
+}
+
+// How far each word has faded, as a digit.
+pub fn depths(learning: Study) -> Text { learning.memories.map(it => "{it.depth()}").join("") }
+
+pub fn signs(verdicts: [Verdict]) -> Text { verdicts.map(sign).join("") }
+
+table sign(verdict: Verdict) -> Text {
+  :right    => "+"
+  :wrong(_) => "x"
+  :dropped  => "_"
+  :skipped  => "."
 }
 
 // Generated passages, each with a way to type it. There are so few letters that the same ones turn

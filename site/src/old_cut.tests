@@ -1,26 +1,14 @@
 import ./helpers {
-  Beats, Verses, cut_with_directions_as_words, rhyme, staged, staged_rhyme, unstaged,
+  Beats, Verses, cut_with_directions_as_words, depths, rhyme, run_aloud, say, skip, staged,
+  staged_rhyme, type_recital, unstaged,
 }
 import ./passage { Passage, Span }
-import ./report { Report }
 import ./run { Step }
 import ./study { Study }
 
 fn saved(pasted: Str) -> Study { Study("Toast", cut_with_directions_as_words(pasted)) }
 
 fn opened(learning: Study) -> Study { learning.cut_afresh() else panic("it has a direction") }
-
-fn recite(edit learning: Study, recital: Str) {
-  learning.finish_recital(Report(learning.passage, learning.chosen, recital))
-}
-
-fn run_aloud(edit learning: Study, marks: [Step]) {
-  learning.start_run()
-  for mark in marks {
-    _ = learning.advance_run(:show(2s))
-    _ = learning.advance_run(mark)
-  }
-}
 
 fn forks(learning: Study) -> List<Fork> { learning.joins.map(it => it.fork) }
 
@@ -31,7 +19,7 @@ test "an old passage loses its directions' words, and every other keeps its own 
 ) {
   text = "[a] {staged(pasted)}"
   var before = saved(text)
-  recite(edit before, unstaged(typed))
+  type_recital(edit before, unstaged(typed))
   before.hint(choice % before.passage.size())
   before.prompt(choice / 2 % before.passage.size())
   before.set_draft("m a")
@@ -63,7 +51,7 @@ test "a join that was only over a direction goes, even if that's like the words 
   )
 
   var before = saved(pasted)
-  recite(edit before, Passage(pasted).quote(Passage(pasted).whole()))
+  type_recital(edit before, Passage(pasted).quote(Passage(pasted).whole()))
   expect before.joins.size == 1 and opened(before).joins.is_empty()
 }
 
@@ -78,14 +66,14 @@ test "a join over words that are said is kept, with its drills" {
   )
 
   var before = saved(staged_rhyme)
-  recite(edit before, recital)
+  type_recital(edit before, recital)
   before.drill(before.joins[0].fork, true)
   expect opened(before).joins == [Join { fork, streak: 1 }]
 }
 
 test "a jump to a direction at the very end becomes a stop" {
   var before = saved("{rhyme}\n[bow]")
-  run_aloud(edit before, [:next, :next, :skip, :next])
+  run_aloud(edit before, say + say + skip + say)
   expect forks(opened(before)) == [Fork { at: 10, lure: none }]
 }
 
@@ -93,37 +81,37 @@ test "stopping at a direction that ends a part is only a join if he was to go on
   (part, long) = ("la ".repeat(16), "[{"wait ".repeat(20)}]")
   var whole = saved("{part}\n{long}\n\n{rhyme}"), first = copy whole
   first.choose(first.passage.parts()[0])
-  recite(edit whole, part)
-  recite(edit first, part)
+  type_recital(edit whole, part)
+  type_recital(edit first, part)
   expect forks(opened(whole)) == [Fork { at: 16, lure: none }]
   expect first.joins.size == 1 and opened(first).joins.is_empty()
   expect opened(first).chosen == Span { start: 0, end: 16 }
 }
 
 test "a run that left the directions unsaid comes to what it would now" (verses: Verses) {
-  var pasted = "[Stand up]", marks: List<Step> = [:skip], said_marks = List<Step>()
+  var pasted = "[Stand up]", steps = copy skip, said_steps = List<Step>()
   for n, verse in verses {
-    mark: Step = if verse.is_skipped { :skip } else { :next }
+    line_steps = if verse.is_skipped { skip } else { say }
     pasted.add("\nw{n} x{n}")
-    marks.push(mark)
-    said_marks.push(mark)
+    steps.extend(line_steps)
+    said_steps.extend(line_steps)
     if verse.first == :a {
       pasted.add("\n[pause]")
-      marks.push(:skip)
+      steps.extend(skip)
     }
   }
 
   var before = saved(pasted), now = Study("Toast", Passage(pasted))
-  run_aloud(edit before, marks)
-  run_aloud(edit now, said_marks)
+  run_aloud(edit before, steps)
+  run_aloud(edit now, said_steps)
   expect opened(before).joins == now.joins
-  expect opened(before).memories.map(it => it.depth()) == now.memories.map(it => it.depth())
+  expect depths(opened(before)) == depths(now)
 }
 
 test "a run that was under way counts, and the time of the last full one is kept" {
   var before = saved(staged_rhyme)
-  run_aloud(edit before, [:next, :next, :next, :next])
-  run_aloud(edit before, [:next, :next, :skip])
+  run_aloud(edit before, say + say + say + say)
+  run_aloud(edit before, say + say + skip)
   _ = before.advance_run(:prompt)
   fresh = opened(before)
   expect fresh.aloud is none and fresh.full_run_time == 8s and fresh.joins.is_empty()

@@ -1,13 +1,13 @@
 import ./fork { Kind }
 import ./helpers {
-  Beats, Bits, Verses, as_pasted, spelled_out, staged, staged_rhyme, typed_right, unstaged,
-  with_ampersands,
+  Beats, Bits, Verses, as_pasted, rhyme, signs, spelled_out, staged, staged_rhyme, typed_right,
+  unstaged, with_ampersands,
 }
 import ./samples { Sample }
 import ./spelling { Spelling }
 
-const rhyme =
-  "One, two, buckle my shoe;\nThree, four, shut the door;\nFive, six, pick up sticks;\nDone."
+// Its last line is a single word.
+const rhyme_and_done = "{rhyme}\nDone."
 
 const first = "one two buckle my shoe"
 const second = "three four shut the door"
@@ -18,34 +18,30 @@ fn report_on(pasted: Str, recital: Str) -> Report {
   Report(text, text.whole(), recital)
 }
 
-table sign(verdict: Verdict) -> Text {
-  :right    => "+"
-  :wrong(_) => "x"
-  :dropped  => "_"
-  :skipped  => "."
-}
-
 fn findings(pasted: Str, recital: Str) -> (Text, List<(Int, Kind)>) {
   text = Passage(pasted)
   found = report_on(pasted, recital)
-  (found.verdicts.map(sign).join(""), found.forks.map(it => (it.at, it.kind(text))))
+  (signs(found.verdicts), found.forks.map(it => (it.at, it.kind(text))))
 }
 
 test "a skipped line is one fork" {
-  expect findings(rhyme, "{first} {third} done") == ("+++++.....++++++", [(5, :skipped_lines(1))])
-  expect findings(rhyme, "{third} done") == ("..........++++++", [(0, :skipped_lines(2))])
-  expect findings(rhyme, "one two {third} done") == ("++........++++++", [(2, :skipped_words(8))])
+  expect findings(rhyme_and_done, "{first} {third} done")
+    == ("+++++.....++++++", [(5, :skipped_lines(1))])
+  expect findings(rhyme_and_done, "{third} done") == ("..........++++++", [(0, :skipped_lines(2))])
+  expect findings(rhyme_and_done, "one two {third} done")
+    == ("++........++++++", [(2, :skipped_words(8))])
 }
 
 test "slips and typos aren't forks" {
   recital = "one two bukcle my boot three four um er shut door five up sticks done"
-  expect findings(rhyme, recital) == ("++++x+++_++__+++", [])
-  expect report_on(rhyme, recital).extras.get(7) == ["um", "er"]
+  expect findings(rhyme_and_done, recital) == ("++++x+++_++__+++", [])
+  expect report_on(rhyme_and_done, recital).extras.get(7) == ["um", "er"]
 }
 
 test "stopping early is a fork" {
-  expect findings(rhyme, "{first} {second} {third}") == ("+++++++++++++++.", [(15, :stopped)])
-  expect findings(rhyme, "") == ("................", [(0, :stopped)])
+  expect findings(rhyme_and_done, "{first} {second} {third}")
+    == ("+++++++++++++++.", [(15, :stopped)])
+  expect findings(rhyme_and_done, "") == ("................", [(0, :stopped)])
 }
 
 test "going back for a line that he missed isn't another fork" {
@@ -55,12 +51,13 @@ test "going back for a line that he missed isn't another fork" {
     "{first} {third} done {second}",
   )
 
-  expect findings(rhyme, recital) == ("+".repeat(16), [(5, :skipped_lines(1))])
+  expect findings(rhyme_and_done, recital) == ("+".repeat(16), [(5, :skipped_lines(1))])
 }
 
 test "going round again is a fork, but starting a line again isn't" {
-  expect findings(rhyme, "{first} {second} {first} {second} {third} done").1 == [(10, :went_back)]
-  expect findings(rhyme, "{first} three four shut {second} {third} done").1.is_empty()
+  expect findings(rhyme_and_done, "{first} {second} {first} {second} {third} done").1
+    == [(10, :went_back)]
+  expect findings(rhyme_and_done, "{first} three four shut {second} {third} done").1.is_empty()
 }
 
 test "a jump between similar phrases is found where they part" {
@@ -109,8 +106,8 @@ test "every fork of any recital has something to drill" (
 }
 
 test "one last word only shows a jump from the middle of a line if it's the closing word" {
-  expect findings(rhyme, "{first} {second} five six pick done") == ("+++++++++++++__+", [])
-  expect findings(rhyme, "{first} three four shut sticks").0 == "++++++++x......."
+  expect findings(rhyme_and_done, "{first} {second} five six pick done") == ("+++++++++++++__+", [])
+  expect findings(rhyme_and_done, "{first} three four shut sticks").0 == "++++++++x......."
 }
 
 test "a line that's skipped in the longest passage is found" {
@@ -121,9 +118,9 @@ test "a line that's skipped in the longest passage is found" {
 }
 
 test "he hasn't crossed a join that he jumped to, or that he only came back for" {
-  expect report_on(rhyme, "{first} {third}").crosses(0)
-  expect not report_on(rhyme, "{first} {third}").crosses(10)
-  expect not report_on(rhyme, "{first} {third} {second}").crosses(5)
+  expect report_on(rhyme_and_done, "{first} {third}").crosses(0)
+  expect not report_on(rhyme_and_done, "{first} {third}").crosses(10)
+  expect not report_on(rhyme_and_done, "{first} {third} {second}").crosses(5)
 }
 
 test "all that he says is right, however he punctuates it and whichever lines he skips" (
@@ -199,7 +196,7 @@ test "whichever words he puts off until after the end, there's one join, and it'
 }
 
 test "only the words that he goes back for make a join, and a part's end counts as the end" {
-  text = Passage(rhyme)
+  text = Passage(rhyme_and_done)
   recital = "one buckle my shoe three four {third} shut the door"
   expect Report(text, Span { start: 0, end: 15 }, recital).forks == [Fork { at: 7, lure: 10 }]
 }
@@ -303,7 +300,7 @@ test "if he's right so far, he's prompted for the very next word" (verses: Verse
 
 test "the prompter follows him past a skipped line or a wrong word" {
   (typed, place) = each(("{first} five six", 12), ("one two tie", 3), ("{first} um", 5))
-  text = Passage(rhyme)
+  text = Passage(rhyme_and_done)
   expect place_reached(text, text.whole(), typed) == place
 }
 
@@ -390,8 +387,8 @@ test "a closing word is right even if it could be read in two ways" {
 }
 
 test "a closing word that he has already said is blamed like any other" {
-  expect findings(rhyme, "{first} {third} done three four done").0 == "+++++++x..++++++"
-  expect report_on(rhyme, "{first} {second} {third} done done").extras.size == 1
+  expect findings(rhyme_and_done, "{first} {third} done three four done").0 == "+++++++x..++++++"
+  expect report_on(rhyme_and_done, "{first} {second} {third} done done").extras.size == 1
 }
 
 test "a typo that's forgiven where he is isn't taken for the closing word" {
@@ -400,14 +397,14 @@ test "a typo that's forgiven where he is isn't taken for the closing word" {
 }
 
 test "the closing word is the chosen part's, and not that of a later part" {
-  text = Passage(rhyme)
+  text = Passage(rhyme_and_done)
   span = Span { start: 0, end: 10 }
-  expect Report(text, span, "one two door").verdicts.map(sign).join("") == "++.......+......"
-  expect Report(text, span, "one two done").verdicts.map(sign).join("") == "++x............."
+  expect signs(Report(text, span, "one two door").verdicts) == "++.......+......"
+  expect signs(Report(text, span, "one two done").verdicts) == "++x............."
 }
 
 test "the prompter doesn't take the closing word for a jump" {
-  text = Passage(rhyme)
+  text = Passage(rhyme_and_done)
   expect place_reached(text, text.whole(), "one two done") == 3
 }
 

@@ -1,7 +1,4 @@
-import ./helpers { rhyme, twins }
-
-const say: List<Step> = [:show(0s), :next]
-const skip: List<Step> = [:show(0s), :skip]
+import ./helpers { rhyme, say, signs, skip, twins }
 
 fn after(steps: [Step]) -> Run {
   text = Passage(rhyme)
@@ -10,16 +7,9 @@ fn after(steps: [Step]) -> Run {
   run
 }
 
-table sign(verdict: Verdict) -> Text {
-  :right    => "+"
-  :wrong(_) => "x"
-  :dropped  => "_"
-  :skipped  => "."
-}
-
 fn findings(steps: [Step]) -> (Text, List<Fork>) {
   found = after(steps).report(Passage(rhyme))
-  (found.verdicts[found.span.start..found.span.end].map(sign).join(""), found.forks)
+  (signs(found.verdicts[found.span.start..found.span.end]), found.forks)
 }
 
 test "a run ends when its last line is marked, or when he finishes it" {

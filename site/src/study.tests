@@ -1,4 +1,7 @@
-import ./helpers { Beats, Bits, Verses, as_pasted, rhyme, staged, unstaged, with_ampersands }
+import ./helpers {
+  Beats, Bits, Verses, as_pasted, depths, rhyme, run_aloud, say, skip, staged, type_recital,
+  unstaged, with_ampersands,
+}
 
 fn face(learning: Study) -> Text {
   learning.passage.whole().positions().map(at => learning.visible(at)).join("|")
@@ -49,15 +52,13 @@ test "a word that he typed from its initial has to be typed again once a recital
   whole = learning.passage.whole()
   learning.finish_round(whole)
   learning.fill(2)
-  learning.finish_recital(Report(learning.passage, whole, "one two three"))
+  type_recital(edit learning, "one two three")
   expect learning.blanks(whole) == [0, 1, 2]
 }
 
 test "two joins that an edit brings together become one" {
   var learning = Study("", Passage("a b c d e f g h"))
-  for typed in ["a b", "a b x"] {
-    learning.finish_recital(Report(learning.passage, learning.chosen, typed))
-  }
+  for typed in ["a b", "a b x"] { type_recital(edit learning, typed) }
 
   expect learning.joins.map(it => Int(it.fork.at)) == [2, 3]
   expect learning.revised("", Passage("a b d e f g h")).joins.map(it => Int(it.fork.at)) == [2]
@@ -97,7 +98,7 @@ test "an old passage gains its “&”s afresh, and every other word keeps its o
 ) {
   text = "m & {with_ampersands(pasted)}"
   var before = Study("Toast", Passage(text.replace("&", "#")))
-  before.finish_recital(Report(before.passage, before.chosen, with_ampersands(recital)))
+  type_recital(edit before, with_ampersands(recital))
   for join in copy before.joins { before.drill(join.fork, true) }
   before.hint(choice % before.passage.size())
   before.prompt(choice / 2 % before.passage.size())
@@ -126,7 +127,7 @@ test "an old passage's join and chosen part take in an “&” that begins their
   opening = "la ".repeat(16)
   var before = Study("", Passage("{opening}\n\n# so to bed\n# then to sleep"))
   before.choose(before.passage.parts()[1])
-  before.finish_recital(Report(before.passage, before.chosen, "then to sleep"))
+  type_recital(edit before, "then to sleep")
   fresh = saved_before(before).cut_afresh() else panic("it has an “&”")
   expect fresh.chosen == Span { start: 16, end: 24 }
   expect fresh.joins.map(it => it.fork) == [Fork { at: 16, lure: 20 }]
@@ -167,20 +168,9 @@ test "an old passage with no title is still named by its opening once “&” is
   expect fresh.title == "To Priya & Tom, our" and fresh.is_named_by_opening()
 }
 
-const say: List<Step> = [:show(2s), :next]
-
-fn run_aloud(edit learning: Study, steps: [Step]) {
-  learning.start_run()
-  for step in steps { _ = learning.advance_run(step) }
-}
-
-fn depths(learning: Study) -> Text { learning.memories.map(it => "{it.depth()}").join("") }
-
 test "a word that's by heart stays so in a run, unless it's tapped or prompted" {
   var learning = Study("", Passage(rhyme))
-  for _ in 0..2 {
-    learning.finish_recital(Report(learning.passage, learning.chosen, rhyme))
-  }
+  for _ in 0..2 { type_recital(edit learning, rhyme) }
 
   run_aloud(edit learning, [:show(2s), :tap(2), :next, :prompt, :show(2s), :tap(8), :skip, :prompt])
   expect depths(learning) == "333333333333333"
@@ -199,11 +189,11 @@ test "choosing another part finishes a run there, and choosing the same one does
 
 test "a run only clears a join that he goes through with no prompt" {
   var learning = Study("", Passage(rhyme))
-  run_aloud(edit learning, say + [:show(2s), :skip] + say)
+  run_aloud(edit learning, say + skip + say)
   attempts: List<List<Step>> = [
     say + [:show(2s), :finish(0s)],
     say + [:prompt] + say + say,
-    [Step.show(2s), :skip] + say + say,
+    skip + say + say,
     say + [:show(2s), :tap(5), :next] + say,
   ]
 
@@ -226,7 +216,7 @@ test "the time of a full run lasts until an edit changes the words" {
 }
 
 test "however a run ends, an unmarked line with a tap counts as if he had pressed Next" {
-  earlier = each([], say, say + [:show(2s), :skip], say + say)
+  earlier = each([], say, say + skip, say + say)
   tapped: List<Step> = earlier + [:prompt, :show(2s), :tap(4), :tap(9), :tap(14)]
   var pressed = Study("", Passage(rhyme)), left = copy pressed
   run_aloud(edit pressed, tapped + [:next])
@@ -272,7 +262,7 @@ test "a run counts as the same lines would if he typed them, short of by heart" 
       _ = speaker.advance_run(if is_skipped { :skip } else { :next })
     }
 
-    typist.finish_recital(Report(typist.passage, typist.chosen, typed))
+    type_recital(edit typist, typed)
     expect speaker.joins == typist.joins and depths(speaker) == depths(typist).replace("3", "2")
   }
 }
@@ -347,7 +337,6 @@ test "whatever he presses, only a word that he said, with no tap or prompt, ends
 test "a run through the most lines that a passage can have finds each skip" {
   set_time_limit(120s)
   var learning = Study("", Passage("la\n".repeat(2500)))
-  skip: List<Step> = [:show(2s), :skip]
   run_aloud(edit learning, List.filled(1250, say + skip).flat_map(it => copy it))
   expect learning.joins.size == 1250 and depths(learning) == "20".repeat(1250)
 }
@@ -356,7 +345,7 @@ test "a run through the most lines that a passage can have finds each skip" {
 fn well_used(pasted: Str, recital: Str, choice: u8) -> Study {
   var learning = Study("Toast", Passage(pasted))
   run_aloud(edit learning, learning.passage.lines().flat_map(_ => copy say))
-  learning.finish_recital(Report(learning.passage, learning.chosen, recital))
+  type_recital(edit learning, recital)
   for join in copy learning.joins { learning.drill(join.fork, true) }
   learning.hint(choice % learning.passage.size())
   learning.prompt(choice / 2 % learning.passage.size())

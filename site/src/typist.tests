@@ -1,20 +1,35 @@
 import ./helpers {
-  Beats, Bits, Verses, as_pasted, spelled_out, staged, typed_right, unstaged, with_ampersands,
+  Beats, Bits, Verses, as_pasted, spelled_out, staged, type_recital, typed_right, unstaged,
+  with_ampersands,
 }
 import ./memory { Outcome }
 import ./passage { Passage }
-import ./report { Report }
 import ./samples { Sample }
 import ./turn { Turn }
 
+fn faded(pasted: Str, rounds: Int) -> Study {
+  var learning = Study("", Passage(pasted))
+  for _ in 0..rounds { learning.finish_round(learning.passage.whole()) }
+  learning
+}
+
+// Types `keys` one at a time, and returns the typist as each of them left it.
+fn key_in(edit learning: Study, keys: Str) -> List<Typist> {
+  var typist = Typist {}, history = List<Typist>()
+  for key in keys.chars {
+    typist.enter(edit learning, learning.passage.whole(), "{typist.text}{key}")
+    history.push(typist)
+  }
+
+  history
+}
+
 // Fades every third word, types a key at a time, and returns how those words went and what's left.
 fn typing(pasted: Str, keys: Str) -> (List<Outcome>, Text) {
-  var learning = Study("", Passage(pasted)), typist = Typist {}
-  whole = learning.passage.whole()
-  learning.finish_round(whole)
-  blanks = learning.blanks(whole)
-  for key in keys.chars { typist.enter(edit learning, whole, "{typist.text}{key}") }
-  (blanks.map(at => learning.outcome(at)), typist.text)
+  var learning = faded(pasted, 1)
+  blanks = learning.blanks(learning.passage.whole())
+  history = key_in(edit learning, keys)
+  (blanks.map(at => learning.outcome(at)), history[history.size - 1].text)
 }
 
 const verse = "one two three,\nfour five six\nseven eight don't"
@@ -48,9 +63,8 @@ test "a word that filled the skipped line's blank isn't then missed in its own l
 }
 
 test "skipping any line of a sample, at any stage, counts against no later word" {
-  var learning = Study("", Passage(each(Sample.toast, Sample.poem).body))
+  learning = faded(each(Sample.toast, Sample.poem).body, each(1, 2, 3))
   (text, whole) = (copy learning.passage, learning.passage.whole())
-  for _ in 0..each(1, 2, 3) { learning.finish_round(whole) }
   for line in text.lines() {
     var tried = copy learning, typist = Typist {}
     recital = text.lines().filter(it => it != line).map(it => text.quote(it)).join(" ")
@@ -60,15 +74,10 @@ test "skipping any line of a sample, at any stage, counts against no later word"
 }
 
 test "typing it all fills every blank with no miss, however he punctuates it" (verses: Verses) {
-  var learning = Study("", Passage(as_pasted(verses))), typist = Typist {}
-  whole = learning.passage.whole()
-  for _ in 0..each(1, 2, 3) { learning.finish_round(whole) }
-  for key in "{typed_right(verses)} ".chars {
-    typist.enter(edit learning, whole, "{typist.text}{key}")
-    expect typist.wrong_word is none
-  }
-
-  expect learning.blanks(whole).is_empty() and typist.text == ""
+  var learning = faded(as_pasted(verses), each(1, 2, 3))
+  history = key_in(edit learning, "{typed_right(verses)} ")
+  expect history.all(it => it.wrong_word is none)
+  expect learning.blanks(learning.passage.whole()).is_empty() and history.last()?.text == ""
   expect not learning.turns.any(it => it.has_erred)
 }
 
@@ -123,17 +132,9 @@ test "a wrong word is still a miss if no skipped line explains it" {
 
 // Types `keys` one at a time, and returns the numbers of the lines that then have a miss.
 fn lines_missed(take learning: Study, keys: Str) -> List<Int> {
-  var typist = Typist {}
-  whole = learning.passage.whole()
-  for key in keys.chars { typist.enter(edit learning, whole, "{typist.text}{key}") }
-  missed = whole.positions().filter(at => learning.turns[at].has_erred)
+  _ = key_in(edit learning, keys)
+  missed = learning.passage.whole().positions().filter(at => learning.turns[at].has_erred)
   missed.map(at => learning.passage.line_number(at))
-}
-
-fn faded(pasted: Str, rounds: Int) -> Study {
-  var learning = Study("", Passage(pasted))
-  for _ in 0..rounds { learning.finish_round(learning.passage.whole()) }
-  learning
 }
 
 test "a respelled word that a skipped line's blank cuts in two is no miss" {
@@ -144,9 +145,7 @@ test "a respelled word that a skipped line's blank cuts in two is no miss" {
 test "only a skipped line gets a miss, however he punctuates the rest" (verses: Verses) {
   keys = "{typed_right(verses.filter(it => not it.is_skipped))} "
   var learning = faded(as_pasted(verses), each(1, 2, 3))
-  if each(false, true) {
-    learning.finish_recital(Report(learning.passage, learning.chosen, as_pasted(verses)))
-  }
+  if each(false, true) { type_recital(edit learning, as_pasted(verses)) }
 
   expect lines_missed(learning, keys).all(number => verses[number - 1].is_skipped)
 }
@@ -189,7 +188,7 @@ test "a word that he recites and then misses again in the same round is shaky ag
   var learning = faded("one two three", 1), typist = Typist {}
   whole = learning.passage.whole()
   typist.enter(edit learning, whole, "oops ")
-  learning.finish_recital(Report(learning.passage, whole, "one two three"))
+  type_recital(edit learning, "one two three")
   expect not learning.memories[2].is_shaky
   typist = Typist {}
   typist.enter(edit learning, whole, "one two oops ")
@@ -236,14 +235,11 @@ test "changing the word that's held never adds a miss" (verses: Verses) {
 
 test "“&” and “and” fill each other's blanks with no miss, wherever they stand" (bits: Bits) {
   ways = ["m {with_ampersands(bits)}", "m {spelled_out(bits)}"]
-  var learning = faded(ways[each(0, 1)], each(1, 3)), typist = Typist {}
-  whole = learning.passage.whole()
-  for key in "{ways[each(0, 1)].replace("\n", " ")} ".chars {
-    typist.enter(edit learning, whole, "{typist.text}{key}")
-    expect typist.wrong_word is none
-  }
-
-  expect learning.blanks(whole).is_empty() and not learning.turns.any(it => it.has_erred)
+  var learning = faded(ways[each(0, 1)], each(1, 3))
+  history = key_in(edit learning, "{ways[each(0, 1)].replace("\n", " ")} ")
+  expect history.all(it => it.wrong_word is none)
+  expect learning.blanks(learning.passage.whole()).is_empty()
+  expect not learning.turns.any(it => it.has_erred)
 }
 
 test "each wrong word that's held is a miss when its turn comes, and no sooner" (sizes: LineSizes) {
@@ -271,8 +267,7 @@ test "a direction that he types in its brackets neither fills a blank nor misses
 
 test "a bracket that isn't closed is punctuation, at once or when he presses Enter" {
   expect typing("one two [three four", "[three ") == ([:cued], "")
-  var learning = Study("", Passage("[Stand] one two [three four")), typist = Typist {}
-  learning.finish_round(learning.chosen)
+  var learning = faded("[Stand] one two [three four", 1), typist = Typist {}
   typist.enter(edit learning, learning.chosen, "[three ", is_final: true)
   expect learning.outcome(2) == :cued
 }
@@ -280,12 +275,7 @@ test "a bracket that isn't closed is punctuation, at once or when he presses Ent
 test "typing it all, with its directions or without, fills every blank with no miss" (
   beats: Beats,
 ) {
-  var learning = Study("", Passage(staged(beats))), typist = Typist {}
-  whole = learning.passage.whole()
-  for _ in 0..3 { learning.finish_round(whole) }
-  for key in "{each(staged(beats), unstaged(beats))} ".replace("\n", " ").chars {
-    typist.enter(edit learning, whole, "{typist.text}{key}")
-  }
-
+  var learning = faded(staged(beats), 3)
+  _ = key_in(edit learning, "{each(staged(beats), unstaged(beats))} ".replace("\n", " "))
   expect learning.turns.all(it => it == Turn { is_filled: true })
 }
