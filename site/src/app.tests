@@ -1,6 +1,9 @@
 import json
 import test_tabs { css, open_tab, wait }
-import ./helpers { cut_with_directions_as_words, depths, fading, open_with, recite, results, revise, rhyme, staged_rhyme, twins, twins_with_a_jump, type_recital }
+import ./helpers {
+  cut_with_directions_as_words, depths, fading, open_with, recite, results, revise, rhyme,
+  staged_rhyme, twins, twins_with_a_jump, type_recital,
+}
 import ./passage { Passage }
 import ./study { Study }
 
@@ -194,9 +197,7 @@ test "the page doesn't fight a tab with the old page, which cuts a direction wit
 test "a passage that was saved before both “&” and directions gets both" {
   pasted = "[Raise glass] To Priya & Tom!"
   var before = Study("Toast", cut_with_directions_as_words(pasted.replace("&", "#")))
-  for _ in 0..2 {
-    type_recital(edit before, "raise glass to priya tom")
-  }
+  for _ in 0..2 { type_recital(edit before, "raise glass to priya tom") }
 
   expect depths(before) == "33333"
   tab = open_tab("/?passage=old")

@@ -37,32 +37,32 @@ pub fn next_to_drill(all: [Join], last: Fork?) -> Join? {
 
 // Drilling alone doesn't clear a join. It takes a recital that goes through it with no prompt and
 // no extra word, which may be the start of the wrong turn.
-pub fn after_recital(all: [Join], text: Passage, heard: Report, prompted: [Int]) -> List<Join> {
-  require heard.verdicts.size == text.words.size
+pub fn after_recital(all: [Join], text: Passage, report: Report, prompted: [Int]) -> List<Join> {
+  require report.verdicts.size == text.words.size
 
   // Every wrong turn gets its own practice, from the beginning.
-  claim every taken in heard.forks { result.has(Join { fork: taken }) }
-  claim follow_recital(all, text, heard, prompted, result)
+  claim every taken in report.forks { result.has(Join { fork: taken }) }
+  claim follow_recital(all, text, report, prompted, result)
 
   var kept = List<Join>()
   for i, join in all {
     invariant every it in all[..i] {
       has_fork(kept, it.fork)
-        or heard.forks.has(it.fork)
-        or got_through(it.fork, text, heard, prompted)
+        or report.forks.has(it.fork)
+        or got_through(it.fork, text, report, prompted)
     }
 
     // Where two lines begin alike, he has only chosen between them after the words that they share.
     way = join.fork.right_way(text)
-    is_cleared = heard.crosses(join.fork.at)
-      and heard.crosses(min(way.shares.end, text.size() - 1))
+    is_cleared = report.crosses(join.fork.at)
+      and report.crosses(min(way.shares.end, text.size() - 1))
       and not prompted.any(at => way.answer.has(at))
-      and not heard.has_extra_before(join.fork.at, text)
-      and not heard.has_extra_before(join.fork.first_difference(text), text)
-    if not is_cleared and not heard.forks.has(join.fork) { kept.push(join) }
+      and not report.has_extra_before(join.fork.at, text)
+      and not report.has_extra_before(join.fork.first_difference(text), text)
+    if not is_cleared and not report.forks.has(join.fork) { kept.push(join) }
   }
 
-  kept.extend(heard.forks.map(taken => Join { fork: taken }))
+  kept.extend(report.forks.map(taken => Join { fork: taken }))
   kept.sorted_by(join => join.fork.at)
 }
 
@@ -84,14 +84,14 @@ pub fn after_edit(all: [Join], changes: Revision) -> List<Join> {
 pub spec fn follow_recital(
   before: [Join],
   text: Passage,
-  heard: Report,
+  report: Report,
   prompted: [Int],
   after: [Join],
 ) -> Bool {
-  (every taken in heard.forks { has_fork(after, taken) })
-    and (every join in after { heard.forks.has(join.fork) or has_fork(before, join.fork) })
+  (every taken in report.forks { has_fork(after, taken) })
+    and (every join in after { report.forks.has(join.fork) or has_fork(before, join.fork) })
     and every join in before {
-      has_fork(after, join.fork) or got_through(join.fork, text, heard, prompted)
+      has_fork(after, join.fork) or got_through(join.fork, text, report, prompted)
     }
 }
 
@@ -112,13 +112,13 @@ pub spec fn has_fork(all: [Join], taken: Fork) -> Bool {
 }
 
 // He took the right way by himself, both where it begins and where it parts from the other.
-pub spec fn got_through(it: Fork, text: Passage, heard: Report, prompted: [Int]) -> Bool {
-  got_word(it.at, heard, prompted) and got_word(parting_word(it, text), heard, prompted)
+pub spec fn got_through(it: Fork, text: Passage, report: Report, prompted: [Int]) -> Bool {
+  got_word(it.at, report, prompted) and got_word(parting_word(it, text), report, prompted)
 }
 
-pub spec fn got_word(at: Int, heard: Report, prompted: [Int]) -> Bool {
-  heard.verdicts.get(at) is some(:right)
+pub spec fn got_word(at: Int, report: Report, prompted: [Int]) -> Bool {
+  report.verdicts.get(at) is some(:right)
     and not prompted.has(at)
-    and not heard.extras.has(at)
-    and every taken in heard.forks { taken.at != at }
+    and not report.extras.has(at)
+    and every taken in report.forks { taken.at != at }
 }

@@ -19,18 +19,18 @@ test "whatever he adds before a join's first word or its parting word, it stays"
   (all, text, before) = with_a_join(shared)
   place = each(4, 4 + shared)
   extra = added.map(n => Text(all.get(n % (all.size + 1)) else "um"))
-  heard = Report(text, text.whole(), (all[..place] + extra + all[place..]).join(" "))
+  report = Report(text, text.whole(), (all[..place] + extra + all[place..]).join(" "))
 
   // Three words may be read as saying them again, and then they aren't extra.
-  if heard.extras.is_empty() { return }
-  expect after_recital(before, text, heard, []).has(before[0])
+  if report.extras.is_empty() { return }
+  expect after_recital(before, text, report, []).has(before[0])
 }
 
 test "an “um” anywhere else doesn't keep it, and makes no join" (shared: Shared) {
   (all, text, before) = with_a_join(shared)
   for place in 0..=all.size {
-    heard = Report(text, text.whole(), "{all[..place].join(" ")} um {all[place..].join(" ")}")
-    expect after_recital(before, text, heard, []).size
+    report = Report(text, text.whole(), "{all[..place].join(" ")} um {all[place..].join(" ")}")
+    expect after_recital(before, text, report, []).size
       == if place == 4 or place == 4 + shared { 1 } else { 0 }
   }
 }

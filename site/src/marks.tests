@@ -50,11 +50,11 @@ test "the right words spell the recital, however alike the lines are" (lines: Li
     if not line.is_skipped { said.extend(sounds) }
   }
 
-  text = script_of(pasted)
+  script = script_of(pasted)
   var credited = List<Text>()
-  for at, mark in mark_recital(text, said.map(it => Said(it))).marks {
+  for at, mark in mark_recital(script, said.map(it => Said(it))).marks {
     expect mark is not :wrong(_)
-    if mark == :right { credited.push(text.sounds[at]) }
+    if mark == :right { credited.push(script.sounds[at]) }
   }
 
   expect credited == said

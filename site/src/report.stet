@@ -4,7 +4,7 @@ import ./fork { Fork }
 import ./marks { Mark, Marking }
 import ./passage { Passage, Span }
 import ./recital { Said, Sides }
-import ./script { Script }
+import ./script { Script, max_said, shortest_skip }
 import ./spelling { Match }
 import ./whisper { Whisper }
 import ./words { Word }
@@ -28,27 +28,28 @@ pub data TooLong {}
 
 pub fn Report.new(text: Passage, span: Span, typed: Str, whispers: [Whisper] = []) -> Report
     fails TooLong {
-  spec heard = recital.hear(text, typed)
-  spec lines = Script(text, span)
-  spec reading = marks.mark_recital(lines, heard).route
-  claim fails == (heard.size > 5000)
+  spec all_said = recital.hear(text, typed)
+  spec the_script = Script(text, span)
+  spec reading = marks.mark_recital(the_script, all_said).route
+  claim fails == (all_said.size > 5000)
   claim if succeeds {
     result.span == span and result.verdicts.size == text.words.size
   }
 
   // The verdicts go by a reading of all that he said, and whatever matches in that is right.
   claim if succeeds {
-    lines.is_route(heard, reading) and credits(lines, heard, reading, result.verdicts)
+    the_script.is_route(all_said, reading)
+      and credits(the_script, all_said, reading, result.verdicts)
   }
 
   // Suppose that he really took the route `taken`. However many lines it skips, no more words are
   // wrong, and no more of what he said goes without credit, than the slips that he made.
   claim if succeeds {
     every taken: List<Match> {
-      if lines.is_route(heard, taken) and marks.only_skips_lines(lines, taken) {
-        made = marks.slips(lines, heard, taken, taken.size - 1)
+      if the_script.is_route(all_said, taken) and marks.only_skips_lines(the_script, taken) {
+        made = marks.slips(the_script, all_said, taken, taken.size - 1)
         result.verdicts.count(is_wrong) <= made
-          and marks.slips(lines, heard, reading, reading.size - 1) <= made
+          and marks.slips(the_script, all_said, reading, reading.size - 1) <= made
       }
     }
   }
@@ -56,7 +57,7 @@ pub fn Report.new(text: Passage, span: Span, typed: Str, whispers: [Whisper] = [
   // If skipping lines was his only fault, no word is wrong, dropped or extra.
   claim if succeeds and text.is_edge(span.end) {
     every taken: List<Match> {
-      if marks.is_whole_lines(lines, heard, taken) { result.is_blameless() }
+      if marks.is_whole_lines(the_script, all_said, taken) { result.is_blameless() }
     }
   }
 
@@ -64,51 +65,51 @@ pub fn Report.new(text: Passage, span: Span, typed: Str, whispers: [Whisper] = [
   // in the passage. `kept` has their positions.
   claim if succeeds and text.is_edge(span.end) and Sides(text, typed) returns both {
     every kept: List<Size> {
-      if types_whole_lines(both, lines, kept) {
-        result.is_blameless() and marks.slips(lines, heard, reading, reading.size - 1) == 0
+      if types_whole_lines(both, the_script, kept) {
+        result.is_blameless() and marks.slips(the_script, all_said, reading, reading.size - 1) == 0
       }
     }
   }
 
   // If he ends on the span's last word, it's right, however he got there. The exceptions are that
   // what he typed was right for the word that he had come to, or that he was at the end already.
-  claim if succeeds and marks.ends_on_last_word(lines, heard) {
-    result.verdicts[span.end - 1] == :right or marks.ends_in_place(lines, heard, reading)
+  claim if succeeds and marks.ends_on_last_word(the_script, all_said) {
+    result.verdicts[span.end - 1] == :right or marks.ends_in_place(the_script, all_said, reading)
   }
 
   // He's never given credit for a word that he didn't type.
   claim if succeeds and Sides(text, typed) returns both {
     every at, verdict in result.verdicts {
-      verdict != :right or was_said(both, heard, at, lines.sounds[at])
+      verdict != :right or was_said(both, all_said, at, the_script.sounds[at])
     }
   }
 
   said = recital.hear(text, typed)
-  if said.size > script.max_said { fail TooLong {} }
-  original = Script(text, span)
-  marking = marks.mark_recital(original, said)
-  moves = find_moves(marking.route, original)
-  dropped = moves.filter_map(it => dropped_by(it, text, original))
+  if said.size > max_said { fail TooLong {} }
+  script = Script(text, span)
+  marking = marks.mark_recital(script, said)
+  moves = find_moves(marking.route, script)
+  dropped = moves.filter_map(it => dropped_by(it, text, script))
   verdicts = find_verdicts(text, said, marking, dropped)
-  proof extras_are_slips(original, said, marking.route)
-  prove if is_smooth(original, marking.route) { dropped.size == 0 }
-  proof typed_lines_are_a_route(Sides(text, typed), original, said)
-  proof credit_is_earned(Sides(text, typed), original, said, marking, verdicts)
-  fetched = find_fetched(marking.route, original, said)
-  turns = moves.filter(it => is_wrong_turn(it, text, original, fetched))
+  proof extras_are_slips(script, said, marking.route)
+  prove if is_smooth(script, marking.route) { dropped.size == 0 }
+  proof typed_lines_are_a_route(Sides(text, typed), script, said)
+  proof credit_is_earned(Sides(text, typed), script, said, marking, verdicts)
+  fetched = find_fetched(marking.route, script, said)
+  turns = moves.filter(it => is_wrong_turn(it, text, script, fetched))
   var forks = find_forks(text, span, turns)
-  if find_early_ending(marking.route, original, said) is some(jump) and not forks.has(jump) {
+  if find_early_ending(marking.route, script, said) is some(jump) and not forks.has(jump) {
     forks.push(jump)
   }
 
-  copied = whisper.find_copies(whispers, original, said, marking.route)
+  copied = whisper.find_copies(whispers, script, said, marking.route)
   Report { span, verdicts, extras: find_extras(said, marking.route), forks, copied }
 }
 
 // The word that he needs next, in the middle of a recital.
 pub fn place_reached(text: Passage, span: Span, typed: Str) -> Int fails TooLong {
   said = recital.hear(text, typed)
-  if said.size > script.max_said { fail TooLong {} }
+  if said.size > max_said { fail TooLong {} }
   align.likeliest_pause(Script(text, span), said)
 }
 
@@ -135,16 +136,16 @@ pub fn Report.has_extra_before(self, at: Int, text: Passage) -> Bool {
 }
 
 // Each time that he didn't go on with the next word, including a stop before the end.
-fn find_moves(route: [Match], original: Script) -> List<Fork> {
-  claim if is_smooth(original, route) {
-    every move in result { is_no_slip(move, original) }
+fn find_moves(route: [Match], script: Script) -> List<Fork> {
+  claim if is_smooth(script, route) {
+    every move in result { is_no_slip(move, script) }
   }
 
-  span = original.span
+  span = script.span
   var moves = List<Fork>(), place = span.start
   for i, step in route {
-    invariant if is_smooth(original, route) {
-      place == route[max(i - 1, 0)].words.end and every move in moves { is_no_slip(move, original) }
+    invariant if is_smooth(script, route) {
+      place == route[max(i - 1, 0)].words.end and every move in moves { is_no_slip(move, script) }
     }
 
     if step.words.size() == 0 { continue }
@@ -157,35 +158,33 @@ fn find_moves(route: [Match], original: Script) -> List<Fork> {
 }
 
 // The words that a move passes over, if it's only a slip.
-fn dropped_by(move: Fork, text: Passage, original: Script) -> Span? {
-  claim if is_no_slip(move, original) { result is none }
+fn dropped_by(move: Fork, text: Passage, script: Script) -> Span? {
+  claim if is_no_slip(move, script) { result is none }
 
-  end = move.lure else original.span.end
-  if not (0 < end - move.at < script.shortest_skip) or move.kind(text) == :similar_phrases {
-    return none
-  }
+  end = move.lure else script.span.end
+  if not (0 < end - move.at < shortest_skip) or move.kind(text) == :similar_phrases { return none }
 
   // There's a whole line between any two edges.
-  if original.is_edge[move.at..end + 1].count(it => it) > 1 { return none }
+  if script.is_edge[move.at..end + 1].count(it => it) > 1 { return none }
   Span { start: move.at, end }
 }
 
 // Leaving out a few words is more than a slip if he ends by going back for them.
-fn is_wrong_turn(move: Fork, text: Passage, original: Script, fetched: [Int]) -> Bool {
-  passed = dropped_by(move, text, original) else return true
+fn is_wrong_turn(move: Fork, text: Passage, script: Script, fetched: [Int]) -> Bool {
+  passed = dropped_by(move, text, script) else return true
   move.lure is not none and fetched.any(at => passed.has(at))
 }
 
 // The words that he left out and went back for once he had reached the end, if he then stopped
 // short.
-fn find_fetched(route: [Match], original: Script, said: [Said]) -> List<Int> {
-  end = original.span.end
+fn find_fetched(route: [Match], script: Script, said: [Said]) -> List<Int> {
+  end = script.span.end
   arrival = route.find_where(step => step.words.end >= end) else return []
   stop = route[route.size - 1].words.end
   later = if stop < end {
     route[arrival + 1..].flat_map(step => step.words.positions())
   } else {
-    find_afterthought(route, original, said)
+    find_afterthought(route, script, said)
   }
 
   reached = Set.of(route[..arrival + 1].flat_map(step => step.words.positions()))
@@ -194,13 +193,13 @@ fn find_fetched(route: [Match], original: Script, said: [Said]) -> List<Int> {
 
 // A word or two are too few for the alignment to see a jump by, so it takes them for extra words at
 // the end. This has the positions of each stretch, short of the end, that they spell.
-fn find_afterthought(route: [Match], original: Script, said: [Said]) -> List<Int> {
+fn find_afterthought(route: [Match], script: Script, said: [Said]) -> List<Int> {
   last = route.last_where(step => step.words.size() > 0) else return []
   added = said[last.said.end..].map(word => copy word.sound)
   var found = List<Int>()
-  for start in original.span.start..original.span.end - added.size {
+  for start in script.span.start..script.span.end - added.size {
     stretch = Span { start, end: start + added.size }
-    if original.sounds[start..stretch.end] == added { found.extend(stretch.positions()) }
+    if script.sounds[start..stretch.end] == added { found.extend(stretch.positions()) }
   }
 
   found
@@ -208,13 +207,13 @@ fn find_afterthought(route: [Match], original: Script, said: [Said]) -> List<Int
 
 // In the same way, if he jumps to the last few words and then goes back for all that he passed
 // over, it takes those for extra words, and has him stop just before them.
-fn find_early_ending(route: [Match], original: Script, said: [Said]) -> Fork? {
-  (stop, end) = (route[route.size - 1].words.end, original.span.end)
+fn find_early_ending(route: [Match], script: Script, said: [Said]) -> Fork? {
+  (stop, end) = (route[route.size - 1].words.end, script.span.end)
   if route.any(step => step.words.end >= end) { return none }
-  closing = original.sounds[stop..end]
+  closing = script.sounds[stop..end]
   for i in 1..route.size - closing.size {
     (at, steps) = (route[i - 1].words.end, route[i..i + closing.size])
-    if original.span.start <= at < stop
+    if script.span.start <= at < stop
         and steps.all(step => step.words.size() == 0)
         and steps.map(step => copy said[step.said.start].sound) == closing {
       return Fork { at, lure: stop }
@@ -285,38 +284,38 @@ pub spec fn Report.is_blameless(self) -> Bool {
   @extras.size == 0 and every verdict in @verdicts { verdict is :right | :skipped }
 }
 
-pub spec fn credits(lines: Script, heard: [Said], route: [Match], verdicts: [Verdict]) -> Bool {
-  require lines.is_route(heard, route)
+pub spec fn credits(script: Script, said: [Said], route: [Match], verdicts: [Verdict]) -> Bool {
+  require script.is_route(said, route)
 
   every i in 1..route.size {
-    marks.is_slip(lines, heard, route[i])
+    marks.is_slip(script, said, route[i])
       or every at in route[i].words.start..route[i].words.end { verdicts.get(at) is some(:right) }
   }
 }
 
 // He typed the words at `kept`, which are some of the span's lines, in order.
-pub spec fn types_whole_lines(both: Sides, lines: Script, kept: [Size]) -> Bool {
-  stop = place_after(lines, kept, kept.size)
+pub spec fn types_whole_lines(both: Sides, script: Script, kept: [Size]) -> Bool {
+  stop = place_after(script, kept, kept.size)
   kept.size == both.given.size
-    and stop <= lines.span.end
-    and lines.is_edge[stop]
+    and stop <= script.span.end
+    and script.is_edge[stop]
     and every k, at in kept {
-      at < lines.span.end
-        and marks.goes_on(lines, place_after(lines, kept, k), at)
+      at < script.span.end
+        and marks.goes_on(script, place_after(script, kept, k), at)
         and both.typed.word(k) == both.pasted.word(at)
-        and words.sound(both.given[k].letters) == lines.sounds[at]
+        and words.sound(both.given[k].letters) == script.sounds[at]
     }
 }
 
-pub spec fn place_after(lines: Script, kept: [Size], count: Int) -> Int {
+pub spec fn place_after(script: Script, kept: [Size], count: Int) -> Int {
   require 0 <= count <= kept.size
 
-  if count == 0 { lines.span.start } else { kept[count - 1] + 1 }
+  if count == 0 { script.span.start } else { kept[count - 1] + 1 }
 }
 
 // He typed a word that sounds like the passage's word `at`, or he spelled that in another way.
-pub spec fn was_said(both: Sides, heard: [Said], at: Int, sound: Str) -> Bool {
-  recital.was_spelled(both, at) or any word in heard {
+pub spec fn was_said(both: Sides, said: [Said], at: Int, sound: Str) -> Bool {
+  recital.was_spelled(both, at) or any word in said {
     recital.was_typed(both, word.letters)
       and words.is_close(words.sound(word.letters).chars.remaining(), sound.chars.remaining())
   }

@@ -175,11 +175,11 @@ fn all_written(text: Passage) -> List<Written> {
 }
 
 fn find_runs(before: Passage, after: Passage) -> List<Run> {
-  (original, said) = (Script(before, before.whole()), after.words.map(word => Said(word.letters)))
+  (script, said) = (Script(before, before.whole()), after.words.map(word => Said(word.letters)))
   var runs = List<Run>()
-  for step in align.cheapest_route(original, said) {
+  for step in align.cheapest_route(script, said) {
     (from, to) = (step.words.start, step.said.start)
-    if step.words.size() == 0 or original.sounds[from] != said[to].sound { continue }
+    if step.words.size() == 0 or script.sounds[from] != said[to].sound { continue }
     if runs.last() is some(last) and (last.from + last.size, last.to + last.size) == (from, to) {
       runs[runs.size - 1].size += 1
     } else {

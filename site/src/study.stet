@@ -280,23 +280,23 @@ table recital_outcome(verdict: Verdict, was_prompted: Bool) -> Outcome {
   :skipped              | false => :untried
 }
 
-pub fn Study.finish_recital(edit self, heard: Report) {
-  require heard.verdicts.size == @memories.size
-  spec given = old @prompted + heard.copied
+pub fn Study.finish_recital(edit self, report: Report) {
+  require report.verdicts.size == @memories.size
+  spec given = old @prompted + report.copied
   claim @aloud == old @aloud
 
   // A word that needed a hint doesn't fade further on that attempt. That goes for the one that the
   // prompter meant, and for the one that he typed.
   claim every at, before in old @memories {
-    if (old @prompted).has(at) or heard.copied.has(at) {
+    if (old @prompted).has(at) or report.copied.has(at) {
       @memories[at].depth() <= before.depth() and not @memories[at].is_ahead_of(before)
     }
   }
 
   // Only a word that he said fades, and neither saying a word nor skipping it sets it back.
   claim every at, before in old @memories {
-    is_blameless = heard.verdicts[at] is :right | :skipped and not given.has(at)
-    (heard.verdicts[at] == :right or @memories[at].depth() <= before.depth())
+    is_blameless = report.verdicts[at] is :right | :skipped and not given.has(at)
+    (report.verdicts[at] == :right or @memories[at].depth() <= before.depth())
       and (not is_blameless or @memories[at].depth() >= before.depth())
   }
 
@@ -304,25 +304,25 @@ pub fn Study.finish_recital(edit self, heard: Report) {
 
   // What tripped him up is kept for the card until he gets it right, and nothing else is added.
   claim every at, before in old @memories {
-    has_tripped = heard.verdicts[at] is :wrong(_) | :dropped or given.has(at)
-    if has_tripped and heard.span.has(at) {
+    has_tripped = report.verdicts[at] is :wrong(_) | :dropped or given.has(at)
+    if has_tripped and report.span.has(at) {
       @memories[at].is_shaky
     } else {
       @memories[at].is_shaky
-        == (before.is_shaky and not (heard.span.has(at) and heard.verdicts[at] == :right))
+        == (before.is_shaky and not (report.span.has(at) and report.verdicts[at] == :right))
     }
   }
 
-  claim joins.follow_recital(old @joins, @passage, heard, given, @joins)
+  claim joins.follow_recital(old @joins, @passage, report, given, @joins)
 
-  prompted = @prompted + heard.copied
+  prompted = @prompted + report.copied
   @memories = List.filled_by(@memories.size, at => {
-    outcome = recital_outcome(heard.verdicts[at], prompted.has(at))
-    @memories[at].after(if heard.span.has(at) { outcome } else { :untried })
+    outcome = recital_outcome(report.verdicts[at], prompted.has(at))
+    @memories[at].after(if report.span.has(at) { outcome } else { :untried })
   })
 
-  @turns = restarted(@turns, heard.span)
-  @joins = joins.after_recital(@joins, @passage, heard, prompted)
+  @turns = restarted(@turns, report.span)
+  @joins = joins.after_recital(@joins, @passage, report, prompted)
   @draft = ""
   @prompted = []
   @whispers = []
@@ -399,14 +399,14 @@ pub fn Study.after_run(take self) -> Study {
   }
 
   ended = @aloud?.ended() else return self
-  heard = ended.report(@passage)
+  report = ended.report(@passage)
   Study {
     ..self,
     memories: List.filled_by(@memories.size, at => {
-      @memories[at].after_aloud(recital_outcome(heard.verdicts[at], ended.prompted.has(at)))
+      @memories[at].after_aloud(recital_outcome(report.verdicts[at], ended.prompted.has(at)))
     }),
-    turns: restarted(@turns, heard.span),
-    joins: joins.after_recital(@joins, @passage, heard, ended.prompted),
+    turns: restarted(@turns, report.span),
+    joins: joins.after_recital(@joins, @passage, report, ended.prompted),
     aloud: none,
     full_run_time: if ended.is_full(@passage) { ended.time() } else { @full_run_time },
   }

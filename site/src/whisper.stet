@@ -59,7 +59,7 @@ pub data Landing { typed: Int, sound: Str, at: Int, meant: Str, ends_line: Bool 
 pub fn Landing.is_of(self, given: Str) -> Bool { @sound == given or @meant == given }
 
 // The positions in the passage that the reading `route` gives to the words that he copied.
-pub fn find_copies(all: [Whisper], text: Script, said: [Said], route: [Match]) -> List<Int> {
+pub fn find_copies(all: [Whisper], script: Script, said: [Said], route: [Match]) -> List<Int> {
   var landings = List<Landing>()
   for step in route {
     for at in step.words.positions() {
@@ -68,8 +68,8 @@ pub fn find_copies(all: [Whisper], text: Script, said: [Said], route: [Match]) -
         typed: word.origin,
         sound: word.sound,
         at,
-        meant: text.sounds[at],
-        ends_line: text.is_edge[at + 1],
+        meant: script.sounds[at],
+        ends_line: script.is_edge[at + 1],
       })
     }
   }

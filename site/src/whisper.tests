@@ -1,5 +1,5 @@
 import ./passage { Passage }
-import ./report
+import ./report { place_reached }
 import ./study { Study }
 
 const vows = """
@@ -15,7 +15,7 @@ const vow_starts = [7, 15, 23]
 
 // Presses "Prompt me" as the page does.
 fn ask(edit learning: Study, count: Int) {
-  place = report.place_reached(learning.passage, learning.chosen, learning.draft)
+  place = place_reached(learning.passage, learning.chosen, learning.draft)
   for i in 0..count { learning.prompt(place + i, earlier: i) }
 }
 
@@ -77,10 +77,10 @@ test "however he gets to the words that he was given, just those are found" (
     else => {}
   }
 
-  heard = learning.check_draft()
+  report = learning.check_draft()
   copied = List.filled_by(given, i => vow_starts[vow] + typed + i)
-  expect heard.copied == copied
-  learning.finish_recital(heard)
+  expect report.copied == copied
+  learning.finish_recital(report)
   expect copied.all(at => learning.memories[at].depth() == 0) and learning.whispers.is_empty()
 }
 

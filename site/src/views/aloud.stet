@@ -153,7 +153,7 @@ view CurrentLine(text: Passage, going: Run, on.step: Step, on.finish) {
 }
 
 view RunResults(text: Passage, over: Run, on.drill) {
-  live heard = over.report(text)
+  live report = over.report(text)
   live hesitations = over.hesitations()
   untried = over.lines.count(it => not it.is_marked())
 
@@ -161,9 +161,9 @@ view RunResults(text: Passage, over: Run, on.drill) {
     <h2 tabindex="-1" autofocus>"You didn’t mark any lines"</h2>
     <Total time={over.time()}/>
   } else {
-    <Results text={text} heard={@heard} prompted={over.prompted}>
+    <Results text={text} report={@report} prompted={over.prompted}>
       <Total time={over.time()}/>
-      if not @heard.forks.is_empty() {
+      if not @report.forks.is_empty() {
         <button on.click={on.drill()}>"Drill the joins"</button>
       }
     </Results>

@@ -1,7 +1,7 @@
 // A recital, in which he types the passage with nothing to look at.
 import icons { Icon }
 import ../passage { Span }
-import ../report { Report }
+import ../report { Report, place_reached }
 import ../shelf
 import ../study { Study }
 import ../words
@@ -10,13 +10,13 @@ import ./results { Results }
 pub view Recite(id: Str, learning: Study, on.drill) {
   var checked: (Report, List<Int>)? = none
 
-  fn finish(heard: Report) {
-    @checked = (heard, learning.prompted)
-    shelf.change(id, it => it.finish_recital(heard))
+  fn finish(report: Report) {
+    @checked = (report, learning.prompted)
+    shelf.change(id, it => it.finish_recital(report))
   }
 
-  if @checked is some((heard, prompted)) {
-    <Results text={learning.passage} heard={heard} prompted={prompted}>
+  if @checked is some((report, prompted)) {
+    <Results text={learning.passage} report={report} prompted={prompted}>
       <button
         on.click={
           @checked = none
@@ -25,7 +25,7 @@ pub view Recite(id: Str, learning: Study, on.drill) {
       >
         "Recite again"
       </button>
-      if not heard.forks.is_empty() {
+      if not report.forks.is_empty() {
         <button class="primary" on.click={on.drill()}>"Drill the joins"</button>
       }
     </Results>
@@ -43,16 +43,16 @@ view Draft(id: Str, learning: Study, on.check: Report) {
   live typed_count = words.split(learning.draft).size
 
   fn submit() {
-    heard = learning.check_draft() catch _ {
+    report = learning.check_draft() catch _ {
       @notice = too_long
       return
     }
 
-    on.check(heard)
+    on.check(report)
   }
 
   fn prompt() {
-    place = report.place_reached(learning.passage, learning.chosen, learning.draft) catch _ {
+    place = place_reached(learning.passage, learning.chosen, learning.draft) catch _ {
       @notice = too_long
       return
     }

@@ -5,17 +5,17 @@ import ../words { Word }
 import ./fork_map { ForkMap, headline }
 import ./staged { Staged }
 
-pub view Results(text: Passage, heard: Report, prompted: [Int], children: view()) {
-  right = heard.count(it => it == :right)
+pub view Results(text: Passage, report: Report, prompted: [Int], children: view()) {
+  right = report.count(it => it == :right)
 
   // He may have typed a prompt as another copy of its word, and it's still one prompt.
   given =
-    max(prompted.count(at => heard.span.has(at)), heard.copied.count(at => heard.span.has(at)))
+    max(prompted.count(at => report.span.has(at)), report.copied.count(at => report.span.has(at)))
   faults = [
-    (heard.count(it => it is :wrong(_)), Fault.wrong),
-    (heard.count(it => it == :dropped), Fault.dropped),
-    (heard.count(it => it == :skipped), Fault.skipped),
-    (heard.extras.values().sum(it => it.size), Fault.extra),
+    (report.count(it => it is :wrong(_)), Fault.wrong),
+    (report.count(it => it == :dropped), Fault.dropped),
+    (report.count(it => it == :skipped), Fault.skipped),
+    (report.extras.values().sum(it => it.size), Fault.extra),
     (given, Fault.prompted),
   ].filter(it => it.0 > 0)
 
@@ -23,10 +23,10 @@ pub view Results(text: Passage, heard: Report, prompted: [Int], children: view()
     <header class="row">
       <div class="score">
         <h2 tabindex="-1" autofocus>
-          if faults.is_empty() and heard.forks.is_empty() {
+          if faults.is_empty() and report.forks.is_empty() {
             "Word perfect!"
           } else {
-            "{right.with_commas()} of {heard.span.size().with_noun("word", "words")} right"
+            "{right.with_commas()} of {report.span.size().with_noun("word", "words")} right"
           }
         </h2>
         <ul class="row faults">
@@ -37,22 +37,22 @@ pub view Results(text: Passage, heard: Report, prompted: [Int], children: view()
       </div>
       children()
     </header>
-    for i, found in heard.forks key i {
+    for i, found in report.forks key i {
       <section class="paper stack">
         <h3>{headline(found.kind(text))}</h3>
         <ForkMap text={text} at={found}/>
       </section>
     }
     <p class="paper verse" id="marked" dir="auto">
-      for at in heard.span.positions() {
-        <Extras heard={heard} place={at}/>
+      for at in report.span.positions() {
+        <Extras report={report} place={at}/>
         <MarkedWord
           word={text.words[at]}
-          verdict={heard.verdicts[at]}
-          was_prompted={prompted.has(at) or heard.copied.has(at)}
+          verdict={report.verdicts[at]}
+          was_prompted={prompted.has(at) or report.copied.has(at)}
         />
       }
-      <Extras heard={heard} place={heard.span.end}/>
+      <Extras report={report} place={report.span.end}/>
     </p>
   </div>
 }
@@ -78,6 +78,6 @@ view MarkedWord(word: Word, verdict: Verdict, was_prompted: Bool) {
   if word.after.has('[') { <Staged text={word.after}/> } else { {word.after} }
 }
 
-view Extras(heard: Report, place: Int) {
-  if heard.extras.get(place) is some(added) { <del class="extra">{added.join(" ")}</del> }
+view Extras(report: Report, place: Int) {
+  if report.extras.get(place) is some(added) { <del class="extra">{added.join(" ")}</del> }
 }
