@@ -11,6 +11,14 @@ import ./study { Study }
 pub const rhyme =
   "One, two, buckle my shoe;\nThree, four, shut the door;\nFive, six, pick up sticks."
 
+// The rhyme's lines, as he types them.
+pub const first = "one two buckle my shoe"
+pub const second = "three four shut the door"
+pub const third = "five six pick up sticks"
+
+// Its last line is a single word.
+pub const rhyme_and_done = "{rhyme}\nDone."
+
 pub const staged_rhyme =
   "One, two, buckle my shoe; [stamp your foot]\nThree, four, shut the door;\n[pause]\n"
     + "Five, six, pick up sticks."
@@ -87,6 +95,12 @@ table sign(verdict: Verdict) -> Text {
   :dropped  => "_"
   :skipped  => "."
 }
+
+// Generated text with so few words that its phrases are often alike.
+pub type Token = Int where 0 <= it <= 4
+pub type Tokens = List<Token> where it.size <= 40
+
+pub fn spell(tokens: Tokens) -> Text { tokens.map(n => ["a", "b", "c", "d", "\n"][n]).join(" ") }
 
 // Generated passages, each with a way to type it. There are so few letters that the same ones turn
 // up with different seams, as they do in "am" and "a.m.".

@@ -1,10 +1,11 @@
 // Says how a recital went: a verdict on each word, and the forks where he lost his way.
 import ./align
+import ./detours { Detours }
 import ./fork { Fork }
 import ./marks { Mark, Marking }
 import ./passage { Passage, Span }
 import ./recital { Said, Sides }
-import ./script { Script, max_said, shortest_skip }
+import ./script { Script, max_said }
 import ./spelling { Match }
 import ./whisper { Whisper }
 import ./words { Word }
@@ -88,20 +89,11 @@ pub fn Report.new(text: Passage, span: Span, typed: Str, whispers: [Whisper] = [
   if said.size > max_said { fail TooLong {} }
   script = Script(text, span)
   marking = marks.mark_recital(script, said)
-  moves = find_moves(marking.route, script)
-  dropped = moves.filter_map(it => dropped_by(it, text, script))
+  Detours { dropped, forks } = Detours(text, script, said, marking.route)
   verdicts = find_verdicts(text, said, marking, dropped)
   proof extras_are_slips(script, said, marking.route)
-  prove if is_smooth(script, marking.route) { dropped.size == 0 }
   proof typed_lines_are_a_route(Sides(text, typed), script, said)
   proof credit_is_earned(Sides(text, typed), script, said, marking, verdicts)
-  fetched = find_fetched(marking.route, script, said)
-  turns = moves.filter(it => is_wrong_turn(it, text, script, fetched))
-  var forks = find_forks(text, span, turns)
-  if find_early_ending(marking.route, script, said) is some(jump) and not forks.has(jump) {
-    forks.push(jump)
-  }
-
   copied = whisper.find_copies(whispers, script, said, marking.route)
   Report { span, verdicts, extras: find_extras(said, marking.route), forks, copied }
 }
@@ -133,94 +125,6 @@ pub fn Report.has_extra_before(self, at: Int, text: Passage) -> Bool {
       and added[added.size - (place - at)..].map(it => words.sound(it))
         == text.words[at..place].map(it => words.sound(it.letters))
   })
-}
-
-// Each time that he didn't go on with the next word, including a stop before the end.
-fn find_moves(route: [Match], script: Script) -> List<Fork> {
-  claim if is_smooth(script, route) {
-    every move in result { is_no_slip(move, script) }
-  }
-
-  span = script.span
-  var moves = List<Fork>(), place = span.start
-  for i, step in route {
-    invariant if is_smooth(script, route) {
-      place == route[max(i - 1, 0)].words.end and every move in moves { is_no_slip(move, script) }
-    }
-
-    if step.words.size() == 0 { continue }
-    if step.words.start != place { moves.push(Fork { at: place, lure: step.words.start }) }
-    place = step.words.end
-  }
-
-  if place < span.end { moves.push(Fork { at: place, lure: none }) }
-  moves
-}
-
-// The words that a move passes over, if it's only a slip.
-fn dropped_by(move: Fork, text: Passage, script: Script) -> Span? {
-  claim if is_no_slip(move, script) { result is none }
-
-  end = move.lure else script.span.end
-  if not (0 < end - move.at < shortest_skip) or move.kind(text) == :similar_phrases { return none }
-
-  // There's a whole line between any two edges.
-  if script.is_edge[move.at..end + 1].count(it => it) > 1 { return none }
-  Span { start: move.at, end }
-}
-
-// Leaving out a few words is more than a slip if he ends by going back for them.
-fn is_wrong_turn(move: Fork, text: Passage, script: Script, fetched: [Int]) -> Bool {
-  passed = dropped_by(move, text, script) else return true
-  move.lure is not none and fetched.any(at => passed.has(at))
-}
-
-// The words that he left out and went back for once he had reached the end, if he then stopped
-// short.
-fn find_fetched(route: [Match], script: Script, said: [Said]) -> List<Int> {
-  end = script.span.end
-  arrival = route.find_where(step => step.words.end >= end) else return []
-  stop = route[route.size - 1].words.end
-  later = if stop < end {
-    route[arrival + 1..].flat_map(step => step.words.positions())
-  } else {
-    find_afterthought(route, script, said)
-  }
-
-  reached = Set.of(route[..arrival + 1].flat_map(step => step.words.positions()))
-  later.filter(at => not reached.has(at))
-}
-
-// A word or two are too few for the alignment to see a jump by, so it takes them for extra words at
-// the end. This has the positions of each stretch, short of the end, that they spell.
-fn find_afterthought(route: [Match], script: Script, said: [Said]) -> List<Int> {
-  last = route.last_where(step => step.words.size() > 0) else return []
-  added = said[last.said.end..].map(word => copy word.sound)
-  var found = List<Int>()
-  for start in script.span.start..script.span.end - added.size {
-    stretch = Span { start, end: start + added.size }
-    if script.sounds[start..stretch.end] == added { found.extend(stretch.positions()) }
-  }
-
-  found
-}
-
-// In the same way, if he jumps to the last few words and then goes back for all that he passed
-// over, it takes those for extra words, and has him stop just before them.
-fn find_early_ending(route: [Match], script: Script, said: [Said]) -> Fork? {
-  (stop, end) = (route[route.size - 1].words.end, script.span.end)
-  if route.any(step => step.words.end >= end) { return none }
-  closing = script.sounds[stop..end]
-  for i in 1..route.size - closing.size {
-    (at, steps) = (route[i - 1].words.end, route[i..i + closing.size])
-    if script.span.start <= at < stop
-        and steps.all(step => step.words.size() == 0)
-        and steps.map(step => copy said[step.said.start].sound) == closing {
-      return Fork { at, lure: stop }
-    }
-  }
-
-  none
 }
 
 fn find_verdicts(text: Passage, said: [Said], marking: Marking, dropped: [Span]) -> List<Verdict> {
@@ -255,27 +159,6 @@ fn find_extras(said: [Said], route: [Match]) -> Map<Int, List<Text>> {
   }
 
   extras
-}
-
-// Starting a line again isn't a fork, and nor is finding his way back to a place that he left.
-fn find_forks(text: Passage, span: Span, moves: [Fork]) -> List<Fork> {
-  var forks = List<Fork>(), left = List<Int>()
-  for move in moves {
-    if left.find_where(place => returns_to(move, place, text)) is some(i) {
-      left[i] = move.at
-    } else if move.kind(text) == :similar_phrases or not returns_to(move, move.at - 1, text) {
-      left.push(move.at)
-      if span.has(move.at) and not forks.has(move) { forks.push(move) }
-    }
-  }
-
-  // If he had already reached the end, and only went back for something, he didn't stop early.
-  forks.filter(it => it.lure is not none or not left.has(span.end))
-}
-
-fn returns_to(move: Fork, place: Int, text: Passage) -> Bool {
-  lure = move.lure else return false
-  lure <= place and text.line_number(lure) == text.line_number(place)
 }
 
 pub spec fn is_wrong(verdict: Verdict) -> Bool { verdict is :wrong(_) }

@@ -2,23 +2,6 @@
 // typed.
 part of report
 
-// The route has no extra word, skips only whole lines, and doesn't stop just short of the end.
-spec fn is_smooth(script: Script, route: [Match]) -> Bool {
-  if not marks.only_skips_lines(script, route) { return false }
-  stop = route[route.size - 1].words.end
-  stop < script.places()
-    and not script.is_just_short(stop)
-    and script.is_edge[script.span.end]
-    and route[0].words.size() == 0
-    and every i in 1..route.size { route[i].words.size() > 0 }
-}
-
-spec fn is_no_slip(move: Fork, script: Script) -> Bool {
-  end = move.lure else script.span.end
-  end - move.at >= shortest_skip
-    or (script.is_edge.get(move.at) == true and script.is_edge.get(end) == true)
-}
-
 proof fn slips_are_counted(script: Script, said: [Said], route: [Match], count: Int) {
   require script.is_route(said, route) and 0 <= count < route.size
   claim marks.slips(script, said, route, count) > 0
