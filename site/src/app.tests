@@ -1,8 +1,8 @@
 import json
 import test_tabs { css, open_tab, wait }
 import ./helpers {
-  cut_with_directions_as_words, depths, fading, open_with, recite, results, revise, rhyme,
-  staged_rhyme, twins, twins_with_a_jump, type_recital,
+  cut_with_directions_as_words, depths, fading, open_with, prompt_word, recite, results, revise,
+  rhyme, staged_rhyme, twins, twins_with_a_jump, type_recital,
 }
 import ./passage { Passage }
 import ./study { Study }
@@ -210,7 +210,7 @@ test "a passage that was saved before both “&” and directions gets both" {
 test "a prompt that was saved without its place in the recital still counts" {
   var before = Study("Toast", Passage(rhyme))
   before.set_draft("one two buckle my shoe ")
-  before.prompt(5)
+  prompt_word(edit before, 5)
   saved = json.encode(before).replace("\"whispers\":{json.encode(before.whispers)},", "")
   expect not saved.contains("whispers")
   tab = open_tab("/?passage=old")

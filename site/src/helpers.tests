@@ -1,7 +1,7 @@
 // What the tests share.
 import json
 import test_tabs { BrowserTab, css, open_tab }
-import ./passage { Passage }
+import ./passage { Passage, Span }
 import ./report { Report, Verdict }
 import ./run { Step }
 import ./samples { Sample }
@@ -73,6 +73,10 @@ pub fn card(tab: BrowserTab) -> List<Text> {
 // The same steps with no page. This one types a recital of the chosen part, and checks it.
 pub fn type_recital(edit learning: Study, recital: Str) {
   learning.finish_recital(Report(learning.passage, learning.chosen, recital))
+}
+
+pub fn prompt_word(edit learning: Study, at: Int) {
+  learning.prompt(Span { start: at, end: at + 1 })
 }
 
 // What he presses to say a line in a run, or to skip it.

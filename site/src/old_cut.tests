@@ -1,6 +1,6 @@
 import ./helpers {
-  Beats, Verses, cut_with_directions_as_words, depths, rhyme, run_aloud, say, skip, staged,
-  staged_rhyme, type_recital, unstaged,
+  Beats, Verses, cut_with_directions_as_words, depths, prompt_word, rhyme, run_aloud, say, skip,
+  staged, staged_rhyme, type_recital, unstaged,
 }
 import ./passage { Passage, Span }
 import ./run { Step }
@@ -21,7 +21,7 @@ test "an old passage loses its directions' words, and every other keeps its own 
   var before = saved(text)
   type_recital(edit before, unstaged(typed))
   before.hint(choice % before.passage.size())
-  before.prompt(choice / 2 % before.passage.size())
+  prompt_word(edit before, choice / 2 % before.passage.size())
   before.set_draft("m a")
   fresh = opened(before)
   expect fresh.passage == Passage(text) and fresh.cut_afresh() is none

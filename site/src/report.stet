@@ -1,11 +1,10 @@
 // Says how a recital went: a verdict on each word, and the forks where he lost his way.
-import ./align
 import ./detours { Detours }
 import ./fork { Fork }
 import ./marks { Mark, Marking }
 import ./passage { Passage, Span }
 import ./recital { Said, Sides }
-import ./script { Script, max_said }
+import ./script { Script, TooLong, max_said }
 import ./spelling { Match }
 import ./whisper { Whisper }
 import ./words { Word }
@@ -24,8 +23,6 @@ pub data Report {
   forks: List<Fork>,
   copied: List<Int> = [],
 }
-
-pub data TooLong {}
 
 pub fn Report.new(text: Passage, span: Span, typed: Str, whispers: [Whisper] = []) -> Report
     fails TooLong {
@@ -96,13 +93,6 @@ pub fn Report.new(text: Passage, span: Span, typed: Str, whispers: [Whisper] = [
   proof credit_is_earned(Sides(text, typed), script, said, marking, verdicts)
   copied = whisper.find_copies(whispers, script, said, marking.route)
   Report { span, verdicts, extras: find_extras(said, marking.route), forks, copied }
-}
-
-// The word that he needs next, in the middle of a recital.
-pub fn place_reached(text: Passage, span: Span, typed: Str) -> Int fails TooLong {
-  said = recital.hear(text, typed)
-  if said.size > max_said { fail TooLong {} }
-  align.likeliest_pause(Script(text, span), said)
 }
 
 pub fn Report.count(self, is_counted: fn(Verdict) -> Bool) -> Int {

@@ -43,7 +43,7 @@ pub fn Run.line(self) -> Line { @lines[@place] }
 pub fn Run.cue(self) -> Span? { @lines[..@place].last_where(it => it.status == :said)?.span }
 
 // The start of this line, as far as the prompter has given it.
-pub fn Run.whisper(self) -> Span {
+pub fn Run.given(self) -> Span {
   span = @line().span
   Span { start: span.start, end: span.start + @prompted.count(at => span.has(at)) }
 }
@@ -78,7 +78,7 @@ pub fn Run.advance(edit self, step: Step) -> Bool {
   line = @line()
   is_hidden = line.status == :hidden
   match step {
-    :prompt if is_hidden and @whisper() != line.span => @prompted.push(@whisper().end)
+    :prompt if is_hidden and @given() != line.span => @prompted.push(@given().end)
     :show(time) if is_hidden => @lines[@place] = Line { ..line, status: :shown, time }
     :tap(at) if not is_hidden and line.span.has(at) => {
       if @tapped.has(at) { @tapped.retain(it => it != at) } else { @tapped.push(at) }

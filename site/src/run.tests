@@ -57,7 +57,7 @@ test "a line that's reopened keeps its marks until he changes them" {
 }
 
 test "the prompter gives a hidden line from its start, and no more than that" {
-  expect after(say + [:prompt, :prompt, :previous, :prompt, :next]).whisper()
+  expect after(say + [:prompt, :prompt, :previous, :prompt, :next]).given()
     == Span { start: 5, end: 7 }
   expect after(List.filled(7, Step.prompt) + say + [:prompt]).prompted == [0, 1, 2, 3, 4, 5]
 }

@@ -24,6 +24,9 @@ pub fn Script.new(text: Passage, span: Span) -> Script {
 // That's enough to say the longest passage twice over.
 pub const max_said = 2 * passage.max_words
 
+// A recital has more words than that.
+pub data TooLong {}
+
 // Skipping lines is so cheap that all the skips in a recital cost less than one wrong word. So a
 // reading never blames a word where a skipped line would explain it.
 pub const line_skip = 1

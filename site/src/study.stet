@@ -7,6 +7,7 @@ import ./memory { Memory, Outcome }
 import ./old_cut { OldCut }
 import ./pairing
 import ./passage { Passage, Span }
+import ./prompter
 import ./report { Report, Verdict }
 import ./revision { Revision }
 import ./run { Run, Step }
@@ -260,14 +261,22 @@ pub fn Study.set_draft(edit self, typed: Str) {
   @draft = typed
 }
 
-// The prompter has given the word `at`, after the `earlier` words before it at the same go.
-pub fn Study.prompt(edit self, at: Int, earlier: Size = 0) {
+// `given` is what the prompter has shown him since he last typed, if anything.
+pub fn Study.next_prompt(self, given: Span?) -> Span? {
+  prompter.next_words(@passage, @chosen, @draft, given)
+}
+
+// The prompter has shown him `given`, of which only the last word is new.
+pub fn Study.prompt(edit self, given: Span) {
+  require given.size() > 0
+  spec at = given.end - 1
   claim @prompted.has(at) and @memories[at].is_shaky and keeps_hints(old self, self)
 
+  at = given.end - 1
   if not @prompted.has(at) { @prompted.push(at) }
   @memories[at].is_shaky = true
-  given = @passage.words[at - earlier..at + 1].map(word => words.sound(word.letters))
-  whisper.add(edit @whispers, given, @draft)
+  sounds = @passage.words[given.start..given.end].map(word => words.sound(word.letters))
+  whisper.add(edit @whispers, sounds, @draft)
 }
 
 pub fn Study.check_draft(self) -> Report { Report(@passage, @chosen, @draft, whispers: @whispers) }

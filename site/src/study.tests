@@ -1,6 +1,6 @@
 import ./helpers {
-  Beats, Bits, Verses, as_pasted, depths, rhyme, run_aloud, say, skip, staged, type_recital,
-  unstaged, with_ampersands,
+  Beats, Bits, Verses, as_pasted, depths, prompt_word, rhyme, run_aloud, say, skip, staged,
+  type_recital, unstaged, with_ampersands,
 }
 
 fn face(learning: Study) -> Text {
@@ -101,7 +101,7 @@ test "an old passage gains its “&”s afresh, and every other word keeps its o
   type_recital(edit before, with_ampersands(recital))
   for join in copy before.joins { before.drill(join.fork, true) }
   before.hint(choice % before.passage.size())
-  before.prompt(choice / 2 % before.passage.size())
+  prompt_word(edit before, choice / 2 % before.passage.size())
   before.draft = "m and"
 
   fresh = saved_before(before).cut_afresh() else panic("it has an “&”")
@@ -348,7 +348,7 @@ fn well_used(pasted: Str, recital: Str, choice: u8) -> Study {
   type_recital(edit learning, recital)
   for join in copy learning.joins { learning.drill(join.fork, true) }
   learning.hint(choice % learning.passage.size())
-  learning.prompt(choice / 2 % learning.passage.size())
+  prompt_word(edit learning, choice / 2 % learning.passage.size())
   learning
 }
 

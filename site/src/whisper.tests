@@ -1,5 +1,4 @@
 import ./passage { Passage }
-import ./report { place_reached }
 import ./study { Study }
 
 const vows = """
@@ -13,10 +12,13 @@ const vows = """
 // The lines that begin alike start at these words.
 const vow_starts = [7, 15, 23]
 
-// Presses "Prompt me" as the page does.
+// Presses "Prompt me" `count` times.
 fn ask(edit learning: Study, count: Int) {
-  place = place_reached(learning.passage, learning.chosen, learning.draft)
-  for i in 0..count { learning.prompt(place + i, earlier: i) }
+  var given: Span? = none
+  for _ in 0..count {
+    given = learning.next_prompt(given)
+    learning.prompt(given else panic("he isn't at the end"))
+  }
 }
 
 // Gets from the draft to `wanted` a key at a time, with the caret `kept` bytes from the end.

@@ -78,7 +78,7 @@ pub view Aloud(id: Str, learning: Study, is_covered: Bool, on.drill) {
       </button>
       if learning.aloud is some(going) {
         if @status == :hidden {
-          <button disabled={going.whisper() == going.line().span} on.click={advance(:prompt)}>
+          <button disabled={going.given() == going.line().span} on.click={advance(:prompt)}>
             <Icon name={icons.lightbulb}/>"Prompt me"
           </button>
           <small class="muted wide-only end"><kbd>"Space"</kbd> " show"</small>
@@ -121,7 +121,7 @@ view CurrentLine(text: Passage, going: Run, on.step: Step, on.finish) {
     }
     <div id="line" class="stack" aria-live="polite">
       if line.status == :hidden {
-        <p class="verse unseen" dir="auto">{text.quote(going.whisper())}</p>
+        <p class="verse unseen" dir="auto">{text.quote(going.given())}</p>
       } else {
         <p class="verse words" class.skipped={line.status == :skipped} dir="auto">
           for at in line.span.positions() {

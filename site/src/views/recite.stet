@@ -1,7 +1,7 @@
 // A recital, in which he types the passage with nothing to look at.
 import icons { Icon }
 import ../passage { Span }
-import ../report { Report, place_reached }
+import ../report { Report }
 import ../shelf
 import ../study { Study }
 import ../words
@@ -38,7 +38,7 @@ const too_long = "That’s far longer than the passage. Cut it down first."
 
 view Draft(id: Str, learning: Study, on.check: Report) {
   // The words that the prompter has given since he last typed.
-  var whisper: Span? = none
+  var given: Span? = none
   var notice = ""
   live typed_count = words.split(learning.draft).size
 
@@ -52,18 +52,16 @@ view Draft(id: Str, learning: Study, on.check: Report) {
   }
 
   fn prompt() {
-    place = place_reached(learning.passage, learning.chosen, learning.draft) catch _ {
+    next = learning.next_prompt(@given) catch _ {
       @notice = too_long
       return
     }
 
-    at = @whisper?.end else place
-    if at < learning.chosen.end {
-      given = Span { start: min(place, at), end: at + 1 }
-      @whisper = given
-      @notice = "Psst… {learning.passage.quote(given)}"
-      shelf.change(id, it => it.prompt(at, earlier: at - given.start))
-    } else if @whisper is none {
+    if next is some(span) {
+      @given = span
+      @notice = "Psst… {learning.passage.quote(span)}"
+      shelf.change(id, it => it.prompt(span))
+    } else if @given is none {
       @notice = "You’ve reached the end."
     }
 
@@ -86,7 +84,7 @@ view Draft(id: Str, learning: Study, on.check: Report) {
       spellcheck="false"
       value={learning.draft}
       on.input={
-        @whisper = none
+        @given = none
         shelf.change(id, it => it.set_draft(value))
       }
     ></textarea>

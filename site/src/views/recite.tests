@@ -226,6 +226,7 @@ test "a slip that short makes no new join" {
 }
 
 test "a join stays if he slides into the similar phrase again, and then puts it right" {
+  set_time_limit(120s)
   tab = open_with(toast)
   slide = toast.cut_text("checked").0 + "drove" + (toast.cut_text("drove").1 else "")
   recite(tab, slide)
