@@ -37,8 +37,9 @@ pub fn next_to_drill(all: [Join], last: Fork?) -> Join? {
 
 // Drilling alone doesn't clear a join. It takes a recital that goes through it with no prompt and
 // no extra word, which may be the start of the wrong turn.
-pub fn after_recital(all: [Join], text: Passage, report: Report, prompted: [Int]) -> List<Join> {
+pub fn after_recital(all: [Join], text: Passage, report: Report) -> List<Join> {
   require report.verdicts.size == text.words.size
+  spec prompted = report.prompted.meant + report.prompted.copied
 
   // Every wrong turn gets its own practice, from the beginning.
   claim every taken in report.forks { result.has(Join { fork: taken }) }
@@ -56,7 +57,7 @@ pub fn after_recital(all: [Join], text: Passage, report: Report, prompted: [Int]
     way = join.fork.right_way(text)
     is_cleared = report.crosses(join.fork.at)
       and report.crosses(min(way.shares.end, text.size() - 1))
-      and not prompted.any(at => way.answer.has(at))
+      and report.prompted.count_in(way.answer) == 0
       and not report.has_extra_before(join.fork.at, text)
       and not report.has_extra_before(join.fork.first_difference(text), text)
     if not is_cleared and not report.forks.has(join.fork) { kept.push(join) }

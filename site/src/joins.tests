@@ -23,14 +23,14 @@ test "whatever he adds before a join's first word or its parting word, it stays"
 
   // Three words may be read as saying them again, and then they aren't extra.
   if report.extras.is_empty() { return }
-  expect after_recital(before, text, report, []).has(before[0])
+  expect after_recital(before, text, report).has(before[0])
 }
 
 test "an “um” anywhere else doesn't keep it, and makes no join" (shared: Shared) {
   (all, text, before) = with_a_join(shared)
   for place in 0..=all.size {
     report = Report(text, text.whole(), "{all[..place].join(" ")} um {all[place..].join(" ")}")
-    expect after_recital(before, text, report, []).size
+    expect after_recital(before, text, report).size
       == if place == 4 or place == 4 + shared { 1 } else { 0 }
   }
 }

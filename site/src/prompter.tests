@@ -1,5 +1,12 @@
 import ./helpers { Verses, as_pasted, first, rhyme, rhyme_and_done }
 
+test "a word that's meant and its copy both count as prompted, and are one prompt" {
+  prompted = Prompted { meant: [1, 12], copied: [6] }
+  expect [0, 1, 6].map(at => prompted.has(at)) == [false, true, true]
+  expect [1, 2, 7, 13].map(end => prompted.count_in(Span { start: 0, end })) == [0, 1, 1, 2]
+  expect prompted.count_in(Span { start: 5, end: 10 }) == 1
+}
+
 test "each time that he asks again he gets one more word, as far as the end of his part" {
   (text, span) = (Passage(rhyme), Span { start: 0, end: 5 })
   one = next_words(text, span, "one two buckle", none)

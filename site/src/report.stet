@@ -2,7 +2,9 @@
 import ./detours { Detours }
 import ./fork { Fork }
 import ./marks { Mark, Marking }
+import ./memory { Outcome }
 import ./passage { Passage, Span }
+import ./prompter { Prompted }
 import ./recital { Said, Sides }
 import ./script { Script, TooLong, max_said }
 import ./spelling { Match }
@@ -15,17 +17,23 @@ part proofs/report
 pub type Verdict = right | wrong(instead: Text) | dropped | skipped
 
 // `verdicts` covers the whole passage. `extras` has the words that he added, by their place.
-// `copied` has the positions of those that he typed from a prompt.
 pub data Report {
   span: Span,
   verdicts: List<Verdict>,
   extras: Map<Int, List<Text>>,
   forks: List<Fork>,
-  copied: List<Int> = [],
+  prompted: Prompted,
 }
 
-pub fn Report.new(text: Passage, span: Span, typed: Str, whispers: [Whisper] = []) -> Report
-    fails TooLong {
+// The prompter `meant` these words of the passage, and `whispers` has where in the recital it
+// spoke.
+pub fn Report.new(
+  text: Passage,
+  span: Span,
+  typed: Str,
+  meant: [Int] = [],
+  whispers: [Whisper] = [],
+) -> Report fails TooLong {
   spec all_said = recital.hear(text, typed)
   spec the_script = Script(text, span)
   spec reading = marks.mark_recital(the_script, all_said).route
@@ -91,12 +99,23 @@ pub fn Report.new(text: Passage, span: Span, typed: Str, whispers: [Whisper] = [
   proof extras_are_slips(script, said, marking.route)
   proof typed_lines_are_a_route(Sides(text, typed), script, said)
   proof credit_is_earned(Sides(text, typed), script, said, marking, verdicts)
-  copied = whisper.find_copies(whispers, script, said, marking.route)
-  Report { span, verdicts, extras: find_extras(said, marking.route), forks, copied }
+  prompted = Prompted { meant, copied: whisper.find_copies(whispers, script, said, marking.route) }
+  Report { span, verdicts, extras: find_extras(said, marking.route), forks, prompted }
 }
 
 pub fn Report.count(self, is_counted: fn(Verdict) -> Bool) -> Int {
   @verdicts[@span.start..@span.end].count(is_counted)
+}
+
+// How the word went, for its fading.
+pub fn Report.outcome(self, at: Int) -> Outcome { outcome_of(@verdicts[at], @prompted.has(at)) }
+
+// A skipped word tells nothing about whether he knows it, since the fault was at the join.
+table outcome_of(verdict: Verdict, was_prompted: Bool) -> Outcome {
+  :wrong(_) or :dropped | _     => :missed
+  _                     | true  => :hinted
+  :right                | false => :recalled
+  :skipped              | false => :untried
 }
 
 // Whether he came up to a word, and went on with it as he should.

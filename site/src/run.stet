@@ -3,6 +3,7 @@ import json { Json }
 import time { Milliseconds }
 import ./fork { Fork }
 import ./passage { Passage, Span }
+import ./prompter { Prompted }
 import ./report { Report, Verdict }
 
 // A line is marked once it's `said` or `skipped`.
@@ -134,6 +135,8 @@ pub fn Run.report(self, text: Passage) -> Report {
       and (verdict == :skipped) == not @has_said(at)
   }
 
+  claim result.prompted == Prompted { meant: @prompted }
+
   // Only a line that he skipped makes a fork, and each stretch of them does.
   claim every taken in result.forks {
     any i in 0..@lines.size { begins_skip(@lines, i) and @lines[i].span.start == taken.at }
@@ -146,7 +149,8 @@ pub fn Run.report(self, text: Passage) -> Report {
   start = @lines[0].span.start
   end = @lines.last_where(it => it.is_marked())?.span.end else start
   verdicts = List.filled_by(text.size(), at => verdict_on(@has_said(at), @tapped.has(at)))
-  Report { span: Span { start, end }, verdicts, extras: Map(), forks: @forks() }
+  prompted = Prompted { meant: @prompted }
+  Report { span: Span { start, end }, verdicts, extras: Map(), forks: @forks(), prompted }
 }
 
 pub spec fn begins_skip(lines: [Line], i: Int) -> Bool {

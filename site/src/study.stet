@@ -7,7 +7,7 @@ import ./memory { Memory, Outcome }
 import ./old_cut { OldCut }
 import ./pairing
 import ./passage { Passage, Span }
-import ./prompter
+import ./prompter { Prompted }
 import ./report { Report, Verdict }
 import ./revision { Revision }
 import ./run { Run, Step }
@@ -15,10 +15,10 @@ import ./turn { Turn }
 import ./whisper { Whisper }
 import ./words
 
-// `prompted` has the words that he has been given during the recital that's in `draft`, and
-// `whispers` has where in it he was given them. They and the turns are saved with the rest, so that
-// a reload doesn't forget a hint.
-// `aloud` is the run that's under way, and `full_run_time` is that of his latest full one.
+// `draft` is the recital that he's typing. `prompted` has the words that the prompter meant during
+// it, and `whispers` has where in it he was given them. Checking it turns those two into its
+// report's `Prompted`. They and the turns are saved with the rest, so that a reload doesn't forget
+// a hint. `aloud` is the run that's under way, and `full_run_time` is that of his latest full one.
 pub type Study {
   pub title: Text,
   pub readonly passage: Passage,
@@ -279,25 +279,19 @@ pub fn Study.prompt(edit self, given: Span) {
   whisper.add(edit @whispers, sounds, @draft)
 }
 
-pub fn Study.check_draft(self) -> Report { Report(@passage, @chosen, @draft, whispers: @whispers) }
-
-// A skipped word tells nothing about whether he knows it, since the fault was at the join.
-table recital_outcome(verdict: Verdict, was_prompted: Bool) -> Outcome {
-  :wrong(_) or :dropped | _     => :missed
-  _                     | true  => :hinted
-  :right                | false => :recalled
-  :skipped              | false => :untried
+pub fn Study.check_draft(self) -> Report {
+  Report(@passage, @chosen, @draft, meant: @prompted, whispers: @whispers)
 }
 
 pub fn Study.finish_recital(edit self, report: Report) {
   require report.verdicts.size == @memories.size
-  spec given = old @prompted + report.copied
+  spec given = old @prompted + report.prompted.copied
   claim @aloud == old @aloud
 
   // A word that needed a hint doesn't fade further on that attempt. That goes for the one that the
   // prompter meant, and for the one that he typed.
   claim every at, before in old @memories {
-    if (old @prompted).has(at) or report.copied.has(at) {
+    if (old @prompted).has(at) or report.prompted.copied.has(at) {
       @memories[at].depth() <= before.depth() and not @memories[at].is_ahead_of(before)
     }
   }
@@ -324,14 +318,14 @@ pub fn Study.finish_recital(edit self, report: Report) {
 
   claim joins.follow_recital(old @joins, @passage, report, given, @joins)
 
-  prompted = @prompted + report.copied
+  // Another tab may have prompted him since the draft was checked.
+  latest = Report { ..report, prompted: Prompted { ..report.prompted, meant: @prompted } }
   @memories = List.filled_by(@memories.size, at => {
-    outcome = recital_outcome(report.verdicts[at], prompted.has(at))
-    @memories[at].after(if report.span.has(at) { outcome } else { :untried })
+    @memories[at].after(if latest.span.has(at) { latest.outcome(at) } else { :untried })
   })
 
-  @turns = restarted(@turns, report.span)
-  @joins = joins.after_recital(@joins, @passage, report, prompted)
+  @turns = restarted(@turns, latest.span)
+  @joins = joins.after_recital(@joins, @passage, latest)
   @draft = ""
   @prompted = []
   @whispers = []
@@ -411,11 +405,9 @@ pub fn Study.after_run(take self) -> Study {
   report = ended.report(@passage)
   Study {
     ..self,
-    memories: List.filled_by(@memories.size, at => {
-      @memories[at].after_aloud(recital_outcome(report.verdicts[at], ended.prompted.has(at)))
-    }),
+    memories: List.filled_by(@memories.size, at => @memories[at].after_aloud(report.outcome(at))),
     turns: restarted(@turns, report.span),
-    joins: joins.after_recital(@joins, @passage, report, ended.prompted),
+    joins: joins.after_recital(@joins, @passage, report),
     aloud: none,
     full_run_time: if ended.is_full(@passage) { ended.time() } else { @full_run_time },
   }

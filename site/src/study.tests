@@ -47,6 +47,15 @@ test "running on past the part that he's reciting leaves the rest alone" {
   expect face(learning) == "|||four|five|six"
 }
 
+test "a prompt counts even if another tab gave it after the draft was checked" {
+  var learning = Study("", Passage("one two three"))
+  learning.set_draft("one two three")
+  report = learning.check_draft()
+  prompt_word(edit learning, 1)
+  learning.finish_recital(report)
+  expect depths(learning) == "202"
+}
+
 test "a word that he typed from its initial has to be typed again once a recital blanks it" {
   var learning = Study("", Passage("one two three"))
   whole = learning.passage.whole()

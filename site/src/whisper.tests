@@ -81,7 +81,7 @@ test "however he gets to the words that he was given, just those are found" (
 
   report = learning.check_draft()
   copied = List.filled_by(given, i => vow_starts[vow] + typed + i)
-  expect report.copied == copied
+  expect report.prompted.copied == copied
   learning.finish_recital(report)
   expect copied.all(at => learning.memories[at].depth() == 0) and learning.whispers.is_empty()
 }
@@ -91,7 +91,7 @@ fn copied_after(before: Str, after: Str) -> List<Int> {
   learning.set_draft(before)
   ask(edit learning, 1)
   learning.set_draft(before + after)
-  learning.check_draft().copied
+  learning.check_draft().prompted.copied
 }
 
 test "a prompt that he doesn't type isn't held against the next line" {
@@ -115,5 +115,5 @@ test "asking for the same word again doesn't blame a second copy" {
   learning.set_draft("dear wifi expert i swear ")
   for _ in 0..2 { ask(edit learning, 1) }
   learning.set_draft(learning.draft + "that that is the third vow")
-  expect learning.whispers.size == 1 and learning.check_draft().copied == [25]
+  expect learning.whispers.size == 1 and learning.check_draft().prompted.copied == [25]
 }

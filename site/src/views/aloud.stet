@@ -161,7 +161,7 @@ view RunResults(text: Passage, over: Run, on.drill) {
     <h2 tabindex="-1" autofocus>"You didn’t mark any lines"</h2>
     <Total time={over.time()}/>
   } else {
-    <Results text={text} report={@report} prompted={over.prompted}>
+    <Results text={text} report={@report}>
       <Total time={over.time()}/>
       if not @report.forks.is_empty() {
         <button on.click={on.drill()}>"Drill the joins"</button>

@@ -8,15 +8,15 @@ import ../words
 import ./results { Results }
 
 pub view Recite(id: Str, learning: Study, on.drill) {
-  var checked: (Report, List<Int>)? = none
+  var checked: Report? = none
 
   fn finish(report: Report) {
-    @checked = (report, learning.prompted)
+    @checked = report
     shelf.change(id, it => it.finish_recital(report))
   }
 
-  if @checked is some((report, prompted)) {
-    <Results text={learning.passage} report={report} prompted={prompted}>
+  if @checked is some(report) {
+    <Results text={learning.passage} report={report}>
       <button
         on.click={
           @checked = none

@@ -5,18 +5,14 @@ import ../words { Word }
 import ./fork_map { ForkMap, headline }
 import ./staged { Staged }
 
-pub view Results(text: Passage, report: Report, prompted: [Int], children: view()) {
+pub view Results(text: Passage, report: Report, children: view()) {
   right = report.count(it => it == :right)
-
-  // He may have typed a prompt as another copy of its word, and it's still one prompt.
-  given =
-    max(prompted.count(at => report.span.has(at)), report.copied.count(at => report.span.has(at)))
   faults = [
     (report.count(it => it is :wrong(_)), Fault.wrong),
     (report.count(it => it == :dropped), Fault.dropped),
     (report.count(it => it == :skipped), Fault.skipped),
     (report.extras.values().sum(it => it.size), Fault.extra),
-    (given, Fault.prompted),
+    (report.prompted.count_in(report.span), Fault.prompted),
   ].filter(it => it.0 > 0)
 
   <div class="stack">
@@ -49,7 +45,7 @@ pub view Results(text: Passage, report: Report, prompted: [Int], children: view(
         <MarkedWord
           word={text.words[at]}
           verdict={report.verdicts[at]}
-          was_prompted={prompted.has(at) or report.copied.has(at)}
+          was_prompted={report.prompted.has(at)}
         />
       }
       <Extras report={report} place={report.span.end}/>
