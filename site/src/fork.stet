@@ -56,12 +56,25 @@ pub spec fn parting_word(taken: Fork, text: Passage) -> Int {
   max(taken.at, min(taken.at + taken.echo(text).after, text.words.size - 1))
 }
 
-// That's the parting word, unless the two ways begin with a single word in common and have no echo.
-pub fn Fork.first_difference(self, text: Passage) -> Int {
-  claim if @echo(text) != Echo {} and @at < text.words.size { result == parting_word(self, text) }
+// Where the two ways through a fork part. `word` is the parting word, which comes after their echo,
+// and `first_difference` is the first word that isn't the same in both.
+//
+// Those are one word, unless the ways share only their first, as "So go left" and "So turn right"
+// do. That's too little for an echo, so `word` is "So", and `first_difference` is "go".
+pub data Parting { word: Int, first_difference: Int }
 
+pub fn Fork.parting(self, text: Passage) -> Parting {
+  claim if @at < text.words.size { result.word == parting_word(self, text) }
+  claim if @echo(text) != Echo {} and @at < text.words.size {
+    result.first_difference == parting_word(self, text)
+  }
+
+  (echoed, last) = (@echo(text).after, text.size() - 1)
   begins_alike = @lure is some(lure) and are_alike(text, @at, lure)
-  min(@at + max(@echo(text).after, if begins_alike { 1 } else { 0 }), text.size() - 1)
+  Parting {
+    word: min(@at + echoed, last),
+    first_difference: min(@at + max(echoed, if begins_alike { 1 } else { 0 }), last),
+  }
 }
 
 fn are_alike(text: Passage, a: Int, b: Int) -> Bool {

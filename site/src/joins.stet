@@ -4,6 +4,7 @@ import ./fork { Branch, Fork, parting_word }
 import ./passage { Passage }
 import ./report { Report }
 import ./revision { Revision }
+import ./words
 
 pub const drills_needed = 3
 
@@ -35,8 +36,7 @@ pub fn next_to_drill(all: [Join], last: Fork?) -> Join? {
     else all.first_where(it => not it.is_drilled())
 }
 
-// Drilling alone doesn't clear a join. It takes a recital that goes through it with no prompt and
-// no extra word, which may be the start of the wrong turn.
+// The joins that are left after a recital or a run, and its new ones.
 pub fn after_recital(all: [Join], text: Passage, report: Report) -> List<Join> {
   require report.verdicts.size == text.words.size
   spec prompted = report.prompted.meant + report.prompted.copied
@@ -53,18 +53,48 @@ pub fn after_recital(all: [Join], text: Passage, report: Report) -> List<Join> {
         or got_through(it.fork, text, report, prompted)
     }
 
-    // Where two lines begin alike, he has only chosen between them after the words that they share.
-    way = join.fork.right_way(text)
-    is_cleared = report.crosses(join.fork.at)
-      and report.crosses(min(way.shares.end, text.size() - 1))
-      and report.prompted.count_in(way.answer) == 0
-      and not report.has_extra_before(join.fork.at, text)
-      and not report.has_extra_before(join.fork.first_difference(text), text)
-    if not is_cleared and not report.forks.has(join.fork) { kept.push(join) }
+    if not is_cleared(join.fork, text, report) and not report.forks.has(join.fork) {
+      kept.push(join)
+    }
   }
 
   kept.extend(report.forks.map(taken => Join { fork: taken }))
   kept.sorted_by(join => join.fork.at)
+}
+
+// Drilling alone doesn't clear a join. He has to recite through it with no prompt, get it right
+// where it begins and where its ways part, and add no word there, as that may start the wrong turn.
+//
+// The last two look at different words if the ways share only their first. One word in common is
+// mostly chance, so he needn't get the next one right. But if he starts down the wrong way, that
+// word is credited to the right one, and the extra words only show after it.
+fn is_cleared(taken: Fork, text: Passage, report: Report) -> Bool {
+  if not crosses(report, taken.at) or has_extra_before(report, taken.at, text) { return false }
+  parting = taken.parting(text)
+  crosses(report, parting.word)
+    and not has_extra_before(report, parting.first_difference, text)
+    and report.prompted.count_in(taken.right_way(text).answer) == 0
+}
+
+// Whether he came up to a word, and went on with it as he should.
+fn crosses(report: Report, at: Int) -> Bool {
+  has_arrived = at == 0 or (report.span.has(at - 1) and report.verdicts[at - 1] != :skipped)
+  has_arrived
+    and report.span.has(at)
+    and report.verdicts[at] == :right
+    and not report.forks.any(it => it.at == at)
+}
+
+// If he says some words twice, it's the second time that's marked as extra. It might as well be the
+// first, so that counts too.
+fn has_extra_before(report: Report, at: Int, text: Passage) -> Bool {
+  claim result or not report.extras.has(at)
+
+  report.extras.has(at) or report.extras.any((place, added) => {
+    at < place <= at + added.size
+      and added[added.size - (place - at)..].map(it => words.sound(it))
+        == text.words[at..place].map(it => words.sound(it.letters))
+  })
 }
 
 // Cutting words can bring two joins together, and then only the first is kept.

@@ -1,3 +1,12 @@
+import ./helpers { first, rhyme_and_done, second, third }
+import ./report { report_on }
+
+test "he hasn't crossed a join that he jumped to, or that he only came back for" {
+  expect crosses(report_on(rhyme_and_done, "{first} {third}"), 0)
+  expect not crosses(report_on(rhyme_and_done, "{first} {third}"), 10)
+  expect not crosses(report_on(rhyme_and_done, "{first} {third} {second}"), 5)
+}
+
 type Shared = Int where 0 <= it <= 3
 type Added = List<u8> where 1 <= it.size <= 3
 
@@ -33,4 +42,13 @@ test "an “um” anywhere else doesn't keep it, and makes no join" (shared: Sha
     expect after_recital(before, text, report).size
       == if place == 4 or place == 4 + shared { 1 } else { 0 }
   }
+}
+
+test "a slip at the first word that differs keeps it, unless the ways share only one word" (
+  shared: Shared,
+) {
+  (all, text, before) = with_a_join(shared)
+  recital = all.join(" ").replace("go", "oops")
+  expect after_recital(before, text, Report(text, text.whole(), recital)).is_empty()
+    == (shared == 1)
 }

@@ -118,24 +118,6 @@ table outcome_of(verdict: Verdict, was_prompted: Bool) -> Outcome {
   :skipped              | false => :untried
 }
 
-// Whether he came up to a word, and went on with it as he should.
-pub fn Report.crosses(self, at: Int) -> Bool {
-  has_arrived = at == 0 or (@span.has(at - 1) and @verdicts[at - 1] != :skipped)
-  has_arrived and @span.has(at) and @verdicts[at] == :right and not @forks.any(it => it.at == at)
-}
-
-// If he says some words twice, it's the second time that's marked as extra. It might as well be the
-// first, so that counts too.
-pub fn Report.has_extra_before(self, at: Int, text: Passage) -> Bool {
-  claim result or not @extras.has(at)
-
-  @extras.has(at) or @extras.any((place, added) => {
-    at < place <= at + added.size
-      and added[added.size - (place - at)..].map(it => words.sound(it))
-        == text.words[at..place].map(it => words.sound(it.letters))
-  })
-}
-
 fn find_verdicts(text: Passage, said: [Said], marking: Marking, dropped: [Span]) -> List<Verdict> {
   require marking.marks.size == text.words.size
   claim result.size == marking.marks.size

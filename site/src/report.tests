@@ -17,12 +17,6 @@ pub fn findings(pasted: Str, recital: Str) -> (Text, List<(Int, Kind)>) {
   (signs(found.verdicts), found.forks.map(it => (it.at, it.kind(text))))
 }
 
-test "he hasn't crossed a join that he jumped to, or that he only came back for" {
-  expect report_on(rhyme_and_done, "{first} {third}").crosses(0)
-  expect not report_on(rhyme_and_done, "{first} {third}").crosses(10)
-  expect not report_on(rhyme_and_done, "{first} {third} {second}").crosses(5)
-}
-
 // Skipped lines.
 
 test "skipping any line of a sample leaves every other word right" {
