@@ -1,22 +1,17 @@
-// Follows words through an edit. A line that's unchanged keeps its own, and the rest are found by
-// reading the new text as if it were a recital of the old.
-import ./align
-import ./counterparts { Counterpart, Counterparts }
+// Follows words, forks and parts through an edit. matching.stet decides which word is which.
+import ./counterparts { Counterpart }
 import ./fork { Fork }
+import ./matching { Matching }
 import ./pairing { Pairing }
 import ./passage { Passage, Span }
-import ./recital { Said }
-import ./script { Script }
-import ./words
 
-// `moves` maps the old position of each word that's kept to its new one. `places` says where
-// each old word's place in its line has gone, whether or not the word is still in it. `reworded`
-// has the sentences that have changed, and still have a word left.
-pub type Revision {
-  pub readonly moves: Map<Int, Int>,
-  places: List<Int?>,
-  reworded: List<Counterpart> = [],
-}
+// `moves` maps the old position of each word that's kept to its new one. `places` says where each
+// old word's place in its line has gone, whether or not the word is still in it.
+pub data Revision { moves: Map<Int, Int>, places: List<Place?> }
+
+// The new `word` that stands in an old one's place, and if its sentence has been reworded, where
+// that now starts.
+pub data Place { word: Int, sentence_start: Int? = none }
 
 pub fn Revision.new(before: Passage, after: Passage) -> Revision {
   claim pairing.are_pairs(before.sounds(), after.sounds(), result.moves)
@@ -24,57 +19,8 @@ pub fn Revision.new(before: Passage, after: Passage) -> Revision {
   claim if before.sounds() == after.sounds() { result.moves_nothing(before.words.size) }
 
   if before.sounds() == after.sounds() { return Revision.in_place(before.size()) }
-  found = Counterparts(before, after)
-  lines = found.unchanged.map(it => Run {
-    from: it.before.start,
-    to: it.after.start,
-    size: it.before.size(),
-  })
-
-  // If he has copied some words, the original is the one that's still in its sentence, or else
-  // among its neighbors.
-  runs = find_runs(before, after).sorted_by(it => -it.size)
-  staying = runs.flat_map(run => found.reworded.filter_map(it => run.within(it)))
-  aligned = Revision.along(lines + staying + runs, found.reworded, before, after)
-
-  // Brackets cut words as any edit does, unless that would mistake one copy of a word for another.
-  kept = find_rebracketed(before, after) else return aligned
-  if kept.all(it => aligned.moves.get(it.from) == it.to) { return aligned }
-  Revision.along(kept, found.reworded, before, after)
-}
-
-// A word that's in several runs goes with the first.
-fn Revision.along(
-  runs: [Run],
-  sentences: [Counterpart],
-  before: Passage,
-  after: Passage,
-) -> Revision {
-  claim pairing.are_pairs(before.sounds(), after.sounds(), result.moves)
-  claim pairing.is_complete(before.sounds(), after.sounds(), result.moves)
-
-  var pairs = Pairing(before.sounds(), after.sounds())
-  for run in runs {
-    for i in 0..run.size { pairs.propose(run.from + i, run.to + i) }
-  }
-
-  // This comes first, since a word that turns up by itself says nothing of where its line went.
-  reworded = sentences.filter(it => has_word_left(it, pairs))
-  starts = Map.of(reworded, it => (Int(it.before.start), Int(it.after.start)))
-  places = List.filled_by(before.size(), at => {
-    find_place(at, pairs.moves, before, after) else find_place(at, starts, before, after)
-  })
-
-  pairs.pair_the_rest()
-  Revision { moves: pairs.moves, places, reworded }
-}
-
-// A lone word is too little for the alignment to follow, so one that's still unpaired counts too.
-fn has_word_left(sentence: Counterpart, pairs: Pairing) -> Bool {
-  earlier = pairs.before[sentence.before.start..sentence.before.end]
-  sentence.before.positions()
-      .any(from => pairs.moves.get(from) is some(to) and sentence.after.has(to))
-    or sentence.after.positions().any(to => pairs.is_unfilled(to) and earlier.has(pairs.after[to]))
+  matched = Matching(before, after)
+  Revision { places: find_places(matched, before, after), moves: matched.moves }
 }
 
 fn Revision.in_place(size: Size) -> Revision {
@@ -82,13 +28,13 @@ fn Revision.in_place(size: Size) -> Revision {
 
   var moves = Map<Int, Int>()
   for at in 0..size { moves[at] = at }
-  Revision { moves, places: List.filled_by(size, at => some(at)) }
+  Revision { moves, places: List.filled_by(size, at => some(Place { word: at })) }
 }
 
 pub spec fn Revision.moves_nothing(self, size: Int) -> Bool {
   @places.size == size
     and (every from, to in @moves { 0 <= from < size and to == from })
-    and every at in 0..size { @moves.get(at) == at and @places[at] == at }
+    and every at in 0..size { @moves.get(at) == at and @places[at]?.word == at }
 }
 
 // For one text that's cut into words in two ways. Nothing has moved, so each word is found by its
@@ -97,7 +43,7 @@ pub spec fn Revision.moves_nothing(self, size: Int) -> Bool {
 pub fn Revision.of_new_cut(before: Passage, after: Passage) -> Revision {
   claim pairing.are_pairs(before.sounds(), after.sounds(), result.moves)
 
-  var pairs = Pairing(before.sounds(), after.sounds()), places = List<Int?>()
+  var pairs = Pairing(before.sounds(), after.sounds()), places = List<Place?>()
   starts = letter_starts(after)
   for from, start in letter_starts(before) {
     to = starts.partition_point(it => it < start)
@@ -107,7 +53,8 @@ pub fn Revision.of_new_cut(before: Passage, after: Passage) -> Revision {
     }
 
     pairs.propose(from, to)
-    places.push(starts.partition_point(it => it < start - before.words[from].before.size))
+    word = starts.partition_point(it => it < start - before.words[from].before.size)
+    places.push(Place { word })
   }
 
   Revision { moves: pairs.moves, places }
@@ -124,90 +71,57 @@ fn letter_starts(text: Passage) -> List<Int> {
   starts
 }
 
-// It goes by the nearest word in the line that's kept.
-fn find_place(at: Int, moves: Map<Int, Int>, before: Passage, after: Passage) -> Int? {
-  if moves.get(at) is some(to) { return to }
-  kept = before.line_around(at).positions().filter(it => moves.has(it))
-  neighbor = try kept.min_by(it => (it - at).abs())
-  line = after.line_around(moves[neighbor])
-  (moves[neighbor] + at - neighbor).clamp(line.start, line.end - 1)
+// A place goes by the nearest word in its line that was followed, or if there's none, by the
+// nearest sentence there that was reworded. With neither, the line has been cut.
+fn find_places(matched: Matching, before: Passage, after: Passage) -> List<Place?> {
+  var rewordings: List<Counterpart?> = List.filled(before.size(), none)
+  for it in matched.reworded { rewordings[it.before.start..it.before.end].fill(it) }
+  List.filled_by(before.size(), at => {
+    line = before.line_around(at)
+    nearest =
+      try (nearest_word(at, line, matched.followed) else nearest_sentence(at, line, rewordings))
+    Place { word: nearest.place_of(at, after), sentence_start: rewordings[at]?.after.start }
+  })
 }
 
-// Some words that came through the edit together.
-data Run { from: Int, to: Int, size: Int }
+// Something that began at `from` in the old text, and is known to begin at `to` in the new.
+data Landmark { from: Int, to: Int }
 
-// As much of it as is in the sentence, both before the edit and after.
-fn Run.within(self, sentence: Counterpart) -> Run? {
-  start = max(0, max(sentence.before.start - @from, sentence.after.start - @to))
-  end = min(@size, min(sentence.before.end - @from, sentence.after.end - @to))
-  if start < end {
-    Run { from: @from + start, to: @to + start, size: end - start }
-  } else {
-    none
-  }
+fn nearest_word(at: Int, line: Span, followed: Map<Int, Int>) -> Landmark? {
+  if followed.get(at) is some(to) { return Landmark { from: at, to } }
+  from = try line.positions().filter(it => followed.has(it)).min_by(it => (it - at).abs())
+  Landmark { from, to: followed[from] }
 }
 
-// If he has only moved brackets, they show which copy of a repeated word he has cut.
-fn find_rebracketed(before: Passage, after: Passage) -> List<Run>? {
-  (earlier, later) = (all_written(before), all_written(after))
-  if earlier.size != later.size { return none }
-  var runs = List<Run>()
-  for i, word in earlier {
-    if word.sound != later[i].sound { return none }
-    if word.at is some(from) and later[i].at is some(to) { runs.push(Run { from, to, size: 1 }) }
-  }
-
-  runs
+fn nearest_sentence(at: Int, line: Span, rewordings: [Counterpart?]) -> Landmark? {
+  reworded = rewordings[line.start..line.end].filter_map(it => it)
+  sentence = try reworded.min_by(it => (it.before.start - at).abs())
+  Landmark { from: sentence.before.start, to: sentence.after.start }
 }
 
-// One that's in a direction has no position.
-data Written { sound: Text, at: Int? = none }
-
-fn all_written(text: Passage) -> List<Written> {
-  var all = List<Written>()
-  for at, word in text.words {
-    for sound in words.sounds(word.before) { all.push(Written { sound }) }
-    all.push(Written { sound: words.sound(word.letters), at })
-    for sound in words.sounds(word.after) { all.push(Written { sound }) }
-  }
-
-  all
-}
-
-fn find_runs(before: Passage, after: Passage) -> List<Run> {
-  (script, said) = (Script(before, before.whole()), after.words.map(word => Said(word.letters)))
-  var runs = List<Run>()
-  for step in align.cheapest_route(script, said) {
-    (from, to) = (step.words.start, step.said.start)
-    if step.words.size() == 0 or script.sounds[from] != said[to].sound { continue }
-    if runs.last() is some(last) and (last.from + last.size, last.to + last.size) == (from, to) {
-      runs[runs.size - 1].size += 1
-    } else {
-      runs.push(Run { from, to, size: 1 })
-    }
-  }
-
-  runs
+// The old word `at` keeps its distance from the landmark, as far as the new line allows.
+fn Landmark.place_of(self, at: Int, after: Passage) -> Int {
+  line = after.line_around(@to)
+  (@to + at - @from).clamp(line.start, line.end - 1)
 }
 
 // A fork is gone if either of its lines is, or if its two ways are now the same.
 pub fn Revision.follow(self, taken: Fork) -> Fork? {
-  at = try @places[taken.at]
-  lure = try @places[taken.lure else return Fork { at, lure: none }]
-  if lure != at { return Fork { at, lure } }
-
-  // One sentence may only have taken some of the other's words.
-  (left, reached) = (try @rewording_of(taken.at), try @rewording_of(try taken.lure))
-  if left == reached { none } else { Fork { at: left.start, lure: reached.start } }
+  right = try @places[taken.at]
+  other = try @places[taken.lure else return Fork { at: right.word, lure: none }]
+  (at, lure) = (try right.apart_from(other), try other.apart_from(right))
+  if at == lure { none } else { Fork { at, lure } }
 }
 
-fn Revision.rewording_of(self, at: Int) -> Span? {
-  @reworded.first_where(it => it.before.has(at))?.after
+// Two places can fall on one word, where a sentence has taken some of another's words. They're then
+// told apart by where their sentences start.
+fn Place.apart_from(self, other: Place) -> Int? {
+  if @word == other.word { @sentence_start } else { @word }
 }
 
 // Which of the new `parts` has the most of an old part's words, if any has one.
 pub fn Revision.follow_part(self, part: Span, parts: [Span]) -> Span? {
-  kept = @places[part.start..part.end].filter_map(it => it)
+  kept = @places[part.start..part.end].filter_map(it => it?.word)
   if kept.is_empty() { return none }
   parts.max_by(it => kept.count(at => it.has(at)))
 }
