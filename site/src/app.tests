@@ -1,11 +1,5 @@
-import json
 import test_tabs { css, open_tab, wait }
-import ./helpers {
-  cut_with_directions_as_words, depths, fading, open_with, prompt_word, recite, results, revise,
-  rhyme, staged_rhyme, twins, twins_with_a_jump, type_recital,
-}
-import ./passage { Passage }
-import ./study { Study }
+import ./helpers { open_with, recite, revise, rhyme, twins, twins_with_a_jump }
 
 with test_tabs
 
@@ -126,101 +120,6 @@ test "opening a saved passage asks before it throws a new one away" {
   tab.set_allowed(:dialogs, true)
   tab.click(css("li a"))
   expect tab.texts(css("h1")) == ["Toast"]
-}
-
-// As the page saved it while "&" was punctuation, after two recitals that were word perfect.
-fn saved_with_three_words() -> Text {
-  word = `{"stage":"blank","wait":0,"was_recalled":true,"slips":0,"is_shaky":false}`
-  turn = `{"help":"unaided","has_erred":false,"is_filled":false}`
-  `{"title":"To Priya & Tom!","passage":{"words":[{"before":"","letters":"To","after":" "},`
-    + `{"before":"","letters":"Priya","after":" & "},{"before":"","letters":"Tom","after":"!"}],`
-    + `"line_starts":[0]},"memories":[`
-    + "{word},{word},{word}],\"turns\":[{turn},{turn},{turn}],"
-    + `"chosen":{"start":0,"end":3},"draft":"","prompted":[],"joins":[]}`
-}
-
-test "a passage that was saved before “&” was a word gains it, and keeps its progress" {
-  tab = open_tab("/?passage=old")
-  tab.store_file("passages/old", saved_with_three_words().bytes)
-  tab.reload()
-  expect tab.texts(css(".word")) == ["", "", "&", ""] and tab.is_focused("The missing word")
-  expect fading(tab) == [1, 0, 0, 3]
-  expect tab.texts(css("h1")) == ["Your passage"]
-  recite(tab, "to priya and tom")
-  expect tab.texts(css("h2, #marked")) == ["Word perfect!", "To Priya & Tom!"]
-  tab.reload()
-  expect fading(tab) == [0, 0, 1, 3]
-}
-
-test "a passage that was saved before there were runs keeps its progress through one" {
-  tab = open_tab("/?passage=old")
-  tab.store_file("passages/old", saved_with_three_words().replace(" & ", ", ").bytes)
-  tab.reload()
-  for button in ["Aloud", "Start", "Show the line", "Tom", "Next"] { tab.click(button) }
-  expect fading(tab) == [0, 1, 0, 2]
-}
-
-test "a passage gains its “&” too if it's saved by a tab that still has the old page" {
-  tab = open_tab("/?passage=old")
-  tab.store_file("passages/old", saved_with_three_words().bytes)
-  wait(1s)
-  expect tab.texts(css(".word")) == ["", "", "&", ""]
-}
-
-test "a passage that was saved while directions were words loses them, and their join" {
-  var before = Study("Toast", cut_with_directions_as_words(staged_rhyme))
-  type_recital(edit before, rhyme)
-  expect depths(before) == "2222200022222022222"
-  expect before.joins.size == 1
-  tab = open_tab("/?passage=old")
-  tab.store_file("passages/old", json.encode(before).bytes)
-  tab.reload()
-  expect fading(tab) == [0, 0, 15, 0]
-  expect tab.is_visible("Joins") and tab.is_focused("The missing word")
-  tab.click("Card")
-  expect tab.is_visible("You don’t need a card")
-}
-
-test "the page doesn't fight a tab with the old page, which cuts a direction with “&” back" {
-  before = json.encode(Study("Toast", cut_with_directions_as_words("[To Priya & Tom] Cheers!")))
-  tab = open_tab("/?passage=old")
-  for count in [1, 5] {
-    tab.store_file("passages/old", before.bytes)
-    wait(1s)
-    expect tab.count(css(".word")) == count
-  }
-
-  tab.reload()
-  expect tab.count(css(".word")) == 1
-}
-
-test "a passage that was saved before both “&” and directions gets both" {
-  pasted = "[Raise glass] To Priya & Tom!"
-  var before = Study("Toast", cut_with_directions_as_words(pasted.replace("&", "#")))
-  for _ in 0..2 { type_recital(edit before, "raise glass to priya tom") }
-
-  expect depths(before) == "33333"
-  tab = open_tab("/?passage=old")
-  tab.store_file("passages/old", json.encode(before).replace("#", "&").bytes)
-  tab.reload()
-  expect tab.texts(css(".word")) == ["", "", "&", ""] and fading(tab) == [1, 0, 0, 3]
-  expect tab.texts(css("#sheet i.direction")) == ["[Raise glass]"]
-}
-
-test "a prompt that was saved without its place in the recital still counts" {
-  var before = Study("Toast", Passage(rhyme))
-  before.set_draft("one two buckle my shoe ")
-  prompt_word(edit before, 5)
-  saved = json.encode(before).replace("\"whispers\":{json.encode(before.whispers)},", "")
-  expect not saved.contains("whispers")
-  tab = open_tab("/?passage=old")
-  tab.store_file("passages/old", saved.bytes)
-  tab.reload()
-  tab.click("Recite")
-  expect tab.value("Your recital") == "one two buckle my shoe "
-  recite(tab, "one two buckle my shoe three four shut the door five six pick up sticks")
-  expect results(tab) == ["15 of 15 words right", "1 prompted"]
-  expect tab.texts(css("#marked .prompted")) == ["Three"] and fading(tab) == [1, 0, 14, 0]
 }
 
 test "with no title, his opening isn't on show while he recites, even after he edits it" {

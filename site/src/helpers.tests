@@ -1,5 +1,4 @@
 // What the tests share.
-import json
 import test_tabs { BrowserTab, css, open_tab }
 import ./passage { Passage, Span }
 import ./report { Report, Verdict }
@@ -213,10 +212,4 @@ pub fn staged(beats: [Beat]) -> Text {
   }
 
   text
-}
-
-// As the page used to cut it, when brackets were only punctuation.
-pub fn cut_with_directions_as_words(pasted: Str) -> Passage {
-  saved = json.encode(Passage(pasted.replace("[", "<"))).replace("<", "[")
-  json.try_decode<Passage>(saved) else panic("it was just written")
 }

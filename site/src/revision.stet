@@ -2,7 +2,7 @@
 import ./counterparts { Counterpart }
 import ./fork { Fork }
 import ./matching { Matching }
-import ./pairing { Pairing }
+import ./pairing
 import ./passage { Passage, Span }
 
 // `moves` maps the old position of each word that's kept to its new one. `places` says where each
@@ -35,40 +35,6 @@ pub spec fn Revision.moves_nothing(self, size: Int) -> Bool {
   @places.size == size
     and (every from, to in @moves { 0 <= from < size and to == from })
     and every at in 0..size { @moves.get(at) == at and @places[at]?.word == at }
-}
-
-// For one text that's cut into words in two ways. Nothing has moved, so each word is found by its
-// bytes, and is never taken for another that sounds the same, as "and" would be for a new "&". One
-// that's now in a direction has no place.
-pub fn Revision.of_new_cut(before: Passage, after: Passage) -> Revision {
-  claim pairing.are_pairs(before.sounds(), after.sounds(), result.moves)
-
-  var pairs = Pairing(before.sounds(), after.sounds()), places = List<Place?>()
-  starts = letter_starts(after)
-  for from, start in letter_starts(before) {
-    to = starts.partition_point(it => it < start)
-    if starts.get(to) != start {
-      places.push(none)
-      continue
-    }
-
-    pairs.propose(from, to)
-    word = starts.partition_point(it => it < start - before.words[from].before.size)
-    places.push(Place { word })
-  }
-
-  Revision { moves: pairs.moves, places }
-}
-
-// Where each word's letters begin in the text.
-fn letter_starts(text: Passage) -> List<Int> {
-  var starts = List<Int>(), size = 0
-  for word in text.words {
-    starts.push(size + word.before.size)
-    size += word.written().size
-  }
-
-  starts
 }
 
 // A place goes by the nearest word in its line that was followed, or if there's none, by the

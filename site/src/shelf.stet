@@ -3,27 +3,24 @@ import page
 import storage
 import widgets/toasts
 import ./passage { Passage }
-import ./study { Study }
+import ./study { Study, Upgrader }
 
-live saved = storage.records<Study>("passages", on.outside_change: update_old_passages())
+live saved = storage.records<Study>("passages", on.outside_change: upgrade_all())
 
 pub live is_loading = @saved.is_loading
 pub live studies = @saved.all
 
-task update_once_loaded {
+task upgrade_once_loaded {
   run while not @is_loading
 
-  update_old_passages()
+  upgrade_all()
 }
 
-// A tab that still has the old page cuts a passage back if there's an "&" in a direction. So each
-// text is only updated once, or the two tabs would undo each other for ever.
-var updated = Set<(Text, Text)>()
+var upgrader = Upgrader {}
 
-fn update_old_passages() {
+fn upgrade_all() {
   for id in @saved.all.keys() {
-    fresh = @saved.all[id].cut_afresh() else continue
-    if @updated.add((id, fresh.passage.text(fresh.passage.whole()))) { @saved.set(id, fresh) }
+    if @upgrader.replacement(id, @saved.all[id]) is some(fresh) { @saved.set(id, fresh) }
   }
 }
 

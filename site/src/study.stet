@@ -1,22 +1,21 @@
 // A passage, and all that's known of how well the speaker has it. This is what's saved.
-// Each thing that he can do to it has a file in study/.
+// The files in study/ have each thing that's done to it.
 import json { Json }
 import time { Milliseconds }
 import ./fork { Fork }
 import ./joins { Join }
 import ./memory { Memory, Outcome }
-import ./old_cut { OldCut }
-import ./pairing
+import ./pairing { Pairing }
 import ./passage { Passage, Span }
 import ./prompter { Prompted }
 import ./report { Report }
-import ./revision { Revision }
+import ./revision { Place, Revision }
 import ./run { Run, Step }
 import ./turn { Turn }
 import ./whisper { Whisper }
 import ./words
 
-part study/rounds, study/recitals, study/runs, study/drills, study/edits
+part study/rounds, study/recitals, study/runs, study/drills, study/edits, study/upgrades
 
 // `draft` is the recital that he's typing. `prompted` has the words that the prompter meant during
 // it, and `whispers` has where in it he was given them. Checking it turns those two into its
@@ -49,39 +48,6 @@ pub fn Study.new(title: Str, take text: Passage) -> Study {
 // Whether the title is just the passage's first words, and so would give them away.
 pub fn Study.is_named_by_opening(self) -> Bool {
   words.sounds(@title) == words.sounds(@passage.opening())
-}
-
-// A passage that was saved while "&" was punctuation, or directions were words, has to be cut into
-// words again. This is none if there's no need, or if it would then have too many words or none.
-// The lines may change, so a run that's under way is finished first.
-pub fn Study.cut_afresh(self) -> Study? {
-  spec settled = @after_run()
-  claim if result is some(fresh) {
-    words.restored(fresh.passage.words) == words.restored(@passage.words)
-      and fresh.full_run_time == settled.full_run_time
-      and every from, to in Revision.of_new_cut(@passage, fresh.passage).moves {
-        has_same_record(settled, from, fresh, to)
-      }
-  }
-
-  pasted = @passage.text(@passage.whole())
-  if not pasted.has('&') and not pasted.has('[') { return none }
-  text = Passage(pasted) catch _ { return none }
-  if text == @passage { return none }
-  changes = Revision.of_new_cut(@passage, text)
-  var earlier = (copy self).after_run()
-  earlier.joins = @old_cut(changes).move_joins(earlier.joins)
-  Study { ..earlier.carried_over(@title, text, changes), full_run_time: earlier.full_run_time }
-}
-
-// A join doesn't say what he was reciting when he stopped. So the end of a part is only taken for
-// the end if he's working on parts.
-fn Study.old_cut(self, changes: Revision) -> OldCut {
-  var ends = List<Int>()
-  if @chosen != @passage.whole() { ends = @passage.parts().map(part => Int(part.end)) }
-  if @aloud is some(going) { ends.push(going.ended().report(@passage).span.end) }
-  is_said = List.filled_by(@passage.size(), at => changes.moves.has(at))
-  OldCut { sounds: @passage.sounds(), is_said, ends }
 }
 
 // Picks the stretch to work on. A run through another one is finished first.
