@@ -47,6 +47,7 @@ pub fn after_recital(all: [Join], text: Passage, report: Report) -> List<Join> {
 
   var kept = List<Join>()
   for i, join in all {
+    invariant every it in kept { has_fork(all, it.fork) }
     invariant every it in all[..i] {
       has_fork(kept, it.fork)
         or report.forks.has(it.fork)
@@ -59,6 +60,7 @@ pub fn after_recital(all: [Join], text: Passage, report: Report) -> List<Join> {
   }
 
   kept.extend(report.forks.map(taken => Join { fork: taken }))
+  prove follow_recital(all, text, report, prompted, kept)
   kept.sorted_by(join => join.fork.at)
 }
 
@@ -69,6 +71,11 @@ pub fn after_recital(all: [Join], text: Passage, report: Report) -> List<Join> {
 // mostly chance, so he needn't get the next one right. But if he starts down the wrong way, that
 // word is credited to the right one, and the extra words only show after it.
 fn is_cleared(taken: Fork, text: Passage, report: Report) -> Bool {
+  proved require report.verdicts.size == text.words.size
+  claim if result {
+    got_through(taken, text, report, report.prompted.meant + report.prompted.copied)
+  }
+
   if not crosses(report, taken.at) or has_extra_before(report, taken.at, text) { return false }
   parting = taken.parting(text)
   crosses(report, parting.word)
