@@ -1,7 +1,38 @@
 import test_tabs { css, open_tab, wait }
-import ./helpers { open_with, recite, revise, rhyme, twins, twins_with_a_jump }
+import ./helpers {
+  card, fading, open_with, recite, results, revise, rhyme, rhyme_with_a_skip, status, twins,
+  twins_with_a_jump,
+}
 
 with test_tabs
+
+test "the example in README.md runs as it's shown" {
+  set_time_limit(120s)
+  tab = open_with(rhyme)
+  tab.click("Fade it")
+  wait(1s)
+  expect tab.texts(css(".word")).join(" ")
+    == "One two b my shoe T four shut t door Five s pick up s"
+  tab.type("The missing word", "buckle three the six sticks")
+  tab.press("enter")
+  expect status(tab) == "5 of 5 on your own. Well done!"
+  tab.click("Fade it")
+  expect fading(tab) == [5, 5, 5, 0]
+  recite(tab, rhyme_with_a_skip)
+  expect results(tab) == ["10 of 15 words right", "5 skipped", "You skipped a line"]
+  tab.click("Drill the joins")
+  for _ in 0..3 {
+    expect tab.texts(css("form .verse")) == ["One, two, buckle my shoe;"]
+    tab.type("Type the next 3 words", "three four shut")
+    tab.click("Check")
+    tab.click("Next")
+  }
+
+  expect tab.is_visible("Every join is drilled")
+  expect card(tab) == ["… buckle my shoe; Three, four, shut …"]
+  recite(tab, rhyme)
+  expect card(tab).is_empty() and tab.is_visible("You don’t need a card")
+}
 
 test "text with no words, or too many, is refused until it's changed" {
   tab = open_tab("/")
