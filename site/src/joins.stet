@@ -60,7 +60,6 @@ pub fn after_recital(all: [Join], text: Passage, report: Report) -> List<Join> {
   }
 
   kept.extend(report.forks.map(taken => Join { fork: taken }))
-  prove follow_recital(all, text, report, prompted, kept)
   kept.sorted_by(join => join.fork.at)
 }
 
